@@ -1,0 +1,39 @@
+// How a run is kept: a tree with a node for each scope. Nodes are frozen, so that runs can share
+// the parts that an edit left alone.
+import ./choices { Choice, Value }
+import ./names
+
+// A choice without its name, which is its place in the tree.
+pub data Pick { value: Value, is_locked: Bool }
+
+pub type Entry = pick(Pick) | inner(Frozen<Node>)
+
+// The entries are in the order that the procedure reached them.
+pub data Node { entries: Map<Text, Entry> = Map() }
+
+pub fn Pick.named(self, take name: Text) -> Choice {
+  Choice { name, value: @value, is_locked: @is_locked }
+}
+
+pub fn Node.pick(self, name: Str) -> Pick? {
+  if @entries.get(name) is some(:pick(pick)) { pick } else { none }
+}
+
+pub fn Node.inner(self, name: Str) -> Frozen<Node>? {
+  if @entries.get(name) is some(:inner(node)) { node } else { none }
+}
+
+pub fn Node.pick_at(self, parts: [Str]) -> Pick? {
+  first = try parts.first()
+  if parts.size == 1 { @pick(first) } else { (try @inner(first)).pick_at(parts[1..]) }
+}
+
+// Adds every choice in this node or below it to `found`. `path` is the node's full name.
+pub fn Node.list_choices(self, path: Str, edit found: List<Choice>) {
+  for name, entry in @entries {
+    match entry {
+      :pick(pick) => found.push(pick.named(names.join(path, name)))
+      :inner(node) => node.list_choices(names.join(path, name), edit found)
+    }
+  }
+}
