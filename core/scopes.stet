@@ -1,4 +1,6 @@
 // Runs a procedure, and records the choices that it makes.
+part distributions
+
 import random { Rng }
 
 import ./choices { Value }
@@ -50,20 +52,6 @@ pub fn Scope.group<T: Owned, E>(
   result
 }
 
-// Chooses a whole number by a distribution of your own. `allows` says which numbers it can give.
-// `draw` returns one of those, or none if there aren't any.
-pub fn Scope.custom_int(
-  edit self,
-  name: Str,
-  allows: pure fn(Int) -> Bool,
-  draw: fn(edit Rng) -> Int?,
-) -> Int fails Problem {
-  chosen =
-    @choose(name, value => value is :int(n) and allows(n), (edit rng) => :int(try draw(edit rng)))
-  :int(n) = chosen else panic("only a whole number was allowed")
-  n
-}
-
 // Every choice is made here.
 fn Scope.choose(
   edit self,
@@ -98,20 +86,4 @@ fn Scope.note_problem(edit self, name: Str, take reason: Reason) -> Problem {
   problem = Problem { name: names.join(@path, name), reason }
   if @progress.problem is none { @progress.problem = problem }
   problem
-}
-
-// Chooses a whole number from `low` to `high`, including both, each equally likely.
-pub fn Scope.int(edit self, name: Str, low: Int, high: Int) -> Int fails Problem {
-  @custom_int(name, n => low <= n <= high, (edit rng) => draw_int(edit rng, low, high))
-}
-
-fn draw_int(edit rng: Rng, low: Int, high: Int) -> Int? {
-  if low > high { return none }
-  if i128(high) - i128(low) < Int.max_value() { return rng.between(low, high) }
-
-  // The range is too wide for `between`. It holds at least half of all Ints, so this soon ends.
-  loop {
-    n = Int.wrap(rng.next())
-    if low <= n <= high { return n }
-  }
 }

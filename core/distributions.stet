@@ -1,0 +1,122 @@
+// The kinds of choice. Each says which values it allows, and how to draw one. Parameters that make
+// no sense, such as a negative weight, allow nothing. That fails the run and doesn't panic, since
+// an edit to an earlier choice can be the cause.
+part of scopes
+
+// Chooses a whole number from `low` to `high`, including both, each equally likely.
+pub fn Scope.int(edit self, name: Str, low: Int, high: Int) -> Int fails Problem {
+  @custom_int(name, n => low <= n <= high, (edit rng) => draw_int(edit rng, low, high))
+}
+
+// Chooses a number from `low` to `high`, uniformly. Both have to be finite, and both are allowed.
+pub fn Scope.float(edit self, name: Str, low: F64, high: F64) -> F64 fails Problem {
+  is_range = low.is_finite() and high.is_finite() and low <= high
+  @custom_float(
+    name,
+    x => is_range and low <= x <= high,
+    (edit rng) => {
+      if not is_range { return none }
+
+      // `high - low` could overflow, so this mixes the ends. Rounding can put that just outside.
+      share = rng.float()
+      (low * (1.0 - share) + high * share).clamp(low, high)
+    },
+  )
+}
+
+// Chooses a number from a normal distribution. Any finite number is allowed, unless the standard
+// deviation is 0, which allows only the mean.
+pub fn Scope.normal(edit self, name: Str, mean: F64, deviation: F64) -> F64 fails Problem {
+  is_valid = mean.is_finite() and deviation.is_finite() and deviation >= 0.0
+  @custom_float(
+    name,
+    x => is_valid and x.is_finite() and (deviation > 0.0 or x == mean),
+    (edit rng) => if is_valid { mean + deviation * rng.normal() } else { none },
+  )
+}
+
+// Chooses true with a probability from 0 to 1. An outcome that has no chance isn't allowed.
+pub fn Scope.chance(edit self, name: Str, probability: F64) -> Bool fails Problem {
+  is_valid = 0.0 <= probability <= 1.0
+  chosen = @choose(
+    name,
+    value => is_valid and value is :bool(b) and probability != if b { 0.0 } else { 1.0 },
+    (edit rng) => if is_valid { :bool(rng.float() < probability) } else { none },
+  )
+
+  chosen is :bool(true)
+}
+
+// Chooses one of the options, each equally likely. It's recorded by its text and not its position,
+// so it's kept when other options come, go or move.
+pub fn Scope.one_of(edit self, name: Str, options: [Str]) -> Text fails Problem {
+  @choose_text(name, text => options.has(text), (edit rng) => Text(try rng.choice(options)))
+}
+
+// Chooses one of the options, each as likely as its share of the weights. An option whose weight
+// is 0 isn't allowed. No weight may be negative, and their total has to be finite.
+pub fn Scope.weighted(edit self, name: Str, options: [(Str, F64)]) -> Text fails Problem {
+  weights = options.map(((_, weight)) => weight)
+  is_valid = weights.all(weight => weight >= 0.0) and weights.sum().is_finite()
+  @choose_text(
+    name,
+    text => is_valid and options.any(((option, weight)) => option == text and weight > 0.0),
+    (edit rng) => if is_valid { Text(options[try rng.weighted(weights)].0) } else { none },
+  )
+}
+
+// Chooses a whole number by a distribution of your own. `allows` says which numbers it can give.
+// `draw` returns one of those, or none if there aren't any.
+pub fn Scope.custom_int(
+  edit self,
+  name: Str,
+  allows: pure fn(Int) -> Bool,
+  draw: fn(edit Rng) -> Int?,
+) -> Int fails Problem {
+  chosen =
+    @choose(name, value => value is :int(n) and allows(n), (edit rng) => :int(try draw(edit rng)))
+  :int(n) = chosen else panic("only a whole number was allowed")
+  n
+}
+
+// Chooses a float by a distribution of your own, as `custom_int` does a whole number.
+pub fn Scope.custom_float(
+  edit self,
+  name: Str,
+  allows: pure fn(F64) -> Bool,
+  draw: fn(edit Rng) -> F64?,
+) -> F64 fails Problem {
+  chosen = @choose(
+    name,
+    value => value is :float(x) and allows(x),
+    (edit rng) => :float(try draw(edit rng)),
+  )
+  :float(x) = chosen else panic("only a float was allowed")
+  x
+}
+
+fn Scope.choose_text(
+  edit self,
+  name: Str,
+  allows: pure fn(Str) -> Bool,
+  draw: fn(edit Rng) -> Text?,
+) -> Text fails Problem {
+  chosen = @choose(
+    name,
+    value => value is :text(text) and allows(text),
+    (edit rng) => :text(try draw(edit rng)),
+  )
+  :text(text) = take chosen else panic("only a text was allowed")
+  text
+}
+
+fn draw_int(edit rng: Rng, low: Int, high: Int) -> Int? {
+  if low > high { return none }
+  if i128(high) - i128(low) < Int.max_value() { return rng.between(low, high) }
+
+  // The range is too wide for `between`. It holds at least half of all Ints, so this soon ends.
+  loop {
+    n = Int.wrap(rng.next())
+    if low <= n <= high { return n }
+  }
+}
