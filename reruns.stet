@@ -6,7 +6,9 @@ pub module
 import random { Rng }
 
 import ./core/choices
+import ./core/edits
 import ./core/names
+import ./core/plans { Plan }
 import ./core/problems
 import ./core/scopes
 import ./core/tree
@@ -14,6 +16,7 @@ import ./core/tree
 pub type Scope = scopes.Scope
 pub type Value = choices.Value
 pub type Choice = choices.Choice
+pub type Step = edits.Step
 pub type Problem = problems.Problem
 pub type Reason = problems.Reason
 
@@ -27,7 +30,22 @@ pub fn record<T: Owned, E>(
   edit rng: Rng,
   procedure: fn(edit Scope) -> T fails Problem | E,
 ) -> Recording<T> fails Problem | E {
-  done = scopes.perform(rng, procedure)
+  done = scopes.perform(Frozen.of(Plan(Frozen.of(tree.Node {}), [])), rng, procedure)
+  rng = done.rng
+  Recording { result: done.result, run: Run { root: Frozen.of(done.root) } }
+}
+
+// Runs a procedure again, with an edit. Each choice that the edit doesn't touch keeps its value if
+// that's still allowed, and the rest are drawn from `rng`. If it fails, `rng` is left as it was.
+//
+// The procedure needn't be the one that made this run, since choices are matched by name.
+pub fn Run.replay<T: Owned, E>(
+  self,
+  steps: [Step],
+  edit rng: Rng,
+  procedure: fn(edit Scope) -> T fails Problem | E,
+) -> Recording<T> fails Problem | E {
+  done = scopes.perform(Frozen.of(Plan(@root, steps)), rng, procedure)
   rng = done.rng
   Recording { result: done.result, run: Run { root: Frozen.of(done.root) } }
 }

@@ -13,5 +13,10 @@ Value is Shown {
   }
 }
 
+// Unlike `==`, this tells 0.0 from -0.0, as a procedure can.
+pub fn Value.is_same(self, other: Value) -> Bool {
+  if self is :float(x) and other is :float(y) { x.bits() == y.bits() } else { self == other }
+}
+
 // One choice of a run, under its full name.
 pub data Choice { name: Text, value: Value, is_locked: Bool = false }

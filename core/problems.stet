@@ -4,7 +4,20 @@ import ./names
 // `name` is the full name of the choice, group or section at fault.
 pub data Problem { name: Text, reason: Reason }
 
-pub type Reason = bad_name | duplicate_name | too_deep | nothing_allowed | bad_draw
+pub type Reason =
+  // The edit can't be carried out.
+  | locked_not_allowed
+  | locked_not_reached
+  | set_not_allowed
+  | set_not_reached
+  | locked
+  | unknown_name
+  // A name or a choice is at fault.
+  | bad_name
+  | duplicate_name
+  | too_deep
+  | nothing_allowed
+  | bad_draw
 
 Problem is Shown {
   fn text(self) -> Text { "\"{@name}\" {explain(@reason)}" }
@@ -12,6 +25,12 @@ Problem is Shown {
 
 fn explain(reason: Reason) -> Text {
   match reason {
+    :locked_not_allowed => "is locked at a value that is no longer allowed"
+    :locked_not_reached => "is locked, but is no longer reached"
+    :set_not_allowed => "is set to a value that isn't allowed"
+    :set_not_reached => "is set, but no choice of that name is reached"
+    :locked => "is locked, so it can't be set or redrawn"
+    :unknown_name => "isn't in the run"
     :bad_name => "has a part that is empty or has a slash in it"
     :duplicate_name => "is used twice"
     :too_deep => "is nested more than {names.max_parts} deep"

@@ -1,15 +1,23 @@
-// Runs a procedure, and records the choices that it makes.
+// Runs a procedure by a plan, and records the choices that it makes.
 part distributions
 
 import random { Rng }
 
 import ./choices { Value }
+import ./edits { Wish }
 import ./names
+import ./plans { Plan }
 import ./problems { Problem, Reason }
 import ./tree { Entry, Node, Pick }
 
 // What a procedure makes its choices through. It's unique, since a copy's choices would be lost.
-pub unique type Scope { path: Text, depth: Int, made: Map<Text, Entry> = Map(), progress: Progress }
+pub unique type Scope {
+  path: Text,
+  depth: Int,
+  plan: Frozen<Plan>,
+  made: Map<Text, Entry> = Map(),
+  progress: Progress,
+}
 
 // The state of the whole run, which a scope hands to an inner one and then takes back.
 data Progress {
@@ -22,17 +30,20 @@ pub data Performance<T> { result: T, root: Node, rng: Rng }
 
 // Runs a procedure on a copy of `rng`.
 pub fn perform<T: Owned, E>(
+  plan: Frozen<Plan>,
   rng: Rng,
   procedure: fn(edit Scope) -> T fails Problem | E,
 ) -> Performance<T> fails Problem | E {
-  var scope = Scope { path: "", depth: 0, progress: Progress { rng } }
+  var scope = Scope { path: "", depth: 0, plan, progress: Progress { rng } }
   result = procedure(edit scope) catch failure {
     if scope.progress.problem is some(problem) { fail problem }
     fail failure
   }
 
   if scope.progress.problem is some(problem) { fail problem }
-  Performance { result, root: Node { entries: scope.made }, rng: scope.progress.rng }
+  root = Node { entries: scope.made }
+  plan.check_reached(root, "")
+  Performance { result, root, rng: scope.progress.rng }
 }
 
 // Runs `body` with its choices nested under `name`.
@@ -60,15 +71,30 @@ fn Scope.choose(
   draw: fn(edit Rng) -> Value?,
 ) -> Value fails Problem {
   @check_name(name)
+  wish = @plan.wish(name) else Wish { want: :redraw }
+  if wish.value() is some(value) {
+    if allows(value) {
+      @made[name] = :pick(Pick { value, is_locked: wish.is_locked })
+      return value
+    }
+
+    if wish.if_not_allowed() is some(reason) { fail @note_problem(name, reason) }
+  }
+
   value = draw(edit @progress.rng) else fail @note_problem(name, :nothing_allowed)
   if not allows(value) { fail @note_problem(name, :bad_draw) }
-  @made[name] = :pick(Pick { value, is_locked: false })
+  @made[name] = :pick(Pick { value, is_locked: wish.is_locked })
   value
 }
 
 fn Scope.open(edit self, name: Str) -> Scope fails Problem {
   @check_name(name)
-  Scope { path: names.join(@path, name), depth: @depth + 1, progress: @progress }
+  Scope {
+    path: names.join(@path, name),
+    depth: @depth + 1,
+    plan: @plan.inner(name),
+    progress: @progress,
+  }
 }
 
 fn Scope.close(edit self, name: Str, take inner: Scope) {

@@ -23,6 +23,8 @@ pub fn Node.inner(self, name: Str) -> Frozen<Node>? {
   if @entries.get(name) is some(:inner(node)) { node } else { none }
 }
 
+pub fn Node.inner_or_empty(self, name: Str) -> Frozen<Node> { @inner(name) else Frozen.of(Node {}) }
+
 pub fn Node.pick_at(self, parts: [Str]) -> Pick? {
   first = try parts.first()
   if parts.size == 1 { @pick(first) } else { (try @inner(first)).pick_at(parts[1..]) }

@@ -1,0 +1,63 @@
+// What an edit is, and what it asks of a single choice.
+import ./choices { Value }
+import ./problems { Reason }
+import ./tree { Pick }
+
+// An edit is a list of steps, which apply in order. Each has the full name of a choice. All but
+// `set` may name a group or a section instead, or "" for the whole run, and then apply to each
+// choice that's in it.
+pub type Step =
+  // The choice has to be reached with this value. It needn't be in the run yet.
+  | set(Text, Value)
+  // From now on the choice has to be reached with the value that it has, or that this edit gives
+  // it.
+  | lock(Text)
+  | unlock(Text)
+  // Draws the choice again. In a group or a section, this passes over the locked ones.
+  | redraw(Text)
+
+pub type Want = keep(Value) | set(Value) | redraw
+
+// What a replay is asked to do with one choice.
+pub data Wish { want: Want, is_locked: Bool = false }
+
+// The wish for a choice that no step has touched.
+pub fn Wish.to_keep(pick: Pick) -> Wish {
+  Wish { want: :keep(pick.value), is_locked: pick.is_locked }
+}
+
+pub fn Step.name(self) -> Str {
+  match self {
+    :set(name, _) | :lock(name) | :unlock(name) | :redraw(name) => name
+  }
+}
+
+pub fn Wish.value(self) -> Value? {
+  match @want {
+    :keep(value) | :set(value) => value
+    :redraw => none
+  }
+}
+
+// Returns the wish as a step leaves it, or none if a lock is in the way.
+pub fn Wish.after(self, step: Step) -> Wish? {
+  match step {
+    :lock(_) => Wish { ..self, is_locked: true }
+    :unlock(_) => Wish { ..self, is_locked: false }
+    :redraw(_) => if @is_locked { none } else { Wish { want: :redraw } }
+    :set(_, value) => {
+      is_same = @value() is some(held) and held.is_same(value)
+      if @is_locked and not is_same { none } else { Wish { ..self, want: :set(value) } }
+    }
+  }
+}
+
+// Why the edit fails if the wished-for value isn't allowed. With none, another is drawn.
+pub fn Wish.if_not_allowed(self) -> Reason? {
+  if @want is :set(_) { :set_not_allowed } else if @is_locked { :locked_not_allowed } else { none }
+}
+
+// Why the edit fails if the choice isn't reached. With none, it's dropped.
+pub fn Wish.if_not_reached(self) -> Reason? {
+  if @want is :set(_) { :set_not_reached } else if @is_locked { :locked_not_reached } else { none }
+}

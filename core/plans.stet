@@ -1,0 +1,100 @@
+// An earlier run with an edit laid over it, which tells a replay what to do with each choice.
+import ./edits { Step, Wish }
+import ./names
+import ./problems { Problem, Reason }
+import ./tree { Node }
+
+// The plan for one scope. `wishes` and `inner_plans` have only what the edit touched.
+pub type Plan {
+  pub readonly earlier: Frozen<Node>,
+  wishes: Map<Text, Wish> = Map(),
+  inner_plans: Map<Text, Frozen<Plan>> = Map(),
+}
+
+pub fn Plan.new(earlier: Frozen<Node>, steps: [Step]) -> Plan fails Problem {
+  var plan = Plan { earlier }
+  for step in steps {
+    parts = names.split(step.name())
+    refusal = check_name(parts) else plan.apply(parts, step)
+    if refusal is some(reason) { fail Problem { name: step.name(), reason } }
+  }
+
+  plan
+}
+
+fn check_name(parts: [Str]) -> Reason? {
+  if not parts.all(names.is_part) { return :bad_name }
+  if parts.size > names.max_parts { :too_deep } else { none }
+}
+
+// Returns none for a choice that neither the earlier run nor the edit has.
+pub fn Plan.wish(self, name: Str) -> Wish? {
+  if @wishes.get(name) is some(wish) { wish } else { Wish.to_keep(try @earlier.pick(name)) }
+}
+
+pub fn Plan.inner(self, name: Str) -> Frozen<Plan> {
+  @inner_plans.get(name) else Frozen.of(Plan { earlier: @earlier.inner_or_empty(name) })
+}
+
+// Applies a step to what `parts` names within this scope. Returns the reason if it can't.
+fn Plan.apply(edit self, parts: [Str], step: Step) -> Reason? {
+  [name, ..] = parts else {
+    if step is :set(_, _) { return :bad_name }
+    @apply_to_all(step)
+    return none
+  }
+
+  if parts.size == 1 and @wish(name) is some(wish) {
+    @wishes[name] = wish.after(step) else return :locked
+    return none
+  }
+
+  if step is :set(_, value) {
+    if parts.size == 1 {
+      @wishes[name] = Wish { want: :set(value) }
+      return none
+    }
+  } else if not @inner_plans.has(name) and @earlier.inner(name) is none {
+    return :unknown_name
+  }
+
+  @edit_inner(name, (edit inner) => inner.apply(parts[1..], step))
+}
+
+fn Plan.apply_to_all(edit self, step: Step) {
+  for name in @choice_names() {
+    if @wish(name)?.after(step) is some(wish) { @wishes[name] = wish }
+  }
+
+  for name in @inner_names() { @edit_inner(name, (edit inner) => inner.apply_to_all(step)) }
+}
+
+fn Plan.edit_inner<T: Owned>(edit self, name: Str, change: nonblocking fn(edit Plan) -> T) -> T {
+  if not @inner_plans.has(name) { @inner_plans[name] = @inner(name) }
+  @inner_plans[name].edit_value(change)
+}
+
+// The choices of this scope that have a wish, with those of the earlier run first.
+fn Plan.choice_names(self) -> List<Text> {
+  @earlier.entries.filter_map((name, entry) => if entry is :pick(_) { name } else { none })
+    + @wishes.keys().filter(name => @earlier.pick(name) is none)
+}
+
+fn Plan.inner_names(self) -> List<Text> {
+  @earlier.entries.filter_map((name, entry) => if entry is :inner(_) { name } else { none })
+    + @inner_plans.keys().filter(name => @earlier.inner(name) is none)
+}
+
+// Fails if a choice that's locked or set isn't in `made`, the node that a replay made for this
+// scope. `path` is the scope's full name.
+pub fn Plan.check_reached(self, made: Node, path: Str) fails Problem {
+  for name in @choice_names() {
+    if made.pick(name) is none and @wish(name)?.if_not_reached() is some(reason) {
+      fail Problem { name: names.join(path, name), reason }
+    }
+  }
+
+  for name in @inner_names() {
+    @inner(name).check_reached(made.inner_or_empty(name), names.join(path, name))
+  }
+}
