@@ -6,6 +6,7 @@ pub module
 import random { Rng }
 
 import ./core/choices
+import ./core/differences { Difference }
 import ./core/edits
 import ./core/names
 import ./core/plans { Plan }
@@ -17,6 +18,7 @@ pub type Scope = scopes.Scope
 pub type Value = choices.Value
 pub type Choice = choices.Choice
 pub type Step = edits.Step
+pub type Change = differences.Change
 pub type Problem = problems.Problem
 pub type Reason = problems.Reason
 
@@ -24,6 +26,17 @@ pub type Reason = problems.Reason
 pub type Run { root: Frozen<tree.Node> }
 
 pub data Recording<T> { result: T, run: Run }
+
+pub data Replay<T> {
+  result: T,
+  run: Run,
+  // How the new run differs from the old one.
+  added: List<Choice>,
+  dropped: List<Choice>,
+  changed: List<Change>,
+  // Replaying the new run with this edit gives back the old one, and uses no random numbers.
+  undo: List<Step>,
+}
 
 // Runs a procedure, drawing each of its choices from `rng`. If it fails, `rng` is left as it was.
 pub fn record<T: Owned, E>(
@@ -44,10 +57,18 @@ pub fn Run.replay<T: Owned, E>(
   steps: [Step],
   edit rng: Rng,
   procedure: fn(edit Scope) -> T fails Problem | E,
-) -> Recording<T> fails Problem | E {
+) -> Replay<T> fails Problem | E {
   done = scopes.perform(Frozen.of(Plan(@root, steps)), rng, procedure)
   rng = done.rng
-  Recording { result: done.result, run: Run { root: Frozen.of(done.root) } }
+  Difference { added, dropped, changed, undo } = differences.between(@root, done.root)
+  Replay {
+    result: done.result,
+    run: Run { root: Frozen.of(done.root) },
+    added,
+    dropped,
+    changed,
+    undo,
+  }
 }
 
 // Returns the choice that has this full name, such as "north/village 2/size".

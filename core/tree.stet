@@ -15,6 +15,10 @@ pub fn Pick.named(self, take name: Text) -> Choice {
   Choice { name, value: @value, is_locked: @is_locked }
 }
 
+pub fn Pick.is_same(self, other: Pick) -> Bool {
+  @value.is_same(other.value) and @is_locked == other.is_locked
+}
+
 pub fn Node.pick(self, name: Str) -> Pick? {
   if @entries.get(name) is some(:pick(pick)) { pick } else { none }
 }

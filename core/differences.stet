@@ -1,0 +1,71 @@
+// Compares a run with the one that it was replayed from, and works out the edit that leads back.
+import ./choices { Choice, Value }
+import ./edits { Step }
+import ./names
+import ./tree { Node, Pick }
+
+// A choice that's in both runs, with different values.
+pub data Change { name: Text, before: Value, after: Value }
+
+pub data Difference {
+  added: List<Choice> = [],
+  dropped: List<Choice> = [],
+  changed: List<Change> = [],
+  undo: List<Step> = [],
+}
+
+pub fn between(before: Node, after: Node) -> Difference {
+  var difference = Difference {}
+  difference.add_scope("", before, after)
+  difference
+}
+
+fn Difference.add_scope(edit self, path: Str, before: Node, after: Node) {
+  for name, entry in after.entries {
+    match entry {
+      :pick(pick) => @add_choice(path, name, before.pick(name), pick)
+      :inner(node) => @add_scope(names.join(path, name), before.inner_or_empty(name), node)
+    }
+  }
+
+  for name, entry in before.entries {
+    match entry {
+      :pick(pick) => if after.pick(name) is none { @add_choice(path, name, pick, none) }
+      :inner(node) => if after.inner(name) is none {
+        @add_scope(names.join(path, name), node, Node {})
+      }
+    }
+  }
+}
+
+fn Difference.add_choice(edit self, path: Str, part: Str, before: Pick?, after: Pick?) {
+  if before is some(was) and after is some(now) and was.is_same(now) { return }
+
+  name = names.join(path, part)
+  match (before, after) {
+    (none, some(now)) => @added.push(now.named(name))
+    (some(was), none) => @dropped.push(was.named(name))
+    (some(was), some(now)) if not was.value.is_same(now.value) =>
+      @changed.push(Change { name, before: was.value, after: now.value })
+    else => {}
+  }
+
+  @undo.append(steps_back(name, before, after))
+}
+
+// The steps that put one choice back. One that was added needs no step of its own to drop it,
+// since the procedure stops reaching it once the others are back. But it mustn't be locked.
+fn steps_back(name: Str, before: Pick?, after: Pick?) -> List<Step> {
+  was_locked = before?.is_locked else false
+  is_locked = after?.is_locked else false
+  var steps = List<Step>()
+  if before is some(was) and not (after is some(now) and now.value.is_same(was.value)) {
+    if is_locked { steps.push(:unlock(name)) }
+    steps.push(:set(name, was.value))
+    if was_locked { steps.push(:lock(name)) }
+  } else if was_locked != is_locked {
+    steps.push(if was_locked { :lock(name) } else { :unlock(name) })
+  }
+
+  steps
+}
