@@ -1,5 +1,5 @@
 // Records a procedure's random choices under stable names, so that one can be changed, locked or
-// redrawn while the rest are kept.
+// redrawn while the rest are kept, and only the sections that depend on it run again.
 
 pub module
 
@@ -36,6 +36,8 @@ pub data Replay<T> {
   changed: List<Change>,
   // Replaying the new run with this edit gives back the old one, and uses no random numbers.
   undo: List<Step>,
+  // The sections that weren't skipped, in the order that they began.
+  ran: List<Text>,
 }
 
 // Runs a procedure, drawing each of its choices from `rng`. If it fails, `rng` is left as it was.
@@ -68,6 +70,7 @@ pub fn Run.replay<T: Owned, E>(
     dropped,
     changed,
     undo,
+    ran: done.ran,
   }
 }
 

@@ -21,6 +21,8 @@ pub fn between(before: Node, after: Node) -> Difference {
 }
 
 fn Difference.add_scope(edit self, path: Str, before: Node, after: Node) {
+  if after.is_shared_with(before) { return }
+
   for name, entry in after.entries {
     match entry {
       :pick(pick) => @add_choice(path, name, before.pick(name), pick)

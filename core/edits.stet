@@ -39,15 +39,20 @@ pub fn Wish.value(self) -> Value? {
   }
 }
 
+pub fn Wish.is_for(self, value: Value) -> Bool {
+  @value() is some(wanted) and wanted.is_same(value)
+}
+
 // Returns the wish as a step leaves it, or none if a lock is in the way.
 pub fn Wish.after(self, step: Step) -> Wish? {
   match step {
     :lock(_) => Wish { ..self, is_locked: true }
     :unlock(_) => Wish { ..self, is_locked: false }
     :redraw(_) => if @is_locked { none } else { Wish { want: :redraw } }
-    :set(_, value) => {
-      is_same = @value() is some(held) and held.is_same(value)
-      if @is_locked and not is_same { none } else { Wish { ..self, want: :set(value) } }
+    :set(_, value) => if @is_locked and not @is_for(value) {
+      none
+    } else {
+      Wish { ..self, want: :set(value) }
     }
   }
 }

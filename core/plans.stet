@@ -85,9 +85,32 @@ fn Plan.inner_names(self) -> List<Text> {
     + @inner_plans.keys().filter(name => @earlier.inner(name) is none)
 }
 
+// Whether the edit may give a new value to a choice in this scope or below it.
+pub fn Plan.changes_values(self) -> Bool {
+  @wishes.any((name, wish) => not (@earlier.pick(name) is some(pick) and wish.is_for(pick.value)))
+    or @inner_plans.any((_, inner) => inner.changes_values())
+}
+
+// The node for a section that's skipped, which is the earlier one with the edit's locks.
+pub fn Plan.carried_over(self) -> Frozen<Node> {
+  if @wishes.is_empty() and @inner_plans.is_empty() { return @earlier }
+
+  var entries = @earlier.entries
+  for name, edit entry in entries {
+    match edit entry {
+      :pick(pick) => if @wishes.get(name) is some(wish) { pick.is_locked = wish.is_locked }
+      :inner(node) => if @inner_plans.get(name) is some(inner) { node = inner.carried_over() }
+    }
+  }
+
+  Frozen.of(@earlier.replaced_by(entries, @earlier.memo))
+}
+
 // Fails if a choice that's locked or set isn't in `made`, the node that a replay made for this
 // scope. `path` is the scope's full name.
 pub fn Plan.check_reached(self, made: Node, path: Str) fails Problem {
+  if made.is_shared_with(@earlier) { return }
+
   for name in @choice_names() {
     if made.pick(name) is none and @wish(name)?.if_not_reached() is some(reason) {
       fail Problem { name: names.join(path, name), reason }

@@ -18,6 +18,8 @@ pub type Reason =
   | too_deep
   | nothing_allowed
   | bad_draw
+  // The procedure gave up, by `Scope.rejection`.
+  | rejected(Text)
 
 Problem is Shown {
   fn text(self) -> Text { "\"{@name}\" {explain(@reason)}" }
@@ -36,5 +38,6 @@ fn explain(reason: Reason) -> Text {
     :too_deep => "is nested more than {names.max_parts} deep"
     :nothing_allowed => "has no value that it could take"
     :bad_draw => "drew a value that it doesn't allow"
+    :rejected(why) => "was rejected: {why}"
   }
 }

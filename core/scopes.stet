@@ -1,10 +1,12 @@
 // Runs a procedure by a plan, and records the choices that it makes.
 part distributions
 
+import bytes { Anywhere, Bytes }
 import random { Rng }
 
 import ./choices { Value }
 import ./edits { Wish }
+import ./memos { Call, Memo }
 import ./names
 import ./plans { Plan }
 import ./problems { Problem, Reason }
@@ -16,6 +18,8 @@ pub unique type Scope {
   depth: Int,
   plan: Frozen<Plan>,
   made: Map<Text, Entry> = Map(),
+  // The full names of the sections that have run inside this scope.
+  ran: List<Text> = [],
   progress: Progress,
 }
 
@@ -26,7 +30,7 @@ data Progress {
   problem: Problem? = none,
 }
 
-pub data Performance<T> { result: T, root: Node, rng: Rng }
+pub data Performance<T> { result: T, root: Node, ran: List<Text>, rng: Rng }
 
 // Runs a procedure on a copy of `rng`.
 pub fn perform<T: Owned, E>(
@@ -41,12 +45,12 @@ pub fn perform<T: Owned, E>(
   }
 
   if scope.progress.problem is some(problem) { fail problem }
-  root = Node { entries: scope.made }
+  root = plan.earlier.replaced_by(scope.made)
   plan.check_reached(root, "")
-  Performance { result, root, rng: scope.progress.rng }
+  Performance { result, root, ran: scope.ran, rng: scope.progress.rng }
 }
 
-// Runs `body` with its choices nested under `name`.
+// Runs `body` with its choices nested under `name`. A replay that reaches a group always runs it.
 pub fn Scope.group<T: Owned, E>(
   edit self,
   name: Str,
@@ -61,6 +65,41 @@ pub fn Scope.group<T: Owned, E>(
 
   @close(name, inner)
   result
+}
+
+// Like `group`, but a replay skips it, and returns its earlier result, if it's given the same
+// function and arguments and no choice inside it is to change.
+//
+// `body` is a named function with its arguments, as in `village(_, climate)`. It can't be a
+// closure, so it can't depend on anything that the replay doesn't compare. The arguments are
+// compared by `==`, which ignores the order of a Map or a Set and the sign of a zero, so `body` has
+// to as well.
+pub fn Scope.section<T: Bytes<Anywhere> + Owned + Equal>(
+  edit self,
+  name: Str,
+  take body: fn(edit Scope) -> T fails Problem,
+) -> T fails Problem {
+  var inner = @open(name)
+  call = Call.of(body)
+  if not inner.plan.changes_values() and inner.plan.earlier.memo?.recall<T>(call) is some(result) {
+    @made[name] = :inner(inner.plan.carried_over())
+    return result
+  }
+
+  @ran.push(inner.path)
+  result = body(edit inner) catch problem {
+    @close(name, inner)
+    fail problem
+  }
+
+  @close(name, inner, Memo.of(call, result))
+  result
+}
+
+// Returns a failure that names this scope, as in `fail scope.rejection("no room for a well")`. It's
+// for a section, which can only fail with a Problem. Unlike other problems, it can be caught.
+pub fn Scope.rejection(self, why: Str) -> Problem {
+  Problem { name: @path, reason: :rejected(why) }
 }
 
 // Every choice is made here.
@@ -97,9 +136,10 @@ fn Scope.open(edit self, name: Str) -> Scope fails Problem {
   }
 }
 
-fn Scope.close(edit self, name: Str, take inner: Scope) {
+fn Scope.close(edit self, name: Str, take inner: Scope, take memo: Memo? = none) {
   @progress = inner.progress
-  @made[name] = :inner(Frozen.of(Node { entries: inner.made }))
+  @ran.append(inner.ran)
+  @made[name] = :inner(Frozen.of(inner.plan.earlier.replaced_by(inner.made, memo)))
 }
 
 fn Scope.check_name(edit self, name: Str) fails Problem {

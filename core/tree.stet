@@ -1,6 +1,7 @@
 // How a run is kept: a tree with a node for each scope. Nodes are frozen, so that runs can share
 // the parts that an edit left alone.
 import ./choices { Choice, Value }
+import ./memos { Memo }
 import ./names
 
 // A choice without its name, which is its place in the tree.
@@ -8,8 +9,24 @@ pub data Pick { value: Value, is_locked: Bool }
 
 pub type Entry = pick(Pick) | inner(Frozen<Node>)
 
-// The entries are in the order that the procedure reached them.
-pub data Node { entries: Map<Text, Entry> = Map() }
+pub data Node {
+  // These are in the order that the procedure reached them.
+  entries: Map<Text, Entry> = Map(),
+  // Only a section has one.
+  memo: Memo? = none,
+  // One more than that of the node that this one replaced. A scope that doesn't exist has 0.
+  version: Int = 0,
+}
+
+// Returns a node to stand in this one's place in the next run.
+pub fn Node.replaced_by(self, take entries: Map<Text, Entry>, take memo: Memo? = none) -> Node {
+  Node { entries, memo, version: @version + 1 }
+}
+
+// Whether a replay took this node over untouched, given the one in its place in the earlier run.
+pub fn Node.is_shared_with(self, earlier: Node) -> Bool {
+  @version > 0 and @version == earlier.version
+}
 
 pub fn Pick.named(self, take name: Text) -> Choice {
   Choice { name, value: @value, is_locked: @is_locked }

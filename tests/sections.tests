@@ -1,0 +1,123 @@
+import bytes { Bytes }
+import random
+import reruns { Problem, Replay, Run, Scope, Step }
+
+import ./helpers { problem_with }
+
+data Farm is Bytes { crop: Text, acres: Int }
+
+fn farm(edit scope: Scope, is_wet: Bool) -> Farm {
+  Farm { crop: if is_wet { "rice" } else { "wheat" }, acres: scope.int("acres", 1, 1_000_000) }
+}
+
+fn valley(edit scope: Scope, is_wet: Bool) -> List<Farm> {
+  List.filled_by(2, i => scope.section("farm {i}", farm(_, is_wet)))
+}
+
+fn peak(edit scope: Scope) -> F64 { scope.float("height", 0.0, 9000.0) }
+
+fn land(edit scope: Scope) -> (List<Farm>, F64) {
+  is_wet = scope.int("rain", 0, 100) > 50
+  (scope.section("valley", valley(_, is_wet)), scope.section("peak", peak))
+}
+
+fn run_of<T: Owned>(procedure: fn(edit Scope) -> T fails Problem) -> Run {
+  var rng = random.new(1)
+  reruns.record(edit rng, procedure).run
+}
+
+fn edited_dry_land(steps: [Step]) -> Replay<(List<Farm>, F64)> {
+  var rng = random.new(2)
+  run_of(land).replay([:set("rain", :int(10))], edit rng, land).run.replay(steps, edit rng, land)
+}
+
+test "a section runs again only if its arguments or its choices change" {
+  expect edited_dry_land([]).ran == []
+  expect edited_dry_land([:set("rain", :int(20))]).ran == []
+  expect edited_dry_land([:redraw("peak")]).ran == ["peak"]
+  expect edited_dry_land([:redraw("valley/farm 1")]).ran == ["valley", "valley/farm 1"]
+
+  wet = edited_dry_land([:set("rain", :int(90))])
+  expect wet.ran == ["valley", "valley/farm 0", "valley/farm 1"]
+  expect wet.result.0 == edited_dry_land([]).result.0.map(dry => Farm { ..dry, crop: "rice" })
+}
+
+test "locking runs nothing again, and the locks hold" {
+  var rng = random.new(3)
+  locked = edited_dry_land([:lock("valley")])
+  expect locked.ran == [] and locked.undo.size == 2
+  expect locked.run.replay([:redraw("valley")], edit rng, land).ran == []
+  expect problem_with(locked.run, [], (edit s) => s.section("peak", peak))
+    == Problem { name: "valley/farm 0/acres", reason: :locked_not_reached }
+}
+
+test "a set that names nothing in a section isn't skipped with it" {
+  name = each("peak/typo", "peak/typo/x", "valley/farm 0")
+  expect problem_with(run_of(land), [:set(name, :int(1))], land)
+    == Problem { name, reason: :set_not_reached }
+}
+
+fn hill(edit scope: Scope) -> F64 { scope.float("height", 0.0, 9000.0) / 10.0 }
+
+test "another function under the same name isn't given the first one's result" {
+  var rng = random.new(1)
+  first = reruns.record(edit rng, (edit s) => s.section("x", peak))
+  expect first.run.replay([], edit rng, (edit s) => s.section("x", hill)).result
+    == first.result / 10.0
+  expect first.run.replay([], edit rng, (edit s) => s.section("x", farm(_, true))).result.crop
+    == "rice"
+}
+
+data Lossy { kept: Int, lost: Int = 0 }
+Lossy is Bytes { skip lost }
+
+fn lossy(edit scope: Scope) -> Lossy { Lossy { kept: 1, lost: scope.int("n", 1, 9) } }
+
+test "a section whose result can't be remembered runs every time" {
+  var rng = random.new(1)
+  first = reruns.record(edit rng, (edit s) => s.section("x", lossy))
+  again = first.run.replay([], edit rng, (edit s) => s.section("x", lossy))
+  expect again.result == first.result and again.ran == ["x"]
+}
+
+fn well(edit scope: Scope) -> Int {
+  depth = scope.int("depth", 1, 100)
+  if depth < 90 { fail scope.rejection("it's dry") }
+  depth
+}
+
+fn dig(edit scope: Scope) -> Int {
+  var tries = 0
+  loop {
+    tries += 1
+    return scope.section("try {tries}", well) catch Problem { reason: :rejected(_), .. } {
+      continue
+    }
+  }
+}
+
+test "a rejection can be caught, and the tries that failed are replayed too" (seed: Int) {
+  var rng = random.new(seed)
+  first = reruns.record(edit rng, dig)
+  var twin = copy rng
+  expect first.run.replay([], edit rng, dig).result == first.result
+  expect rng.next() == twin.next()
+  expect problem_with(
+    first.run,
+    [:set("try 1/depth", :int(5))],
+    (edit s) => s.section("try 1", well),
+  ) == Problem { name: "try 1", reason: :rejected("it's dry") }
+}
+
+fn nest(edit scope: Scope, parts: Int) -> Int {
+  if parts == 1 { scope.int("n", 1, 6) } else { scope.section("s", nest(_, parts - 1)) }
+}
+
+test "the deepest run can be edited, locked and undone" {
+  var rng = random.new(1)
+  run = run_of((edit s) => nest(edit s, 1000))
+  edited = run.replay([:redraw(""), :lock("")], edit rng, (edit s) => nest(edit s, 1000))
+  expect edited.ran.size == 999
+  expect edited.run.replay(edited.undo, edit rng, (edit s) => nest(edit s, 1000)).run.choices()
+    == run.choices()
+}
