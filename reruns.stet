@@ -3,6 +3,8 @@
 
 pub module
 
+import bytes { Bytes }
+import json { Json }
 import random { Rng }
 
 import ./core/choices
@@ -24,6 +26,20 @@ pub type Reason = problems.Reason
 
 // The choices that a procedure made. A run never changes, and a copy of one costs next to nothing.
 pub type Run { root: Frozen<tree.Node> }
+
+// A run is saved as its choices alone. What its sections returned is left out, since the code may
+// have changed by the time that it's loaded, so the first replay after that runs them all.
+pub Run is StandIn {
+  fn stand_in(self) -> List<Choice> { @choices() }
+
+  rejection = "has a name that is malformed or is used twice"
+
+  fn from_stand_in(take saved: List<Choice>) -> Run? {
+    Run { root: Frozen.of(try tree.Node.of(saved)) }
+  }
+}
+
+pub Run is Json, Bytes
 
 pub data Recording<T> { result: T, run: Run }
 

@@ -1,6 +1,10 @@
 // What a choice is, as callers see it.
+import bytes { Bytes }
+import json { Json }
 
 pub type Value = int(Int) | float(F64) | bool(Bool) | text(Text)
+
+Value is Json, Bytes
 
 Value is Shown {
   fn text(self) -> Text {

@@ -1,4 +1,7 @@
 // What an edit is, and what it asks of a single choice.
+import bytes { Bytes }
+import json { Json }
+
 import ./choices { Value }
 import ./problems { Reason }
 import ./tree { Pick }
@@ -15,6 +18,8 @@ pub type Step =
   | unlock(Text)
   // Draws the choice again. In a group or a section, this passes over the locked ones.
   | redraw(Text)
+
+Step is Json, Bytes
 
 pub type Want = keep(Value) | set(Value) | redraw
 

@@ -51,6 +51,30 @@ pub fn Node.pick_at(self, parts: [Str]) -> Pick? {
   if parts.size == 1 { @pick(first) } else { (try @inner(first)).pick_at(parts[1..]) }
 }
 
+// Builds the tree that has these choices. Returns none if a name is malformed or is used twice.
+pub fn Node.of(choices: [Choice]) -> Node? {
+  var root = Node { version: 1 }
+  for choice in choices {
+    parts = names.split(choice.name)
+    if parts.size > names.max_parts or not parts.all(names.is_part) { return none }
+    if not root.insert(parts, Pick { value: choice.value, is_locked: choice.is_locked }) {
+      return none
+    }
+  }
+
+  root
+}
+
+// Returns false if the name is taken.
+fn Node.insert(edit self, parts: [Str], pick: Pick) -> Bool {
+  [name, ..] = parts else return false
+  if parts.size == 1 { return @entries.put(name, :pick(pick)) is none }
+
+  edit entry = @entries.get_or_insert_by(name, () => :inner(Frozen.of(Node { version: 1 })))
+  :inner(node) = edit entry else return false
+  node.edit_value((edit inner) => inner.insert(parts[1..], pick))
+}
+
 // Adds every choice in this node or below it to `found`. `path` is the node's full name.
 pub fn Node.list_choices(self, path: Str, edit found: List<Choice>) {
   for name, entry in @entries {
