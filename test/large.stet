@@ -1,0 +1,52 @@
+// Edits a run of a million choices, checks what was done, and prints how long each part took.
+import json
+import random
+import reruns { Run, Scope }
+
+const side = 100
+
+fn village(edit scope: Scope) -> Int {
+  var people = 0
+  for i in 0..side { people += scope.int("house {i}", 1, 9) }
+  people
+}
+
+fn region(edit scope: Scope) -> List<Int> {
+  List.filled_by(side, i => scope.section("village {i}", village))
+}
+
+fn world(edit scope: Scope) -> List<List<Int>> {
+  List.filled_by(side, i => scope.section("region {i}", region))
+}
+
+fn timed<T: Owned, E>(label: Str, work: fn() -> T fails E) -> T fails E {
+  start = Clock.monotonic()
+  result = work()
+  Console.print("{label}: {Clock.monotonic() - start}")
+  result
+}
+
+fn verify(holds: Bool) { require holds }
+
+fn main() {
+  var rng = random.new(1)
+  first = timed("record", () => reruns.record(edit rng, world))
+
+  one = timed(
+    "redraw one village",
+    () => first.run.replay([:redraw("region 7/village 7")], edit rng, world),
+  )
+  verify(one.ran == ["region 7", "region 7/village 7"])
+
+  all = timed("redraw everything", () => first.run.replay([:redraw("")], edit rng, world))
+  undone = timed("undo that", () => all.run.replay(all.undo, edit rng, world))
+  verify(all.result != first.result and undone.result == first.result)
+
+  locked = timed("lock everything", () => first.run.replay([:lock("")], edit rng, world))
+  verify(locked.ran.is_empty() and locked.undo.size == side * side * side)
+
+  saved = timed("save", () => json.encode(first.run))
+  loaded = timed("load", () => json.decode<Run>(saved))
+  again = timed("replay what was loaded", () => loaded.replay([], edit rng, world))
+  verify(again.result == first.result and again.undo.is_empty())
+}
