@@ -61,6 +61,8 @@ pub fn record<T: Owned, E>(
   edit rng: Rng,
   procedure: fn(edit Scope) -> T fails Problem | E,
 ) -> Recording<T> fails Problem | E {
+  claim if fails { identical(rng, old rng) }
+
   done = scopes.perform(Frozen.of(Plan(Frozen.of(tree.Node {}), [])), rng, procedure)
   rng = done.rng
   Recording { result: done.result, run: Run { root: Frozen.of(done.root) } }
@@ -76,6 +78,8 @@ pub fn Run.replay<T: Owned, E>(
   edit rng: Rng,
   procedure: fn(edit Scope) -> T fails Problem | E,
 ) -> Replay<T> fails Problem | E {
+  claim if fails { identical(rng, old rng) }
+
   done = scopes.perform(Frozen.of(Plan(@root, steps)), rng, procedure)
   rng = done.rng
   Difference { added, dropped, changed, undo } = differences.between(@root, done.root)

@@ -19,6 +19,8 @@ Value is Shown {
 
 // Unlike `==`, this tells 0.0 from -0.0, as a procedure can.
 pub fn Value.is_same(self, other: Value) -> Bool {
+  claim if result { identical(self, other) }
+
   if self is :float(x) and other is :float(y) { x.bits() == y.bits() } else { self == other }
 }
 

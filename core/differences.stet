@@ -1,6 +1,6 @@
 // Compares a run with the one that it was replayed from, and works out the edit that leads back.
 import ./choices { Choice, Value }
-import ./edits { Step }
+import ./edits { Step, Wish }
 import ./names
 import ./tree { Node, Pick }
 
@@ -58,6 +58,14 @@ fn Difference.add_choice(edit self, path: Str, part: Str, before: Pick?, after: 
 // The steps that put one choice back. One that was added needs no step of its own to drop it,
 // since the procedure stops reaching it once the others are back. But it mustn't be locked.
 fn steps_back(name: Str, before: Pick?, after: Pick?) -> List<Step> {
+  spec start = if after is some(now) { Wish.to_keep(now) } else { Wish { want: :redraw } }
+
+  claim every step in result { step.name() == name }
+  claim wish_after(start, result) is some(wish) and match before {
+    some(was) => identical(wish.value(), some(was.value)) and wish.is_locked == was.is_locked
+    none => wish.if_not_reached() is none
+  }
+
   was_locked = before?.is_locked else false
   is_locked = after?.is_locked else false
   var steps = List<Step>()
@@ -70,4 +78,9 @@ fn steps_back(name: Str, before: Pick?, after: Pick?) -> List<Step> {
   }
 
   steps
+}
+
+spec fn wish_after(start: Wish, steps: [Step]) -> Wish? {
+  last = steps.last() else return start
+  (try wish_after(start, steps[..steps.size - 1])).after(last)
 }

@@ -50,6 +50,21 @@ pub fn Wish.is_for(self, value: Value) -> Bool {
 
 // Returns the wish as a step leaves it, or none if a lock is in the way.
 pub fn Wish.after(self, step: Step) -> Wish? {
+  // Nothing but an unlock takes a lock off, or changes the value under it.
+  claim if @is_locked and step is not :unlock(_) and result is some(next) {
+    next.is_locked and identical(next.value(), @value())
+  }
+
+  claim if not @is_locked or step is :lock(_) | :unlock(_) { result is not none }
+  claim if result is some(next) {
+    match step {
+      :set(_, value) => identical(next.want, :set(value)) and next.is_locked == @is_locked
+      :lock(_) => identical(next.want, @want) and next.is_locked
+      :unlock(_) => identical(next.want, @want) and not next.is_locked
+      :redraw(_) => next.want is :redraw and not next.is_locked
+    }
+  }
+
   match step {
     :lock(_) => Wish { ..self, is_locked: true }
     :unlock(_) => Wish { ..self, is_locked: false }

@@ -29,6 +29,10 @@ fn check_name(parts: [Str]) -> Reason? {
 
 // Returns none for a choice that neither the earlier run nor the edit has.
 pub fn Plan.wish(self, name: Str) -> Wish? {
+  claim if not @wishes.has(name) and @earlier.entries.get(name) is some(:pick(pick)) {
+    identical(result, some(Wish { want: :keep(pick.value), is_locked: pick.is_locked }))
+  }
+
   if @wishes.get(name) is some(wish) { wish } else { Wish.to_keep(try @earlier.pick(name)) }
 }
 
@@ -76,11 +80,19 @@ fn Plan.edit_inner<T: Owned>(edit self, name: Str, change: nonblocking fn(edit P
 
 // The choices of this scope that have a wish, with those of the earlier run first.
 fn Plan.choice_names(self) -> List<Text> {
+  claim every name: Text {
+    if @wishes.has(name) or @earlier.pick(name) is not none { result.has(name) }
+  }
+
   @earlier.entries.filter_map((name, entry) => if entry is :pick(_) { name } else { none })
     + @wishes.keys().filter(name => @earlier.pick(name) is none)
 }
 
 fn Plan.inner_names(self) -> List<Text> {
+  claim every name: Text {
+    if @inner_plans.has(name) or @earlier.inner(name) is not none { result.has(name) }
+  }
+
   @earlier.entries.filter_map((name, entry) => if entry is :inner(_) { name } else { none })
     + @inner_plans.keys().filter(name => @earlier.inner(name) is none)
 }
@@ -109,15 +121,64 @@ pub fn Plan.carried_over(self) -> Frozen<Node> {
 // Fails if a choice that's locked or set isn't in `made`, the node that a replay made for this
 // scope. `path` is the scope's full name.
 pub fn Plan.check_reached(self, made: Node, path: Str) fails Problem {
+  claim if succeeds {
+    every parts: [Text] { not @misses(made, parts) }
+  }
+
   if made.is_shared_with(@earlier) { return }
 
-  for name in @choice_names() {
+  own = @choice_names()
+  for at, name in own {
+    invariant every done in own[..at] { not @lacks(made, done) }
+
     if made.pick(name) is none and @wish(name)?.if_not_reached() is some(reason) {
       fail Problem { name: names.join(path, name), reason }
     }
   }
 
-  for name in @inner_names() {
+  inner = @inner_names()
+  for at, name in inner {
+    invariant every done in inner[..at] { @is_met_inside(made, done) }
+
     @inner(name).check_reached(made.inner_or_empty(name), names.join(path, name))
+  }
+
+  prove every name: Text { not @lacks(made, name) }
+  prove every name: Text { @is_met_inside(made, name) } by {
+    if not inner.has(name) {
+      prove every parts: [Text] { not @inner(name).misses(made.inner_or_empty(name), parts) } by {
+        empty_plan_misses_nothing(@inner(name), made.inner_or_empty(name), parts)
+      }
+    }
+  }
+}
+
+// Whether `parts` names a choice that's locked or set, and that `made` lacks. This doesn't look
+// inside a node that the replay took over untouched.
+spec fn Plan.misses(self, made: Node, parts: [Text]) -> Bool {
+  if parts.size == 0 or made.is_shared_with(@earlier) { return false }
+  if parts.size > 1 {
+    return @inner(parts[0]).misses(made.inner_or_empty(parts[0]), parts[1..])
+  }
+
+  @lacks(made, parts[0])
+}
+
+spec fn Plan.lacks(self, made: Node, name: Text) -> Bool {
+  @wish(name) is some(wish)
+    and (wish.is_locked or wish.want is :set(_))
+    and made.entries.get(name) is not some(:pick(_))
+}
+
+spec fn Plan.is_met_inside(self, made: Node, name: Text) -> Bool {
+  every parts: [Text] { not @inner(name).misses(made.inner_or_empty(name), parts) }
+}
+
+proof fn empty_plan_misses_nothing(plan: Plan, made: Node, parts: [Text]) {
+  require plan.earlier.entries.is_empty() and plan.wishes.is_empty() and plan.inner_plans.is_empty()
+  claim not plan.misses(made, parts)
+
+  if parts.size > 1 {
+    empty_plan_misses_nothing(plan.inner(parts[0]), made.inner_or_empty(parts[0]), parts[1..])
   }
 }

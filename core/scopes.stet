@@ -109,6 +109,38 @@ fn Scope.choose(
   allows: pure fn(Value) -> Bool,
   draw: fn(edit Rng) -> Value?,
 ) -> Value fails Problem {
+  spec asked = old @plan.wish(name)
+  spec is_usable = (old self).can_use(name)
+
+  // What the procedure gets is allowed, and is what's recorded.
+  claim if succeeds {
+    allows(result)
+      and @made.get(name) is some(:pick(pick))
+      and identical(pick.value, result)
+      and pick.is_locked == (asked is some(wish) and wish.is_locked)
+  }
+
+  claim every other: Text {
+    (succeeds and other == name and not (old @made).has(name))
+      or identical(@made.get(other), (old @made).get(other))
+  }
+
+  claim if is_usable and asked is some(wish) and wish.want is :keep(value) | :set(value) {
+    if allows(value) {
+      succeeds and identical(result, value) and identical(@progress, old @progress)
+    } else if wish.want is :set(_) {
+      fails Problem { reason: :set_not_allowed, .. }
+    } else if wish.is_locked {
+      fails Problem { reason: :locked_not_allowed, .. }
+    } else {
+      true
+    }
+  }
+
+  claim if fails Problem { name: blamed, .. } {
+    blamed == names.join(@path, name) and @progress.problem is not none
+  }
+
   @check_name(name)
   wish = @plan.wish(name) else Wish { want: :redraw }
   if wish.value() is some(value) {
@@ -140,6 +172,10 @@ fn Scope.close(edit self, name: Str, take inner: Scope, take memo: Memo? = none)
   @progress = inner.progress
   @ran.append(inner.ran)
   @made[name] = :inner(Frozen.of(inner.plan.earlier.replaced_by(inner.made, memo)))
+}
+
+spec fn Scope.can_use(self, name: Str) -> Bool {
+  name.size > 0 and not name.has('/') and not @made.has(name) and @depth < 1000
 }
 
 fn Scope.check_name(edit self, name: Str) fails Problem {
