@@ -3,6 +3,8 @@
 
 pub module
 
+must only panic explicitly
+
 import bytes { Bytes }
 import json { Json }
 import random { Rng }

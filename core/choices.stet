@@ -20,6 +20,7 @@ Value is Shown {
 // Unlike `==`, this tells 0.0 from -0.0, as a procedure can.
 pub fn Value.is_same(self, other: Value) -> Bool {
   claim if result { identical(self, other) }
+  claim if identical(self, other) and self == other { result }
 
   if self is :float(x) and other is :float(y) { x.bits() == y.bits() } else { self == other }
 }

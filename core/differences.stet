@@ -20,6 +20,7 @@ pub fn between(before: Node, after: Node) -> Difference {
   difference
 }
 
+// allow(may-not-terminate): each call goes one part deeper, and a name has at most `max_parts`.
 fn Difference.add_scope(edit self, path: Str, before: Node, after: Node) {
   if after.is_shared_with(before) { return }
 

@@ -41,7 +41,17 @@ pub fn Plan.inner(self, name: Str) -> Frozen<Plan> {
 }
 
 // Applies a step to what `parts` names within this scope. Returns the reason if it can't.
+// allow(may-not-terminate): each call goes one part deeper, and a name has at most `max_parts`.
 fn Plan.apply(edit self, parts: [Str], step: Step) -> Reason? {
+  // A step touches nothing but what it names.
+  claim every other: [Str] {
+    is_within(other, parts) or identical(@wish_at(other), (old self).wish_at(other))
+  }
+
+  claim if step is not :unlock(_) {
+    every other: [Str] { keeps_lock(old self, self, other) }
+  }
+
   [name, ..] = parts else {
     if step is :set(_, _) { return :bad_name }
     @apply_to_all(step)
@@ -65,12 +75,27 @@ fn Plan.apply(edit self, parts: [Str], step: Step) -> Reason? {
   @edit_inner(name, (edit inner) => inner.apply(parts[1..], step))
 }
 
+// allow(may-not-terminate): each call goes one part deeper, and a name has at most `max_parts`.
 fn Plan.apply_to_all(edit self, step: Step) {
+  claim if step is not :unlock(_) {
+    every other: [Str] { keeps_lock(old self, self, other) }
+  }
+
   for name in @choice_names() {
+    invariant if step is not :unlock(_) {
+      every other: [Str] { keeps_lock(old self, self, other) }
+    }
+
     if @wish(name)?.after(step) is some(wish) { @wishes[name] = wish }
   }
 
-  for name in @inner_names() { @edit_inner(name, (edit inner) => inner.apply_to_all(step)) }
+  for name in @inner_names() {
+    invariant if step is not :unlock(_) {
+      every other: [Str] { keeps_lock(old self, self, other) }
+    }
+
+    @edit_inner(name, (edit inner) => inner.apply_to_all(step))
+  }
 }
 
 fn Plan.edit_inner<T: Owned>(edit self, name: Str, change: nonblocking fn(edit Plan) -> T) -> T {
@@ -120,6 +145,7 @@ pub fn Plan.carried_over(self) -> Frozen<Node> {
 
 // Fails if a choice that's locked or set isn't in `made`, the node that a replay made for this
 // scope. `path` is the scope's full name.
+// allow(may-not-terminate): each call goes one part deeper, and a name has at most `max_parts`.
 pub fn Plan.check_reached(self, made: Node, path: Str) fails Problem {
   claim if succeeds {
     every parts: [Text] { not @misses(made, parts) }
@@ -151,6 +177,23 @@ pub fn Plan.check_reached(self, made: Node, path: Str) fails Problem {
       }
     }
   }
+}
+
+spec fn Plan.wish_at(self, parts: [Str]) -> Wish? {
+  if parts.size == 0 { return none }
+  if parts.size == 1 { @wish(parts[0]) } else { @inner(parts[0]).wish_at(parts[1..]) }
+}
+
+// If the choice that `parts` names was locked, it still is, at the same value.
+spec fn keeps_lock(before: Plan, after: Plan, parts: [Str]) -> Bool {
+  before.wish_at(parts) is not some(Wish { is_locked: true, .. })
+    or (after.wish_at(parts) is some(wish)
+      and wish.is_locked
+      and identical(wish.value(), before.wish_at(parts)?.value()))
+}
+
+spec fn is_within(parts: [Str], outer: [Str]) -> Bool {
+  outer.size == 0 or (parts.size > 0 and parts[0] == outer[0] and is_within(parts[1..], outer[1..]))
 }
 
 // Whether `parts` names a choice that's locked or set, and that `made` lacks. This doesn't look

@@ -20,7 +20,8 @@ pub data Node {
 
 // Returns a node to stand in this one's place in the next run.
 pub fn Node.replaced_by(self, take entries: Map<Text, Entry>, take memo: Memo? = none) -> Node {
-  Node { entries, memo, version: @version + 1 }
+  version = @version.checked_add(1) else panic("no run is replayed 2^63 times")
+  Node { entries, memo, version }
 }
 
 // Whether a replay took this node over untouched, given the one in its place in the earlier run.
@@ -72,6 +73,8 @@ fn Node.insert(edit self, parts: [Str], pick: Pick) -> Bool {
 
   edit entry = @entries.get_or_insert_by(name, () => :inner(Frozen.of(Node { version: 1 })))
   :inner(node) = edit entry else return false
+
+  // allow(may-not-terminate): each call goes one part deeper, and a name has at most `max_parts`.
   node.edit_value((edit inner) => inner.insert(parts[1..], pick))
 }
 
