@@ -82,6 +82,7 @@ fn Plan.apply_to_all(edit self, step: Step) {
   }
 
   for name in @choice_names() {
+    // Stating this saves the prover a long search.
     invariant if step is not :unlock(_) {
       every other: [Str] { keeps_lock(old self, self, other) }
     }
@@ -169,7 +170,7 @@ pub fn Plan.check_reached(self, made: Node, path: Str) fails Problem {
     @inner(name).check_reached(made.inner_or_empty(name), names.join(path, name))
   }
 
-  prove every name: Text { not @lacks(made, name) }
+  // An inner scope that the loop didn't visit has an empty plan.
   prove every name: Text { @is_met_inside(made, name) } by {
     if not inner.has(name) {
       prove every parts: [Text] { not @inner(name).misses(made.inner_or_empty(name), parts) } by {
