@@ -27,3 +27,11 @@ pub fn Value.is_same(self, other: Value) -> Bool {
 
 // One choice of a run, under its full name.
 pub data Choice { name: Text, value: Value, is_locked: Bool = false }
+
+Choice is Json, Bytes
+
+Choice is Shown {
+  fn text(self) -> Text {
+    "{@name} = {@value}{if @is_locked { " (locked)" } else { "" }}"
+  }
+}

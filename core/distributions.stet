@@ -55,13 +55,13 @@ pub fn Scope.one_of(edit self, name: Str, options: [Str]) -> Text fails Problem 
 
 // Chooses one of the options, each as likely as its share of the weights. An option whose weight
 // is 0 isn't allowed. No weight may be negative, and their total has to be finite.
-pub fn Scope.weighted(edit self, name: Str, options: [(Str, F64)]) -> Text fails Problem {
+pub fn Scope.weighted(edit self, name: Str, options: [(Text, F64)]) -> Text fails Problem {
   weights = options.map(((_, weight)) => weight)
   is_valid = weights.all(weight => weight >= 0.0) and weights.sum().is_finite()
   @choose_text(
     name,
     text => is_valid and options.any(((option, weight)) => option == text and weight > 0.0),
-    (edit rng) => if is_valid { Text(options[try rng.weighted(weights)].0) } else { none },
+    (edit rng) => if is_valid { options[try rng.weighted(weights)].0 } else { none },
   )
 }
 

@@ -7,7 +7,7 @@ data Village is Bytes { name: Text, trade: Text, houses: List<Int> }
 data World { climate: Text, villages: List<Village> }
 
 // How often each climate leads to fishing, farming and mining.
-fn trades(climate: Str) -> List<(Str, F64)> {
+fn trades(climate: Str) -> List<(Text, F64)> {
   match climate {
     "desert" => [("fishing", 0.0), ("farming", 1.0), ("mining", 4.0)]
     else => [("fishing", 3.0), ("farming", 3.0), ("mining", 1.0)]

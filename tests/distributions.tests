@@ -68,3 +68,9 @@ test "parameters that make no sense fail the run, and name the choice" {
   expect allows_nothing((edit s) => s.weighted("x", [("a", 5.0), ("b", bad)]))
   expect allows_nothing((edit s) => s.weighted("x", [("a", 0.0)]))
 }
+
+test "options can come from the caller's own data" {
+  trees: List<Text> = ["oak"]
+  weights = Map<Text, F64>.of_pairs([("ash", 0.0), ("elm", 2.0)]).into_list()
+  expect once((edit s) => s.one_of("x", trees) + s.weighted("y", weights)) == "oakelm"
+}

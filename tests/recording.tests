@@ -99,3 +99,5 @@ test "a name can have 1,000 parts, and an endless recursion fails" {
 }
 
 expect "{Problem { name: "a/b", reason: :duplicate_name }}" == `"a/b" is used twice`
+expect "{Choice { name: "a/b", value: :text("oak"), is_locked: true }}" == "a/b = oak (locked)"
+expect "{Choice { name: "x", value: :float(0.5) }}" == "x = 0.5"
