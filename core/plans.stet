@@ -82,11 +82,6 @@ fn Plan.apply_to_all(edit self, step: Step) {
   }
 
   for name in @choice_names() {
-    // Stating this saves the prover a long search.
-    invariant if step is not :unlock(_) {
-      every other: [Str] { keeps_lock(old self, self, other) }
-    }
-
     if @wish(name)?.after(step) is some(wish) { @wishes[name] = wish }
   }
 
