@@ -1,6 +1,7 @@
 # Notes
 
 ## Open questions
+- **May `section(name, village(_, climate))` stop working?** We say yes. Stet compares a stored function's arguments only by `==`, so that form could be skipped wrongly, against rule 6. It now fails the run with `:stored_arguments`, and callers have to write `section_with(name, village, climate)`. The other way is to accept it and never skip it, which breaks no caller, but slows them without a word.
 - **Is a locked choice "impossible" when the procedure no longer reaches it?** We say yes, and fail the edit, since otherwise a locked village could vanish unnoticed. Unlock it in the same edit to let it go.
 - **Does a dropped choice get its old value back if a later edit reaches it again?** We say no: it has left the run, and is drawn afresh. Undoing the edit that dropped it does bring it back.
 - **In what form are the random numbers passed in?** As a `random.Rng`. The package has no randomness of its own.

@@ -15,7 +15,7 @@ fn village(edit scope: Scope, most_houses: Int) -> Text {
 
 fn world(edit scope: Scope) -> List<Text> {
   most_houses = scope.int("most houses", 10, 50)
-  List.filled_by(3, i => scope.section("village {i}", village(_, most_houses)))
+  List.filled_by(3, i => scope.section_with("village {i}", village, most_houses))
 }
 
 fn main() {
@@ -51,12 +51,14 @@ demo/main.stet is a longer example.
 
 An exponential waiting time, for example, is `scope.custom_float("wait", x => x >= 0.0, (edit rng) => -(1.0 - rng.float()).ln())`.
 
-Two calls nest names. A choice's full name joins them with slashes, as in `village 1/houses`. Each part is used once in its scope, isn't empty and has no slash.
+Three calls nest names. A choice's full name joins them with slashes, as in `village 1/houses`. Each part is used once in its scope, isn't empty and has no slash.
 
 - `group(name, (edit inner) => …)` takes a closure, and runs whenever it's reached.
-- `section(name, village(_, most_houses))` takes a named function with its arguments. A replay skips it if the function and arguments are the same and no choice inside it is to change. It can't be a closure or use a port, so it has no hidden inputs.
+- `section(name, peak)` takes a function's name, and `section_with(name, village, most_houses)` also takes its argument. A replay skips it if the function and argument are the same and no choice inside it is to change.
+  - It has no hidden inputs. It can't be a closure or use a port, and a call such as `village(_, most_houses)` fails the run with `:stored_arguments`.
   - Its result has to be something that Stet can write as bytes. Give a record of yours the line `is Bytes`.
-  - Its arguments are copied, so wrap a large one in `Frozen.of`. They're compared by `==`, which ignores the order of a Map or a Set and the sign of a zero. If the order matters to the section, pass a list.
+  - For several arguments, pass a tuple or a record. The argument is copied, so wrap a large one in `Frozen.of`.
+  - Arguments are compared exactly, so the order of a Map or a Set counts, and so does the sign of a zero. One that can't be, such as a function or another package's record with private fields, doesn't compile. If a record of yours has private fields, give it the lines `is Equal` and `is reruns.Argument { may read }`.
   - It can only fail with a `Problem`. To give up, write `fail scope.rejection("why")`.
 
 ## Editing

@@ -9,6 +9,7 @@ import bytes { Bytes }
 import json { Json }
 import random { Rng }
 
+import ./core/arguments
 import ./core/choices
 import ./core/differences { Difference }
 import ./core/edits
@@ -25,6 +26,8 @@ pub type Step = edits.Step
 pub type Change = differences.Change
 pub type Problem = problems.Problem
 pub type Reason = problems.Reason
+
+pub trait Argument = arguments.Argument
 
 // The choices that a procedure made. A run never changes, and a copy of one costs next to nothing.
 pub type Run { root: Frozen<tree.Node> }

@@ -1,12 +1,15 @@
 // Compares the arguments of two calls of a section. `==` won't do, since it ignores things that a
 // section can see, such as the order of a Map and the sign of a zero.
-import type_parts { Array }
+import type_parts { Array, Refused }
 
 // A type whose values can be compared in everything that a section could see of them.
 pub trait Argument: Equal reads {
   else "A section's argument is compared part by part. A record of yours that has private fields needs the lines `is Equal` and `is reruns.Argument \{ may read }`."
 
-  internal is_same(self, other: Self) -> Bool
+  // Nothing reads this. Working it out for a type's line stops the build if that skips a field.
+  internal const is_whole: Bool = true
+
+  internal is_same(self, other: Self) -> Bool uses nothing
 }
 
 pub fn are_same<A: Argument>(a: A, b: A) -> Bool {
@@ -95,6 +98,8 @@ Map<K, V: Argument> is Argument {
 }
 
 every record of Argument is Argument {
+  is_whole = refuse_skips(Self.facts.skipped)
+
   fn is_same(self, other: Self) -> Bool {
     for part in Self {
       if not are_same(self[part], other[part]) { return false }
@@ -102,6 +107,15 @@ every record of Argument is Argument {
 
     true
   }
+}
+
+// A section could still read a field that its type's line skips.
+fn refuse_skips(skipped: [Str]) -> Bool fails Refused {
+  if not skipped.is_empty() {
+    fail Refused { message: "A section's argument can't skip a field." }
+  }
+
+  true
 }
 
 every wrapper of Argument is Argument {

@@ -2,17 +2,32 @@
 // types, so a memo has to hold its call and its result in forms that don't mention the type.
 import bytes { Anywhere, Bytes }
 
-// Stands for a stored function and its arguments. Two are equal just when those are.
+import ./arguments { Argument }
+
+// Stands for a function and its argument. Two are equal just when no section could tell them apart.
 pub type Call { wrapper: fn(()) }
 
 pub type Memo { call: Call, result: Frozen<List<u8>> }
 
-pub fn Call.of<F: Owned + Copy + Equal>(take function: F) -> Call {
-  Call { wrapper: hold(_, Frozen.of(function)) }
+// Returns none if the function has arguments stored in it, as `village(_, climate)` does. Those can
+// only be compared by `==`, which isn't exact.
+pub fn Call.of<F: Owned + Copy + Equal + Shown, A: Argument + Owned>(
+  take function: F,
+  take argument: A,
+) -> Call? {
+  // Stet prints each stored argument as `…`, and has no other way to ask about them.
+  if "{function}".contains("…") { return none }
+  Call { wrapper: hold(_, Frozen.of((function, Exactly { argument }))) }
 }
 
 // This is never called. Storing it with an argument is what hides that argument's type.
-fn hold<F: Owned>(_: (), _function: Frozen<F>) {}
+fn hold<F: Owned>(_: (), _held: Frozen<F>) {}
+
+type Exactly<A: Argument + Owned> { argument: A }
+
+Exactly<A> is Equal {
+  fn equals(self, other: Self) -> Bool { arguments.are_same(@argument, other.argument) }
+}
 
 // Returns none if the result wouldn't read back as it is, as when its type skips a field. The
 // section then runs on every replay, which is slower but right.

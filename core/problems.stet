@@ -12,12 +12,13 @@ pub type Reason =
   | set_not_reached
   | locked
   | unknown_name
-  // A name or a choice is at fault.
+  // A name, a choice or a section is at fault.
   | bad_name
   | duplicate_name
   | too_deep
   | nothing_allowed
   | bad_draw
+  | stored_arguments
   // The procedure gave up, by `Scope.rejection`.
   | rejected(Text)
 
@@ -38,6 +39,7 @@ fn explain(reason: Reason) -> Text {
     :too_deep => "is nested more than {names.max_parts} deep"
     :nothing_allowed => "has no value that it could take"
     :bad_draw => "drew a value that it doesn't allow"
+    :stored_arguments => "is given a call such as `f(_, x)`: write `section_with(name, f, x)`"
     :rejected(why) => "was rejected: {why}"
   }
 }

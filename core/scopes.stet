@@ -4,6 +4,7 @@ part distributions
 import bytes { Anywhere, Bytes }
 import random { Rng }
 
+import ./arguments { Argument }
 import ./choices { Value }
 import ./edits { Wish }
 import ./memos { Call, Memo }
@@ -68,19 +69,38 @@ pub fn Scope.group<T: Owned, E>(
 }
 
 // Like `group`, but a replay skips it, and returns its earlier result, if it's given the same
-// function and arguments and no choice inside it is to change.
+// function and no choice inside it is to change.
 //
-// `body` is a named function with its arguments, as in `village(_, climate)`. It can't be a
-// closure, so it can't depend on anything that the replay doesn't compare. The arguments are
-// compared by `==`, which ignores the order of a Map or a Set and the sign of a zero, so `body` has
-// to as well.
+// `body` is a function's name. It can't be a closure, or a call such as `village(_, climate)`, so
+// it can't depend on anything that the replay doesn't compare. To pass it something, use
+// `section_with`.
 pub fn Scope.section<T: Bytes<Anywhere> + Owned + Equal>(
   edit self,
   name: Str,
   take body: fn(edit Scope) -> T fails Problem,
 ) -> T fails Problem {
+  @run_section(name, Call.of(body, ()), (edit inner) => body(edit inner))
+}
+
+// A section whose function takes an argument, as in `section_with("north", village, climate)`. It's
+// skipped only if the argument is exactly the same too. For several, pass a tuple or a record.
+pub fn Scope.section_with<A: Argument + Owned + Copy, T: Bytes<Anywhere> + Owned + Equal>(
+  edit self,
+  name: Str,
+  take body: fn(edit Scope, A) -> T fails Problem,
+  take argument: A,
+) -> T fails Problem {
+  @run_section(name, Call.of(body, argument), (edit inner) => body(edit inner, argument))
+}
+
+fn Scope.run_section<T: Bytes<Anywhere> + Owned + Equal>(
+  edit self,
+  name: Str,
+  take comparable: Call?,
+  body: fn(edit Scope) -> T fails Problem,
+) -> T fails Problem {
   var inner = @open(name)
-  call = Call.of(body)
+  call = comparable else fail @note_problem(name, :stored_arguments)
   if not inner.plan.changes_values() and inner.plan.earlier.memo?.recall<T>(call) is some(result) {
     @made[name] = :inner(inner.plan.carried_over())
     return result

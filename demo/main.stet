@@ -28,7 +28,7 @@ fn village(edit scope: Scope, climate: Str) -> Village {
 fn world(edit scope: Scope) -> World {
   climate = scope.one_of("climate", ["coast", "forest", "desert"])
   count = scope.int("villages", 3, 4)
-  villages = List.filled_by(count, i => scope.section("village {i}", village(_, climate)))
+  villages = List.filled_by(count, i => scope.section_with("village {i}", village, climate))
   World { climate, villages }
 }
 

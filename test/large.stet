@@ -19,6 +19,15 @@ fn world(edit scope: Scope) -> List<List<Int>> {
   List.filled_by(side, i => scope.section("region {i}", region))
 }
 
+fn plot(edit scope: Scope, site: (Frozen<List<Int>>, F64)) -> F64 {
+  site.1 * F64(site.0[scope.int("place", 0, site.0.size - 1)])
+}
+
+// Each section is given the same large list, which mustn't be copied or read to compare it.
+fn plots(edit scope: Scope, terrain: Frozen<List<Int>>) -> List<F64> {
+  List.filled_by(side * side, i => scope.section_with("plot {i}", plot, (terrain, 0.5)))
+}
+
 fn timed<T: Owned, E>(label: Str, work: fn() -> T fails E) -> T fails E {
   start = Clock.monotonic()
   result = work()
@@ -49,4 +58,15 @@ fn main() {
   loaded = timed("load", () => json.decode<Run>(saved))
   again = timed("replay what was loaded", () => loaded.replay([], edit rng, world))
   verify(again.result == first.result and again.undo.is_empty())
+
+  terrain = Frozen.of(List.filled_by(10_000_000, i => i))
+  surveyed = reruns.record(edit rng, (edit scope) => plots(edit scope, terrain))
+  start = Clock.monotonic()
+  moved = timed(
+    "skip sections that share a large argument",
+    () => surveyed.run.replay([:redraw("plot 7")], edit rng, (edit s) => plots(edit s, terrain)),
+  )
+
+  // This takes milliseconds, where reading the list for each section would take a minute or so.
+  verify(moved.ran == ["plot 7"] and Clock.monotonic() - start < 10s)
 }

@@ -44,6 +44,10 @@ fn run_ops(edit scope: Scope, ops: [Op], first_mood: Int) -> State fails Problem
   (mood, seen)
 }
 
+fn run_section(edit scope: Scope, given: (List<Op>, Int)) -> State fails Problem {
+  run_ops(edit scope, given.0, given.1)
+}
+
 fn run_op(edit scope: Scope, op: Op, mood: Int) -> State fails Problem {
   match op {
     :choose(name, extra) => {
@@ -57,9 +61,10 @@ fn run_op(edit scope: Scope, op: Op, mood: Int) -> State fails Problem {
     ) catch Problem { reason: :rejected(_), .. } {
       (0, [])
     }
-    :section(name, ops) => scope.section(
+    :section(name, ops) => scope.section_with(
       name,
-      run_ops(_, ops, mood),
+      run_section,
+      (ops, mood),
     ) catch Problem { reason: :rejected(_), .. } {
       (0, [])
     }

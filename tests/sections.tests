@@ -1,4 +1,5 @@
 import bytes { Bytes }
+import json
 import random
 import reruns { Problem, Replay, Run, Scope, Step }
 
@@ -11,14 +12,14 @@ fn farm(edit scope: Scope, is_wet: Bool) -> Farm {
 }
 
 fn valley(edit scope: Scope, is_wet: Bool) -> List<Farm> {
-  List.filled_by(2, i => scope.section("farm {i}", farm(_, is_wet)))
+  List.filled_by(2, i => scope.section_with("farm {i}", farm, is_wet))
 }
 
 fn peak(edit scope: Scope) -> F64 { scope.float("height", 0.0, 9000.0) }
 
 fn land(edit scope: Scope) -> (List<Farm>, F64) {
   is_wet = scope.int("rain", 0, 100) > 50
-  (scope.section("valley", valley(_, is_wet)), scope.section("peak", peak))
+  (scope.section_with("valley", valley, is_wet), scope.section("peak", peak))
 }
 
 fn run_of<T: Owned>(procedure: fn(edit Scope) -> T fails Problem) -> Run {
@@ -64,7 +65,7 @@ test "another function under the same name isn't given the first one's result" {
   first = reruns.record(edit rng, (edit s) => s.section("x", peak))
   expect first.run.replay([], edit rng, (edit s) => s.section("x", hill)).result
     == first.result / 10.0
-  expect first.run.replay([], edit rng, (edit s) => s.section("x", farm(_, true))).result.crop
+  expect first.run.replay([], edit rng, (edit s) => s.section_with("x", farm, true)).result.crop
     == "rice"
 }
 
@@ -110,7 +111,7 @@ test "a rejection can be caught, and the tries that failed are replayed too" (se
 }
 
 fn nest(edit scope: Scope, parts: Int) -> Int {
-  if parts == 1 { scope.int("n", 1, 6) } else { scope.section("s", nest(_, parts - 1)) }
+  if parts == 1 { scope.int("n", 1, 6) } else { scope.section_with("s", nest, parts - 1) }
 }
 
 test "the deepest run can be edited, locked and undone" {
@@ -120,4 +121,53 @@ test "the deepest run can be edited, locked and undone" {
   expect edited.ran.size == 999
   expect edited.run.replay(edited.undo, edit rng, (edit s) => nest(edit s, 1000)).run.choices()
     == run.choices()
+}
+
+fn first_good(edit _: Scope, stock: Map<Text, Int>) -> Text { stock.keys()[0] }
+
+fn market(edit scope: Scope) -> Text {
+  goods: List<Text> = if scope.chance("is_port", 0.5) { ["fish", "ore"] } else { ["ore", "fish"] }
+  scope.section_with("export", first_good, Map.of(goods, good => (good, 1)))
+}
+
+test "a section runs again if its Map's order changes" {
+  var rng = random.new(1)
+  inland = run_of(market).replay([:set("is_port", :bool(false))], edit rng, market)
+  coastal = inland.run.replay([:set("is_port", :bool(true))], edit rng, market)
+  expect inland.result == "ore" and coastal.result == "fish" and coastal.ran == ["export"]
+  expect coastal.run.replay([], edit rng, market).ran == []
+}
+
+fn inverse(edit _: Scope, x: F64) -> F64 { 1.0 / x }
+
+fn inverted(edit scope: Scope) -> F64 {
+  scope.section_with("inverse", inverse, scope.float("x", -1.0, 1.0))
+}
+
+test "a section runs again if its zero changes sign, as it does once the run is saved" {
+  var rng = random.new(1)
+  plus = run_of(inverted).replay([:set("x", :float(0.0))], edit rng, inverted)
+  minus = plus.run.replay([:set("x", :float(-0.0))], edit rng, inverted)
+  expect plus.result == F64.infinity() and minus.result == -F64.infinity()
+  expect json.decode<Run>(json.encode(minus.run)).replay([], edit rng, inverted).result
+    == minus.result
+}
+
+fn is_missing(edit _: Scope, x: F64) -> Bool { x.is_nan() }
+
+test "a section is skipped even if its argument is a NaN" {
+  var rng = random.new(1)
+  run = run_of((edit s) => s.section_with("x", is_missing, 0.0 / 0.0))
+  expect run.replay([], edit rng, (edit s) => s.section_with("x", is_missing, 0.0 / 0.0)).ran == []
+}
+
+fn ratio(edit _: Scope, above: F64, below: F64 = 1.0) -> F64 { above / below }
+
+test "a function with stored arguments is refused, since they can't be compared exactly" {
+  refusal = Problem { name: "x", reason: :stored_arguments }
+  run = run_of((edit s) => s.section_with("x", ratio, 1.0))
+  expect problem_with(run, [], (edit s) => s.section("x", inverse(_, 0.0))) == refusal
+  expect problem_with(run, [], (edit s) => s.section_with("x", ratio(_, _, 0.0), 1.0)) == refusal
+  expect problem_with(run, [], (edit s) => s.section("x", inverse(_, 0.0)) catch _ { 0.0 })
+    == refusal
 }
