@@ -26,7 +26,7 @@
 - Parameters that allow no value, such as an empty range or a negative weight, fail the run and name the choice.
 - A procedure can catch its own failures and rejections, and the choices that led to them stay in the run. Catching any other problem doesn't save the run.
 - The procedure itself always runs, and so does each section around one whose choice is edited. Locking and unlocking run no section.
-- A section that failed, or whose result doesn't read back from bytes as an equal value (it holds a NaN, say), isn't skipped.
+- A section that failed, or whose result doesn't read back from bytes as an equal value (it holds a NaN, say), isn't skipped. Any other returns its result as it reads back, even when it runs.
 - A replay may be given another procedure, or other data. Choices are matched by name, and the undo then needs the earlier procedure.
 - An undo is an ordinary edit, so it fails if a lock that was added since is in its way.
 - A saved run has only its choices and locks, so the first replay after loading runs every section.

@@ -29,12 +29,17 @@ Exactly<A> is Equal {
   fn equals(self, other: Self) -> Bool { arguments.are_same(@argument, other.argument) }
 }
 
-// Returns none if the result wouldn't read back as it is, as when its type skips a field. The
-// section then runs on every replay, which is slower but right.
-pub fn Memo.of<T: Bytes<Anywhere> + Owned + Equal>(take call: Call, result: T) -> Memo? {
+// Returns none if the result wouldn't read back as an equal value, as when its type skips a field.
+// The section then runs on every replay, which is slower but right.
+//
+// Otherwise this replaces `result` with what reads back. `==` can miss a loss, such as the sign of
+// a zero in a skipped field, and a section has to give the same whether it runs or is skipped.
+pub fn Memo.of<T: Bytes<Anywhere> + Owned + Equal>(take call: Call, edit result: T) -> Memo? {
   var encoded = List<u8>()
   bytes.encode_deep_to(result, edit encoded) catch TooDeep {} { return none }
-  if (try bytes.try_decode<T>(encoded)) != result { return none }
+  read_back = try bytes.try_decode<T>(encoded)
+  if read_back != result { return none }
+  result = read_back
   Memo { call, result: Frozen.of(encoded) }
 }
 

@@ -107,12 +107,12 @@ fn Scope.run_section<T: Bytes<Anywhere> + Owned + Equal>(
   }
 
   @ran.push(inner.path)
-  result = body(edit inner) catch problem {
+  var result = body(edit inner) catch problem {
     @close(name, inner)
     fail problem
   }
 
-  @close(name, inner, Memo.of(call, result))
+  @close(name, inner, Memo.of(call, edit result))
   result
 }
 

@@ -81,6 +81,26 @@ test "a section whose result can't be remembered runs every time" {
   expect again.result == first.result and again.ran == ["x"]
 }
 
+// Its bytes lose the sign of a zero, which `==` doesn't notice.
+data Tilt { angle: F64 = 0.0 }
+Tilt is Bytes { skip angle }
+
+fn tilt(edit _: Scope) -> Tilt { Tilt { angle: -0.0 } }
+fn signs(edit _: Scope) -> Map<Text, F64> { Map.of_pairs([("ore", -0.0), ("fish", 0.0)]) }
+
+fn described(edit scope: Scope) -> Text {
+  inverses = scope.section("signs", signs).map((name, x) => "{name} {1.0 / x}")
+  "{inverses.join(" ")} {1.0 / scope.section("tilt", tilt).angle}"
+}
+
+test "a section gives exactly the same result whether it runs or is skipped" {
+  var rng = random.new(1)
+  first = reruns.record(edit rng, described)
+  again = first.run.replay([], edit rng, described)
+  expect first.result.starts_with("ore -Infinity fish Infinity ")
+  expect again.result == first.result and again.ran == []
+}
+
 fn well(edit scope: Scope) -> Int {
   depth = scope.int("depth", 1, 100)
   if depth < 90 { fail scope.rejection("it's dry") }
