@@ -5,11 +5,25 @@ part of scopes
 
 // Chooses a whole number from `low` to `high`, including both, each equally likely.
 pub fn Scope.int(edit self, name: Str, low: Int, high: Int) -> Int fails Problem {
+  claim if succeeds { low <= result <= high }
+  claim if (old self).wanted(name) is some(:int(n)) and low <= n <= high {
+    succeeds and result == n and identical(@progress, old @progress)
+  }
+
+  claim if (old self).may_draw(name) and low <= high { succeeds }
+
   @custom_int(name, n => low <= n <= high, (edit rng) => draw_int(edit rng, low, high))
 }
 
 // Chooses a number from `low` to `high`, uniformly. Both have to be finite, and both are allowed.
 pub fn Scope.float(edit self, name: Str, low: F64, high: F64) -> F64 fails Problem {
+  spec has_finite_ends = low.is_finite() and high.is_finite()
+
+  claim if succeeds { has_finite_ends and low <= result <= high }
+  claim if (old self).wanted(name) is some(:float(x)) and has_finite_ends and low <= x <= high {
+    succeeds and identical(result, x) and identical(@progress, old @progress)
+  }
+
   is_range = low.is_finite() and high.is_finite() and low <= high
   @custom_float(
     name,
@@ -27,6 +41,19 @@ pub fn Scope.float(edit self, name: Str, low: F64, high: F64) -> F64 fails Probl
 // Chooses a number from a normal distribution. Any finite number is allowed, unless the standard
 // deviation is 0, which allows only the mean.
 pub fn Scope.normal(edit self, name: Str, mean: F64, deviation: F64) -> F64 fails Problem {
+  spec makes_sense = mean.is_finite() and 0.0 <= deviation < F64.infinity()
+
+  claim if succeeds {
+    makes_sense and result.is_finite() and (deviation != 0.0 or result == mean)
+  }
+
+  claim if (old self).wanted(name) is some(:float(x))
+      and makes_sense
+      and x.is_finite()
+      and (deviation != 0.0 or x == mean) {
+    succeeds and identical(result, x) and identical(@progress, old @progress)
+  }
+
   is_valid = mean.is_finite() and deviation.is_finite() and deviation >= 0.0
   @custom_float(
     name,
@@ -37,6 +64,11 @@ pub fn Scope.normal(edit self, name: Str, mean: F64, deviation: F64) -> F64 fail
 
 // Chooses true with a probability from 0 to 1. An outcome that has no chance isn't allowed.
 pub fn Scope.chance(edit self, name: Str, probability: F64) -> Bool fails Problem {
+  claim if succeeds { has_chance(result, probability) }
+  claim if (old self).wanted(name) is some(:bool(b)) and has_chance(b, probability) {
+    succeeds and result == b and identical(@progress, old @progress)
+  }
+
   is_valid = 0.0 <= probability <= 1.0
   chosen = @choose(
     name,
@@ -50,14 +82,31 @@ pub fn Scope.chance(edit self, name: Str, probability: F64) -> Bool fails Proble
 // Chooses one of the options, each equally likely. It's recorded by its text and not its position,
 // so it's kept when other options come, go or move.
 pub fn Scope.one_of(edit self, name: Str, options: [Str]) -> Text fails Problem {
+  claim if succeeds {
+    any option in options { option == result }
+  }
+
+  claim if (old self).wanted(name) is some(:text(text))
+      and any option in options { option == text } {
+    succeeds and result == text and identical(@progress, old @progress)
+  }
+
   @choose_text(name, text => options.has(text), (edit rng) => Text(try rng.choice(options)))
 }
 
 // Chooses one of the options, each as likely as its share of the weights. An option whose weight
 // is 0 isn't allowed. No weight may be negative, and their total has to be finite.
 pub fn Scope.weighted(edit self, name: Str, options: [(Text, F64)]) -> Text fails Problem {
+  claim if succeeds { has_weight(result, options) }
+  claim if (old self).wanted(name) is some(:text(text)) and has_weight(text, options) {
+    succeeds and result == text and identical(@progress, old @progress)
+  }
+
   weights = options.map(((_, weight)) => weight)
   is_valid = weights.all(weight => weight >= 0.0) and weights.sum().is_finite()
+  prove identical(weights, options.map(option => option.1))
+  prove weights.all(weight => weight >= 0.0) == every option in options { option.1 >= 0.0 }
+  prove weights.sum().is_finite() == options.map(option => option.1).sum().is_finite()
   @choose_text(
     name,
     text => is_valid and options.any(((option, weight)) => option == text and weight > 0.0),
@@ -119,4 +168,14 @@ fn draw_int(edit rng: Rng, low: Int, high: Int) -> Int? {
     n = Int.wrap(rng.next())
     if low <= n <= high { return n }
   }
+}
+
+spec fn has_chance(outcome: Bool, probability: F64) -> Bool {
+  if outcome { 0.0 < probability <= 1.0 } else { 0.0 <= probability < 1.0 }
+}
+
+spec fn has_weight(text: Str, options: [(Text, F64)]) -> Bool {
+  every option in options { option.1 >= 0.0 }
+    and options.map(option => option.1).sum().is_finite()
+    and any option in options { option.0 == text and option.1 > 0.0 }
 }

@@ -198,6 +198,22 @@ spec fn Scope.can_use(self, name: Str) -> Bool {
   name.size > 0 and not name.has('/') and not @made.has(name) and @depth < 1000
 }
 
+// The value that's kept or set for a choice, if its name can be used.
+spec fn Scope.wanted(self, name: Str) -> Value? {
+  if @can_use(name) and @plan.wish(name)?.want is some(:keep(value) | :set(value)) {
+    value
+  } else {
+    none
+  }
+}
+
+// Whether a choice's name can be used, and no lock or set holds it to one value.
+spec fn Scope.may_draw(self, name: Str) -> Bool {
+  @can_use(name)
+    and @plan.wish(name)
+      is not some(Wish { want: :set(_), .. } | Wish { want: :keep(_), is_locked: true })
+}
+
 fn Scope.check_name(edit self, name: Str) fails Problem {
   if not names.is_part(name) { fail @note_problem(name, :bad_name) }
   if @made.has(name) { fail @note_problem(name, :duplicate_name) }
