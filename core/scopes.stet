@@ -23,11 +23,16 @@ pub unique type Scope {
   ran: List<Text> = [],
   progress: Progress,
 }
+  // Nothing that a procedure does after a problem can hide it, or put another in its place.
+  // `section` only calls `run_section`. The prover can't read it in a program that doesn't use it.
+  claim every method except [section] {
+    if old @progress.problem is not none { identical(@progress.problem, old @progress.problem) }
+  }
 
-// The state of the whole run, which a scope hands to an inner one and then takes back.
+// What an inner scope hands back to the one around it.
 data Progress {
   rng: Rng,
-  // The first problem is kept, so that a procedure can't hide it with a `catch`.
+  // The first problem in the scope is kept, so that a procedure can't hide it with a `catch`.
   problem: Problem? = none,
 }
 
@@ -157,8 +162,10 @@ fn Scope.choose(
     }
   }
 
-  claim if fails Problem { name: blamed, .. } {
-    blamed == names.join(@path, name) and @progress.problem is not none
+  claim if fails Problem { name: blamed, reason } {
+    blamed == names.join(@path, name)
+      and @progress.problem is some(first)
+      and (old @progress.problem is not none or (first.name == blamed and first.reason == reason))
   }
 
   @check_name(name)
@@ -184,12 +191,15 @@ fn Scope.open(edit self, name: Str) -> Scope fails Problem {
     path: names.join(@path, name),
     depth: @depth + 1,
     plan: @plan.inner(name),
-    progress: @progress,
+    progress: Progress { rng: @progress.rng },
   }
 }
 
 fn Scope.close(edit self, name: Str, take inner: Scope, take memo: Memo? = none) {
-  @progress = inner.progress
+  claim if old @progress.problem is none { identical(@progress.problem, inner.progress.problem) }
+
+  @progress.rng = inner.progress.rng
+  if @progress.problem is none { @progress.problem = inner.progress.problem }
   @ran.append(inner.ran)
   @made[name] = :inner(Frozen.of(inner.plan.earlier.replaced_by(inner.made, memo)))
 }
