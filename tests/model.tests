@@ -1,14 +1,17 @@
 // Compares the package with a plain model of the spec, on random procedures and random edits. The
 // model keeps a flat Map of full names, always runs everything, and calls nothing of the package's.
 import random { Rng }
-import reruns { Change, Choice, Problem, Reason, Run, Step }
+import reruns { Choice, Problem, Reason, Run, Step, Value }
 
+import ./kinds { Distribution, random_value, spelled, sway }
 import ./programs { Op, State, perform, random_ops }
 
-data Held { value: Int, is_locked: Bool }
+data Held { value: Value, is_locked: Bool }
 
 // What an edit asks of a choice. With no value, it's to be drawn.
-data Asked { value: Int?, is_locked: Bool = false, is_set: Bool = false }
+data Asked { value: Value?, is_locked: Bool = false, is_set: Bool = false }
+
+fn Asked.is_for(self, value: Value) -> Bool { @value.map(spelled) == spelled(value) }
 
 data SectionCall { ops: List<Op>, mood: Int, gave_up: Bool = false }
 
@@ -31,10 +34,9 @@ fn is_inside(name: Str, scope: Str) -> Bool { scope == "" or name.starts_with("{
 fn ask(edit asked: Map<Text, Asked>, scopes: Set<Text>, step: Step) {
   match step {
     :set(name, value) => {
-      :int(n) = value else panic("the test sets only whole numbers")
       is_locked = asked.get(name)?.is_locked else false
-      if is_locked and asked[name].value != n { fail refused(name, :locked) }
-      asked[name] = Asked { value: n, is_locked, is_set: true }
+      if is_locked and not asked[name].is_for(value) { fail refused(name, :locked) }
+      asked[name] = Asked { value, is_locked, is_set: true }
     }
     :lock(name) => for each_name in named(asked, scopes, name) { asked[each_name].is_locked = true }
     :unlock(name) => for each_name in named(asked, scopes, name) {
@@ -56,13 +58,14 @@ fn named(asked: Map<Text, Asked>, scopes: Set<Text>, name: Str) -> List<Text> {
   inside
 }
 
-fn Model.choose(edit self, name: Str, high: Int) -> Int {
+fn Model.choose(edit self, name: Str, from: Distribution) -> Value {
   asked = @asked.get(name) else Asked { value: none }
   value = match asked.value {
-    some(n) if n <= high => n
+    some(kept) if from.allows(kept) => kept
     some(_) if asked.is_set => fail refused(name, :set_not_allowed)
     some(_) if asked.is_locked => fail refused(name, :locked_not_allowed)
-    else => @rng.between(0, high)
+    _ if not from.makes_sense() => fail refused(name, :nothing_allowed)
+    else => from.draw(edit @rng)
   }
 
   @held[name] = Held { value, is_locked: asked.is_locked }
@@ -71,12 +74,12 @@ fn Model.choose(edit self, name: Str, high: Int) -> Int {
 
 // Returns none if the program gives up.
 fn Model.run(edit self, prefix: Str, ops: [Op], first_mood: Int) -> State? {
-  var mood = first_mood, seen = List<Int>()
+  var mood = first_mood, seen = List<Text>()
   for op in ops {
     (next, more): State = match op {
-      :choose(name, extra) => {
-        n = @choose(prefix + name, mood + extra)
-        ((mood + n) % 4, [n])
+      :choose(name, question) => {
+        value = @choose(prefix + name, question.distribution(mood))
+        ((mood + sway(value)) % 4, [spelled(value)])
       }
       :if_odd(odd, even) => try @run(prefix, if mood % 2 == 1 { odd } else { even }, mood)
       :group(name, inner) | :section(name, inner) => {
@@ -115,7 +118,7 @@ fn Model.replay(self, steps: [Step], ops: [Op]) -> (Model, State) {
 }
 
 fn Model.choices(self) -> List<Choice> {
-  @held.map((name, held) => Choice { name, value: :int(held.value), is_locked: held.is_locked })
+  @held.map((name, held) => Choice { name, value: held.value, is_locked: held.is_locked })
 }
 
 // A section has to run if it's called differently, gave up last time, or has a choice that's to
@@ -125,18 +128,18 @@ fn Model.dependent_sections(self, before: Model) -> List<Text> {
     before.sections.get(path) == SectionCall { ..@sections[path], gave_up: false }
       and @asked.all((name, asked) => {
         not is_inside(name, path)
-          or (before.held.get(name) is some(held) and asked.value == held.value)
+          or (before.held.get(name) is some(held) and asked.is_for(held.value))
       })
   })
 
   @sections.keys().filter(path => not idle.any(other => other == path or is_inside(path, other)))
 }
 
-fn random_step(edit rng: Rng, known: [Text]) -> Step {
+fn random_step(edit rng: Rng, known: [Text], held: Map<Text, Held>) -> Step {
   name = rng.choice(known) else "0"
   wider = if rng.chance(0.15) { "" } else { name[..] }
   match rng.below(8) {
-    0..=2 => :set(name, :int(rng.below(3)))
+    0..=2 => :set(name, random_value(edit rng, held.get(name)?.value))
     3 => :lock(wider)
     4 => :unlock(wider)
     else => :redraw(wider)
@@ -145,7 +148,9 @@ fn random_step(edit rng: Rng, known: [Text]) -> Step {
 
 fn peek(take rng: Rng) -> u64 { rng.next() }
 
-fn by_name(choices: [Choice]) -> List<Choice> { choices.sorted_by(choice => choice.name[..]) }
+fn listed(choices: [Choice]) -> List<(Text, Text, Bool)> {
+  choices.map(choice => (choice.name, spelled(choice.value), choice.is_locked))
+}
 
 // Replays both with one edit, and compares them. Returns none if the edit is rightly refused.
 fn compare(run: Run, model: Model, steps: [Step], ops: [Op]) -> (Run, Model)? {
@@ -161,26 +166,25 @@ fn compare(run: Run, model: Model, steps: [Step], ops: [Op]) -> (Run, Model)? {
 
   replay = run.replay(steps, edit rng, (edit s) => perform(edit s, ops))
   expect replay.result == result
-    and replay.run.choices() == next.choices()
+    and listed(replay.run.choices()) == listed(next.choices())
     and peek(rng) == peek(next.rng)
   expect replay.ran == next.dependent_sections(model)
-  expect replay.added == next.choices().filter(choice => not model.held.has(choice.name))
-  expect by_name(replay.dropped)
-    == by_name(model.choices().filter(choice => not next.held.has(choice.name)))
-  expect replay.changed == next.held.filter_map((name, now) => {
-    was = try model.held.get(name)
-    if was.value == now.value {
-      none
-    } else {
-      Change { name, before: :int(was.value), after: :int(now.value) }
-    }
+  expect listed(replay.added)
+    == listed(next.choices().filter(choice => not model.held.has(choice.name)))
+  expect listed(replay.dropped).sorted()
+    == listed(model.choices().filter(choice => not next.held.has(choice.name))).sorted()
+  changed =
+    replay.changed.map(change => (change.name, spelled(change.before), spelled(change.after)))
+  expect changed == next.held.filter_map((name, now) => {
+    (before, after) = (spelled((try model.held.get(name)).value), spelled(now.value))
+    if before == after { none } else { (name, before, after) }
   })
 
   again = replay.run.replay([], edit rng, (edit s) => perform(edit s, ops))
   expect again.result == result and again.undo == [] and peek(rng) == peek(next.rng)
 
   undone = replay.run.replay(replay.undo, edit rng, (edit s) => perform(edit s, ops))
-  expect undone.run.choices() == model.choices() and peek(rng) == peek(next.rng)
+  expect listed(undone.run.choices()) == listed(model.choices()) and peek(rng) == peek(next.rng)
   expect undone.result == model.replay([], ops).1
   (replay.run, next)
 }
@@ -189,8 +193,17 @@ test "the package agrees with the model over a series of edits" (seed: Int) {
   var dice = random.stream(seed, 0), rng = random.stream(seed, 1)
   for _ in 0..5 {
     ops = random_ops(edit dice, 4)
-    var model = Model { rng }.replay([], ops).0
+    var model = Model { rng }.replay([], ops).0 catch refusal {
+      _ = reruns.record(edit rng, (edit s) => perform(edit s, ops)) catch problem {
+        expect refusal.problems == [problem]
+        continue
+      }
+
+      panic("the recording should have failed")
+    }
+
     var run = reruns.record(edit rng, (edit s) => perform(edit s, ops)).run
+    expect listed(run.choices()) == listed(model.choices()) and peek(rng) == peek(model.rng)
 
     // Edits mostly name what's in the run, and sometimes what was in an earlier one.
     var ever_known = Set<Text>()
@@ -198,7 +211,8 @@ test "the package agrees with the model over a series of edits" (seed: Int) {
       current = model.held.keys() + model.scopes.keys()
       ever_known.extend(current)
       known = if dice.chance(0.2) { ever_known.keys() } else { current }
-      steps = List.filled_by(Size(dice.between(1, 3)), _ => random_step(edit dice, known))
+      steps =
+        List.filled_by(Size(dice.between(1, 3)), _ => random_step(edit dice, known, model.held))
       (run, model) = compare(run, model, steps, ops) else continue
     }
   }

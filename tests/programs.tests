@@ -2,29 +2,55 @@
 import random { Rng }
 import reruns { Problem, Scope }
 
+import ./kinds { Distribution, Kind, spelled, sway }
+
 // A program keeps a number from 0 to 3, its mood, which steers what it does next.
 pub type Op =
-  // Chooses from 0 to the mood plus this much, and adds that to the mood.
-  | choose(Text, Int)
+  // Makes a choice that depends on the mood, and then sways it.
+  | choose(Text, Question)
   | if_odd(List<Op>, List<Op>)
   | group(Text, List<Op>)
   | section(Text, List<Op>)
   // Gives up on the enclosing scope if the mood is 3. The scope around that one carries on.
   | give_up
 
+// A brittle question's parameters make no sense if the mood is 3.
+pub data Question { kind: Kind, extra: Int, is_brittle: Bool }
+
+pub fn Question.distribution(self, mood: Int) -> Distribution {
+  if @is_brittle and mood == 3 {
+    kinds.senseless(@kind)
+  } else {
+    kinds.distribution(@kind, mood + @extra)
+  }
+}
+
+fn random_question(edit rng: Rng, brittle_share: F64) -> Question {
+  kind = Kind.all[rng.below(Kind.all.size)]
+  Question { kind, extra: rng.below(4), is_brittle: rng.chance(brittle_share) }
+}
+
 // The mood, and every value that was chosen, so that a stale result can't go unnoticed.
-pub type State = (Int, List<Int>)
+pub type State = (Int, List<Text>)
 
 // Both arms of an `if_odd` use the same names, so a name can change its range, function or kind.
-pub fn random_ops(edit rng: Rng, depth: Int, prefix: Str = "") -> List<Op> {
+pub fn random_ops(
+  edit rng: Rng,
+  depth: Int,
+  brittle_share: F64 = 0.05,
+  prefix: Str = "",
+) -> List<Op> {
   List.filled_by(Size(rng.between(1, 4)), i => {
     name = "{prefix}{i}"
     match if depth == 0 { 0 } else { rng.below(12) } {
-      0..=3 => Op.choose(name, rng.below(4))
-      4..=6 => :if_odd(random_ops(edit rng, depth - 1, name), random_ops(edit rng, depth - 1, name))
-      7 => :group(name, random_ops(edit rng, depth - 1))
+      0..=3 => Op.choose(name, random_question(edit rng, brittle_share))
+      4..=6 => :if_odd(
+        random_ops(edit rng, depth - 1, brittle_share, name),
+        random_ops(edit rng, depth - 1, brittle_share, name),
+      )
+      7 => :group(name, random_ops(edit rng, depth - 1, brittle_share))
       8 => :give_up
-      else => :section(name, random_ops(edit rng, depth - 1))
+      else => :section(name, random_ops(edit rng, depth - 1, brittle_share))
     }
   })
 }
@@ -34,7 +60,7 @@ pub fn perform(edit scope: Scope, ops: [Op]) -> State {
 }
 
 fn run_ops(edit scope: Scope, ops: [Op], first_mood: Int) -> State fails Problem {
-  var mood = first_mood, seen = List<Int>()
+  var mood = first_mood, seen = List<Text>()
   for op in ops {
     (next, more) = run_op(edit scope, op, mood)
     mood = next
@@ -50,9 +76,9 @@ fn run_section(edit scope: Scope, given: (List<Op>, Int)) -> State fails Problem
 
 fn run_op(edit scope: Scope, op: Op, mood: Int) -> State fails Problem {
   match op {
-    :choose(name, extra) => {
-      n = scope.int(name, 0, mood + extra)
-      ((mood + n) % 4, [n])
+    :choose(name, question) => {
+      value = kinds.choose(edit scope, name, question.distribution(mood))
+      ((mood + sway(value)) % 4, [spelled(value)])
     }
     :if_odd(odd, even) => run_ops(edit scope, if mood % 2 == 1 { odd } else { even }, mood)
     :group(name, ops) => scope.group(

@@ -19,7 +19,7 @@ test "a saved run keeps its form" {
 
 test "a loaded run replays to the same result with no random numbers" (seed: Int) {
   var rng = random.new(seed)
-  ops = random_ops(edit rng, 4)
+  ops = random_ops(edit rng, 4, brittle_share: 0.0)
   recorded = reruns.record(edit rng, (edit s) => perform(edit s, ops)).run
   first = recorded.replay([:lock("")], edit rng, (edit s) => perform(edit s, ops))
   loaded = each(
