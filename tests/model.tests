@@ -91,6 +91,8 @@ fn Model.run(edit self, prefix: Str, ops: [Op], first_mood: Int) -> State? {
         state else (0, [])
       }
       :give_up => if mood == 3 { return none } else { (mood, []) }
+      // Only a rejection can be caught. The first other problem ends the run.
+      :careless(inner) => @run(prefix, inner, mood) else (0, [])
     }
 
     mood = next

@@ -13,6 +13,8 @@ pub type Op =
   | section(Text, List<Op>)
   // Gives up on the enclosing scope if the mood is 3. The scope around that one carries on.
   | give_up
+  // Catches every failure of these, and carries on.
+  | careless(List<Op>)
 
 // A brittle question's parameters make no sense if the mood is 3.
 pub data Question { kind: Kind, extra: Int, is_brittle: Bool }
@@ -42,7 +44,7 @@ pub fn random_ops(
 ) -> List<Op> {
   List.filled_by(Size(rng.between(1, 4)), i => {
     name = "{prefix}{i}"
-    match if depth == 0 { 0 } else { rng.below(12) } {
+    match if depth == 0 { 0 } else { rng.below(13) } {
       0..=3 => Op.choose(name, random_question(edit rng, brittle_share))
       4..=6 => :if_odd(
         random_ops(edit rng, depth - 1, brittle_share, name),
@@ -50,6 +52,7 @@ pub fn random_ops(
       )
       7 => :group(name, random_ops(edit rng, depth - 1, brittle_share))
       8 => :give_up
+      9 => :careless(random_ops(edit rng, depth - 1, brittle_share, name))
       else => :section(name, random_ops(edit rng, depth - 1, brittle_share))
     }
   })
@@ -70,8 +73,20 @@ fn run_ops(edit scope: Scope, ops: [Op], first_mood: Int) -> State fails Problem
   (mood, seen)
 }
 
-fn run_section(edit scope: Scope, given: (List<Op>, Int)) -> State fails Problem {
-  run_ops(edit scope, given.0, given.1)
+// A section is given its mood in a form that `==` can't see: one bit is the sign of a zero, and the
+// other is the order of a Map.
+data Errand { ops: List<Op>, zero: F64, order: Map<Int, Bool> }
+
+fn Errand.new(ops: [Op], mood: Int) -> Errand {
+  Errand {
+    ops: copy ops,
+    zero: if mood % 2 == 1 { -0.0 } else { 0.0 },
+    order: Map.of_pairs([(mood / 2, true), (1 - mood / 2, true)]),
+  }
+}
+
+fn run_section(edit scope: Scope, errand: Errand) -> State fails Problem {
+  run_ops(edit scope, errand.ops, 2 * errand.order.key_at(0) + Int(errand.zero.bits() >> 63))
 }
 
 fn run_op(edit scope: Scope, op: Op, mood: Int) -> State fails Problem {
@@ -90,10 +105,11 @@ fn run_op(edit scope: Scope, op: Op, mood: Int) -> State fails Problem {
     :section(name, ops) => scope.section_with(
       name,
       run_section,
-      (ops, mood),
+      Errand(ops, mood),
     ) catch Problem { reason: :rejected(_), .. } {
       (0, [])
     }
     :give_up => if mood == 3 { fail scope.rejection("bad mood") } else { (mood, []) }
+    :careless(ops) => run_ops(edit scope, ops, mood) catch _ { (0, []) }
   }
 }
