@@ -29,5 +29,5 @@
 - A section that failed, or whose result doesn't read back from bytes as an equal value (it holds a NaN, say), isn't skipped. Any other returns its result as it reads back, even when it runs.
 - A replay may be given another procedure, or other data. Choices are matched by name, and the undo then needs the earlier procedure.
 - An undo is an ordinary edit, so it fails if a lock that was added since is in its way.
-- A saved run has only its choices and locks, so the first replay after loading runs every section.
+- A saved run has only its choices and locks, so the first replay after loading runs every section, and its steps can't name a group or a section that has no choices.
 - A full name has at most 1,000 parts. The spec gives no such limit, but each part takes stack, and an edit that makes a recursion endless should fail and not crash.

@@ -1,10 +1,12 @@
 // Compares the package with a plain model of the spec, on random procedures and random edits. The
 // model keeps a flat Map of full names, always runs everything, and calls nothing of the package's.
+import bytes
+import json
 import random { Rng }
-import reruns { Choice, Problem, Reason, Run, Step, Value }
+import reruns { Choice, Problem, Reason, Replay, Run, Step, Value }
 
 import ./kinds { Distribution, random_value, spelled, sway }
-import ./programs { Op, State, perform, random_ops }
+import ./programs { Op, State, perform, random_ops, revised }
 
 data Held { value: Value, is_locked: Bool }
 
@@ -154,68 +156,151 @@ fn listed(choices: [Choice]) -> List<(Text, Text, Bool)> {
   choices.map(choice => (choice.name, spelled(choice.value), choice.is_locked))
 }
 
-// Replays both with one edit, and compares them. Returns none if the edit is rightly refused.
-fn compare(run: Run, model: Model, steps: [Step], ops: [Op]) -> (Run, Model)? {
-  var rng = copy model.rng
-  (next, result) = model.replay(steps, ops) catch refusal {
-    _ = run.replay(steps, edit rng, (edit s) => perform(edit s, ops)) catch problem {
-      expect refusal.problems.has(problem) and peek(rng) == peek(model.rng)
+// A run and its model, as a series of edits leaves them.
+data Trial {
+  run: Run,
+  model: Model,
+  ops: List<Op>,
+  result: State,
+  // The steps and the procedure that would undo the last edit.
+  undo: (List<Step>, List<Op>),
+  is_just_loaded: Bool = false,
+  // The kinds of thing that have happened.
+  events: Set<Text> = Set(),
+}
+
+// Records with both. Returns none if the recording rightly fails.
+fn Trial.start(take rng: Rng, ops: List<Op>) -> Trial? {
+  (model, result) = Model { rng }.replay([], ops) catch refusal {
+    _ = reruns.record(edit rng, (edit s) => perform(edit s, ops)) catch problem {
+      expect refusal.problems == [problem]
       return none
+    }
+
+    panic("the recording should have failed")
+  }
+
+  first = reruns.record(edit rng, (edit s) => perform(edit s, ops))
+  expect first.result == result
+    and listed(first.run.choices()) == listed(model.choices())
+    and peek(rng) == peek(model.rng)
+  Trial { run: first.run, model, ops, result, undo: ([], ops) }
+}
+
+// Replays both with one edit, and compares them.
+fn Trial.replay(edit self, steps: [Step], ops: List<Op>) {
+  var rng = copy @model.rng
+  (next, result) = @model.replay(steps, ops) catch refusal {
+    _ = @run.replay(steps, edit rng, (edit s) => perform(edit s, ops)) catch problem {
+      expect refusal.problems.has(problem) and peek(rng) == peek(@model.rng)
+      @events.add("{problem.reason}")
+      return
     }
 
     panic("the edit should have been refused")
   }
 
-  replay = run.replay(steps, edit rng, (edit s) => perform(edit s, ops))
+  replay = @run.replay(steps, edit rng, (edit s) => perform(edit s, ops))
   expect replay.result == result
     and listed(replay.run.choices()) == listed(next.choices())
     and peek(rng) == peek(next.rng)
-  expect replay.ran == next.dependent_sections(model)
-  expect listed(replay.added)
-    == listed(next.choices().filter(choice => not model.held.has(choice.name)))
-  expect listed(replay.dropped).sorted()
-    == listed(model.choices().filter(choice => not next.held.has(choice.name))).sorted()
-  changed =
-    replay.changed.map(change => (change.name, spelled(change.before), spelled(change.after)))
-  expect changed == next.held.filter_map((name, now) => {
-    (before, after) = (spelled((try model.held.get(name)).value), spelled(now.value))
-    if before == after { none } else { (name, before, after) }
-  })
+  expect replay.ran == next.dependent_sections(@model)
+  expect_differences(replay, @model, next)
 
   again = replay.run.replay([], edit rng, (edit s) => perform(edit s, ops))
   expect again.result == result and again.undo == [] and peek(rng) == peek(next.rng)
 
-  undone = replay.run.replay(replay.undo, edit rng, (edit s) => perform(edit s, ops))
-  expect listed(undone.run.choices()) == listed(model.choices()) and peek(rng) == peek(next.rng)
-  expect undone.result == model.replay([], ops).1
-  (replay.run, next)
+  undone = replay.run.replay(replay.undo, edit rng, (edit s) => perform(edit s, @ops))
+  expect listed(undone.run.choices()) == listed(@model.choices()) and peek(rng) == peek(next.rng)
+  expect undone.result == @result
+
+  if 0 < replay.ran.size < next.sections.size { @events.add("some sections skipped") }
+  if not replay.undo.is_empty() {
+    if ops != @ops { @events.add("procedure changed") }
+    if @is_just_loaded { @events.add("loaded run edited") }
+  }
+
+  self = Trial {
+    run: replay.run,
+    model: next,
+    ops,
+    result,
+    undo: (replay.undo, @ops),
+    events: @events,
+  }
+}
+
+fn expect_differences(replay: Replay<State>, before: Model, after: Model) {
+  expect listed(replay.added)
+    == listed(after.choices().filter(choice => not before.held.has(choice.name)))
+  expect listed(replay.dropped).sorted()
+    == listed(before.choices().filter(choice => not after.held.has(choice.name))).sorted()
+  expect replay.changed.map(change => (change.name, spelled(change.before), spelled(change.after)))
+    == after.held.filter_map((name, held) => {
+      (was, now) = (spelled((try before.held.get(name)).value), spelled(held.value))
+      if was == now { none } else { (name, was, now) }
+    })
+}
+
+// A saved run has only its choices, so it forgets what sections returned, and any empty scopes.
+fn Trial.save_and_load(edit self, as_json: Bool) {
+  (run, undo) = if as_json {
+    (json.try_decode<Run>(json.encode(@run)), json.try_decode<List<Step>>(json.encode(@undo.0)))
+  } else {
+    (bytes.try_decode<Run>(bytes.encode(@run)), bytes.try_decode<List<Step>>(bytes.encode(@undo.0)))
+  }
+
+  @run = run else panic("the run should load")
+  @undo.0 = undo else panic("the undo should load")
+  @model = Model { rng: @model.rng, held: @model.held }
+  @is_just_loaded = true
+  expect listed(@run.choices()) == listed(@model.choices())
+}
+
+// Makes a series of edits to a random procedure's run, and returns what happened.
+fn try_edits(edit dice: Rng) -> Set<Text> {
+  var trial = Trial.start(random.new(dice.next()), random_ops(edit dice, 4)) else return Set()
+
+  // Edits mostly name what's in the run, and sometimes what was in an earlier one.
+  var ever_known = Set<Text>()
+  for _ in 0..25 {
+    if dice.chance(0.15) { trial.save_and_load(dice.chance(0.5)) }
+    current = trial.model.held.keys() + trial.model.scopes.keys()
+    ever_known.extend(current)
+    known = if dice.chance(0.2) { ever_known.keys() } else { current }
+    steps = List.filled_by(Size(dice.between(1, 3)), _ => {
+      random_step(edit dice, known, trial.model.held)
+    })
+
+    match dice.below(10) {
+      0 => trial.replay(trial.undo.0, trial.undo.1)
+      1 => trial.replay([], revised(edit dice, trial.ops))
+      2 => trial.replay(steps, revised(edit dice, trial.ops))
+      else => trial.replay(steps, trial.ops)
+    }
+  }
+
+  trial.events
 }
 
 test "the package agrees with the model over a series of edits" (seed: Int) {
-  var dice = random.stream(seed, 0), rng = random.stream(seed, 1)
-  for _ in 0..5 {
-    ops = random_ops(edit dice, 4)
-    var model = Model { rng }.replay([], ops).0 catch refusal {
-      _ = reruns.record(edit rng, (edit s) => perform(edit s, ops)) catch problem {
-        expect refusal.problems == [problem]
-        continue
-      }
+  var dice = random.new(seed)
+  for _ in 0..6 { _ = try_edits(edit dice) }
+}
 
-      panic("the recording should have failed")
-    }
-
-    var run = reruns.record(edit rng, (edit s) => perform(edit s, ops)).run
-    expect listed(run.choices()) == listed(model.choices()) and peek(rng) == peek(model.rng)
-
-    // Edits mostly name what's in the run, and sometimes what was in an earlier one.
-    var ever_known = Set<Text>()
-    for _ in 0..20 {
-      current = model.held.keys() + model.scopes.keys()
-      ever_known.extend(current)
-      known = if dice.chance(0.2) { ever_known.keys() } else { current }
-      steps =
-        List.filled_by(Size(dice.between(1, 3)), _ => random_step(edit dice, known, model.held))
-      (run, model) = compare(run, model, steps, ops) else continue
-    }
-  }
+test "the random edits reach every outcome" {
+  var dice = random.new(1), events = Set<Text>()
+  for _ in 0..50 { events.add_all(try_edits(edit dice)) }
+  expect events.keys().sorted() == [
+    "loaded run edited",
+    "locked",
+    "locked_not_allowed",
+    "locked_not_reached",
+    "nothing_allowed",
+    "procedure changed",
+    "set_not_allowed",
+    "set_not_reached",
+    "some sections skipped",
+    "unknown_name",
+  ]
 }

@@ -43,19 +43,48 @@ pub fn random_ops(
   prefix: Str = "",
 ) -> List<Op> {
   List.filled_by(Size(rng.between(1, 4)), i => {
-    name = "{prefix}{i}"
-    match if depth == 0 { 0 } else { rng.below(13) } {
-      0..=3 => Op.choose(name, random_question(edit rng, brittle_share))
-      4..=6 => :if_odd(
-        random_ops(edit rng, depth - 1, brittle_share, name),
-        random_ops(edit rng, depth - 1, brittle_share, name),
-      )
-      7 => :group(name, random_ops(edit rng, depth - 1, brittle_share))
-      8 => :give_up
-      9 => :careless(random_ops(edit rng, depth - 1, brittle_share, name))
-      else => :section(name, random_ops(edit rng, depth - 1, brittle_share))
-    }
+    random_op(edit rng, depth, brittle_share, "{prefix}{i}")
   })
+}
+
+fn random_op(edit rng: Rng, depth: Int, brittle_share: F64, name: Str) -> Op {
+  match if depth == 0 { 0 } else { rng.below(13) } {
+    0..=3 => :choose(name, random_question(edit rng, brittle_share))
+    4..=6 => :if_odd(
+      random_ops(edit rng, depth - 1, brittle_share, name),
+      random_ops(edit rng, depth - 1, brittle_share, name),
+    )
+    7 => :group(name, random_ops(edit rng, depth - 1, brittle_share))
+    8 => :give_up
+    9 => :careless(random_ops(edit rng, depth - 1, brittle_share, name))
+    else => :section(name, random_ops(edit rng, depth - 1, brittle_share))
+  }
+}
+
+// The same program after its author has removed, moved and rewritten a few things.
+pub fn revised(edit rng: Rng, ops: [Op]) -> List<Op> {
+  var kept = List<Op>()
+  for op in ops {
+    if not rng.chance(0.03) { kept.push(revised_op(edit rng, op)) }
+  }
+
+  if rng.chance(0.1) { rng.shuffle(edit kept) }
+  kept
+}
+
+fn revised_op(edit rng: Rng, op: Op) -> Op {
+  match (op, rng.below(15)) {
+    (:choose(name, _) | :group(name, _) | :section(name, _), 0) =>
+      random_op(edit rng, 2, 0.05, name)
+    (:choose(name, question), 1) => :choose(name, Question { ..question, extra: rng.below(4) })
+    (:group(name, ops), 1) => :section(name, ops)
+    (:section(name, ops), 1) => :group(name, ops)
+    (:group(name, ops), _) => :group(name, revised(edit rng, ops))
+    (:section(name, ops), _) => :section(name, revised(edit rng, ops))
+    (:if_odd(odd, even), _) => :if_odd(revised(edit rng, odd), revised(edit rng, even))
+    (:careless(ops), _) => :careless(revised(edit rng, ops))
+    else => op
+  }
 }
 
 pub fn perform(edit scope: Scope, ops: [Op]) -> State {
