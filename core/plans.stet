@@ -1,8 +1,9 @@
 // An earlier run with an edit laid over it, which tells a replay what to do with each choice.
+import ./choices { Value }
 import ./edits { Step, Wish }
 import ./names
 import ./problems { Problem, Reason }
-import ./tree { Node }
+import ./tree { Node, Pick }
 
 // The plan for one scope. `wishes` and `inner_plans` have only what the edit touched.
 pub type Plan {
@@ -12,8 +13,20 @@ pub type Plan {
 }
 
 pub fn Plan.new(earlier: Frozen<Node>, steps: [Step]) -> Plan fails Problem {
+  claim if succeeds {
+    every parts: [Str] { says(steps, parts, earlier.at(parts), result.wish_at(parts)) }
+  }
+
   var plan = Plan { earlier }
-  for step in steps {
+  prove every parts: [Str] { is_kept(earlier.at(parts), plan.wish_at(parts)) } by {
+    untouched_plan_keeps(plan, parts)
+  }
+
+  for at, step in steps {
+    invariant every other: [Str] {
+      says(steps[..at], other, earlier.at(other), plan.wish_at(other))
+    }
+
     parts = names.split(step.name())
     refusal = check_name(parts) else plan.apply(parts, step)
     if refusal is some(reason) { fail Problem { name: step.name(), reason } }
@@ -50,6 +63,10 @@ fn Plan.apply(edit self, parts: [Str], step: Step) -> Reason? {
 
   claim if step is not :unlock(_) {
     every other: [Str] { keeps_lock(old self, self, other) }
+  }
+
+  claim if result is none and step is :set(_, value) {
+    @wish_at(parts) is some(wish) and identical(wish.want, :set(value))
   }
 
   [name, ..] = parts else {
@@ -173,6 +190,54 @@ pub fn Plan.check_reached(self, made: Node, path: Str) fails Problem {
       }
     }
   }
+}
+
+// What an edit has to ask of the choice that `parts` names, given what the earlier run has for it.
+spec fn says(steps: [Step], parts: [Str], earlier: Pick?, wish: Wish?) -> Bool {
+  (is_named(steps, parts) or is_kept(earlier, wish))
+    and (is_unlocked(steps, parts) or is_still_locked(earlier, wish))
+    and (value_set(steps, parts) is none or is_set_to(wish, value_set(steps, parts)))
+}
+
+spec fn is_set_to(wish: Wish?, value: Value?) -> Bool {
+  wish is some(w) and w.want is :set(v) and identical(some(v), value)
+}
+
+spec fn is_kept(earlier: Pick?, wish: Wish?) -> Bool {
+  match earlier {
+    some(pick) => identical(wish, some(Wish { want: :keep(pick.value), is_locked: pick.is_locked }))
+    none => wish is none
+  }
+}
+
+spec fn is_still_locked(earlier: Pick?, wish: Wish?) -> Bool {
+  earlier is not some(Pick { is_locked: true, .. })
+    or (wish is some(kept) and kept.is_locked and identical(kept.value(), earlier?.value))
+}
+
+// Whether a step names this choice, or a scope that it's in.
+spec fn covers(step: Step, parts: [Str]) -> Bool { is_within(parts, names.split(step.name())) }
+
+spec fn is_named(steps: [Step], parts: [Str]) -> Bool {
+  any step in steps { covers(step, parts) }
+}
+
+pub spec fn is_unlocked(steps: [Step], parts: [Str]) -> Bool {
+  any step in steps { step is :unlock(_) and covers(step, parts) }
+}
+
+// The value that's set for this choice, if that's done by the last step which covers it.
+pub spec fn value_set(steps: [Step], parts: [Str]) -> Value? {
+  last = steps.last() else return none
+  if not covers(last, parts) { return value_set(steps[..steps.size - 1], parts) }
+  if last is :set(name, value) and parts == names.split(name) { value } else { none }
+}
+
+proof fn untouched_plan_keeps(plan: Plan, parts: [Str]) {
+  require plan.wishes.is_empty() and plan.inner_plans.is_empty()
+  claim is_kept(plan.earlier.at(parts), plan.wish_at(parts))
+
+  if parts.size > 1 { untouched_plan_keeps(plan.inner(parts[0]), parts[1..]) }
 }
 
 spec fn Plan.wish_at(self, parts: [Str]) -> Wish? {

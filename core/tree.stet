@@ -48,8 +48,20 @@ pub fn Node.inner(self, name: Str) -> Frozen<Node>? {
 pub fn Node.inner_or_empty(self, name: Str) -> Frozen<Node> { @inner(name) else Frozen.of(Node {}) }
 
 pub fn Node.pick_at(self, parts: [Str]) -> Pick? {
+  claim identical(result, @at(parts))
+
   first = try parts.first()
   if parts.size == 1 { @pick(first) } else { (try @inner(first)).pick_at(parts[1..]) }
+}
+
+// The choice whose full name has these parts.
+pub spec fn Node.at(self, parts: [Str]) -> Pick? {
+  if parts.size == 0 { return none }
+  match @entries.get(parts[0]) {
+    some(:pick(pick)) if parts.size == 1 => pick
+    some(:inner(node)) if parts.size > 1 => node.at(parts[1..])
+    else => none
+  }
 }
 
 // Builds the tree that has these choices. Returns none if a name is malformed or is used twice.
