@@ -3,7 +3,7 @@ import ./choices { Value }
 import ./edits { Step, Wish }
 import ./names
 import ./problems { Problem, Reason }
-import ./tree { Node, Pick }
+import ./tree { Entry, Node, Pick }
 
 // The plan for one scope. `wishes` and `inner_plans` have only what the edit touched.
 pub type Plan {
@@ -11,6 +11,12 @@ pub type Plan {
   wishes: Map<Text, Wish> = Map(),
   inner_plans: Map<Text, Frozen<Plan>> = Map(),
 }
+  claim every name, inner in @inner_plans {
+    match @earlier.entries.get(name) {
+      some(:inner(node)) => identical(inner.earlier, node)
+      else => inner.earlier.entries.size == 0 and inner.earlier.version == 0
+    }
+  }
 
 pub fn Plan.new(earlier: Frozen<Node>, steps: [Step]) -> Plan fails Problem {
   claim if succeeds {
@@ -56,6 +62,8 @@ pub fn Plan.inner(self, name: Str) -> Frozen<Plan> {
 // Applies a step to what `parts` names within this scope. Returns the reason if it can't.
 // allow(may-not-terminate): each call goes one part deeper, and a name has at most `max_parts`.
 fn Plan.apply(edit self, parts: [Str], step: Step) -> Reason? {
+  claim identical(@earlier, old @earlier)
+
   // A step touches nothing but what it names.
   claim every other: [Str] {
     is_within(other, parts) or identical(@wish_at(other), (old self).wish_at(other))
@@ -94,6 +102,7 @@ fn Plan.apply(edit self, parts: [Str], step: Step) -> Reason? {
 
 // allow(may-not-terminate): each call goes one part deeper, and a name has at most `max_parts`.
 fn Plan.apply_to_all(edit self, step: Step) {
+  claim identical(@earlier, old @earlier)
   claim if step is not :unlock(_) {
     every other: [Str] { keeps_lock(old self, self, other) }
   }
@@ -137,19 +146,65 @@ fn Plan.inner_names(self) -> List<Text> {
 
 // Whether the edit may give a new value to a choice in this scope or below it.
 pub fn Plan.changes_values(self) -> Bool {
-  @wishes.any((name, wish) => not (@earlier.pick(name) is some(pick) and wish.is_for(pick.value)))
-    or @inner_plans.any((_, inner) => inner.changes_values())
+  claim if not result {
+    every parts: [Str] { @wants_earlier_value(parts) }
+  }
+
+  if @wishes.any(
+    (name, wish) => not (@earlier.pick(name) is some(pick) and wish.is_for(pick.value))
+  ) {
+    return true
+  }
+
+  for _, inner in @inner_plans {
+    invariant every done, plan in @inner_plans {
+      _rest.has(done) or every parts: [Str] { plan.wants_earlier_value(parts) }
+    }
+
+    if inner.changes_values() { return true }
+  }
+
+  prove every parts: [Str] { @wants_earlier_value(parts) } by {
+    if parts.size > 1 {
+      if not @inner_plans.has(parts[0]) { untouched_plan_keeps(@inner(parts[0]), parts[1..]) }
+      prove @inner(parts[0]).wants_earlier_value(parts[1..])
+    }
+  }
+
+  false
 }
 
 // The node for a section that's skipped, which is the earlier one with the edit's locks.
 pub fn Plan.carried_over(self) -> Frozen<Node> {
-  if @wishes.is_empty() and @inner_plans.is_empty() { return @earlier }
+  claim every parts: [Str] { @is_carried(result, parts) }
+
+  if @wishes.is_empty() and @inner_plans.is_empty() {
+    prove every parts: [Str] { @is_carried(@earlier, parts) } by {
+      untouched_plan_keeps(self, parts)
+    }
+
+    return @earlier
+  }
 
   var entries = @earlier.entries
   for name, edit entry in entries {
+    invariant every other: Text {
+      if _rest.has(other) {
+        identical(entries.get(other), @earlier.entries.get(other))
+      } else {
+        @is_entry_carried(other, entries.get(other))
+      }
+    }
+
     match edit entry {
       :pick(pick) => if @wishes.get(name) is some(wish) { pick.is_locked = wish.is_locked }
-      :inner(node) => if @inner_plans.get(name) is some(inner) { node = inner.carried_over() }
+      :inner(node) => if @inner_plans.get(name) is some(inner) {
+        node = inner.carried_over()
+      } else {
+        prove every parts: [Str] { @inner(name).is_carried(node, parts) } by {
+          untouched_plan_keeps(@inner(name), parts)
+        }
+      }
     }
   }
 
@@ -231,6 +286,32 @@ pub spec fn value_set(steps: [Step], parts: [Str]) -> Value? {
   last = steps.last() else return none
   if not covers(last, parts) { return value_set(steps[..steps.size - 1], parts) }
   if last is :set(name, value) and parts == names.split(name) { value } else { none }
+}
+
+pub spec fn Plan.wants_earlier_value(self, parts: [Str]) -> Bool {
+  @wish_at(parts) is none
+    or (@earlier.at(parts) is some(pick) and identical(@wish_at(parts)?.value(), some(pick.value)))
+}
+
+// Whether `made` has just what the earlier run has here, with the edit's lock.
+pub spec fn Plan.is_carried(self, made: Node, parts: [Str]) -> Bool {
+  match @earlier.at(parts) {
+    some(was) => made.at(parts) is some(now)
+      and identical(now.value, was.value)
+      and @wish_at(parts)?.is_locked == now.is_locked
+    none => made.at(parts) is none
+  }
+}
+
+spec fn Plan.is_entry_carried(self, name: Str, entry: Entry?) -> Bool {
+  match @earlier.entries.get(name) {
+    some(:pick(was)) => entry is some(:pick(now))
+      and identical(now.value, was.value)
+      and @wish(name)?.is_locked == now.is_locked
+    some(:inner(_)) => entry is some(:inner(node))
+      and every parts: [Str] { @inner(name).is_carried(node, parts) }
+    none => entry is none
+  }
 }
 
 proof fn untouched_plan_keeps(plan: Plan, parts: [Str]) {
