@@ -14,7 +14,6 @@ import ./core/choices
 import ./core/differences { Difference }
 import ./core/edits
 import ./core/names
-import ./core/plans { Plan }
 import ./core/problems
 import ./core/scopes
 import ./core/tree
@@ -68,7 +67,7 @@ pub fn record<T: Owned, E>(
 ) -> Recording<T> fails Problem | E {
   claim if fails { identical(rng, old rng) }
 
-  done = scopes.perform(Frozen.of(Plan(Frozen.of(tree.Node {}), [])), rng, procedure)
+  done = scopes.perform(Frozen.of(tree.Node {}), [], rng, procedure)
   rng = done.rng
   Recording { result: done.result, run: Run { root: Frozen.of(done.root) } }
 }
@@ -85,7 +84,7 @@ pub fn Run.replay<T: Owned, E>(
 ) -> Replay<T> fails Problem | E {
   claim if fails { identical(rng, old rng) }
 
-  done = scopes.perform(Frozen.of(Plan(@root, steps)), rng, procedure)
+  done = scopes.perform(@root, steps, rng, procedure)
   rng = done.rng
   Difference { added, dropped, changed, undo } = differences.between(@root, done.root)
   Replay {

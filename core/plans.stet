@@ -216,7 +216,7 @@ pub fn Plan.carried_over(self) -> Frozen<Node> {
 // allow(may-not-terminate): each call goes one part deeper, and a name has at most `max_parts`.
 pub fn Plan.check_reached(self, made: Node, path: Str) fails Problem {
   claim if succeeds {
-    every parts: [Text] { not @misses(made, parts) }
+    every parts: [Str] { not @misses(made, parts) }
   }
 
   if made.is_shared_with(@earlier) { return }
@@ -240,7 +240,7 @@ pub fn Plan.check_reached(self, made: Node, path: Str) fails Problem {
   // An inner scope that the loop didn't visit has an empty plan.
   prove every name: Text { @is_met_inside(made, name) } by {
     if not inner.has(name) {
-      prove every parts: [Text] { not @inner(name).misses(made.inner_or_empty(name), parts) } by {
+      prove every parts: [Str] { not @inner(name).misses(made.inner_or_empty(name), parts) } by {
         empty_plan_misses_nothing(@inner(name), made.inner_or_empty(name), parts)
       }
     }
@@ -248,7 +248,7 @@ pub fn Plan.check_reached(self, made: Node, path: Str) fails Problem {
 }
 
 // What an edit has to ask of the choice that `parts` names, given what the earlier run has for it.
-spec fn says(steps: [Step], parts: [Str], earlier: Pick?, wish: Wish?) -> Bool {
+pub spec fn says(steps: [Step], parts: [Str], earlier: Pick?, wish: Wish?) -> Bool {
   (is_named(steps, parts) or is_kept(earlier, wish))
     and (is_unlocked(steps, parts) or is_still_locked(earlier, wish))
     and (value_set(steps, parts) is none or is_set_to(wish, value_set(steps, parts)))
@@ -321,7 +321,7 @@ proof fn untouched_plan_keeps(plan: Plan, parts: [Str]) {
   if parts.size > 1 { untouched_plan_keeps(plan.inner(parts[0]), parts[1..]) }
 }
 
-spec fn Plan.wish_at(self, parts: [Str]) -> Wish? {
+pub spec fn Plan.wish_at(self, parts: [Str]) -> Wish? {
   if parts.size == 0 { return none }
   if parts.size == 1 { @wish(parts[0]) } else { @inner(parts[0]).wish_at(parts[1..]) }
 }
@@ -340,7 +340,7 @@ spec fn is_within(parts: [Str], outer: [Str]) -> Bool {
 
 // Whether `parts` names a choice that's locked or set, and that `made` lacks. This doesn't look
 // inside a node that the replay took over untouched.
-spec fn Plan.misses(self, made: Node, parts: [Text]) -> Bool {
+pub spec fn Plan.misses(self, made: Node, parts: [Str]) -> Bool {
   if parts.size == 0 or made.is_shared_with(@earlier) { return false }
   if parts.size > 1 {
     return @inner(parts[0]).misses(made.inner_or_empty(parts[0]), parts[1..])
@@ -356,14 +356,54 @@ spec fn Plan.lacks(self, made: Node, name: Text) -> Bool {
 }
 
 spec fn Plan.is_met_inside(self, made: Node, name: Text) -> Bool {
-  every parts: [Text] { not @inner(name).misses(made.inner_or_empty(name), parts) }
+  every parts: [Str] { not @inner(name).misses(made.inner_or_empty(name), parts) }
 }
 
-proof fn empty_plan_misses_nothing(plan: Plan, made: Node, parts: [Text]) {
+proof fn empty_plan_misses_nothing(plan: Plan, made: Node, parts: [Str]) {
   require plan.earlier.entries.is_empty() and plan.wishes.is_empty() and plan.inner_plans.is_empty()
   claim not plan.misses(made, parts)
 
   if parts.size > 1 {
     empty_plan_misses_nothing(plan.inner(parts[0]), made.inner_or_empty(parts[0]), parts[1..])
+  }
+}
+
+// If the choice that `parts` names is locked or set, `made` has it, with that value and lock.
+pub spec fn Plan.is_honored(self, made: Node, parts: [Str]) -> Bool {
+  not is_binding(@wish_at(parts))
+    or (made.at(parts) is some(pick) and grants(pick, @wish_at(parts)))
+}
+
+// The same of a scope that's still being made, which may not have reached the choice.
+pub spec fn Plan.is_followed(self, made: Map<Text, Entry>, parts: [Str]) -> Bool {
+  if parts.size == 0 { return true }
+  match made.get(parts[0]) {
+    some(:pick(pick)) => not is_binding(@wish(parts[0])) or grants(pick, @wish(parts[0]))
+    some(:inner(node)) => @inner(parts[0]).is_honored(node, parts[1..])
+      or (not node.is_shared_with(@inner(parts[0]).earlier)
+        and @inner(parts[0]).is_followed(node.entries, parts[1..]))
+    none => true
+  }
+}
+
+spec fn is_binding(wish: Wish?) -> Bool {
+  wish is some(Wish { is_locked: true, .. } | Wish { want: :set(_), .. })
+}
+
+spec fn grants(pick: Pick, asked: Wish?) -> Bool {
+  asked is some(wish)
+    and pick.is_locked == wish.is_locked
+    and (wish.want is :redraw or identical(wish.value(), some(pick.value)))
+}
+
+pub proof fn followed_and_reached(plan: Plan, made: Node, parts: [Str]) {
+  require not made.is_shared_with(plan.earlier)
+  require plan.is_followed(made.entries, parts), not plan.misses(made, parts)
+  claim plan.is_honored(made, parts)
+
+  if parts.size > 1 {
+    inner = plan.inner(parts[0])
+    node = made.inner_or_empty(parts[0])
+    if not inner.is_honored(node, parts[1..]) { followed_and_reached(inner, node, parts[1..]) }
   }
 }

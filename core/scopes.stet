@@ -6,7 +6,7 @@ import random { Rng }
 
 import ./arguments { Argument }
 import ./choices { Value }
-import ./edits { Wish }
+import ./edits { Step, Wish }
 import ./memos { Call, Memo }
 import ./names
 import ./plans { Plan }
@@ -22,10 +22,16 @@ pub unique type Scope {
   // The full names of the sections that have run inside this scope.
   ran: List<Text> = [],
   progress: Progress,
+  // False once an inner scope has come back with another plan. No method changes a plan, so that
+  // takes a procedure that starts a second run and swaps their scopes.
+  is_unswapped: ProofOnly<Bool> = proof_only(true),
 }
+  // No choice that's locked or set has been given another value, here or in any inner scope.
+  claim not @is_unswapped or every parts: [Str] { @plan.is_followed(@made, parts) }
+  claim every method { identical(@plan, old @plan) }
+
   // Nothing that a procedure does after a problem can hide it, or put another in its place.
-  // `section` only calls `run_section`. The prover can't read it in a program that doesn't use it.
-  claim every method except [section] {
+  claim every method {
     if old @progress.problem is not none { identical(@progress.problem, old @progress.problem) }
   }
 
@@ -36,14 +42,40 @@ data Progress {
   problem: Problem? = none,
 }
 
-pub data Performance<T> { result: T, root: Node, ran: List<Text>, rng: Rng }
+pub data Performance<T> {
+  result: T,
+  root: Node,
+  ran: List<Text>,
+  rng: Rng,
+  is_unswapped: ProofOnly<Bool>,
+}
 
-// Runs a procedure on a copy of `rng`.
+// Runs a procedure on a copy of `rng`, with an edit laid over an earlier run.
 pub fn perform<T: Owned, E>(
-  plan: Frozen<Plan>,
+  earlier: Frozen<Node>,
+  steps: [Step],
   rng: Rng,
   procedure: fn(edit Scope) -> T fails Problem | E,
 ) -> Performance<T> fails Problem | E {
+  // A locked choice never changes or disappears, unless the edit unlocks it.
+  claim if succeeds and result.is_unswapped {
+    every parts: [Str] {
+      if earlier.at(parts)?.is_locked == true and not plans.is_unlocked(steps, parts) {
+        identical(result.root.at(parts), earlier.at(parts))
+      }
+    }
+  }
+
+  // A choice that's set has that value.
+  claim if succeeds and result.is_unswapped {
+    every parts: [Str] {
+      if plans.value_set(steps, parts) is some(value) {
+        identical(result.root.at(parts)?.value, some(value))
+      }
+    }
+  }
+
+  plan = Frozen.of(Plan(earlier, steps))
   var scope = Scope { path: "", depth: 0, plan, progress: Progress { rng } }
   result = procedure(edit scope) catch failure {
     if scope.progress.problem is some(problem) { fail problem }
@@ -51,9 +83,20 @@ pub fn perform<T: Owned, E>(
   }
 
   if scope.progress.problem is some(problem) { fail problem }
+  spec is_unswapped = scope.is_unswapped and identical(scope.plan, plan)
   root = plan.earlier.replaced_by(scope.made)
   plan.check_reached(root, "")
-  Performance { result, root, ran: scope.ran, rng: scope.progress.rng }
+  prove every parts: [Str] { not is_unswapped or plan.is_honored(root, parts) } by {
+    if is_unswapped { plans.followed_and_reached(plan, root, parts) }
+  }
+
+  Performance {
+    result,
+    root,
+    ran: scope.ran,
+    rng: scope.progress.rng,
+    is_unswapped: proof_only(is_unswapped),
+  }
 }
 
 // Runs `body` with its choices nested under `name`. A replay that reaches a group always runs it.
@@ -186,6 +229,10 @@ fn Scope.choose(
 }
 
 fn Scope.open(edit self, name: Str) -> Scope fails Problem {
+  claim if succeeds {
+    identical(result.plan, @plan.inner(name)) and result.is_unswapped
+  }
+
   @check_name(name)
   Scope {
     path: names.join(@path, name),
@@ -198,6 +245,8 @@ fn Scope.open(edit self, name: Str) -> Scope fails Problem {
 fn Scope.close(edit self, name: Str, take inner: Scope, take memo: Memo? = none) {
   claim if old @progress.problem is none { identical(@progress.problem, inner.progress.problem) }
 
+  @is_unswapped =
+    proof_only(@is_unswapped and inner.is_unswapped and identical(inner.plan, @plan.inner(name)))
   @progress.rng = inner.progress.rng
   if @progress.problem is none { @progress.problem = inner.progress.problem }
   @ran.append(inner.ran)
@@ -225,6 +274,8 @@ spec fn Scope.may_draw(self, name: Str) -> Bool {
 }
 
 fn Scope.check_name(edit self, name: Str) fails Problem {
+  claim succeeds == (old self).can_use(name)
+
   if not names.is_part(name) { fail @note_problem(name, :bad_name) }
   if @made.has(name) { fail @note_problem(name, :duplicate_name) }
   if @depth >= names.max_parts { fail @note_problem(name, :too_deep) }

@@ -25,8 +25,10 @@ fn village(edit scope: Scope, climate: Str) -> Village {
   Village { name, trade, houses }
 }
 
+fn land(edit scope: Scope) -> Text { scope.one_of("climate", ["coast", "forest", "desert"]) }
+
 fn world(edit scope: Scope) -> World {
-  climate = scope.one_of("climate", ["coast", "forest", "desert"])
+  climate = scope.section("land", land)
   count = scope.int("villages", 3, 4)
   villages = List.filled_by(count, i => scope.section_with("village {i}", village, climate))
   World { climate, villages }
@@ -68,7 +70,7 @@ fn main() {
   print_replay("Make village 0 fish, and lock it", locked)
 
   Console.print("\nTurn the world into a desert")
-  _ = locked.run.replay([:set("climate", :text("desert"))], edit rng, world) catch problem {
+  _ = locked.run.replay([:set("land/climate", :text("desert"))], edit rng, world) catch problem {
     Console.print("  refused: {problem}")
   }
 }
