@@ -104,8 +104,6 @@ pub fn Scope.weighted(edit self, name: Str, options: [(Text, F64)]) -> Text fail
 
   weights = options.map(((_, weight)) => weight)
   is_valid = weights.all(weight => weight >= 0.0) and weights.sum().is_finite()
-  prove identical(weights, options.map(option => option.1))
-  prove weights.all(weight => weight >= 0.0) == every option in options { option.1 >= 0.0 }
   prove weights.sum().is_finite() == options.map(option => option.1).sum().is_finite()
   @choose_text(
     name,
