@@ -44,8 +44,8 @@ demo/main.stet is a longer example.
 | Call on a `Scope` | What it chooses |
 |-|-|
 | `int(name, low, high)`, `float(name, low, high)` | A number in a range, including both ends |
-| `normal(name, mean, deviation)` | Any finite number |
-| `chance(name, probability)` | True or false |
+| `normal(name, mean, deviation)` | Any finite number, or just the mean if the deviation is 0 |
+| `chance(name, probability)` | True or false. An outcome with no chance isn't allowed |
 | `one_of(name, ["a", "b"])`, `weighted(name, [("a", 1.0), ("b", 3.0)])` | A text. It's kept by its spelling, so the options can move. One with no weight isn't allowed |
 | `custom_int(name, allows, draw)`, `custom_float(name, allows, draw)` | A number from a distribution of your own |
 
@@ -81,13 +81,28 @@ In a run of a million choices in 10,000 sections, recording took 0.1 s, redrawin
 
 ## What's proved, and what's tested
 
-Proved, of the parts that a replay is made of:
+Proved of a whole replay that succeeds, whatever the procedure:
 
-- When the procedure asks for a choice by a valid name, and its kept or set value is allowed, it gets that value, and no random number is used. If a locked or set value isn't allowed, the request fails with that choice's name. A value that's handed out is allowed, and is the one that's recorded. These are proved for the tests of "allowed" that the package and its demo pass in. That those are the right tests for each kind of choice is only tested.
-- A step of an edit changes nothing outside what it names, and only an unlock can take a lock off or free its value.
+- A choice that was locked is still there, locked and with the same value, unless the edit unlocks it or a scope around it.
+- A choice that the edit sets has that value, if no later step names it or a scope around it.
+
+Part of that is a check on every replay, that no locked or set choice has gone unreached, which is proved to miss none. The proofs leave out a procedure that starts a second run and swaps the two runs' `Scope`s. They stop at the tree that holds a run: splitting a name at its slashes, handing that tree to you as a `Run`, and listing it are only tested.
+
+Proved of the parts that a replay is made of:
+
+- An edit asks to keep each choice that no step names, and only an unlock can take a lock off or free its value.
+- When the procedure asks for a choice by a valid name, and its kept or set value is allowed, it gets that value, and no random number is used. If a locked or set value isn't allowed, the request fails with that choice's name. A value that's handed out is allowed, and is the one that's recorded. For `custom_int` and `custom_float`, that's proved only with the package's own tests of "allowed".
+- `int`, `float`, `normal`, `chance`, `one_of` and `weighted` allow just the values that the table above says, and none if their parameters make no sense.
+- Once a scope has had a problem, no later call on it replaces that one. That the problem gets out of a group or a section, and fails the run, is only tested.
+- The test of whether an edit changes a value in a section misses no change. The copy that stands for a skipped section has all of its earlier choices and values, with the edit's locks.
 - The steps that undo one choice ask for its earlier value and lock, and no lock is in their way.
 - A recording or a replay that fails leaves your random numbers as they were.
 
-Checked on every replay: no locked or set choice has gone unreached. That check is proved to miss none at any depth, outside the sections that were taken over untouched.
+The rest is only tested:
 
-Only tested: that these parts add up. Random procedures and edits are compared with a plain model that skips nothing (tests/model.tests). That covers the result, the random numbers used, the lists of what was added, dropped and changed, which sections run, the whole undo, and that an unedited replay changes nothing. Saving and the distributions have tests of their own.
+- For a whole run: that an unedited replay gives the same result with no random numbers, that an untouched choice keeps its value, that a failed edit names the right choice, and that a valid edit is accepted.
+- The lists of what was added, dropped and changed, and the whole undo.
+- Which sections run, that their arguments are compared exactly, and that skipping one never changes the result.
+- Saving and loading, and how likely each value is.
+
+Apart from how likely values are, those are compared with a plain model that skips nothing (tests/model.tests). Its random procedures make every kind of choice, catch problems, and pass arguments that `==` can't tell apart. Between edits, they're rewritten and their runs are saved and loaded.
