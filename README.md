@@ -86,7 +86,7 @@ Proved of a whole replay that succeeds, whatever the procedure:
 - A choice that was locked is still there, locked and with the same value, unless the edit unlocks it or a scope around it.
 - A choice that the edit sets has that value, if no later step names it or a scope around it.
 
-Part of that is a check on every replay, that no locked or set choice has gone unreached, which is proved to miss none. The proofs leave out a procedure that starts a second run and swaps the two runs' `Scope`s. They stop at the tree that holds a run: splitting a name at its slashes, handing that tree to you as a `Run`, and listing it are only tested.
+Part of that is a check on every replay, that no locked or set choice has gone unreached, which is proved to miss none. The proofs leave out a procedure that starts a second run and swaps the two runs' `Scope`s, and are made for sample types of result, not for yours. They stop at the tree that holds a run: splitting a name at its slashes, handing that tree to you as a `Run`, and listing it are only tested.
 
 Proved of the parts that a replay is made of:
 
