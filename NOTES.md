@@ -1,11 +1,5 @@
 # Notes
 
-## Open questions
-- **May `section(name, village(_, climate))` stop working?** We say yes. Stet compares a stored function's arguments only by `==`, so that form could be skipped wrongly, against rule 6. It now fails the run with `:stored_arguments`, and callers have to write `section_with(name, village, climate)`. The other way is to accept it and never skip it, which breaks no caller, but slows them without a word.
-- **Is a locked choice "impossible" when the procedure no longer reaches it?** We say yes, and fail the edit, since otherwise a locked village could vanish unnoticed. Unlock it in the same edit to let it go.
-- **Does a dropped choice get its old value back if a later edit reaches it again?** We say no: it has left the run, and is drawn afresh. Undoing the edit that dropped it does bring it back.
-- **In what form are the random numbers passed in?** As a `random.Rng`. The package has no randomness of its own.
-
 ## Rules that must always hold
 1. Replaying a run that I haven't edited gives me the same result, and uses no new random numbers.
 2. A choice that I didn't touch keeps its value whenever it's reached and still allowed.
@@ -14,8 +8,14 @@
 5. I'm told exactly which choices were added and dropped, and the undo gives me back the run that I had.
 6. Only the sections that depend on my edit run again, and skipping the others never changes the result.
 7. An edit that fails costs me nothing: my run and my random numbers are as they were.
+8. I can install the package into a new project, as README.md says, and nothing is reported as unproved.
+9. What README.md calls proved is proved, for the procedures that it says.
 
 ## Other rules
+- A section that's given a function with arguments stored in it, as in `section(name, village(_, climate))`, fails the run with `:stored_arguments`. The message says to write `section_with(name, village, climate)`.
+- A locked choice that the procedure no longer reaches fails the edit, unless that edit unlocks it.
+- A dropped choice that a later edit reaches again is drawn afresh. Undoing the edit that dropped it brings back its old value and lock.
+- The caller passes in the random numbers, as a `random.Rng`. The package has no randomness of its own.
 - Setting a locked choice to another value, or redrawing it by its own name, fails unless an earlier step unlocks it.
 - Locking a group or a section locks the choices that it has then. One that appears later isn't locked.
 - A lock after a set or a redraw in the same edit locks the new value.
