@@ -185,6 +185,7 @@ fn ratio(edit _: Scope, above: F64, below: F64 = 1.0) -> F64 { above / below }
 
 test "a function with stored arguments is refused, since they can't be compared exactly" {
   refusal = Problem { name: "x", reason: :stored_arguments }
+  expect "{refusal}".ends_with("write `section_with(name, f, x)`")
   run = run_of((edit s) => s.section_with("x", ratio, 1.0))
   expect problem_with(run, [], (edit s) => s.section("x", inverse(_, 0.0))) == refusal
   expect problem_with(run, [], (edit s) => s.section_with("x", ratio(_, _, 0.0), 1.0)) == refusal
