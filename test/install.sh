@@ -1,0 +1,16 @@
+#!/bin/sh
+# The package has to install cleanly, and README.md's example has to work in the project that did.
+set -eu
+. test/new_user.inc
+
+readme_example 1 > src/main.stet
+passes stet build --dev -o tmp/example
+tmp/example > tmp/printed
+diff - tmp/printed <<'END'
+32 houses, fishing; 38 houses, mining; 3 houses, mining
+32 houses, fishing; 16 houses, fishing; 3 houses, mining
+true
+"village 0/houses" is locked at a value that is no longer allowed
+END
+
+passes stet prove deps
