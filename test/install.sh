@@ -14,3 +14,10 @@ true
 END
 
 passes stet prove deps
+
+# `stet add` proves only the claims that a guard needs, and `stet prove deps` takes it that code
+# which a spec calls returns. Naming a module of the installed copy does neither, and proves its
+# claims for any function that a user could pass.
+for module in reruns.stet core/scopes.stet; do
+  passes stet prove "deps/local.reruns/$module"
+done
