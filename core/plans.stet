@@ -56,6 +56,8 @@ pub fn Plan.wish(self, name: Str) -> Wish? {
 }
 
 pub fn Plan.inner(self, name: Str) -> Frozen<Plan> {
+  claim identical(result, @plan_for(name))
+
   @inner_plans.get(name) else Frozen.of(Plan { earlier: @earlier.inner_or_empty(name) })
 }
 
@@ -321,9 +323,17 @@ proof fn untouched_plan_keeps(plan: Plan, parts: [Str]) {
   if parts.size > 1 { untouched_plan_keeps(plan.inner(parts[0]), parts[1..]) }
 }
 
+// The plan for an inner scope. A recursive spec that Scope's claim uses has to call this and not
+// `inner`. A project that installs the package doesn't assume that `inner` returns, and would then
+// know nothing about a Scope that a user's function has edited.
+spec fn Plan.plan_for(self, name: Str) -> Frozen<Plan> {
+  earlier = if @earlier.entries.get(name) is some(:inner(node)) { node } else { Frozen.of(Node {}) }
+  @inner_plans.get(name) else Frozen.of(Plan { earlier })
+}
+
 pub spec fn Plan.wish_at(self, parts: [Str]) -> Wish? {
   if parts.size == 0 { return none }
-  if parts.size == 1 { @wish(parts[0]) } else { @inner(parts[0]).wish_at(parts[1..]) }
+  if parts.size == 1 { @wish(parts[0]) } else { @plan_for(parts[0]).wish_at(parts[1..]) }
 }
 
 // If the choice that `parts` names was locked, it still is, at the same value.
@@ -379,9 +389,9 @@ pub spec fn Plan.is_followed(self, made: Map<Text, Entry>, parts: [Str]) -> Bool
   if parts.size == 0 { return true }
   match made.get(parts[0]) {
     some(:pick(pick)) => not is_binding(@wish(parts[0])) or grants(pick, @wish(parts[0]))
-    some(:inner(node)) => @inner(parts[0]).is_honored(node, parts[1..])
-      or (not node.is_shared_with(@inner(parts[0]).earlier)
-        and @inner(parts[0]).is_followed(node.entries, parts[1..]))
+    some(:inner(node)) => @plan_for(parts[0]).is_honored(node, parts[1..])
+      or (not node.is_shared_with(@plan_for(parts[0]).earlier)
+        and @plan_for(parts[0]).is_followed(node.entries, parts[1..]))
     none => true
   }
 }
