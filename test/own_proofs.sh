@@ -16,3 +16,58 @@ pub fn resize(run: reruns.Run, most: Int, edit rng: random.Rng) -> reruns.Run {
 }
 END
 passes stet prove
+
+# The same goes for a procedure that makes every call on a Scope, and for any edit and any name.
+cat > src/main.stet <<'END'
+import bytes { Bytes }
+import random { Rng }
+import local/reruns { Run, Scope, Step }
+
+data Peak is Bytes { height: F64 }
+
+fn peak(edit scope: Scope) -> Peak {
+  Peak { height: scope.normal("height", 1.0, 2.0) + scope.float("snow", 0.0, 1.0) }
+}
+
+fn pass(edit scope: Scope, is_high: Bool) -> Text {
+  if is_high { scope.weighted("path", [("ice", 1.0)]) } else { scope.one_of("path", ["road"]) }
+}
+
+fn ridge(edit scope: Scope) -> (Text, Peak) {
+  is_high = scope.chance("is high", 0.5)
+  (scope.section_with("pass", pass, is_high), scope.section("peak", peak))
+}
+
+fn mountains(edit scope: Scope) -> F64 {
+  _ = scope.custom_int("huts", n => n > 0, (edit _) => 3) catch _ {}
+  var total = scope.custom_float("base", x => x >= 0.0, (edit rng) => rng.float())
+  for i in 0..scope.int("ridges", 1, 9) {
+    total += scope.group("ridge {i}", ridge).1.height
+  }
+
+  total
+}
+
+fn edited(run: Run, steps: [Step], edit rng: Rng) -> Run {
+  claim if succeeds and not steps.any(step => step is :unlock(_)) {
+    every name: Text {
+      if run.get(name)?.is_locked == true { identical(result.get(name), run.get(name)) }
+    }
+  }
+
+  run.replay(steps, edit rng, mountains).run
+}
+
+fn with_value(run: Run, name: Str, value: reruns.Value, edit rng: Rng) -> Run {
+  claim if succeeds { identical(result.get(name)?.value, some(value)) }
+
+  run.replay([:set(name, value)], edit rng, mountains).run
+}
+
+fn main() {
+  var rng = random.new(1)
+  run = edited(reruns.record(edit rng, mountains).run, [:lock("base")], edit rng)
+  _ = with_value(run, "ridges", :int(3), edit rng)
+}
+END
+passes stet prove
