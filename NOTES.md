@@ -1,5 +1,8 @@
 # Notes
 
+## Open questions
+- **Should a procedure that swaps two runs' `Scope`s be refused when it runs?** It has to start a second run inside the first and call `swap`, so nobody does it by accident, but it can then break rules 3 and 4 with no failure. We say no for now, since refusing it would change an answer and add a `Reason`.
+
 ## Rules that must always hold
 1. Replaying a run that I haven't edited gives me the same result, and uses no new random numbers.
 2. A choice that I didn't touch keeps its value whenever it's reached and still allowed.

@@ -81,19 +81,19 @@ In a run of a million choices in 10,000 sections, recording took 0.1 s, redrawin
 
 ## What's proved, and what's tested
 
-Proved of a whole replay that succeeds, whatever the procedure:
+Proved of a whole replay that succeeds, for the procedures under "Which procedures the proofs cover":
 
 - A choice that was locked is still there, locked and with the same value, unless the edit unlocks it or a scope around it.
 - A choice that the edit sets has that value, if no later step names it or a scope around it.
 
-Part of that is a check on every replay, that no locked or set choice has gone unreached, which is proved to miss none. The proofs leave out a procedure that starts a second run and swaps the two runs' `Scope`s, and are made for sample types of result, not for yours. They stop at the tree that holds a run: splitting a name at its slashes, handing that tree to you as a `Run`, and listing it are only tested.
+Part of that is a check on every replay, that no locked or set choice has gone unreached, which is proved to miss none. The proofs stop at the tree that holds a run: splitting a name at its slashes, handing that tree to you as a `Run`, and listing it are only tested.
 
 Proved of the parts that a replay is made of:
 
 - An edit asks to keep each choice that no step names, and only an unlock can take a lock off or free its value.
 - When the procedure asks for a choice by a valid name, and its kept or set value is allowed, it gets that value, and no random number is used. If a locked or set value isn't allowed, the request fails with that choice's name. A value that's handed out is allowed, and is the one that's recorded. For `custom_int` and `custom_float`, that's proved only with the package's own tests of "allowed".
 - `int`, `float`, `normal`, `chance`, `one_of` and `weighted` allow just the values that the table above says, and none if their parameters make no sense.
-- Once a scope has had a problem, no later call on it replaces that one. That the problem gets out of a group or a section, and fails the run, is only tested.
+- Once a scope has had a problem, no later call on it replaces that one, even a group or a section. That the problem gets out of a group or a section, and fails the run, is only tested.
 - The test of whether an edit changes a value in a section misses no change. The copy that stands for a skipped section has all of its earlier choices and values, with the edit's locks.
 - The steps that undo one choice ask for its earlier value and lock, and no lock is in their way.
 - A recording or a replay that fails leaves your random numbers as they were.
@@ -106,3 +106,63 @@ The rest is only tested:
 - Saving and loading, and how likely each value is.
 
 Apart from how likely values are, those are compared with a plain model that skips nothing (tests/model.tests). Its random procedures make every kind of choice, catch problems, and pass arguments that `==` can't tell apart. Between edits, they're rewritten and their runs are saved and loaded.
+
+### Which procedures the proofs cover
+
+The rules on locks and set values are proved for any procedure that meets both of these conditions:
+
+- **It hands back each `Scope` that it's given.** One that starts a second run inside the first, and swaps their `Scope`s, really can lose a lock or a set value. Nothing refuses that when it runs.
+- **It and its groups return an `Int`,** and fail with nothing but a `Problem` or an `Int`. Those are the sample types at which Stet proves generic code. The package never looks at such a result, but Stet doesn't carry a proof over to other types.
+
+The rules on a scope's first problem, and on your random numbers after a failure, are proved for any body or procedure at those same types.
+
+Stet vouches only for the code that it has seen, so **none of this is proved of your own program until you ask for it,** as below.
+
+`stet prove core/scopes.stet --list-claims` shows these proofs. It marks `Scope`'s first claim as "only for the closures and arguments that this program passes", because the package's helpers take closures too. Those it passes include the ones that call any function of yours. Without a file's name, the command shows the proofs for the demo's procedure instead, and so puts that mark on all of these rules.
+
+### Proving them for your own procedure
+
+1. Begin your procedure, and each function that it passes a `Scope` to, with `claim scope.continues(old scope)`. That says that the `Scope` wasn't swapped, and that no later problem replaced its first. Give a loop the same line as an `invariant`, and a group's body a function of its own, if the proof needs help.
+2. Claim the rule that you rely on, on a function of yours that calls `replay`.
+3. Run `stet prove`, which then proves it for your types and your code.
+
+```stet
+import random { Rng }
+import local/reruns { Run, Scope }
+
+fn village(edit scope: Scope, most_houses: Int) -> Text {
+  claim scope.continues(old scope)
+
+  "{scope.int("houses", 1, most_houses)} houses"
+}
+
+fn world(edit scope: Scope) -> List<Text> {
+  claim scope.continues(old scope)
+
+  most_houses = scope.int("most houses", 10, 50)
+  var villages = List<Text>()
+  for i in 0..3 {
+    invariant scope.continues(old scope)
+
+    villages.push(scope.section_with("village {i}", village, most_houses))
+  }
+
+  villages
+}
+
+fn resized(run: Run, most: Int, edit rng: Rng) -> Run {
+  claim if succeeds { result.get("most houses")?.value == :int(most) }
+  claim every name: Text {
+    if succeeds and run.get(name)?.is_locked == true { identical(result.get(name), run.get(name)) }
+  }
+
+  run.replay([:set("most houses", :int(most))], edit rng, world).run
+}
+
+fn main() {
+  var rng = random.new(7)
+  _ = resized(reruns.record(edit rng, world).run, 20, edit rng)
+}
+```
+
+The scripts in test/ install the package into a new project, run the first example there, and prove this one.

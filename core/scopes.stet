@@ -35,6 +35,20 @@ pub unique type Scope {
     if old @progress.problem is not none { identical(@progress.problem, old @progress.problem) }
   }
 
+  // With these exceptions, it depends on the body that's given the inner scope.
+  claim every method except [group, section, section_with, run_section, close] {
+    @continues(old self)
+  }
+
+// Whether this is still the scope that `earlier` was: neither it nor one inside it has been swapped
+// for another run's, and if it had a problem, it has the same one. A procedure that claims
+// `scope.continues(old scope)` lets its callers prove that a replay keeps locks and set values.
+pub spec fn Scope.continues(self, earlier: Scope) -> Bool {
+  identical(@plan, earlier.plan)
+    and (@is_unswapped or not earlier.is_unswapped)
+    and (earlier.progress.problem is none or identical(@progress.problem, earlier.progress.problem))
+}
+
 // What an inner scope hands back to the one around it.
 data Progress {
   rng: Rng,
