@@ -12,7 +12,7 @@ pub fn Scope.int(edit self, name: Str, low: Int, high: Int) -> Int fails Problem
 
   claim if (old self).may_draw(name) and low <= high { succeeds }
 
-  @custom_int(name, n => low <= n <= high, (edit rng) => draw_int(edit rng, low, high))
+  @choose_int(name, n => low <= n <= high, (edit rng) => draw_int(edit rng, low, high))
 }
 
 // Chooses a number from `low` to `high`, uniformly. Both have to be finite, and both are allowed.
@@ -25,7 +25,7 @@ pub fn Scope.float(edit self, name: Str, low: F64, high: F64) -> F64 fails Probl
   }
 
   is_range = low.is_finite() and high.is_finite() and low <= high
-  @custom_float(
+  @choose_float(
     name,
     x => is_range and low <= x <= high,
     (edit rng) => {
@@ -55,7 +55,7 @@ pub fn Scope.normal(edit self, name: Str, mean: F64, deviation: F64) -> F64 fail
   }
 
   is_valid = mean.is_finite() and deviation.is_finite() and deviation >= 0.0
-  @custom_float(
+  @choose_float(
     name,
     x => is_valid and x.is_finite() and (deviation > 0.0 or x == mean),
     (edit rng) => if is_valid { mean + deviation * rng.normal() } else { none },
@@ -120,14 +120,44 @@ pub fn Scope.custom_int(
   allows: pure fn(Int) -> Bool,
   draw: fn(edit Rng) -> Int?,
 ) -> Int fails Problem {
+  claim if succeeds { allows(result) }
+  claim if (old self).wanted(name) is some(:int(n)) and allows(n) {
+    succeeds and result == n and identical(@progress, old @progress)
+  }
+
+  @choose_int(name, allows, draw)
+}
+
+// Chooses a float by a distribution of your own, as `custom_int` does a whole number.
+pub fn Scope.custom_float(
+  edit self,
+  name: Str,
+  allows: pure fn(F64) -> Bool,
+  draw: fn(edit Rng) -> F64?,
+) -> F64 fails Problem {
+  claim if succeeds { allows(result) }
+  claim if (old self).wanted(name) is some(:float(x)) and allows(x) {
+    succeeds and identical(result, x) and identical(@progress, old @progress)
+  }
+
+  @choose_float(name, allows, draw)
+}
+
+// The package calls these two in place of `custom_int` and `custom_float`. If it called those, Stet
+// would prove them only for the package's closures, and not for any that a user could pass.
+fn Scope.choose_int(
+  edit self,
+  name: Str,
+  allows: pure fn(Int) -> Bool,
+  draw: fn(edit Rng) -> Int?,
+) -> Int fails Problem {
   chosen =
     @choose(name, value => value is :int(n) and allows(n), (edit rng) => :int(try draw(edit rng)))
   :int(n) = chosen else panic("only a whole number was allowed")
   n
 }
 
-// Chooses a float by a distribution of your own, as `custom_int` does a whole number.
-pub fn Scope.custom_float(
+fn Scope.choose_float(
   edit self,
   name: Str,
   allows: pure fn(F64) -> Bool,
