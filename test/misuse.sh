@@ -39,6 +39,11 @@ refuses "unmet-trait" "$site"
 refuses "refused: A section's argument can't skip a field" "$site
 Site is reruns.Argument { skip height }"
 
+refuses "refused: A section's argument can't skip a field" '
+type Tagged<T: Owned> { tag: T? = none, scale: F64 = 1.0, height: Int = 0 }
+Tagged<T: reruns.Argument> is reruns.Argument { skip height }
+type Site = Tagged<Int>'
+
 refuses "not-public" "$site
 Site is reruns.Argument { fn is_same(self, _other: Site) -> Bool { true } }"
 
