@@ -39,13 +39,31 @@ refuses "unmet-trait" "$site"
 refuses "refused: A section's argument can't skip a field" "$site
 Site is reruns.Argument { skip height }"
 
-refuses "refused: A section's argument can't skip a field" '
-type Tagged<T: Owned> { tag: T? = none, scale: F64 = 1.0, height: Int = 0 }
-Tagged<T: reruns.Argument> is reruns.Argument { skip height }
-type Site = Tagged<Int>'
-
 refuses "not-public" "$site
 Site is reruns.Argument { fn is_same(self, _other: Site) -> Bool { true } }"
 
 refuses "unmet-trait" 'fn one(_: Int) -> Int { 1 }
 data Site { height_at: fn(Int) -> Int = one }'
+
+refuses "refused: A section's argument can't skip a field" '
+type Tagged<T: Owned> { tag: T? = none, scale: F64 = 1.0, height: Int = 0 }
+Tagged<T: reruns.Argument> is reruns.Argument { skip height }
+type Site = Tagged<Int>'
+
+# No field can be skipped, whether the record is generic, what else it has, or what holds it. What
+# else it has decides whether the package compares it by `==` or part by part.
+for rest in Int F64; do
+  plain="type Part { rest: $rest, height: F64 = 0.0 }
+Part is reruns.Argument { skip height }"
+  generic="type Tagged<T: Owned> { rest: T, height: F64 = 0.0 }
+Tagged<T: reruns.Argument> is reruns.Argument { skip height }
+type Part = Tagged<$rest>"
+
+  for part in "$plain" "$generic"; do
+    for holder in Part 'List<Part>' '[Part; 2]' 'Deque<Part>' 'Map<Int, Part>' '(Int, Part)' \
+      'Frozen<Part>' 'Box<Part>'; do
+      refuses "refused: A section's argument can't skip a field" "$part
+data Site { held: $holder? = none }"
+    done
+  done
+done
