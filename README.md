@@ -58,7 +58,7 @@ Three calls nest names. A choice's full name joins them with slashes, as in `vil
   - It has no hidden inputs. It can't be a closure or use a port, and a call such as `village(_, most_houses)` fails the run with `:stored_arguments`.
   - Its result has to be something that Stet can write as bytes. Give a record of yours the line `is Bytes`.
   - For several arguments, pass a tuple or a record. The argument is copied, so wrap a large one in `Frozen.of`.
-  - Arguments are compared exactly, so the order of a Map or a Set counts, and so does the sign of a zero. One that can't be, such as a function or another package's record with private fields, doesn't compile. If a record of yours has private fields, give it the lines `is Equal` and `is reruns.Argument { may read }`.
+  - Arguments are compared exactly, so the order of a Map or a Set counts, and so does the sign of a zero. One that can't be, such as a function or another package's record with private fields, doesn't compile. If a record of yours has private fields, give it the lines `is Equal` and `is reruns.Argument { may read }`, with no `skip`.
   - It can only fail with a `Problem`. To give up, write `fail scope.rejection("why")`.
 
 ## Editing

@@ -6,16 +6,21 @@ import type_parts { Array, Refused }
 pub trait Argument: Equal reads {
   else "A section's argument is compared part by part. A record of yours that has private fields needs the lines `is Equal` and `is reruns.Argument \{ may read }`."
 
-  // Nothing reads this. Working it out for a type's line stops the build if that skips a field.
+  // Working this out for a type stops the build if its line skips a field.
   internal const is_whole: Bool = true
 
   internal is_same(self, other: Self) -> Bool uses nothing
 }
 
 pub fn are_same<A: Argument>(a: A, b: A) -> Bool {
-  // `==` is exact unless it meets a blurred type, or one that may have its own test for it.
-  // Where it is, it's the one to use, since it doesn't look inside a Frozen that both share.
-  if A.facts.leads_to<Blurred>() or A.facts.leads_to<Equal>() { a.is_same(b) } else { a == b }
+  // `==` is better where it's exact, since it doesn't look inside a Frozen that both share.
+  if has_exact_equals<A>() { a == b } else { a.is_same(b) }
+}
+
+// `==` is exact unless it meets a blurred type, or one that may have its own test for it. If this
+// were written in `are_same`, Stet wouldn't build the other branch, which refuses a skipped field.
+fn has_exact_equals<A: Argument>() -> Bool {
+  not A.facts.leads_to<Blurred>() and not A.facts.leads_to<Equal>()
 }
 
 // The types that have equal values which can be told apart.
@@ -101,6 +106,9 @@ every record of Argument is Argument {
   is_whole = refuse_skips(Self.facts.skipped)
 
   fn is_same(self, other: Self) -> Bool {
+    // A generic type's constants are only worked out where they're named.
+    _ = Self.is_whole
+
     for part in Self {
       if not are_same(self[part], other[part]) { return false }
     }
