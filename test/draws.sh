@@ -51,3 +51,14 @@ refuses() {
 }
 
 refuses capture-edited custom_float 'y = rng.float()' 'y * rng.float()'
+
+# No draw can leave anything behind, but it can read, print and change its own variables.
+try_kind() {
+  refuses capture-edited "$1" 'y += 1.0' "$2"
+  refuses capture-edited "$1" 'spare = copy rng' "$2"
+  refuses effect-not-allowed "$1" 'Notes.add(rng.float())' "$2"
+  check "$1" 'var own = copy spare; Console.print("{own.next()} {y} {Notes.total()}")' "$2"
+}
+
+try_kind custom_int 'rng.below(6)'
+try_kind custom_float 'rng.float()'
