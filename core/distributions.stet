@@ -113,12 +113,13 @@ pub fn Scope.weighted(edit self, name: Str, options: [(Text, F64)]) -> Text fail
 }
 
 // Chooses a whole number by a distribution of your own. `allows` says which numbers it can give.
-// `draw` returns one of those, or none if there aren't any.
+// `draw` returns one of those, or none if there aren't any. It can't change anything but the random
+// numbers, since a replay that keeps the choice doesn't call it.
 pub fn Scope.custom_int(
   edit self,
   name: Str,
   allows: pure fn(Int) -> Bool,
-  draw: fn(edit Rng) -> Int?,
+  draw: readonly fn(edit Rng) -> Int?,
 ) -> Int fails Problem {
   claim if succeeds { allows(result) }
   claim if (old self).wanted(name) is some(:int(n)) and allows(n) {
@@ -133,7 +134,7 @@ pub fn Scope.custom_float(
   edit self,
   name: Str,
   allows: pure fn(F64) -> Bool,
-  draw: fn(edit Rng) -> F64?,
+  draw: readonly fn(edit Rng) -> F64?,
 ) -> F64 fails Problem {
   claim if succeeds { allows(result) }
   claim if (old self).wanted(name) is some(:float(x)) and allows(x) {
@@ -149,7 +150,7 @@ fn Scope.choose_int(
   edit self,
   name: Str,
   allows: pure fn(Int) -> Bool,
-  draw: fn(edit Rng) -> Int?,
+  draw: readonly fn(edit Rng) -> Int?,
 ) -> Int fails Problem {
   chosen =
     @choose(name, value => value is :int(n) and allows(n), (edit rng) => :int(try draw(edit rng)))
@@ -161,7 +162,7 @@ fn Scope.choose_float(
   edit self,
   name: Str,
   allows: pure fn(F64) -> Bool,
-  draw: fn(edit Rng) -> F64?,
+  draw: readonly fn(edit Rng) -> F64?,
 ) -> F64 fails Problem {
   chosen = @choose(
     name,
@@ -176,7 +177,7 @@ fn Scope.choose_text(
   edit self,
   name: Str,
   allows: pure fn(Str) -> Bool,
-  draw: fn(edit Rng) -> Text?,
+  draw: readonly fn(edit Rng) -> Text?,
 ) -> Text fails Problem {
   chosen = @choose(
     name,

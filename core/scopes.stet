@@ -189,7 +189,7 @@ fn Scope.choose(
   edit self,
   name: Str,
   allows: pure fn(Value) -> Bool,
-  draw: fn(edit Rng) -> Value?,
+  draw: readonly fn(edit Rng) -> Value?,
 ) -> Value fails Problem {
   spec asked = old @plan.wish(name)
   spec is_usable = (old self).can_use(name)
