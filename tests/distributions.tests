@@ -50,6 +50,10 @@ test "a float stays in its range, however wide" (seed: Int, a: F64, b: F64) {
   }
 }
 
+test "a very wide normal distribution always gives a number" {
+  expect once((edit s) => s.normal("x", 0.0, 1e308), each(0..100)).is_finite()
+}
+
 fn allows_nothing<T: Owned>(choose: fn(edit Scope) -> T fails Problem) -> Bool {
   _ = once(choose) catch problem {
     return problem == Problem { name: "x", reason: :nothing_allowed }
