@@ -54,6 +54,8 @@ pub fn Scope.normal(edit self, name: Str, mean: F64, deviation: F64) -> F64 fail
     succeeds and identical(result, x) and identical(@progress, old @progress)
   }
 
+  claim if (old self).may_draw(name) and makes_sense { succeeds }
+
   is_valid = mean.is_finite() and deviation.is_finite() and deviation >= 0.0
   @choose_float(
     name,
@@ -68,6 +70,8 @@ pub fn Scope.chance(edit self, name: Str, probability: F64) -> Bool fails Proble
   claim if (old self).wanted(name) is some(:bool(b)) and has_chance(b, probability) {
     succeeds and result == b and identical(@progress, old @progress)
   }
+
+  claim if (old self).may_draw(name) and 0.0 <= probability <= 1.0 { succeeds }
 
   is_valid = 0.0 <= probability <= 1.0
   chosen = @choose(
@@ -90,6 +94,8 @@ pub fn Scope.one_of(edit self, name: Str, options: [Str]) -> Text fails Problem 
       and any option in options { option == text } {
     succeeds and result == text and identical(@progress, old @progress)
   }
+
+  claim if (old self).may_draw(name) and not options.is_empty() { succeeds }
 
   @choose_text(name, text => options.has(text), (edit rng) => Text(try rng.choice(options)))
 }

@@ -54,6 +54,23 @@ test "a very wide normal distribution always gives a number" {
   expect once((edit s) => s.normal("x", 0.0, 1e308), each(0..100)).is_finite()
 }
 
+test "any normal distribution can be drawn from" (seed: Int, a: F64, b: F64) {
+  center = each(a, F64.max_value(), -F64.max_value())
+  deviation = each(b.abs(), 5e-324, F64.max_value())
+  if center.is_finite() and deviation.is_finite() {
+    expect once((edit s) => s.normal("x", center, deviation), seed).is_finite()
+  }
+}
+
+test "any weights with a finite, positive total can be drawn from" (seed: Int, sizes: List<u8>) {
+  extremes = [0.0, -0.0, 5e-324, 1e-308, 1.0, 9e291, F64.max_value()]
+  options = List.filled_by(sizes.size, i => ("{i}", extremes[sizes[i] % 7]))
+  if 0.0 < options.map(option => option.1).sum() < F64.infinity() {
+    chosen = once((edit s) => s.weighted("x", options), seed)
+    expect options.any(((text, weight)) => text == chosen and weight > 0.0)
+  }
+}
+
 fn allows_nothing<T: Owned>(choose: fn(edit Scope) -> T fails Problem) -> Bool {
   _ = once(choose) catch problem {
     return problem == Problem { name: "x", reason: :nothing_allowed }
