@@ -27,6 +27,7 @@
 - A value of another kind isn't allowed, so a float choice can't be set to `:int(3)`.
 - A choice whose distribution changes keeps its value, however unlikely that has become, as long as it's possible.
 - Parameters that allow no value, such as an empty range or a negative weight, fail the run and name the choice.
+- A normal choice whose draw overflows is drawn again.
 - A procedure can catch its own failures and rejections, and the choices that led to them stay in the run. Catching any other problem doesn't save the run.
 - The procedure itself always runs, and so does each section around one whose choice is edited. Locking and unlocking run no section.
 - A section that failed, or whose result doesn't read back from bytes as an equal value (it holds a NaN, say), isn't skipped. Any other returns its result as it reads back, even when it runs.

@@ -93,6 +93,7 @@ Proved of the parts that a replay is made of:
 - An edit asks to keep each choice that no step names, and only an unlock can take a lock off or free its value.
 - When the procedure asks for a choice by a valid name, and its kept or set value is allowed, it gets that value, and no random number is used. If a locked or set value isn't allowed, the request fails with that choice's name. A value that's handed out is allowed, and is the one that's recorded. That goes for `custom_int` and `custom_float` too, with any functions of yours that have no effects.
 - `int`, `float`, `normal`, `chance`, `one_of` and `weighted` allow just the values that the table above says, and none if their parameters make no sense.
+- `int`, `normal`, `chance` and `one_of` don't fail if the name is valid, the parameters make sense, and the choice is neither locked nor set. For `float` and `weighted`, that's only tested.
 - Once a scope has had a problem, no later call on it replaces that one, even a group or a section. That the problem gets out of a group or a section, and fails the run, is only tested.
 - The test of whether an edit changes a value in a section misses no change. The copy that stands for a skipped section has all of its earlier choices and values, with the edit's locks.
 - The steps that undo one choice ask for its earlier value and lock, and no lock is in their way.

@@ -60,7 +60,7 @@ pub fn Scope.normal(edit self, name: Str, mean: F64, deviation: F64) -> F64 fail
   @choose_float(
     name,
     x => is_valid and x.is_finite() and (deviation > 0.0 or x == mean),
-    (edit rng) => if is_valid { mean + deviation * rng.normal() } else { none },
+    (edit rng) => if is_valid { draw_normal(edit rng, mean, deviation) } else { none },
   )
 }
 
@@ -202,6 +202,16 @@ fn draw_int(edit rng: Rng, low: Int, high: Int) -> Int? {
   loop {
     n = Int.wrap(rng.next())
     if low <= n <= high { return n }
+  }
+}
+
+fn draw_normal(edit rng: Rng, mean: F64, deviation: F64) -> F64 {
+  claim result.is_finite() and (deviation != 0.0 or result == mean)
+
+  // A draw can overflow. With finite parameters, at least a third don't, so this soon ends.
+  loop {
+    x = mean + deviation * rng.normal()
+    if x.is_finite() { return x }
   }
 }
 
