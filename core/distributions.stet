@@ -5,6 +5,8 @@ part of scopes
 
 // Chooses a whole number from `low` to `high`, including both, each equally likely.
 pub fn Scope.int(edit self, name: Str, low: Int, high: Int) -> Int fails Problem {
+  claim if succeeds { @gave(name, :int(result)) }
+  claim if fails Problem(problem) { problem.name == names.join(@path, name) }
   claim if succeeds { low <= result <= high }
   claim if (old self).wanted(name) is some(:int(n)) and low <= n <= high {
     succeeds and result == n and identical(@progress, old @progress)
@@ -19,6 +21,8 @@ pub fn Scope.int(edit self, name: Str, low: Int, high: Int) -> Int fails Problem
 pub fn Scope.float(edit self, name: Str, low: F64, high: F64) -> F64 fails Problem {
   spec has_finite_ends = low.is_finite() and high.is_finite()
 
+  claim if succeeds { @gave(name, :float(result)) }
+  claim if fails Problem(problem) { problem.name == names.join(@path, name) }
   claim if succeeds { has_finite_ends and low <= result <= high }
   claim if (old self).wanted(name) is some(:float(x)) and has_finite_ends and low <= x <= high {
     succeeds and identical(result, x) and identical(@progress, old @progress)
@@ -43,6 +47,8 @@ pub fn Scope.float(edit self, name: Str, low: F64, high: F64) -> F64 fails Probl
 pub fn Scope.normal(edit self, name: Str, mean: F64, deviation: F64) -> F64 fails Problem {
   spec makes_sense = mean.is_finite() and 0.0 <= deviation < F64.infinity()
 
+  claim if succeeds { @gave(name, :float(result)) }
+  claim if fails Problem(problem) { problem.name == names.join(@path, name) }
   claim if succeeds {
     makes_sense and result.is_finite() and (deviation != 0.0 or result == mean)
   }
@@ -66,6 +72,8 @@ pub fn Scope.normal(edit self, name: Str, mean: F64, deviation: F64) -> F64 fail
 
 // Chooses true with a probability from 0 to 1. An outcome that has no chance isn't allowed.
 pub fn Scope.chance(edit self, name: Str, probability: F64) -> Bool fails Problem {
+  claim if succeeds { @gave(name, :bool(result)) }
+  claim if fails Problem(problem) { problem.name == names.join(@path, name) }
   claim if succeeds { has_chance(result, probability) }
   claim if (old self).wanted(name) is some(:bool(b)) and has_chance(b, probability) {
     succeeds and result == b and identical(@progress, old @progress)
@@ -79,13 +87,15 @@ pub fn Scope.chance(edit self, name: Str, probability: F64) -> Bool fails Proble
     value => is_valid and value is :bool(b) and probability != if b { 0.0 } else { 1.0 },
     (edit rng) => if is_valid { :bool(rng.float() < probability) } else { none },
   )
-
-  chosen is :bool(true)
+  :bool(outcome) = chosen else panic("only true or false was allowed")
+  outcome
 }
 
 // Chooses one of the options, each equally likely. It's recorded by its text and not its position,
 // so it's kept when other options come, go or move.
 pub fn Scope.one_of(edit self, name: Str, options: [Str]) -> Text fails Problem {
+  claim if succeeds { @gave(name, :text(result)) }
+  claim if fails Problem(problem) { problem.name == names.join(@path, name) }
   claim if succeeds {
     any option in options { option == result }
   }
@@ -103,6 +113,8 @@ pub fn Scope.one_of(edit self, name: Str, options: [Str]) -> Text fails Problem 
 // Chooses one of the options, each as likely as its share of the weights. An option whose weight
 // is 0 isn't allowed. No weight may be negative, and their total has to be finite.
 pub fn Scope.weighted(edit self, name: Str, options: [(Text, F64)]) -> Text fails Problem {
+  claim if succeeds { @gave(name, :text(result)) }
+  claim if fails Problem(problem) { problem.name == names.join(@path, name) }
   claim if succeeds { has_weight(result, options) }
   claim if (old self).wanted(name) is some(:text(text)) and has_weight(text, options) {
     succeeds and result == text and identical(@progress, old @progress)
@@ -127,6 +139,8 @@ pub fn Scope.custom_int(
   allows: pure fn(Int) -> Bool,
   draw: readonly fn(edit Rng) -> Int?,
 ) -> Int fails Problem {
+  claim if succeeds { @gave(name, :int(result)) }
+  claim if fails Problem(problem) { problem.name == names.join(@path, name) }
   claim if succeeds { allows(result) }
   claim if (old self).wanted(name) is some(:int(n)) and allows(n) {
     succeeds and result == n and identical(@progress, old @progress)
@@ -142,6 +156,8 @@ pub fn Scope.custom_float(
   allows: pure fn(F64) -> Bool,
   draw: readonly fn(edit Rng) -> F64?,
 ) -> F64 fails Problem {
+  claim if succeeds { @gave(name, :float(result)) }
+  claim if fails Problem(problem) { problem.name == names.join(@path, name) }
   claim if succeeds { allows(result) }
   claim if (old self).wanted(name) is some(:float(x)) and allows(x) {
     succeeds and identical(result, x) and identical(@progress, old @progress)

@@ -287,6 +287,15 @@ spec fn Scope.may_draw(self, name: Str) -> Bool {
       is not some(Wish { want: :set(_), .. } | Wish { want: :keep(_), is_locked: true })
 }
 
+// Whether a choice is recorded with this value, and isn't locked at another or set to one.
+spec fn Scope.gave(self, name: Str, value: Value) -> Bool {
+  @made.get(name) is some(:pick(pick)) and identical(pick.value, value) and match @plan.wish(name) {
+    some(Wish { want: :set(held), .. } | Wish { want: :keep(held), is_locked: true }) =>
+      identical(held, value)
+    else => true
+  }
+}
+
 fn Scope.check_name(edit self, name: Str) fails Problem {
   claim succeeds == (old self).can_use(name)
 
