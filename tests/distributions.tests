@@ -34,6 +34,14 @@ test "each kind of choice has the distribution that it says" {
     < 0.78
 }
 
+test "the widest ranges of whole numbers are drawn from evenly" {
+  (low, high) = (each(Int.min_value(), -1, 0), Int.max_value())
+  width = F64(high) - F64(low)
+  share = each(0.25, 0.75)
+  below = mean((edit s, name) => indicator(F64(s.int(name, low, high)) < F64(low) + share * width))
+  expect (below - share).abs() < 0.03
+}
+
 test "a choice with one possible value takes it" (seed: Int) {
   expect once((edit s) => s.float("x", 0.1, 0.1), seed) == 0.1
   expect once((edit s) => s.normal("x", 0.1, 0.0), seed) == 0.1

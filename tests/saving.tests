@@ -1,4 +1,5 @@
 import bytes
+import codec
 import json
 import random
 import reruns { Run, Scope, Step }
@@ -15,6 +16,43 @@ test "a saved run keeps its form" {
   run = json.decode<Run>(saved)
   expect run.get("a/n") == reruns.Choice { name: "a/n", value: :int(3), is_locked: true }
   expect json.encode(run) == saved
+}
+
+fn every_value(edit scope: Scope) -> Text {
+  numbers = scope.group("a", (edit a) => "{a.int("n", 1, 6)} {a.float("x", 0.0, 1.0)}")
+  "{numbers} {scope.chance("b", 0.5)} {scope.one_of("c", ["oak"])}"
+}
+
+test "a run and an edit that were saved earlier still load and replay" {
+  run_bytes =
+    try codec.from_base64("pAPfMLlWlJFDYS9uAcG36wNDYS94AMFB++IAAAAAAADgP0FiAMGpXQFBYwDB2PNDb2Fr")
+  steps_bytes = try codec.from_base64("ZMEzSUFhwiTBQ2EvbsG36wTBUdRAwU+XQWI=")
+  steps_json = `[{"unlock":"a"},{"set":["a/n",{"int":4}]},{"redraw":""},{"lock":"b"}]`
+  run = try bytes.try_decode<Run>(run_bytes)
+  steps = json.decode<List<Step>>(steps_json)
+  expect steps == [:unlock("a"), :set("a/n", :int(4)), :redraw(""), :lock("b")]
+  expect bytes.try_decode<List<Step>>(steps_bytes) == steps
+
+  var rng = random.new(1)
+  expect run.get("a/n")?.is_locked == true
+  expect run.replay(steps[..2], edit rng, every_value).result == "4 0.5 true oak"
+}
+
+test "any list of choices is refused, or loads with just those" (spellings: List<List<u8>>) {
+  saved = spellings.map(spelling => reruns.Choice {
+    name: spelling.first_items(3).map(n => ["a", "b", "c", "é", " "][n % 5]).join("/"),
+    value: :int(spelling.size),
+  })
+
+  is_valid = saved.all(choice => {
+    choice.name != "" and saved.count(other => "{other.name}/".starts_with("{choice.name}/")) == 1
+  })
+
+  loaded = json.try_decode<Run>(json.encode(saved))
+  expect (loaded is not none) == is_valid
+  if loaded is some(run) {
+    expect run.choices().size == saved.size and saved.all(choice => run.get(choice.name) == choice)
+  }
 }
 
 test "a loaded run replays to the same result with no random numbers" (seed: Int) {
@@ -58,4 +96,9 @@ test "a saved run whose names are malformed or clash is refused" {
   saved = `[{"name":"a/b","value":{"int":1}},{"name":"NAME","value":{"int":1}}]`
   expect json.try_decode<Run>(saved) is not none
   expect json.try_decode<Run>(saved.replace("NAME", second)) is none
+}
+
+test "a saved name can have 1,000 parts" {
+  saved = [reruns.Choice { name: "c/".repeat(999) + "c", value: :int(1) }].list()
+  expect json.decode<Run>(json.encode(saved)).choices() == saved
 }

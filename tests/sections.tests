@@ -81,6 +81,23 @@ test "a section whose result can't be remembered runs every time" {
   expect again.result == first.result and again.ran == ["x"]
 }
 
+type Trail = end | leg(Box<Trail>)
+Trail is Bytes
+
+fn trail(edit _: Scope, legs: Int) -> Trail {
+  var walked = Trail.end
+  for _ in 0..legs { walked = :leg(Box.of(walked)) }
+  walked
+}
+
+test "a section whose result is too deep for bytes runs every time" {
+  var rng = random.new(1)
+  (legs, runs) = each((100, 0), (1000, 1))
+  first = reruns.record(edit rng, (edit s) => s.section_with("x", trail, legs))
+  again = first.run.replay([], edit rng, (edit s) => s.section_with("x", trail, legs))
+  expect again.result == first.result and again.ran.size == runs
+}
+
 // Its bytes lose the sign of a zero, which `==` doesn't notice.
 data Tilt { angle: F64 = 0.0 }
 Tilt is Bytes { skip angle }
