@@ -1,7 +1,10 @@
 # Notes
 
 ## Open questions
-- **Should a procedure that swaps two runs' `Scope`s be refused when it runs?** It has to start a second run inside the first and call `swap`, so nobody does it by accident, but it can then break rules 3 and 4 with no failure. We say no for now, since refusing it would change an answer and add a `Reason`.
+- **Should a procedure that swaps two runs' `Scope`s be refused when it runs?** It has to start a second run inside the first and call `swap`, so nobody does it by accident, but it can then break rules 3 and 4 with no failure. We say no for now, since refusing it would change an answer and add a `Reason`. The compiler would refuse the swap if a `Scope` held a borrow, but it would then refuse ordinary code too, such as a helper that edits a `Scope` and a local `List<Str>`.
+- **Should there be a type for a large argument that many sections share?** A replay reads a `Frozen` argument in full for each section, if it holds floats, a Map or a Set, or if the procedure made it. With a million heights and 2,000 small sections, recording takes 1 ms, and an unedited replay over 3 s. Stet has no way to ask whether two such `Frozen`s are one value. A new wrapper could be hashed once and compared by its hash. For now, README.md gives the cost and the ways around it.
+- **Should redrawing a section and locking it, in one edit, lock whatever comes out?** Today `[:redraw("village"), :lock("village")]` locks the choices that the village had before. So it fails if the new village has fewer houses, and leaves the extra ones unlocked if it has more. Two edits do what's meant.
+- **May a section run again when nothing that it depends on has changed?** The spec says that only dependent ones do. We also run one that failed, one whose result can't be remembered, and all of them after a load, as the rules below say. The result is the same, and `ran` lists them. The alternative is to remember rejections, compare results exactly, and save them with the run.
 
 ## Rules that must always hold
 1. Replaying a run that I haven't edited gives me the same result, and uses no new random numbers.
@@ -23,6 +26,7 @@
 - Locking a group or a section locks the choices that it has then. One that appears later isn't locked.
 - A lock after a set or a redraw in the same edit locks the new value.
 - A step that names nothing fails the edit, so that a typo isn't ignored.
+- If an edit turns a group into a choice of the same name, or the reverse, a step with that name means the choice, once the run or an earlier step has it. So unlock such a group before setting the choice.
 - A redraw may give the same value again.
 - A value of another kind isn't allowed, so a float choice can't be set to `:int(3)`.
 - A choice whose distribution changes keeps its value, however unlikely that has become, as long as it's possible.
@@ -30,7 +34,7 @@
 - A normal choice whose draw overflows is drawn again.
 - A procedure can catch its own failures and rejections, and the choices that led to them stay in the run. Catching any other problem doesn't save the run.
 - The procedure itself always runs, and so does each section around one whose choice is edited. Locking and unlocking run no section.
-- A section that failed, or whose result doesn't read back from bytes as an equal value (it holds a NaN, say), isn't skipped. Any other returns its result as it reads back, even when it runs.
+- A section that failed, or whose result doesn't read back from bytes as an equal value (it holds a NaN, say, or nests over 256 levels deep), isn't skipped. Any other returns its result as it reads back, even when it runs.
 - A replay may be given another procedure, or other data. Choices are matched by name, and the undo then needs the earlier procedure.
 - An undo is an ordinary edit, so it fails if a lock that was added since is in its way.
 - A saved run has only its choices and locks, so the first replay after loading runs every section, and its steps can't name a group or a section that has no choices.

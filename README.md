@@ -56,8 +56,9 @@ Three calls nest names. A choice's full name joins them with slashes, as in `vil
 - `group(name, (edit inner) => …)` takes a closure, and runs whenever it's reached.
 - `section(name, peak)` takes a function's name, and `section_with(name, village, most_houses)` also takes its argument. A replay skips it if the function and argument are the same and no choice inside it is to change.
   - It has no hidden inputs. It can't be a closure or use a port, and a call such as `village(_, most_houses)` fails the run with `:stored_arguments`.
-  - Its result has to be something that Stet can write as bytes. Give a record of yours the line `is Bytes`.
+  - Its result has to be something that Stet can write as bytes. Give a record of yours the line `is Bytes`. You get it as it reads back, so each `Frozen` in it becomes a separate copy.
   - For several arguments, pass a tuple or a record. The argument is copied, so wrap a large one in `Frozen.of`.
+  - A replay reads all of the argument, for each section, to compare it. It's spared that only for a `Frozen` that you keep from one run to the next, and that holds no float, Map, Set or type with an `is Equal` line. So if many small sections need one large height map, pass each just its own part, or make them groups.
   - Arguments are compared exactly, so the order of a Map or a Set counts, and so does the sign of a zero. One that can't be, such as a function or another package's record with private fields, doesn't compile. If a record of yours has private fields, give it the lines `is Equal` and `is reruns.Argument { may read }`, with no `skip`.
   - It can only fail with a `Problem`. To give up, write `fail scope.rejection("why")`.
 
@@ -102,6 +103,7 @@ Proved of the parts that a replay is made of:
 The rest is only tested:
 
 - For a whole run: that an unedited replay gives the same result with no random numbers, that an untouched choice keeps its value, that a failed edit names the right choice, and that a valid edit is accepted.
+- That a lock, an unlock or a redraw takes effect on each choice that it names.
 - The lists of what was added, dropped and changed, and the whole undo.
 - Which sections run, that their arguments are compared exactly, and that skipping one never changes the result.
 - Saving and loading, and how likely each value is.
