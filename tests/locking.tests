@@ -3,6 +3,7 @@ import random { Rng }
 import reruns { Problem, Run, Scope, Step }
 
 import ./helpers { problem_with }
+import ./programs { Op, perform, random_ops }
 
 fn village(edit scope: Scope) -> List<Int> {
   List.filled_by(scope.int("houses", 1, 5), i => scope.int("house {i}", 1, 100))
@@ -99,4 +100,37 @@ test "a locked section has to be reached itself" {
   loose: List<Step> = each([:lock("")], [:lock("village"), :unlock("village"), :lock("")])
   expect after(run, clear + loose, maybe_world).choices()
     == [reruns.Choice { name: "count", value: :int(0), is_locked: true }]
+}
+
+// The choices that some edits leave, and the next random number. Returns none if one fails.
+fn outcome(
+  take run: Run,
+  edits: [List<Step>],
+  take rng: Rng,
+  ops: [Op],
+) -> (List<reruns.Choice>, u64)? {
+  for steps in edits {
+    run = run.replay(steps, edit rng, (edit s) => perform(edit s, ops)).run catch _ { return none }
+  }
+
+  (run.choices(), rng.next())
+}
+
+test "redrawing any group or section and locking it is the same in one edit as in two" (seed: Int) {
+  var rng = random.new(seed)
+  ops = random_ops(edit rng, 4, brittle_share: 0.0)
+  recorded = reruns.record(edit rng, (edit s) => perform(edit s, ops)).run
+  held = recorded.choices().filter(_ => rng.chance(0.1)).map(choice => Step.lock(choice.name))
+  run = recorded.replay(held, edit rng, (edit s) => perform(edit s, ops)).run
+
+  var scopes = Set<Text>()
+  for choice in run.choices() {
+    parts = choice.name.split('/').list()
+    for depth in 0..parts.size { scopes.add(parts[..depth].join("/")) }
+  }
+
+  for name in scopes {
+    expect outcome(run, [[:redraw(name), :lock(name)]], rng, ops)
+      == outcome(run, [[:redraw(name)], [:lock(name)]], rng, ops)
+  }
 }

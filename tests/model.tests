@@ -11,7 +11,16 @@ import ./programs { Op, State, perform, random_ops, revised }
 data Held { value: Value, is_locked: Bool }
 
 // What an edit asks of a choice. With no value, it's to be drawn.
-data Asked { value: Value?, is_locked: Bool = false, is_set: Bool = false }
+data Asked {
+  value: Value?,
+  // What each of its locks named. One from an earlier edit counts as naming the choice.
+  locks: List<Text> = [],
+  is_set: Bool = false,
+  // Whether a wide redraw has freed it from its old value.
+  is_freed: Bool = false,
+}
+
+fn Asked.is_locked(self) -> Bool { not @locks.is_empty() }
 
 fn Asked.is_for(self, value: Value) -> Bool { @value.map(spelled) == spelled(value) }
 
@@ -20,6 +29,10 @@ data SectionCall { ops: List<Op>, mood: Int, gave_up: Bool = false }
 data Model {
   rng: Rng,
   asked: Map<Text, Asked> = Map(),
+  // The wide steps that lock or unlock the choices which the edit adds, in order.
+  covers: List<(Text, Bool)> = [],
+  // The groups and sections of the earlier run.
+  known_scopes: Set<Text> = Set(),
   held: Map<Text, Held> = Map(),
   scopes: Set<Text> = Set(),
   sections: Map<Text, SectionCall> = Map(),
@@ -33,24 +46,46 @@ fn refused(name: Str, reason: Reason) -> Refused {
 
 fn is_inside(name: Str, scope: Str) -> Bool { scope == "" or name.starts_with("{scope}/") }
 
-fn ask(edit asked: Map<Text, Asked>, scopes: Set<Text>, step: Step) {
+fn Model.ask(edit self, step: Step, follows_change: Bool) {
   match step {
     :set(name, value) => {
-      is_locked = asked.get(name)?.is_locked else false
-      if is_locked and not asked[name].is_for(value) { fail refused(name, :locked) }
-      asked[name] = Asked { value, is_locked, is_set: true }
+      asked = @asked_of(name)
+      if @asked.has(name) and asked.is_locked() and not asked.is_for(value) {
+        fail refused(name, :locked)
+      }
+
+      @asked[name] = Asked { ..asked, value, is_set: true }
     }
-    :lock(name) => for each_name in named(asked, scopes, name) { asked[each_name].is_locked = true }
-    :unlock(name) => for each_name in named(asked, scopes, name) {
-      asked[each_name].is_locked = false
+    :lock(name) => {
+      if follows_change and not @asked.has(name) { @covers.push((name, true)) }
+      for each_name in named(@asked, @known_scopes, name) { @asked[each_name].locks.push(name) }
+    }
+    :unlock(name) => {
+      if not @asked.has(name) { @covers.push((name, false)) }
+      for each_name in named(@asked, @known_scopes, name) { @asked[each_name].locks.clear() }
     }
     :redraw(name) => {
-      if asked.get(name)?.is_locked == true { fail refused(name, :locked) }
-      for each_name in named(asked, scopes, name) {
-        if not asked[each_name].is_locked { asked[each_name] = Asked { value: none } }
+      if @asked.get(name)?.is_locked() == true { fail refused(name, :locked) }
+      for each_name in named(@asked, @known_scopes, name) {
+        edit asked = @asked[each_name]
+        if not asked.is_locked() {
+          asked = Asked { value: none, is_freed: asked.is_freed or each_name != name }
+        }
       }
     }
   }
+}
+
+// A choice that the edit adds is locked if the last of the `covers` around it is a lock.
+fn Model.asked_of(self, name: Str) -> Asked {
+  is_covered = @covers.last_where(cover => is_inside(name, cover.0))?.1 == true
+  @asked.get(name) else Asked { value: none, locks: if is_covered { [name] } else { [] } }
+}
+
+fn Model.has_to_reach(self, name: Str, asked: Asked) -> Bool {
+  if asked.is_set { return true }
+  if not asked.is_freed { return asked.is_locked() }
+  asked.locks.any(lock => lock == name or (lock != "" and not @scopes.has(lock)))
 }
 
 fn named(asked: Map<Text, Asked>, scopes: Set<Text>, name: Str) -> List<Text> {
@@ -61,16 +96,16 @@ fn named(asked: Map<Text, Asked>, scopes: Set<Text>, name: Str) -> List<Text> {
 }
 
 fn Model.choose(edit self, name: Str, from: Distribution) -> Value {
-  asked = @asked.get(name) else Asked { value: none }
+  asked = @asked_of(name)
   value = match asked.value {
     some(kept) if from.allows(kept) => kept
     some(_) if asked.is_set => fail refused(name, :set_not_allowed)
-    some(_) if asked.is_locked => fail refused(name, :locked_not_allowed)
+    some(_) if asked.is_locked() => fail refused(name, :locked_not_allowed)
     _ if not from.makes_sense() => fail refused(name, :nothing_allowed)
     else => from.draw(edit @rng)
   }
 
-  @held[name] = Held { value, is_locked: asked.is_locked }
+  @held[name] = Held { value, is_locked: asked.is_locked() }
   value
 }
 
@@ -105,15 +140,18 @@ fn Model.run(edit self, prefix: Str, ops: [Op], first_mood: Int) -> State? {
 }
 
 fn Model.replay(self, steps: [Step], ops: [Op]) -> (Model, State) {
-  var next = Model { rng: @rng }
+  var next = Model { rng: @rng, known_scopes: @scopes }
   for name, held in @held {
-    next.asked[name] = Asked { value: held.value, is_locked: held.is_locked }
+    next.asked[name] = Asked { value: held.value, locks: if held.is_locked { [name] } else { [] } }
   }
 
-  for step in steps { ask(edit next.asked, @scopes, step) }
+  for at, step in steps {
+    next.ask(step, steps[..at].any(earlier => earlier is :set(_, _) | :redraw(_)))
+  }
+
   result = next.run("", ops, 0) else (0, [])
   problems = next.asked.filter_map((name, asked) => {
-    if next.held.has(name) or not (asked.is_set or asked.is_locked) { return none }
+    if next.held.has(name) or not next.has_to_reach(name, asked) { return none }
     Problem { name, reason: if asked.is_set { :set_not_reached } else { :locked_not_reached } }
   })
 
@@ -148,6 +186,20 @@ fn random_step(edit rng: Rng, known: [Text], held: Map<Text, Held>) -> Step {
     4 => :unlock(wider)
     else => :redraw(wider)
   }
+}
+
+// Steps on a choice and the scopes around it, so that they overlap more than random ones do.
+fn overlapping_steps(edit rng: Rng, known: [Text], held: Map<Text, Held>) -> List<Step> {
+  parts = (rng.choice(known) else "0").split('/').map(part => Text(part))
+  List.filled_by(Size(rng.between(2, 5)), at => {
+    name = parts[..rng.between(0, parts.size)].join("/")
+    match rng.below(if at == 0 { 3 } else { 8 }) {
+      0 | 1 => :redraw(name)
+      2 => random_step(edit rng, known, held)
+      3 => :unlock(name)
+      else => :lock(name)
+    }
+  })
 }
 
 fn peek(take rng: Rng) -> u64 { rng.next() }
@@ -215,6 +267,14 @@ fn Trial.replay(edit self, steps: [Step], ops: List<Op>) {
   expect undone.result == @result
 
   if 0 < replay.ran.size < next.sections.size { @events.add("some sections skipped") }
+  if replay.added.any(choice => choice.is_locked and not next.asked.has(choice.name)) {
+    @events.add("added choice locked")
+  }
+
+  if replay.dropped.any(choice => next.asked[choice.name].is_locked()) {
+    @events.add("freed choice dropped")
+  }
+
   if not replay.undo.is_empty() {
     if ops != @ops { @events.add("procedure changed") }
     if @is_just_loaded { @events.add("loaded run edited") }
@@ -278,6 +338,13 @@ fn try_edits(edit dice: Rng) -> Set<Text> {
       2 => trial.replay(steps, revised(edit dice, trial.ops))
       else => trial.replay(steps, trial.ops)
     }
+
+    // These are tried on a copy, since their locks would hold back the edits that follow.
+    if dice.chance(0.3) {
+      var aside = copy trial
+      aside.replay(overlapping_steps(edit dice, known, trial.model.held), trial.ops)
+      trial.events = aside.events
+    }
   }
 
   trial.events
@@ -292,6 +359,8 @@ test "the random edits reach every outcome" {
   var dice = random.new(1), events = Set<Text>()
   for _ in 0..50 { events.add_all(try_edits(edit dice)) }
   expect events.keys().sorted() == [
+    "added choice locked",
+    "freed choice dropped",
     "loaded run edited",
     "locked",
     "locked_not_allowed",
