@@ -3,7 +3,8 @@
 ## Open questions
 - **Should a procedure that swaps two runs' `Scope`s be refused when it runs?** It has to start a second run inside the first and call `swap`, so nobody does it by accident, but it can then break rules 3 and 4 with no failure. We say no for now, since refusing it would change an answer and add a `Reason`. The compiler would refuse the swap if a `Scope` held a borrow, but it would then refuse ordinary code too, such as a helper that edits a `Scope` and a local `List<Str>`.
 - **Should there be a type for a large argument that many sections share?** A replay reads a `Frozen` argument in full for each section, if it holds floats, a Map or a Set, or if the procedure made it. With a million heights and 2,000 small sections, recording takes 1 ms, and an unedited replay over 3 s. Stet has no way to ask whether two such `Frozen`s are one value. A new wrapper could be hashed once and compared by its hash. For now, README.md gives the cost and the ways around it.
-- **Should redrawing a section and locking it, in one edit, lock whatever comes out?** Today `[:redraw("village"), :lock("village")]` locks the choices that the village had before. So it fails if the new village has fewer houses, and leaves the extra ones unlocked if it has more. Two edits do what's meant.
+- **Should a step be able to name a choice that its own edit is about to add?** In `[:set("village/houses", :int(4)), :lock("village"), :unlock("village/house 3")]`, the last step fails with `:unknown_name`, by the rule against typos below. It takes a second edit, or an earlier step that sets that house.
+- **Does a choice that's redrawn only by its own name, and then held by a wide lock, have to be reached?** We say yes, since only a wide redraw is said to free one.
 - **May a section run again when nothing that it depends on has changed?** The spec says that only dependent ones do. We also run one that failed, one whose result can't be remembered, and all of them after a load, as the rules below say. The result is the same, and `ran` lists them. The alternative is to remember rejections, compare results exactly, and save them with the run.
 
 ## Rules that must always hold
@@ -16,16 +17,18 @@
 7. An edit that fails costs me nothing: my run and my random numbers are as they were.
 8. I can install the package into a new project, as README.md says, and nothing is reported as unproved.
 9. What README.md calls proved is proved, for the procedures that it says.
+10. Redrawing a group or a section and then locking it gives me the same run in one edit as in two.
 
 ## Other rules
 - A section that's given a function with arguments stored in it, as in `section(name, village(_, climate))`, fails the run with `:stored_arguments`. The message says to write `section_with(name, village, climate)`.
-- A locked choice that the procedure no longer reaches fails the edit, unless that edit unlocks it.
+- A locked choice that the procedure no longer reaches fails the edit, unless that edit unlocks it, or freed it before locking it, as README.md says.
+- If several wide locks hold a freed choice, each group or section that they name has to be reached.
 - A dropped choice that a later edit reaches again is drawn afresh. Undoing the edit that dropped it brings back its old value and lock.
 - The caller passes in the random numbers, as a `random.Rng`. The package has no randomness of its own.
 - Setting a locked choice to another value, or redrawing it by its own name, fails unless an earlier step unlocks it.
-- Locking a group or a section locks the choices that it has then. One that appears later isn't locked.
+- A wide lock that locks the choices which its edit adds also locks one that a later step adds by setting it.
 - A lock after a set or a redraw in the same edit locks the new value.
-- A step that names nothing fails the edit, so that a typo isn't ignored.
+- A lock, an unlock or a redraw that names nothing in the run or in an earlier step fails the edit, so that a typo isn't ignored.
 - If an edit turns a group into a choice of the same name, or the reverse, a step with that name means the choice, once the run or an earlier step has it. So unlock such a group before setting the choice.
 - A redraw may give the same value again.
 - A value of another kind isn't allowed, so a float choice can't be set to `:int(3)`.

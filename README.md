@@ -72,7 +72,13 @@ Three calls nest names. A choice's full name joins them with slashes, as in `vil
 | `:redraw(name)` | Draws a choice again |
 | `:lock(name)`, `:unlock(name)` | A locked choice has to be reached with its value in every later replay |
 
-The last three can also name a group or a section, or `""` for the whole run. Such a redraw passes over the locked choices.
+The last three can also name a group or a section, or `""` for the whole run. Such a step is *wide*.
+
+- A wide redraw passes over the locked choices, and frees the rest from their old values.
+- A wide lock that comes after any set or redraw in its edit also locks the choices that this edit adds inside it, at any depth. A later unlock takes that off what it names. No lock covers a choice that a later edit adds.
+- A freed choice that only wide locks hold is dropped if it isn't reached again. But the edit fails if the locked group or section itself isn't reached.
+
+So `[:redraw("village"), :lock("village")]` gives a new village, all locked. Every other locked choice has to be reached, so lowering the number of houses and locking the village, with no redraw, takes two edits.
 
 A replay returns the new `result` and `run`, the choices `added`, `dropped` and `changed`, the sections that `ran`, and the steps that `undo` it. Or it fails with a `Problem`, which has the `name` at fault and a `reason` (core/problems.stet lists them). The old run is never changed.
 

@@ -64,7 +64,7 @@ fn steps_back(name: Str, before: Pick?, after: Pick?) -> List<Step> {
   claim every step in result { step.name() == name }
   claim wish_after(start, result) is some(wish) and match before {
     some(was) => identical(wish.value(), some(was.value)) and wish.is_locked == was.is_locked
-    none => wish.if_not_reached() is none
+    none => every unreached: Int { wish.if_not_reached(unreached) is none }
   }
 
   was_locked = before?.is_locked else false

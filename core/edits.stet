@@ -7,13 +7,14 @@ import ./problems { Reason }
 import ./tree { Pick }
 
 // An edit is a list of steps, which apply in order. Each has the full name of a choice. All but
-// `set` may name a group or a section instead, or "" for the whole run, and then apply to each
-// choice that's in it.
+// `set` may name a group or a section instead, or "" for the whole run. Such a step is wide, and
+// applies to each choice inside what it names.
 pub type Step =
   // The choice has to be reached with this value. It needn't be in the run yet.
   | set(Text, Value)
   // From now on the choice has to be reached with the value that it has, or that this edit gives
-  // it.
+  // it. A wide lock that follows any set or redraw also locks the choices that the edit adds, and
+  // lets it drop those that a wide redraw has freed.
   | lock(Text)
   | unlock(Text)
   // Draws the choice again. In a group or a section, this passes over the locked ones.
@@ -24,7 +25,22 @@ Step is Json, Bytes
 pub type Want = keep(Value) | set(Value) | redraw
 
 // What a replay is asked to do with one choice.
-pub data Wish { want: Want, is_locked: Bool = false }
+pub data Wish {
+  want: Want,
+  is_locked: Bool = false,
+  // The distance to the nearest thing that one of its locks named. A lock from an earlier edit
+  // has 0.
+  lock_distance: Distance = 0,
+  // Whether a wide redraw has freed it from its old value.
+  is_freed: Bool = false,
+}
+
+// How far up from a choice something is: 0 for the choice itself, 1 for its scope, and so on.
+pub type Distance = Int
+
+pub fn farther(distance: Distance) -> Distance {
+  distance.checked_add(1) else panic("a name has at most `max_parts` parts")
+}
 
 // The wish for a choice that no step has touched.
 pub fn Wish.to_keep(pick: Pick) -> Wish {
@@ -48,8 +64,9 @@ pub fn Wish.is_for(self, value: Value) -> Bool {
   @value() is some(wanted) and wanted.is_same(value)
 }
 
-// Returns the wish as a step leaves it, or none if a lock is in the way.
-pub fn Wish.after(self, step: Step) -> Wish? {
+// Returns the wish as a step leaves it, or none if a lock is in the way. `distance` is to what the
+// step names.
+pub fn Wish.after(self, step: Step, distance: Distance = 0) -> Wish? {
   // Nothing but an unlock takes a lock off, or changes the value under it.
   claim if @is_locked and step is not :unlock(_) and result is some(next) {
     next.is_locked and identical(next.value(), @value())
@@ -66,9 +83,16 @@ pub fn Wish.after(self, step: Step) -> Wish? {
   }
 
   match step {
-    :lock(_) => Wish { ..self, is_locked: true }
+    :lock(_) => {
+      lock_distance = if @is_locked { min(@lock_distance, distance) } else { distance }
+      Wish { ..self, is_locked: true, lock_distance }
+    }
     :unlock(_) => Wish { ..self, is_locked: false }
-    :redraw(_) => if @is_locked { none } else { Wish { want: :redraw } }
+    :redraw(_) => if @is_locked {
+      none
+    } else {
+      Wish { want: :redraw, is_freed: @is_freed or distance > 0 }
+    }
     :set(_, value) => if @is_locked and not @is_for(value) {
       none
     } else {
@@ -82,7 +106,10 @@ pub fn Wish.if_not_allowed(self) -> Reason? {
   if @want is :set(_) { :set_not_allowed } else if @is_locked { :locked_not_allowed } else { none }
 }
 
-// Why the edit fails if the choice isn't reached. With none, it's dropped.
-pub fn Wish.if_not_reached(self) -> Reason? {
+// Why the edit fails if the choice isn't reached. With none, it's dropped. `unreached` is how many
+// of the scopes around it aren't reached either.
+pub fn Wish.if_not_reached(self, unreached: Distance) -> Reason? {
+  // A freed choice's locks only ask that what they named is reached.
+  if @want is :redraw and @is_freed and @lock_distance > unreached { return none }
   if @want is :set(_) { :set_not_reached } else if @is_locked { :locked_not_reached } else { none }
 }

@@ -1,6 +1,6 @@
 // An earlier run with an edit laid over it, which tells a replay what to do with each choice.
 import ./choices { Value }
-import ./edits { Step, Wish }
+import ./edits { Distance, Step, Wish }
 import ./names
 import ./problems { Problem, Reason }
 import ./tree { Entry, Node, Pick }
@@ -10,6 +10,8 @@ pub type Plan {
   pub readonly earlier: Frozen<Node>,
   wishes: Map<Text, Wish> = Map(),
   inner_plans: Map<Text, Frozen<Plan>> = Map(),
+  // Whether a choice that the edit adds to this scope, or to a new one inside it, is locked.
+  pub readonly locks_added: Bool = false,
 }
   claim every name, inner in @inner_plans {
     match @earlier.entries.get(name) {
@@ -28,14 +30,16 @@ pub fn Plan.new(earlier: Frozen<Node>, steps: [Step]) -> Plan fails Problem {
     untouched_plan_keeps(plan, parts)
   }
 
+  var follows_change = false
   for at, step in steps {
     invariant every other: [Str] {
       says(steps[..at], other, earlier.at(other), plan.wish_at(other))
     }
 
     parts = names.split(step.name())
-    refusal = check_name(parts) else plan.apply(parts, step)
+    refusal = check_name(parts) else plan.apply(parts, step, follows_change)
     if refusal is some(reason) { fail Problem { name: step.name(), reason } }
+    if step is :set(_, _) | :redraw(_) { follows_change = true }
   }
 
   plan
@@ -58,12 +62,13 @@ pub fn Plan.wish(self, name: Str) -> Wish? {
 pub fn Plan.inner(self, name: Str) -> Frozen<Plan> {
   claim identical(result, @plan_for(name))
 
-  @inner_plans.get(name) else Frozen.of(Plan { earlier: @earlier.inner_or_empty(name) })
+  @inner_plans.get(name)
+    else Frozen.of(Plan { earlier: @earlier.inner_or_empty(name), locks_added: @locks_added })
 }
 
 // Applies a step to what `parts` names within this scope. Returns the reason if it can't.
 // allow(may-not-terminate): each call goes one part deeper, and a name has at most `max_parts`.
-fn Plan.apply(edit self, parts: [Str], step: Step) -> Reason? {
+fn Plan.apply(edit self, parts: [Str], step: Step, follows_change: Bool) -> Reason? {
   claim identical(@earlier, old @earlier)
 
   // A step touches nothing but what it names.
@@ -81,7 +86,7 @@ fn Plan.apply(edit self, parts: [Str], step: Step) -> Reason? {
 
   [name, ..] = parts else {
     if step is :set(_, _) { return :bad_name }
-    @apply_to_all(step)
+    @apply_to_all(step, follows_change, 1)
     return none
   }
 
@@ -92,25 +97,35 @@ fn Plan.apply(edit self, parts: [Str], step: Step) -> Reason? {
 
   if step is :set(_, value) {
     if parts.size == 1 {
-      @wishes[name] = Wish { want: :set(value) }
+      @wishes[name] = Wish { want: :set(value), is_locked: @locks_added }
       return none
     }
   } else if not @inner_plans.has(name) and @earlier.inner(name) is none {
     return :unknown_name
   }
 
-  @edit_inner(name, (edit inner) => inner.apply(parts[1..], step))
+  @edit_inner(name, (edit inner) => inner.apply(parts[1..], step, follows_change))
 }
 
+// Applies a wide step, which names something at `distance` from this scope's own choices.
 // allow(may-not-terminate): each call goes one part deeper, and a name has at most `max_parts`.
-fn Plan.apply_to_all(edit self, step: Step) {
+fn Plan.apply_to_all(edit self, step: Step, follows_change: Bool, distance: Distance) {
   claim identical(@earlier, old @earlier)
   claim if step is not :unlock(_) {
     every other: [Str] { keeps_lock(old self, self, other) }
   }
 
+  if step is :lock(_) and follows_change { @locks_added = true }
+  if step is :unlock(_) { @locks_added = false }
+  prove every other: [Str] { identical(@wish_at(other), (old self).wish_at(other)) } by {
+    if other.size > 1 and not @inner_plans.has(other[0]) {
+      untouched_plan_keeps(@plan_for(other[0]), other[1..])
+      untouched_plan_keeps((old self).plan_for(other[0]), other[1..])
+    }
+  }
+
   for name in @choice_names() {
-    if @wish(name)?.after(step) is some(wish) { @wishes[name] = wish }
+    if @wish(name)?.after(step, distance) is some(wish) { @wishes[name] = wish }
   }
 
   for name in @inner_names() {
@@ -118,7 +133,14 @@ fn Plan.apply_to_all(edit self, step: Step) {
       every other: [Str] { keeps_lock(old self, self, other) }
     }
 
-    @edit_inner(name, (edit inner) => inner.apply_to_all(step))
+    spec before = self
+    @edit_inner(
+      name,
+      (edit inner) => inner.apply_to_all(step, follows_change, edits.farther(distance)),
+    )
+    prove if step is not :unlock(_) {
+      every other: [Str] { keeps_lock(before, self, other) }
+    }
   }
 }
 
@@ -213,37 +235,40 @@ pub fn Plan.carried_over(self) -> Frozen<Node> {
   Frozen.of(@earlier.replaced_by(entries, @earlier.memo))
 }
 
-// Fails if a choice that's locked or set isn't in `made`, the node that a replay made for this
-// scope. `path` is the scope's full name.
+// Fails if a choice that has to be reached isn't in `made`, the node that a replay made for this
+// scope. `path` is the scope's full name, and its last `unreached` parts weren't reached.
 // allow(may-not-terminate): each call goes one part deeper, and a name has at most `max_parts`.
-pub fn Plan.check_reached(self, made: Node, path: Str) fails Problem {
+pub fn Plan.check_reached(self, made: Node, path: Str, unreached: Distance = 0) fails Problem {
   claim if succeeds {
-    every parts: [Str] { not @misses(made, parts) }
+    every parts: [Str] { not @misses(made, parts, unreached) }
   }
 
   if made.is_shared_with(@earlier) { return }
 
   own = @choice_names()
   for at, name in own {
-    invariant every done in own[..at] { not @lacks(made, done) }
+    invariant every done in own[..at] { not @lacks(made, done, unreached) }
 
-    if made.pick(name) is none and @wish(name)?.if_not_reached() is some(reason) {
+    if made.pick(name) is none and @wish(name)?.if_not_reached(unreached) is some(reason) {
       fail Problem { name: names.join(path, name), reason }
     }
   }
 
   inner = @inner_names()
   for at, name in inner {
-    invariant every done in inner[..at] { @is_met_inside(made, done) }
+    invariant every done in inner[..at] { @is_met_inside(made, done, unreached) }
 
-    @inner(name).check_reached(made.inner_or_empty(name), names.join(path, name))
+    below = if made.inner(name) is none { edits.farther(unreached) } else { 0 }
+    @inner(name).check_reached(made.inner_or_empty(name), names.join(path, name), below)
   }
 
   // An inner scope that the loop didn't visit has an empty plan.
-  prove every name: Text { @is_met_inside(made, name) } by {
+  prove every name: Text { @is_met_inside(made, name, unreached) } by {
     if not inner.has(name) {
-      prove every parts: [Str] { not @inner(name).misses(made.inner_or_empty(name), parts) } by {
-        empty_plan_misses_nothing(@inner(name), made.inner_or_empty(name), parts)
+      node = made.inner_or_empty(name)
+      below = unreached_inside(made, name, unreached)
+      prove every parts: [Str] { not @inner(name).misses(node, parts, below) } by {
+        empty_plan_misses_nothing(@inner(name), node, parts, below)
       }
     }
   }
@@ -328,7 +353,7 @@ proof fn untouched_plan_keeps(plan: Plan, parts: [Str]) {
 // know nothing about a Scope that a user's function has edited.
 spec fn Plan.plan_for(self, name: Str) -> Frozen<Plan> {
   earlier = if @earlier.entries.get(name) is some(:inner(node)) { node } else { Frozen.of(Node {}) }
-  @inner_plans.get(name) else Frozen.of(Plan { earlier })
+  @inner_plans.get(name) else Frozen.of(Plan { earlier, locks_added: @locks_added })
 }
 
 pub spec fn Plan.wish_at(self, parts: [Str]) -> Wish? {
@@ -351,40 +376,63 @@ spec fn is_within(parts: [Str], outer: [Str]) -> Bool {
   outer.size == 0 or (parts.size > 0 and parts[0] == outer[0] and is_within(parts[1..], outer[1..]))
 }
 
-// Whether `parts` names a choice that's locked or set, and that `made` lacks. This doesn't look
+// Whether `parts` names a choice that has to be reached, and that `made` lacks. This doesn't look
 // inside a node that the replay took over untouched.
-pub spec fn Plan.misses(self, made: Node, parts: [Str]) -> Bool {
+pub spec fn Plan.misses(self, made: Node, parts: [Str], unreached: Int) -> Bool {
   if parts.size == 0 or made.is_shared_with(@earlier) { return false }
   if parts.size > 1 {
-    return @inner(parts[0]).misses(made.inner_or_empty(parts[0]), parts[1..])
+    below = unreached_inside(made, parts[0], unreached)
+    return @inner(parts[0]).misses(made.inner_or_empty(parts[0]), parts[1..], below)
   }
 
-  @lacks(made, parts[0])
+  @lacks(made, parts[0], unreached)
 }
 
-spec fn Plan.lacks(self, made: Node, name: Text) -> Bool {
+spec fn Plan.lacks(self, made: Node, name: Text, unreached: Int) -> Bool {
   @wish(name) is some(wish)
     and (wish.is_locked or wish.want is :set(_))
+    and not is_loose(wish, unreached)
     and made.entries.get(name) is not some(:pick(_))
 }
 
-spec fn Plan.is_met_inside(self, made: Node, name: Text) -> Bool {
-  every parts: [Str] { not @inner(name).misses(made.inner_or_empty(name), parts) }
+// Whether a wide redraw freed a choice, and its locks all name scopes that were reached.
+spec fn is_loose(asked: Wish?, unreached: Int) -> Bool {
+  asked is some(Wish { want: :redraw, is_freed: true, lock_distance, .. })
+    and lock_distance > unreached
 }
 
-proof fn empty_plan_misses_nothing(plan: Plan, made: Node, parts: [Str]) {
+spec fn unreached_inside(made: Node, name: Str, unreached: Int) -> Int {
+  if made.entries.get(name) is some(:inner(_)) { 0 } else { unreached + 1 }
+}
+
+spec fn Plan.is_met_inside(self, made: Node, name: Text, unreached: Int) -> Bool {
+  below = unreached_inside(made, name, unreached)
+  every parts: [Str] {
+    not @inner(name).misses(made.inner_or_empty(name), parts, below)
+  }
+}
+
+proof fn empty_plan_misses_nothing(plan: Plan, made: Node, parts: [Str], unreached: Int) {
   require plan.earlier.entries.is_empty() and plan.wishes.is_empty() and plan.inner_plans.is_empty()
-  claim not plan.misses(made, parts)
+  claim not plan.misses(made, parts, unreached)
 
   if parts.size > 1 {
-    empty_plan_misses_nothing(plan.inner(parts[0]), made.inner_or_empty(parts[0]), parts[1..])
+    below = unreached_inside(made, parts[0], unreached)
+    empty_plan_misses_nothing(
+      plan.inner(parts[0]),
+      made.inner_or_empty(parts[0]),
+      parts[1..],
+      below,
+    )
   }
 }
 
 // If the choice that `parts` names is locked or set, `made` has it, with that value and lock.
+// Only one that was freed, and that only wide locks hold, can be missing.
 pub spec fn Plan.is_honored(self, made: Node, parts: [Str]) -> Bool {
   not is_binding(@wish_at(parts))
     or (made.at(parts) is some(pick) and grants(pick, @wish_at(parts)))
+    or (made.at(parts) is none and is_loose(@wish_at(parts), 0))
 }
 
 // The same of a scope that's still being made, which may not have reached the choice.
@@ -409,14 +457,16 @@ spec fn grants(pick: Pick, asked: Wish?) -> Bool {
     and (wish.want is :redraw or identical(wish.value(), some(pick.value)))
 }
 
-pub proof fn followed_and_reached(plan: Plan, made: Node, parts: [Str]) {
-  require not made.is_shared_with(plan.earlier)
-  require plan.is_followed(made.entries, parts), not plan.misses(made, parts)
+pub proof fn followed_and_reached(plan: Plan, made: Node, parts: [Str], unreached: Int) {
+  require not made.is_shared_with(plan.earlier), unreached >= 0
+  require plan.is_followed(made.entries, parts), not plan.misses(made, parts, unreached)
   claim plan.is_honored(made, parts)
 
   if parts.size > 1 {
     inner = plan.inner(parts[0])
     node = made.inner_or_empty(parts[0])
-    if not inner.is_honored(node, parts[1..]) { followed_and_reached(inner, node, parts[1..]) }
+    if not inner.is_honored(node, parts[1..]) {
+      followed_and_reached(inner, node, parts[1..], unreached_inside(made, parts[0], unreached))
+    }
   }
 }

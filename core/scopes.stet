@@ -101,7 +101,7 @@ pub fn perform<T: Owned, E>(
   root = plan.earlier.replaced_by(scope.made)
   plan.check_reached(root, "")
   prove every parts: [Str] { not is_unswapped or plan.is_honored(root, parts) } by {
-    if is_unswapped { plans.followed_and_reached(plan, root, parts) }
+    if is_unswapped { plans.followed_and_reached(plan, root, parts, 0) }
   }
 
   Performance {
@@ -199,7 +199,7 @@ fn Scope.choose(
     allows(result)
       and @made.get(name) is some(:pick(pick))
       and identical(pick.value, result)
-      and pick.is_locked == (asked is some(wish) and wish.is_locked)
+      and pick.is_locked == (asked?.is_locked else @plan.locks_added)
   }
 
   claim every other: Text {
@@ -226,7 +226,7 @@ fn Scope.choose(
   }
 
   @check_name(name)
-  wish = @plan.wish(name) else Wish { want: :redraw }
+  wish = @plan.wish(name) else Wish { want: :redraw, is_locked: @plan.locks_added }
   if wish.value() is some(value) {
     if allows(value) {
       @made[name] = :pick(Pick { value, is_locked: wish.is_locked })
@@ -284,13 +284,13 @@ spec fn Scope.wanted(self, name: Str) -> Value? {
 spec fn Scope.may_draw(self, name: Str) -> Bool {
   @can_use(name)
     and @plan.wish(name)
-      is not some(Wish { want: :set(_), .. } | Wish { want: :keep(_), is_locked: true })
+      is not some(Wish { want: :set(_), .. } | Wish { want: :keep(_), is_locked: true, .. })
 }
 
 // Whether a choice is recorded with this value, and isn't locked at another or set to one.
 spec fn Scope.gave(self, name: Str, value: Value) -> Bool {
   @made.get(name) is some(:pick(pick)) and identical(pick.value, value) and match @plan.wish(name) {
-    some(Wish { want: :set(held), .. } | Wish { want: :keep(held), is_locked: true }) =>
+    some(Wish { want: :set(held), .. } | Wish { want: :keep(held), is_locked: true, .. }) =>
       identical(held, value)
     else => true
   }
