@@ -16,6 +16,7 @@ import ./core/edits
 import ./core/names
 import ./core/problems
 import ./core/scopes
+import ./core/sharing
 import ./core/tree
 
 pub type Scope = scopes.Scope
@@ -25,6 +26,7 @@ pub type Step = edits.Step
 pub type Change = differences.Change
 pub type Problem = problems.Problem
 pub type Reason = problems.Reason
+pub type Shared<T: Owned> = sharing.Shared<T>
 
 pub trait Argument = arguments.Argument
 

@@ -1,6 +1,6 @@
 // Random procedures, written as data so that both the package and the model can run them.
 import random { Rng }
-import reruns { Problem, Scope }
+import reruns { Problem, Scope, Shared }
 
 import ./kinds { Distribution, Kind, spelled, sway }
 
@@ -118,6 +118,18 @@ fn run_section(edit scope: Scope, errand: Errand) -> State fails Problem {
   run_ops(edit scope, errand.ops, 2 * errand.order.key_at(0) + Int(errand.zero.bits() >> 63))
 }
 
+fn run_shared(edit scope: Scope, errand: Shared<Errand>) -> State fails Problem {
+  run_section(edit scope, errand.value())
+}
+
+fn call_section(edit scope: Scope, name: Str, errand: Errand) -> State fails Problem {
+  if errand.ops.size % 2 == 0 {
+    scope.section_with(name, run_shared, Shared.of(errand))
+  } else {
+    scope.section_with(name, run_section, errand)
+  }
+}
+
 fn run_op(edit scope: Scope, op: Op, mood: Int) -> State fails Problem {
   match op {
     :choose(name, question) => {
@@ -131,9 +143,9 @@ fn run_op(edit scope: Scope, op: Op, mood: Int) -> State fails Problem {
     ) catch Problem { reason: :rejected(_), .. } {
       (0, [])
     }
-    :section(name, ops) => scope.section_with(
+    :section(name, ops) => call_section(
+      edit scope,
       name,
-      run_section,
       Errand(ops, mood),
     ) catch Problem { reason: :rejected(_), .. } {
       (0, [])
