@@ -1,6 +1,9 @@
 // Compares the arguments of two calls of a section. `==` won't do, since it ignores things that a
 // section can see, such as the order of a Map and the sign of a zero.
+import sha256 { Sha256 }
 import type_parts { Array, Refused }
+
+import ./summaries { Hidden, add_int }
 
 // A type whose values can be compared in everything that a section could see of them.
 pub trait Argument: Equal reads {
@@ -10,6 +13,13 @@ pub trait Argument: Equal reads {
   internal const is_whole: Bool = true
 
   internal is_same(self, other: Self) -> Bool uses nothing
+
+  // Adds all that `is_same` compares, apart from the keys of Maps and Sets. Sizes and cases come
+  // first, so that no value's bytes begin with another's.
+  internal add_to(self, edit hash: Sha256) uses nothing
+
+  // This takes many values at once, so that a million small Sets make one list of keys.
+  internal find_keys(_values: [read Self], edit _found: List<Hidden>) uses nothing {}
 }
 
 pub fn are_same<A: Argument>(a: A, b: A) -> Bool {
@@ -31,74 +41,203 @@ F64 is Blurred
 Set<K> is Blurred
 Map<K, V> is Blurred
 
+// The types that have keys.
+trait Keyed {}
+
+Set<K> is Keyed
+Map<K, V> is Keyed
+
+// Adds the keys that are anywhere in these values to `found`.
+pub fn search<A: Argument>(values: [read A], edit found: List<Hidden>) {
+  if A.facts.leads_to<Keyed>() and not values.is_empty() { A.find_keys(values, edit found) }
+}
+
 F32 is Argument {
   fn is_same(self, other: F32) -> Bool { @bits() == other.bits() }
+  fn add_to(self, edit hash: Sha256) { hash.add(@bits().le_bytes()) }
 }
 
 F64 is Argument {
   fn is_same(self, other: F64) -> Bool { @bits() == other.bits() }
+  fn add_to(self, edit hash: Sha256) { hash.add(@bits().le_bytes()) }
 }
 
-// The types that have no parts, and whose equal values can't be told apart.
-trait Simple: Equal {}
+Text is Argument {
+  fn is_same(self, other: Text) -> Bool { self == other }
 
-Bool is Simple
-Char is Simple
-Text is Simple
-Int is Simple
-i8 is Simple
-i16 is Simple
-i32 is Simple
-i128 is Simple
-u8 is Simple
-u16 is Simple
-u32 is Simple
-u64 is Simple
-Duration is Simple
-Moment is Simple
+  fn add_to(self, edit hash: Sha256) {
+    add_int(edit hash, @size)
+    hash.add(self)
+  }
+}
+
+i128 is Argument {
+  fn is_same(self, other: i128) -> Bool { self == other }
+
+  fn add_to(self, edit hash: Sha256) {
+    add_int(edit hash, Int.wrap(self))
+    add_int(edit hash, Int.wrap(self >> 64))
+  }
+}
+
+// The types that have no parts, and a different Int for each of their values.
+trait Simple: Equal { code(self) -> Int uses nothing }
+
+Bool is Simple {
+  fn code(self) -> Int {
+    if self { 1 } else { 0 }
+  }
+}
+
+Char is Simple {
+  fn code(self) -> Int { Int(self) }
+}
+
+Int is Simple {
+  fn code(self) -> Int { self }
+}
+
+i8 is Simple {
+  fn code(self) -> Int { self }
+}
+
+i16 is Simple {
+  fn code(self) -> Int { self }
+}
+
+i32 is Simple {
+  fn code(self) -> Int { self }
+}
+
+u8 is Simple {
+  fn code(self) -> Int { self }
+}
+
+u16 is Simple {
+  fn code(self) -> Int { self }
+}
+
+u32 is Simple {
+  fn code(self) -> Int { self }
+}
+
+u64 is Simple {
+  fn code(self) -> Int { Int.wrap(self) }
+}
+
+Duration is Simple {
+  fn code(self) -> Int { @micros() }
+}
+
+Moment is Simple {
+  fn code(self) -> Int { @micros() }
+}
 
 every Simple is Argument {
   fn is_same(self, other: Self) -> Bool { self == other }
+  fn add_to(self, edit hash: Sha256) { add_int(edit hash, @code()) }
 }
 
 every Decimal is Argument {
   fn is_same(self, other: Self) -> Bool { self == other }
+  fn add_to(self, edit hash: Sha256) { add_int(edit hash, @units) }
 }
 
 every Index is Argument {
   fn is_same(self, other: Self) -> Bool { self == other }
+  fn add_to(self, edit hash: Sha256) { add_int(edit hash, Int(self)) }
 }
 
 List<T: Argument> is Argument {
   fn is_same(self, other: Self) -> Bool { have_same_items(self, other) }
+  fn add_to(self, edit hash: Sha256) { add_items(self, edit hash) }
+
+  fn find_keys(lists: [read Self], edit found: List<Hidden>) {
+    var items = List<read T>()
+    for list in lists {
+      for item in list { items.push(item) }
+    }
+
+    search<T>(items, edit found)
+  }
 }
 
 Array<T: Argument, n> is Argument {
   fn is_same(self, other: Self) -> Bool { have_same_items(self, other) }
+  fn add_to(self, edit hash: Sha256) { add_items(self, edit hash) }
+
+  fn find_keys(arrays: [read Self], edit found: List<Hidden>) {
+    var items = List<read T>()
+    for array in arrays {
+      for item in array { items.push(item) }
+    }
+
+    search<T>(items, edit found)
+  }
 }
 
 fn have_same_items<T: Argument>(a: [T], b: [T]) -> Bool {
   a.size == b.size and every i in 0..a.size { are_same(a[i], b[i]) }
 }
 
+fn add_items<T: Argument>(items: [T], edit hash: Sha256) {
+  add_int(edit hash, items.size)
+  for item in items { item.add_to(edit hash) }
+}
+
 Deque<T: Argument> is Argument {
   fn is_same(self, other: Self) -> Bool {
     @size == other.size and every i in 0..@size { are_same(self[i], other[i]) }
   }
-}
 
-// A key can't hold a float, a Map or a Set, so `==` is exact for it.
-Set<K> is Argument {
-  fn is_same(self, other: Self) -> Bool {
-    @size == other.size and every i in 0..@size { @key_at(i) == other.key_at(i) }
+  fn add_to(self, edit hash: Sha256) {
+    add_int(edit hash, @size)
+    for item in self { item.add_to(edit hash) }
+  }
+
+  fn find_keys(deques: [read Self], edit found: List<Hidden>) {
+    var items = List<read T>()
+    for deque in deques {
+      for item in deque { items.push(item) }
+    }
+
+    search<T>(items, edit found)
   }
 }
 
-Map<K, V: Argument> is Argument {
+// A key can't hold a float, a Map or a Set, so `==` is exact for it.
+Set<K: Owned + Copy> is Argument {
+  fn is_same(self, other: Self) -> Bool {
+    @size == other.size and every i in 0..@size { @key_at(i) == other.key_at(i) }
+  }
+
+  fn add_to(self, edit hash: Sha256) { add_int(edit hash, @size) }
+
+  fn find_keys(sets: [read Self], edit found: List<Hidden>) {
+    found.push(Hidden.of(sets.flat_map(set => set.keys())))
+  }
+}
+
+Map<K: Owned + Copy, V: Argument> is Argument {
   fn is_same(self, other: Self) -> Bool {
     @size == other.size and every i in 0..@size {
       @key_at(i) == other.key_at(i) and are_same(@value_at(i), other.value_at(i))
     }
+  }
+
+  fn add_to(self, edit hash: Sha256) {
+    add_int(edit hash, @size)
+    for _, value in self { value.add_to(edit hash) }
+  }
+
+  fn find_keys(maps: [read Self], edit found: List<Hidden>) {
+    found.push(Hidden.of(maps.flat_map(map => map.keys())))
+    var values = List<read V>()
+    for map in maps {
+      for _, value in map { values.push(value) }
+    }
+
+    search<V>(values, edit found)
   }
 }
 
@@ -114,6 +253,19 @@ every record of Argument is Argument {
     }
 
     true
+  }
+
+  fn add_to(self, edit hash: Sha256) {
+    _ = Self.is_whole
+    for part in Self { self[part].add_to(edit hash) }
+  }
+
+  fn find_keys(records: [read Self], edit found: List<Hidden>) {
+    for part<F> in Self {
+      var fields = List<read F>()
+      for each_record in records { fields.push(each_record[part]) }
+      search<F>(fields, edit found)
+    }
   }
 }
 
@@ -134,6 +286,18 @@ every wrapper of Argument is Argument {
 
     true
   }
+
+  fn add_to(self, edit hash: Sha256) {
+    for part in Self { self[part].add_to(edit hash) }
+  }
+
+  fn find_keys(wrappers: [read Self], edit found: List<Hidden>) {
+    for part<F> in Self {
+      var insides = List<read F>()
+      for wrapper in wrappers { insides.push(wrapper[part]) }
+      search<F>(insides, edit found)
+    }
+  }
 }
 
 every variant of Argument is Argument {
@@ -146,6 +310,29 @@ every variant of Argument is Argument {
         }
 
         true
+      }
+    }
+  }
+
+  fn add_to(self, edit hash: Sha256) {
+    match self {
+      for case(ours) => {
+        add_int(edit hash, case.index)
+        for part in case { ours[part].add_to(edit hash) }
+      }
+    }
+  }
+
+  fn find_keys(variants: [read Self], edit found: List<Hidden>) {
+    for case in Self {
+      for part<F> in case {
+        var values = List<read F>()
+        for variant in variants {
+          case(held) = variant else continue
+          values.push(held[part])
+        }
+
+        search<F>(values, edit found)
       }
     }
   }
