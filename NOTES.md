@@ -2,7 +2,7 @@
 
 ## Open questions
 - **Should a procedure that swaps two runs' `Scope`s be refused when it runs?** It has to start a second run inside the first and call `swap`, so nobody does it by accident, but it can then break rules 3 and 4 with no failure. We say no for now, since refusing it would change an answer and add a `Reason`. The compiler would refuse the swap if a `Scope` held a borrow, but it would then refuse ordinary code too, such as a helper that edits a `Scope` and a local `List<Str>`.
-- **Should there be a type for a large argument that many sections share?** A replay reads a `Frozen` argument in full for each section, if it holds floats, a Map or a Set, or if the procedure made it. With a million heights and 2,000 small sections, recording takes 1 ms, and an unedited replay over 3 s. Stet has no way to ask whether two such `Frozen`s are one value. A new wrapper could be hashed once and compared by its hash. For now, README.md gives the cost and the ways around it.
+- **Is it all right that generic code has to say more of a key?** To be an argument, a `Set<K>` or a `Map<K, V>` now needs `K: Key + Owned + Copy`, since a `Shared` copies its keys. Every real key meets that, but a generic record's line for `Argument`, or a function that passes a `Frozen<Set<K>>`, may have to add those words. We found no way to share keys without it.
 - **Should a step be able to name a choice that its own edit is about to add?** In `[:set("village/houses", :int(4)), :lock("village"), :unlock("village/house 3")]`, the last step fails with `:unknown_name`, by the rule against typos below. It takes a second edit, or an earlier step that sets that house.
 - **Does a choice that's redrawn only by its own name, and then held by a wide lock, have to be reached?** We say yes, since only a wide redraw is said to free one.
 - **May a section run again when nothing that it depends on has changed?** The spec says that only dependent ones do. We also run one that failed, one whose result can't be remembered, and all of them after a load, as the rules below say. The result is the same, and `ran` lists them. The alternative is to remember rejections, compare results exactly, and save them with the run.
@@ -18,6 +18,7 @@
 8. I can install the package into a new project, as README.md says, and nothing is reported as unproved.
 9. What README.md calls proved is proved, for the procedures that it says.
 10. Redrawing a group or a section and then locking it gives me the same run in one edit as in two.
+11. Sharing a value never changes a result.
 
 ## Other rules
 - A section that's given a function with arguments stored in it, as in `section(name, village(_, climate))`, fails the run with `:stored_arguments`. The message says to write `section_with(name, village, climate)`.
@@ -38,6 +39,7 @@
 - A procedure can catch its own failures and rejections, and the choices that led to them stay in the run. Catching any other problem doesn't save the run.
 - The procedure itself always runs, and so does each section around one whose choice is edited. Locking and unlocking run no section.
 - A section that failed, or whose result doesn't read back from bytes as an equal value (it holds a NaN, say, or nests over 256 levels deep), isn't skipped. Any other returns its result as it reads back, even when it runs.
+- A replay pays for a `Shared`'s keys in each section, and not just once, in three odd cases: it has two `Shared`s that differ at most in a late key, it goes back and forth among over 100 that differ only in their keys, or the value is a tree that has a Map or a Set in each node and its children in separate fields.
 - A replay may be given another procedure, or other data. Choices are matched by name, and the undo then needs the earlier procedure.
 - An undo is an ordinary edit, so it fails if a lock that was added since is in its way.
 - A saved run has only its choices and locks, so the first replay after loading runs every section, and its steps can't name a group or a section that has no choices.

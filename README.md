@@ -57,10 +57,39 @@ Three calls nest names. A choice's full name joins them with slashes, as in `vil
 - `section(name, peak)` takes a function's name, and `section_with(name, village, most_houses)` also takes its argument. A replay skips it if the function and argument are the same and no choice inside it is to change.
   - It has no hidden inputs. It can't be a closure or use a port, and a call such as `village(_, most_houses)` fails the run with `:stored_arguments`.
   - Its result has to be something that Stet can write as bytes. Give a record of yours the line `is Bytes`. You get it as it reads back, so each `Frozen` in it becomes a separate copy.
-  - For several arguments, pass a tuple or a record. The argument is copied, so wrap a large one in `Frozen.of`.
-  - A replay reads all of the argument, for each section, to compare it. It's spared that only for a `Frozen` that you keep from one run to the next, and that holds no float, Map, Set or type with an `is Equal` line. So if many small sections need one large height map, pass each just its own part, or make them groups.
-  - Arguments are compared exactly, so the order of a Map or a Set counts, and so does the sign of a zero. One that can't be, such as a function or another package's record with private fields, doesn't compile. If a record of yours has private fields, give it the lines `is Equal` and `is reruns.Argument { may read }`, with no `skip`.
+  - For several arguments, pass a tuple or a record. The argument is copied, and a replay reads it for each section, so wrap a large one in `Shared.of`, as below.
+  - Arguments are compared exactly, so the order of a Map or a Set counts, and so does the sign of a zero. One that can't be, such as a function or another package's record with private fields, doesn't compile. If a record of yours has private fields, give it the lines `is Equal` and `is reruns.Argument { may read }`, with no `skip`. Code that's generic in the key of a Map or a Set has to say `K: Key + Owned + Copy`.
   - It can only fail with a `Problem`. To give up, write `fail scope.rejection("why")`.
+
+## Sharing a large value
+
+To give many sections one large value, wrap it in `Shared.of`, and read it by `value()`. It can hold anything that can be an argument. Make it inside the procedure or outside, and pass it alone or in a tuple or a record.
+
+```stet
+import random
+import local/reruns { Scope, Shared }
+
+fn spot(edit scope: Scope, site: (Shared<List<F64>>, Int)) -> F64 {
+  (heights, at) = site
+  heights.value()[at] + scope.float("bump", 0.0, 1.0)
+}
+
+fn world(edit scope: Scope) -> List<F64> {
+  period = scope.int("period", 2, 9)
+  heights = Shared.of(List.filled_by(1_000_000, i => F64(i % period)))
+  List.filled_by(2000, i => scope.section_with("spot {i}", spot, (heights, i)))
+}
+
+fn main() {
+  var rng = random.new(7)
+  first = reruns.record(edit rng, world)
+  Console.print(first.run.replay([:redraw("spot 7")], edit rng, world).ran.join(", "))  // spot 7
+}
+```
+
+Equal contents skip a section, even if they're made afresh, and any difference that counts in a plain argument runs it. **Contents are compared by their SHA-256 hash,** so two values with the same hash would be taken as equal. Only the keys of Maps and Sets aren't hashed: a `Shared` keeps a second copy of those, which a replay compares exactly, once.
+
+`Shared.of` reads the whole value, so call it once for each value, and pass copies of what it returns. The replay above takes 15 ms, or 1 ms if the `Shared` is made outside the procedure and kept.
 
 ## Editing
 
@@ -111,7 +140,7 @@ The rest is only tested:
 - For a whole run: that an unedited replay gives the same result with no random numbers, that an untouched choice keeps its value, that a failed edit names the right choice, and that a valid edit is accepted.
 - That a lock, an unlock or a redraw takes effect on each choice that it names.
 - The lists of what was added, dropped and changed, and the whole undo.
-- Which sections run, that their arguments are compared exactly, and that skipping one never changes the result.
+- Which sections run, that their arguments are compared exactly, shared or not, and that skipping one never changes the result.
 - Saving and loading, and how likely each value is.
 
 Apart from how likely values are, those are compared with a plain model that skips nothing (tests/model.tests). Its random procedures make every kind of choice, catch problems, and pass arguments that `==` can't tell apart. Between edits, they're rewritten and their runs are saved and loaded.
@@ -174,4 +203,4 @@ fn main() {
 }
 ```
 
-The scripts in test/ install the package into a new project, run the first example there, and prove this one.
+The scripts in test/ install the package into a new project, run the first two examples there, and prove this one.

@@ -3,7 +3,7 @@
 import sha256 { Sha256 }
 import type_parts { Array, Refused }
 
-import ./summaries { Hidden, add_int }
+import ./summaries { Hidden, Summary, add_int }
 
 // A type whose values can be compared in everything that a section could see of them.
 pub trait Argument: Equal reads {
@@ -15,11 +15,13 @@ pub trait Argument: Equal reads {
   internal is_same(self, other: Self) -> Bool uses nothing
 
   // Adds all that `is_same` compares, apart from the keys of Maps and Sets. Sizes and cases come
-  // first, so that no value's bytes begin with another's.
-  internal add_to(self, edit hash: Sha256) uses nothing
+  // first, so that no value's bytes begin with another's. The default is there so that a user who
+  // writes `is_same` is told that it's private, and isn't asked for this too.
+  internal add_to(self, edit _hash: Sha256) uses nothing { panic("each `is_same` has an `add_to`") }
 
-  // This takes many values at once, so that a million small Sets make one list of keys.
-  internal find_keys(_values: [read Self], edit _found: List<Hidden>) uses nothing {}
+  // Goes on with a `search`. It takes many values at once, so that a million small Sets make one
+  // list of keys.
+  internal search_parts(_values: [read Self], edit _found: Found) uses nothing {}
 }
 
 pub fn are_same<A: Argument>(a: A, b: A) -> Bool {
@@ -41,15 +43,37 @@ F64 is Blurred
 Set<K> is Blurred
 Map<K, V> is Blurred
 
-// The types that have keys.
+// What a search is for, and has found: the keys of every Map and Set, or the summary of every
+// Shared that isn't inside another.
+pub type Found = keys(List<Hidden>) | summaries(List<Frozen<Summary>>)
+
 trait Keyed {}
+pub trait Summarized {}
 
 Set<K> is Keyed
 Map<K, V> is Keyed
 
-// Adds the keys that are anywhere in these values to `found`.
-pub fn search<A: Argument>(values: [read A], edit found: List<Hidden>) {
-  if A.facts.leads_to<Keyed>() and not values.is_empty() { A.find_keys(values, edit found) }
+pub fn keys_in<A: Argument>(value: A) -> List<Hidden> {
+  var found = Found.keys([])
+  search<A>([value], edit found)
+  :keys(keys) = take found else panic("a search keeps its aim")
+  keys
+}
+
+pub fn summaries_in<A: Argument>(value: A) -> List<Frozen<Summary>> {
+  var found = Found.summaries([])
+  search<A>([value], edit found)
+  :summaries(all) = take found else panic("a search keeps its aim")
+  all
+}
+
+pub fn search<A: Argument>(values: [read A], edit found: Found) {
+  may_find = match found {
+    :keys(_) => A.facts.leads_to<Keyed>()
+    :summaries(_) => A.facts.leads_to<Summarized>()
+  }
+
+  if may_find and not values.is_empty() { A.search_parts(values, edit found) }
 }
 
 F32 is Argument {
@@ -152,7 +176,7 @@ List<T: Argument> is Argument {
   fn is_same(self, other: Self) -> Bool { have_same_items(self, other) }
   fn add_to(self, edit hash: Sha256) { add_items(self, edit hash) }
 
-  fn find_keys(lists: [read Self], edit found: List<Hidden>) {
+  fn search_parts(lists: [read Self], edit found: Found) {
     var items = List<read T>()
     for list in lists {
       for item in list { items.push(item) }
@@ -166,7 +190,7 @@ Array<T: Argument, n> is Argument {
   fn is_same(self, other: Self) -> Bool { have_same_items(self, other) }
   fn add_to(self, edit hash: Sha256) { add_items(self, edit hash) }
 
-  fn find_keys(arrays: [read Self], edit found: List<Hidden>) {
+  fn search_parts(arrays: [read Self], edit found: Found) {
     var items = List<read T>()
     for array in arrays {
       for item in array { items.push(item) }
@@ -195,7 +219,7 @@ Deque<T: Argument> is Argument {
     for item in self { item.add_to(edit hash) }
   }
 
-  fn find_keys(deques: [read Self], edit found: List<Hidden>) {
+  fn search_parts(deques: [read Self], edit found: Found) {
     var items = List<read T>()
     for deque in deques {
       for item in deque { items.push(item) }
@@ -213,8 +237,8 @@ Set<K: Owned + Copy> is Argument {
 
   fn add_to(self, edit hash: Sha256) { add_int(edit hash, @size) }
 
-  fn find_keys(sets: [read Self], edit found: List<Hidden>) {
-    found.push(Hidden.of(sets.flat_map(set => set.keys())))
+  fn search_parts(sets: [read Self], edit found: Found) {
+    if edit found is :keys(keys) { keys.push(Hidden.of(sets.flat_map(set => set.keys()))) }
   }
 }
 
@@ -230,8 +254,8 @@ Map<K: Owned + Copy, V: Argument> is Argument {
     for _, value in self { value.add_to(edit hash) }
   }
 
-  fn find_keys(maps: [read Self], edit found: List<Hidden>) {
-    found.push(Hidden.of(maps.flat_map(map => map.keys())))
+  fn search_parts(maps: [read Self], edit found: Found) {
+    if edit found is :keys(keys) { keys.push(Hidden.of(maps.flat_map(map => map.keys()))) }
     var values = List<read V>()
     for map in maps {
       for _, value in map { values.push(value) }
@@ -260,7 +284,7 @@ every record of Argument is Argument {
     for part in Self { self[part].add_to(edit hash) }
   }
 
-  fn find_keys(records: [read Self], edit found: List<Hidden>) {
+  fn search_parts(records: [read Self], edit found: Found) {
     for part<F> in Self {
       var fields = List<read F>()
       for each_record in records { fields.push(each_record[part]) }
@@ -291,7 +315,7 @@ every wrapper of Argument is Argument {
     for part in Self { self[part].add_to(edit hash) }
   }
 
-  fn find_keys(wrappers: [read Self], edit found: List<Hidden>) {
+  fn search_parts(wrappers: [read Self], edit found: Found) {
     for part<F> in Self {
       var insides = List<read F>()
       for wrapper in wrappers { insides.push(wrapper[part]) }
@@ -323,7 +347,7 @@ every variant of Argument is Argument {
     }
   }
 
-  fn find_keys(variants: [read Self], edit found: List<Hidden>) {
+  fn search_parts(variants: [read Self], edit found: Found) {
     for case in Self {
       for part<F> in case {
         var values = List<read F>()

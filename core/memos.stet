@@ -3,25 +3,36 @@
 import bytes { Anywhere, Bytes }
 
 import ./arguments { Argument }
+import ./labels { Labeled, Labeler }
+import ./summaries { Hidden }
 
 // Stands for a function and its argument. Two are equal just when no section could tell them apart.
-pub type Call { wrapper: fn(()) }
+pub type Call { shared: List<Labeled>, hidden: Hidden }
 
 pub type Memo { call: Call, result: Frozen<List<u8>> }
 
 // Returns none if the function has arguments stored in it, as `village(_, climate)` does. Those can
-// only be compared by `==`, which isn't exact.
+// only be compared by `==`, which isn't exact. `earlier` is the section's memo in the earlier run.
 pub fn Call.of<F: Owned + Copy + Equal + Shown, A: Argument + Owned>(
   take function: F,
   take argument: A,
+  earlier: Memo?,
+  edit labeler: Labeler,
 ) -> Call? {
   // Stet prints each stored argument as `…`, and has no other way to ask about them.
   if "{function}".contains("…") { return none }
-  Call { wrapper: hold(_, Frozen.of((function, Exactly { argument }))) }
-}
 
-// This is never called. Storing it with an argument is what hides that argument's type.
-fn hold<F: Owned>(_: (), _held: Frozen<F>) {}
+  var shared = List<Labeled>()
+  for at, summary in arguments.summaries_in(argument) {
+    shared.push(labeler.label(summary, earlier?.call.shared.get(at)))
+  }
+
+  call = Call { shared, hidden: Hidden.of((function, Exactly { argument })) }
+
+  // Otherwise each edit would leave the run with one more copy of a Shared that's made afresh.
+  if not call.shared.is_empty() and earlier is some(memo) and memo.call == call { return memo.call }
+  call
+}
 
 type Exactly<A: Argument + Owned> { argument: A }
 

@@ -7,6 +7,7 @@ import random { Rng }
 import ./arguments { Argument }
 import ./choices { Value }
 import ./edits { Step, Wish }
+import ./labels { Labeler }
 import ./memos { Call, Memo }
 import ./names
 import ./plans { Plan }
@@ -22,6 +23,8 @@ pub unique type Scope {
   // The full names of the sections that have run inside this scope.
   ran: List<Text> = [],
   progress: Progress,
+  // There's one for the whole run, which an inner scope has while it's open.
+  labeler: Labeler,
   // False once an inner scope has come back with another plan. No method changes a plan, so that
   // takes a procedure that starts a second run and swaps their scopes.
   is_unswapped: ProofOnly<Bool> = proof_only(true),
@@ -90,7 +93,14 @@ pub fn perform<T: Owned, E>(
   }
 
   plan = Frozen.of(Plan(earlier, steps))
-  var scope = Scope { path: "", depth: 0, plan, progress: Progress { rng } }
+  var scope = Scope {
+    path: "",
+    depth: 0,
+    plan,
+    progress: Progress { rng },
+    labeler: Labeler(earlier.version),
+  }
+
   result = procedure(edit scope) catch failure {
     if scope.progress.problem is some(problem) { fail problem }
     fail failure
@@ -141,7 +151,7 @@ pub fn Scope.section<T: Bytes<Anywhere> + Owned + Equal>(
   name: Str,
   take body: fn(edit Scope) -> T fails Problem,
 ) -> T fails Problem {
-  @run_section(name, Call.of(body, ()), (edit inner) => body(edit inner))
+  @run_section(name, body, (), (edit inner) => body(edit inner))
 }
 
 // A section whose function takes an argument, as in `section_with("north", village, climate)`. It's
@@ -152,19 +162,22 @@ pub fn Scope.section_with<A: Argument + Owned + Copy, T: Bytes<Anywhere> + Owned
   take body: fn(edit Scope, A) -> T fails Problem,
   take argument: A,
 ) -> T fails Problem {
-  @run_section(name, Call.of(body, argument), (edit inner) => body(edit inner, argument))
+  @run_section(name, body, argument, (edit inner) => body(edit inner, argument))
 }
 
-fn Scope.run_section<T: Bytes<Anywhere> + Owned + Equal>(
+fn Scope.run_section<F: Owned + Copy + Equal + Shown, A: Argument + Owned, T: Bytes<Anywhere> + Owned + Equal>(
   edit self,
   name: Str,
-  take comparable: Call?,
+  take function: F,
+  take argument: A,
   body: fn(edit Scope) -> T fails Problem,
 ) -> T fails Problem {
   var inner = @open(name)
-  call = comparable else fail @note_problem(name, :stored_arguments)
+  call = Call.of(function, argument, inner.plan.earlier.memo, edit inner.labeler)
+    else fail @note_problem(name, :stored_arguments)
   if not inner.plan.changes_values() and inner.plan.earlier.memo?.recall<T>(call) is some(result) {
     @made[name] = :inner(inner.plan.carried_over())
+    @labeler = take inner.labeler
     return result
   }
 
@@ -253,6 +266,7 @@ fn Scope.open(edit self, name: Str) -> Scope fails Problem {
     depth: @depth + 1,
     plan: @plan.inner(name),
     progress: Progress { rng: @progress.rng },
+    labeler: replace(edit @labeler, Labeler(0)),
   }
 }
 
@@ -263,6 +277,7 @@ fn Scope.close(edit self, name: Str, take inner: Scope, take memo: Memo? = none)
     proof_only(@is_unswapped and inner.is_unswapped and identical(inner.plan, @plan.inner(name)))
   @progress.rng = inner.progress.rng
   if @progress.problem is none { @progress.problem = inner.progress.problem }
+  @labeler = take inner.labeler
   @ran.append(inner.ran)
   @made[name] = :inner(Frozen.of(inner.plan.earlier.replaced_by(inner.made, memo)))
 }

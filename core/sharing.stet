@@ -1,16 +1,17 @@
 // Lets many sections have one large argument.
 import sha256 { Sha256 }
 
-import ./arguments { Argument }
-import ./summaries { Hidden, Summary }
+import ./arguments { Argument, Found, Summarized }
+import ./summaries { Summary }
 
-// A value that can't change, and whose copies cost next to nothing.
+// A value that can't change. It's read once, when it's made, and after that it costs next to
+// nothing to copy, or to compare as a section's argument.
 pub type Shared<T: Owned> { frozen: Frozen<T>, summary: Frozen<Summary> }
 
 pub fn Shared.of<T: Argument + Owned>(take value: T) -> Shared<T> {
-  var hash = Sha256(), keys = List<Hidden>()
+  var hash = Sha256()
   value.add_to(edit hash)
-  arguments.search<T>([value], edit keys)
+  keys = arguments.keys_in(value)
   Shared { frozen: Frozen.of(value), summary: Frozen.of(Summary { hash: hash.digest(), keys }) }
 }
 
@@ -20,13 +21,21 @@ Shared<T: Equal> is Equal {
   fn equals(self, other: Self) -> Bool { @frozen == other.frozen }
 }
 
+pub Shared<T> is Summarized
+
 pub Shared<T: Argument> is Argument {
-  fn is_same(self, other: Self) -> Bool { @summary == other.summary }
+  // The keys are left to `memos.Call`, which holds the whole summary.
+  fn is_same(self, other: Self) -> Bool { @summary.hash == other.summary.hash }
+
   fn add_to(self, edit hash: Sha256) { hash.add(@summary.hash) }
 
-  fn find_keys(all: [read Self], edit found: List<Hidden>) {
-    var values = List<read T>()
-    for shared in all { values.push(shared.value()) }
-    arguments.search<T>(values, edit found)
+  fn search_parts(all: [read Self], edit found: Found) {
+    if edit found is :summaries(listed) {
+      for shared in all { listed.push(shared.summary) }
+    } else {
+      var values = List<read T>()
+      for shared in all { values.push(shared.value()) }
+      arguments.search<T>(values, edit found)
+    }
   }
 }

@@ -1,5 +1,5 @@
 #!/bin/sh
-# The package has to install cleanly, and README.md's example has to work in the project that did.
+# The package has to install cleanly, and README.md's examples have to work in the project that did.
 set -eu
 . test/new_user.inc
 
@@ -12,6 +12,10 @@ diff - tmp/printed <<'END'
 true
 "village 0/houses" is locked at a value that is no longer allowed
 END
+
+readme_example 2 > src/main.stet
+passes stet build --dev -o tmp/example
+[ "$(tmp/example)" = "spot 7" ]
 
 passes stet prove deps
 

@@ -65,5 +65,9 @@ type Part = Tagged<$rest>"
       refuses "refused: A section's argument can't skip a field" "$part
 data Site { held: $holder? = none }"
     done
+
+    # A Shared is refused where it's made, since that's where it's read.
+    refuses "refused: A section's argument can't skip a field" "$part
+data Site { held: reruns.Shared<List<Part>> = reruns.Shared.of(List<Part>()) }"
   done
 done

@@ -19,6 +19,16 @@ fn spots<N: Number + Argument>(edit scope: Scope, map: Shared<List<N>>) -> List<
   List.filled_by(spot_count, i => scope.section_with("spot {i}", spot<N>, (map, i)))
 }
 
+fn survey(edit scope: Scope) -> List<Int> {
+  period = scope.int("period", 2, 9)
+  List.filled_by(map_size, i => i % period)
+}
+
+fn surveyed_spots(edit scope: Scope) -> List<F64> {
+  map = Shared.of(scope.section("survey", survey))
+  spots(edit scope, map)
+}
+
 fn verify(holds: Bool) { require holds }
 
 // Takes the best of several tries, since other scripts run beside this one.
@@ -110,6 +120,7 @@ fn main() {
   redraw_one("floats made afresh", 200ms, (edit s) => spots(edit s, heights()))
   redraw_one("whole numbers that are kept", 200ms, (edit s) => spots(edit s, wholes))
   redraw_one("whole numbers made afresh", 200ms, (edit s) => spots(edit s, whole_heights()))
+  redraw_one("whole numbers from a section", 200ms, surveyed_spots)
   for last in [1.0, -0.0] { change_last_height(last) }
 
   try_kind("texts", last => Shared.of(numbers(last).map(n => "{n}")))

@@ -48,6 +48,14 @@ fn keys_are_told_apart<K: Key + Owned + Copy>(a: K, b: K) -> Bool {
 
 expect keys_are_told_apart(Cell { x: 1 }, Cell { x: 2 })
 
+type Tagged<T: Owned> { tag: T, cells: Set<Cell> }
+Tagged<T: Argument> is Argument
+
+expect are_told_apart(
+  Tagged { tag: 0, cells: Set.of([Cell { x: 1 }]) },
+  Tagged { tag: 0, cells: Set.of([Cell { x: 2 }]) },
+)
+
 type Bag { items: List<Int> }
 Bag is Argument
 
