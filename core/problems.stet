@@ -19,6 +19,8 @@ pub type Reason =
   | nothing_allowed
   | bad_draw
   | stored_arguments
+  // The procedure exchanged a Scope for that of a second run.
+  | swapped_scope
   // The procedure gave up, by `Scope.rejection`.
   | rejected(Text)
 
@@ -40,6 +42,7 @@ fn explain(reason: Reason) -> Text {
     :nothing_allowed => "has no value that it could take"
     :bad_draw => "drew a value that it doesn't allow"
     :stored_arguments => "is given a call such as `f(_, x)`: write `section_with(name, f, x)`"
+    :swapped_scope => "ended with a Scope other than the one that it was given"
     :rejected(why) => "was rejected: {why}"
   }
 }
