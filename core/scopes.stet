@@ -75,7 +75,7 @@ pub fn perform<T: Owned, E>(
   procedure: fn(edit Scope) -> T fails Problem | E,
 ) -> Performance<T> fails Problem | E {
   // A locked choice never changes or disappears, unless the edit unlocks it.
-  claim if succeeds and result.is_unswapped {
+  claim if succeeds {
     every parts: [Str] {
       if earlier.at(parts)?.is_locked == true and not plans.is_unlocked(steps, parts) {
         identical(result.root.at(parts), earlier.at(parts))
@@ -84,7 +84,7 @@ pub fn perform<T: Owned, E>(
   }
 
   // A choice that's set has that value.
-  claim if succeeds and result.is_unswapped {
+  claim if succeeds {
     every parts: [Str] {
       if plans.value_set(steps, parts) is some(value) {
         identical(result.root.at(parts)?.value, some(value))
