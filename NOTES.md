@@ -1,11 +1,10 @@
 # Notes
 
 ## Open questions
-- **Should a procedure that swaps two runs' `Scope`s be refused when it runs?** It has to start a second run inside the first and call `swap`, so nobody does it by accident, but it can then break rules 3 and 4 with no failure. We say no for now, since refusing it would change an answer and add a `Reason`. The compiler would refuse the swap if a `Scope` held a borrow, but it would then refuse ordinary code too, such as a helper that edits a `Scope` and a local `List<Str>`.
+- **Is it enough to refuse a swap only if the two `Scope`s began differently?** If the second run replays the same run, with the same steps and the same random numbers, its `Scope` of the same name is an equal value, and a swap doesn't fail. It can't lose a lock or a set value, but it can hide a problem that was caught. Telling those apart takes a port such as Random, which every user would have to grant, and then a section couldn't start a second run.
 - **Is it all right that generic code has to say more of a key?** To be an argument, a `Set<K>` or a `Map<K, V>` now needs `K: Key + Owned + Copy`, since a `Shared` copies its keys. Every real key meets that, but a generic record's line for `Argument`, or a function that passes a `Frozen<Set<K>>`, may have to add those words. We found no way to share keys without it.
 - **Should a step be able to name a choice that its own edit is about to add?** In `[:set("village/houses", :int(4)), :lock("village"), :unlock("village/house 3")]`, the last step fails with `:unknown_name`, by the rule against typos below. It takes a second edit, or an earlier step that sets that house.
 - **Does a choice that's redrawn only by its own name, and then held by a wide lock, have to be reached?** We say yes, since only a wide redraw is said to free one.
-- **May a section run again when nothing that it depends on has changed?** The spec says that only dependent ones do. We also run one that failed, one whose result can't be remembered, and all of them after a load, as the rules below say. The result is the same, and `ran` lists them. The alternative is to remember rejections, compare results exactly, and save them with the run.
 
 ## Rules that must always hold
 1. Replaying a run that I haven't edited gives me the same result, and uses no new random numbers.
@@ -19,6 +18,7 @@
 9. What README.md calls proved is proved, for the procedures that it says.
 10. Redrawing a group or a section and then locking it gives me the same run in one edit as in two.
 11. Sharing a value never changes a result.
+12. No procedure can lose my lock without the edit failing.
 
 ## Other rules
 - A section that's given a function with arguments stored in it, as in `section(name, village(_, climate))`, fails the run with `:stored_arguments`. The message says to write `section_with(name, village, climate)`.
@@ -37,6 +37,7 @@
 - Parameters that allow no value, such as an empty range or a negative weight, fail the run and name the choice.
 - A normal choice whose draw overflows is drawn again.
 - A procedure can catch its own failures and rejections, and the choices that led to them stay in the run. Catching any other problem doesn't save the run.
+- `:swapped_scope` names the group or section that ended with another `Scope`, or `""` for the procedure. It's reported in place of any failure of that body, but an earlier problem in a scope around it comes first. A `Scope` that's swapped back in time is no problem.
 - The procedure itself always runs, and so does each section around one whose choice is edited. Locking and unlocking run no section.
 - A section that failed, or whose result doesn't read back from bytes as an equal value (it holds a NaN, say, or nests over 256 levels deep), isn't skipped. Any other returns its result as it reads back, even when it runs.
 - A replay pays for a `Shared`'s keys in each section, and not just once, in three odd cases: it has two `Shared`s that differ at most in a late key, it goes back and forth among over 100 that differ only in their keys, or the value is a tree that has a Map or a Set in each node and its children in separate fields.

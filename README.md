@@ -61,6 +61,8 @@ Three calls nest names. A choice's full name joins them with slashes, as in `vil
   - Arguments are compared exactly, so the order of a Map or a Set counts, and so does the sign of a zero. One that can't be, such as a function or another package's record with private fields, doesn't compile. If a record of yours has private fields, give it the lines `is Equal` and `is reruns.Argument { may read }`, with no `skip`. Code that's generic in the key of a Map or a Set has to say `K: Key + Owned + Copy`.
   - It can only fail with a `Problem`. To give up, write `fail scope.rejection("why")`.
 
+A procedure may start a second run. But if it, or any group or section in it, ends with a `Scope` other than the one that it was given, the run fails with `:swapped_scope`, whatever it catches. Scopes are told apart by a 64-bit hash of the earlier run, the steps, the random numbers and the scope's name. So a swap goes unnoticed between two that are alike in all of those, though it still can't lose a lock.
+
 ## Sharing a large value
 
 To give many sections one large value, wrap it in `Shared.of`, and read it by `value()`. It can hold anything that can be an argument. Make it inside the procedure or outside, and pass it alone or in a tuple or a record.
@@ -122,7 +124,7 @@ Proved of a whole replay that succeeds, for the procedures under "Which procedur
 - A choice that was locked is still there, locked and with the same value, unless the edit unlocks it or a scope around it.
 - A choice that the edit sets has that value, if no later step names it or a scope around it.
 
-Part of that is a check on every replay, that no locked or set choice has gone unreached, which is proved to miss none. The proofs stop at the tree that holds a run: splitting a name at its slashes, handing that tree to you as a `Run`, and listing it are only tested.
+Both are checked at the end of every replay, by a check that's proved to miss nothing, even if the procedure swaps `Scope`s. The proofs stop at the tree that holds a run: splitting a name at its slashes, handing that tree to you as a `Run`, and listing it are only tested.
 
 Proved of the parts that a replay is made of:
 
@@ -131,6 +133,7 @@ Proved of the parts that a replay is made of:
 - `int`, `float`, `normal`, `chance`, `one_of` and `weighted` allow just the values that the table above says, and none if their parameters make no sense.
 - `int`, `normal`, `chance` and `one_of` don't fail if the name is valid, the parameters make sense, and the choice is neither locked nor set. For `float` and `weighted`, that's only tested.
 - Once a scope has had a problem, no later call on it replaces that one, even a group or a section. That the problem gets out of a group or a section, and fails the run, is only tested.
+- A group or a section that ends with a `Scope` whose hash differs gives the scope around it the problem `:swapped_scope`, unless that already has one.
 - The test of whether an edit changes a value in a section misses no change. The copy that stands for a skipped section has all of its earlier choices and values, with the edit's locks.
 - The steps that undo one choice ask for its earlier value and lock, and no lock is in their way.
 - A recording or a replay that fails leaves your random numbers as they were.
@@ -138,19 +141,17 @@ Proved of the parts that a replay is made of:
 The rest is only tested:
 
 - For a whole run: that an unedited replay gives the same result with no random numbers, that an untouched choice keeps its value, that a failed edit names the right choice, and that a valid edit is accepted.
-- That a lock, an unlock or a redraw takes effect on each choice that it names.
+- That a lock, an unlock or a redraw takes effect on each choice that it names, which added choices a wide lock covers, and that redrawing and locking is the same in one edit as in two.
 - The lists of what was added, dropped and changed, and the whole undo.
 - Which sections run, that their arguments are compared exactly, shared or not, and that skipping one never changes the result.
+- That a swap of `Scope`s fails the run.
 - Saving and loading, and how likely each value is.
 
-Apart from how likely values are, those are compared with a plain model that skips nothing (tests/model.tests). Its random procedures make every kind of choice, catch problems, and pass arguments that `==` can't tell apart. Between edits, they're rewritten and their runs are saved and loaded.
+Swaps are tried on random pairs of replays (tests/swapping.tests). Apart from how likely values are, the others are compared with a plain model that skips nothing (tests/model.tests). Its random procedures make every kind of choice, catch problems, and pass arguments that `==` can't tell apart. Between edits, they're rewritten and their runs are saved and loaded.
 
 ### Which procedures the proofs cover
 
-The rules on locks and set values are proved for any procedure that meets both of these conditions:
-
-- **It hands back each `Scope` that it's given.** One that starts a second run inside the first, and swaps their `Scope`s, really can lose a lock or a set value. Nothing refuses that when it runs.
-- **It and its groups return an `Int`,** and fail with nothing but a `Problem` or an `Int`. Those are the sample types at which Stet proves generic code. The package never looks at such a result, but Stet doesn't carry a proof over to other types.
+The rules on locks and set values are proved for any procedure, so long as **it and its groups return an `Int`,** and fail with nothing but a `Problem` or an `Int`. Those are the sample types at which Stet proves generic code. The package never looks at such a result, but Stet doesn't carry a proof over to other types.
 
 The rules on a scope's first problem, and on your random numbers after a failure, are proved for any body or procedure at those same types.
 
@@ -160,32 +161,19 @@ Stet vouches only for the code that it has seen, so **none of this is proved of 
 
 ### Proving them for your own procedure
 
-1. Begin your procedure, and each function that it passes a `Scope` to, with `claim scope.continues(old scope)`. That says that the `Scope` wasn't swapped, and that no later problem replaced its first. Give a loop the same line as an `invariant`, and a group's body a function of its own, if the proof needs help.
-2. Claim the rule that you rely on, on a function of yours that calls `replay`.
-3. Run `stet prove`, which then proves it for your types and your code.
+Claim the rule that you rely on, on a function of yours that calls `replay`. `stet prove` then proves it for your types and your code. The procedure needs no claims of its own.
 
 ```stet
 import random { Rng }
 import local/reruns { Run, Scope }
 
 fn village(edit scope: Scope, most_houses: Int) -> Text {
-  claim scope.continues(old scope)
-
   "{scope.int("houses", 1, most_houses)} houses"
 }
 
 fn world(edit scope: Scope) -> List<Text> {
-  claim scope.continues(old scope)
-
   most_houses = scope.int("most houses", 10, 50)
-  var villages = List<Text>()
-  for i in 0..3 {
-    invariant scope.continues(old scope)
-
-    villages.push(scope.section_with("village {i}", village, most_houses))
-  }
-
-  villages
+  List.filled_by(3, i => scope.section_with("village {i}", village, most_houses))
 }
 
 fn resized(run: Run, most: Int, edit rng: Rng) -> Run {

@@ -113,3 +113,14 @@ pub fn Wish.if_not_reached(self, unreached: Distance) -> Reason? {
   if @want is :redraw and @is_freed and @lock_distance > unreached { return none }
   if @want is :set(_) { :set_not_reached } else if @is_locked { :locked_not_reached } else { none }
 }
+
+pub fn Wish.binds(self) -> Bool { @is_locked or @want is :set(_) }
+
+// Why the edit fails, given what a replay made of a choice that's locked or set.
+pub fn Wish.refusal(self, made: Pick?, unreached: Distance) -> Reason? {
+  pick = made else return @if_not_reached(unreached)
+
+  // A scope follows its own plan, so only another run's could have made anything else.
+  is_granted = pick.is_locked == @is_locked and (@want is :redraw or @is_for(pick.value))
+  if is_granted { none } else { :swapped_scope }
+}

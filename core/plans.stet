@@ -168,6 +168,12 @@ fn Plan.inner_names(self) -> List<Text> {
     + @inner_plans.keys().filter(name => @earlier.inner(name) is none)
 }
 
+fn Plan.is_untouched(self) -> Bool { @wishes.is_empty() and @inner_plans.is_empty() }
+
+fn Plan.is_met_by_sharing(self, made: Node) -> Bool {
+  @is_untouched() and made.is_shared_with(@earlier)
+}
+
 // Whether the edit may give a new value to a choice in this scope or below it.
 pub fn Plan.changes_values(self) -> Bool {
   claim if not result {
@@ -202,7 +208,7 @@ pub fn Plan.changes_values(self) -> Bool {
 pub fn Plan.carried_over(self) -> Frozen<Node> {
   claim every parts: [Str] { @is_carried(result, parts) }
 
-  if @wishes.is_empty() and @inner_plans.is_empty() {
+  if @is_untouched() {
     prove every parts: [Str] { @is_carried(@earlier, parts) } by {
       untouched_plan_keeps(self, parts)
     }
@@ -235,21 +241,39 @@ pub fn Plan.carried_over(self) -> Frozen<Node> {
   Frozen.of(@earlier.replaced_by(entries, @earlier.memo))
 }
 
+// Returns the root of the new run, given the entries that the procedure made. Two scopes can have
+// one origin, so this doesn't assume that they were made by this plan.
+pub fn Plan.finish(self, take made: Map<Text, Entry>) -> Node fails Problem {
+  claim if succeeds {
+    every parts: [Str] { @is_honored(result, parts) }
+  }
+
+  var root = @earlier.replaced_by(made)
+  root.share_with(@earlier)
+  @check_reached(root, "")
+  prove every parts: [Str] { @is_honored(root, parts) } by {
+    checked_is_honored(self, root, parts, 0)
+  }
+
+  root
+}
+
 // Fails if a choice that has to be reached isn't in `made`, the node that a replay made for this
-// scope. `path` is the scope's full name, and its last `unreached` parts weren't reached.
+// scope, or if one that's locked or set is there with another value or lock. `path` is the scope's
+// full name, and its last `unreached` parts weren't reached.
 // allow(may-not-terminate): each call goes one part deeper, and a name has at most `max_parts`.
-pub fn Plan.check_reached(self, made: Node, path: Str, unreached: Distance = 0) fails Problem {
+fn Plan.check_reached(self, made: Node, path: Str, unreached: Distance = 0) fails Problem {
   claim if succeeds {
     every parts: [Str] { not @misses(made, parts, unreached) }
   }
-
-  if made.is_shared_with(@earlier) { return }
 
   own = @choice_names()
   for at, name in own {
     invariant every done in own[..at] { not @lacks(made, done, unreached) }
 
-    if made.pick(name) is none and @wish(name)?.if_not_reached(unreached) is some(reason) {
+    if @wish(name) is some(wish)
+        and wish.binds()
+        and wish.refusal(made.pick(name), unreached) is some(reason) {
       fail Problem { name: names.join(path, name), reason }
     }
   }
@@ -258,8 +282,13 @@ pub fn Plan.check_reached(self, made: Node, path: Str, unreached: Distance = 0) 
   for at, name in inner {
     invariant every done in inner[..at] { @is_met_inside(made, done, unreached) }
 
-    below = if made.inner(name) is none { edits.farther(unreached) } else { 0 }
-    @inner(name).check_reached(made.inner_or_empty(name), names.join(path, name), below)
+    plan = @inner(name)
+    match made.inner(name) {
+      some(node) => if not plan.is_met_by_sharing(node) {
+        plan.check_reached(node, names.join(path, name))
+      }
+      none => plan.check_reached(Node {}, names.join(path, name), edits.farther(unreached))
+    }
   }
 
   // An inner scope that the loop didn't visit has an empty plan.
@@ -376,10 +405,10 @@ spec fn is_within(parts: [Str], outer: [Str]) -> Bool {
   outer.size == 0 or (parts.size > 0 and parts[0] == outer[0] and is_within(parts[1..], outer[1..]))
 }
 
-// Whether `parts` names a choice that has to be reached, and that `made` lacks. This doesn't look
-// inside a node that the replay took over untouched.
-pub spec fn Plan.misses(self, made: Node, parts: [Str], unreached: Int) -> Bool {
-  if parts.size == 0 or made.is_shared_with(@earlier) { return false }
+// Whether `parts` names a choice that is locked or set, and that `made` wrongly lacks or has
+// otherwise. This doesn't look inside a node that the replay took over untouched.
+spec fn Plan.misses(self, made: Node, parts: [Str], unreached: Int) -> Bool {
+  if parts.size == 0 or (@is_untouched() and made.is_shared_with(@earlier)) { return false }
   if parts.size > 1 {
     below = unreached_inside(made, parts[0], unreached)
     return @inner(parts[0]).misses(made.inner_or_empty(parts[0]), parts[1..], below)
@@ -389,10 +418,10 @@ pub spec fn Plan.misses(self, made: Node, parts: [Str], unreached: Int) -> Bool 
 }
 
 spec fn Plan.lacks(self, made: Node, name: Text, unreached: Int) -> Bool {
-  @wish(name) is some(wish)
-    and (wish.is_locked or wish.want is :set(_))
-    and not is_loose(wish, unreached)
-    and made.entries.get(name) is not some(:pick(_))
+  is_binding(@wish(name)) and match made.entries.get(name) {
+    some(:pick(pick)) => not grants(pick, @wish(name))
+    else => not is_loose(@wish(name), unreached)
+  }
 }
 
 // Whether a wide redraw freed a choice, and its locks all name scopes that were reached.
@@ -457,16 +486,21 @@ spec fn grants(pick: Pick, asked: Wish?) -> Bool {
     and (wish.want is :redraw or identical(wish.value(), some(pick.value)))
 }
 
-pub proof fn followed_and_reached(plan: Plan, made: Node, parts: [Str], unreached: Int) {
-  require not made.is_shared_with(plan.earlier), unreached >= 0
-  require plan.is_followed(made.entries, parts), not plan.misses(made, parts, unreached)
+proof fn checked_is_honored(plan: Plan, made: Node, parts: [Str], unreached: Int) {
+  require if made.is_shared_with(plan.earlier) {
+    identical(made, plan.earlier.value)
+  } else {
+    made.shares_truly(plan.earlier, parts)
+  }
+
+  require unreached >= 0, not plan.misses(made, parts, unreached)
   claim plan.is_honored(made, parts)
 
-  if parts.size > 1 {
-    inner = plan.inner(parts[0])
-    node = made.inner_or_empty(parts[0])
-    if not inner.is_honored(node, parts[1..]) {
-      followed_and_reached(inner, node, parts[1..], unreached_inside(made, parts[0], unreached))
-    }
+  if plan.is_untouched() and made.is_shared_with(plan.earlier) {
+    untouched_plan_keeps(plan, parts)
+  } else if parts.size > 1 {
+    tree.shares_trivially(made.inner_or_empty(parts[0]), plan.inner(parts[0]).earlier, parts[1..])
+    below = unreached_inside(made, parts[0], unreached)
+    checked_is_honored(plan.inner(parts[0]), made.inner_or_empty(parts[0]), parts[1..], below)
   }
 }

@@ -7,6 +7,7 @@ import random { Rng }
 import ./arguments { Argument }
 import ./choices { Value }
 import ./edits { Step, Wish }
+import ./fingerprints { Fingerprint }
 import ./labels { Labeler }
 import ./memos { Call, Memo }
 import ./names
@@ -16,6 +17,8 @@ import ./tree { Entry, Node, Pick }
 
 // What a procedure makes its choices through. It's unique, since a copy's choices would be lost.
 pub unique type Scope {
+  // It covers the earlier run, the edit, the random numbers that the run began with, and the path.
+  origin: Fingerprint,
   path: Text,
   depth: Int,
   plan: Frozen<Plan>,
@@ -44,8 +47,7 @@ pub unique type Scope {
   }
 
 // Whether this is still the scope that `earlier` was: neither it nor one inside it has been swapped
-// for another run's, and if it had a problem, it has the same one. A procedure that claims
-// `scope.continues(old scope)` lets its callers prove that a replay keeps locks and set values.
+// for another run's, and if it had a problem, it has the same one.
 pub spec fn Scope.continues(self, earlier: Scope) -> Bool {
   identical(@plan, earlier.plan)
     and (@is_unswapped or not earlier.is_unswapped)
@@ -59,13 +61,7 @@ data Progress {
   problem: Problem? = none,
 }
 
-pub data Performance<T> {
-  result: T,
-  root: Node,
-  ran: List<Text>,
-  rng: Rng,
-  is_unswapped: ProofOnly<Bool>,
-}
+pub data Performance<T> { result: T, root: Node, ran: List<Text>, rng: Rng }
 
 // Runs a procedure on a copy of `rng`, with an edit laid over an earlier run.
 pub fn perform<T: Owned, E>(
@@ -93,7 +89,9 @@ pub fn perform<T: Owned, E>(
   }
 
   plan = Frozen.of(Plan(earlier, steps))
+  origin = origin_of(earlier, steps, rng)
   var scope = Scope {
+    origin,
     path: "",
     depth: 0,
     plan,
@@ -102,25 +100,35 @@ pub fn perform<T: Owned, E>(
   }
 
   result = procedure(edit scope) catch failure {
-    if scope.progress.problem is some(problem) { fail problem }
+    scope.check_ending(origin)
     fail failure
   }
 
-  if scope.progress.problem is some(problem) { fail problem }
-  spec is_unswapped = scope.is_unswapped and identical(scope.plan, plan)
-  root = plan.earlier.replaced_by(scope.made)
-  plan.check_reached(root, "")
-  prove every parts: [Str] { not is_unswapped or plan.is_honored(root, parts) } by {
-    if is_unswapped { plans.followed_and_reached(plan, root, parts, 0) }
+  scope.check_ending(origin)
+  root = plan.finish(scope.made)
+  Performance { result, root, ran: scope.ran, rng: scope.progress.rng }
+}
+
+fn origin_of(earlier: Node, steps: [Step], rng: Rng) -> Fingerprint {
+  var origin = earlier.fingerprint
+  for step in steps {
+    named = origin.with_text(step.name())
+    origin = match step {
+      :set(_, value) => named.with_number(0).with_value(value)
+      :lock(_) => named.with_number(1)
+      :unlock(_) => named.with_number(2)
+      :redraw(_) => named.with_number(3)
+    }
   }
 
-  Performance {
-    result,
-    root,
-    ran: scope.ran,
-    rng: scope.progress.rng,
-    is_unswapped: proof_only(is_unswapped),
-  }
+  var ahead = copy rng
+  origin.with_number(ahead.next())
+}
+
+// Fails if this isn't the scope that a run began with, or if it has had a problem.
+fn Scope.check_ending(self, origin: Fingerprint) fails Problem {
+  if @origin != origin { fail Problem { name: "", reason: :swapped_scope } }
+  if @progress.problem is some(problem) { fail problem }
 }
 
 // Runs `body` with its choices nested under `name`. A replay that reaches a group always runs it.
@@ -262,6 +270,7 @@ fn Scope.open(edit self, name: Str) -> Scope fails Problem {
 
   @check_name(name)
   Scope {
+    origin: @origin.with_text(name),
     path: names.join(@path, name),
     depth: @depth + 1,
     plan: @plan.inner(name),
@@ -271,8 +280,16 @@ fn Scope.open(edit self, name: Str) -> Scope fails Problem {
 }
 
 fn Scope.close(edit self, name: Str, take inner: Scope, take memo: Memo? = none) {
-  claim if old @progress.problem is none { identical(@progress.problem, inner.progress.problem) }
+  claim if inner.is_unswapped and identical(inner.plan, @plan.inner(name)) { @continues(old self) }
+  claim if old @progress.problem is none {
+    if inner.origin == @origin.with_text(name) {
+      identical(@progress.problem, inner.progress.problem)
+    } else {
+      @progress.problem is some(Problem { reason: :swapped_scope, .. })
+    }
+  }
 
+  if inner.origin != @origin.with_text(name) { _ = @note_problem(name, :swapped_scope) }
   @is_unswapped =
     proof_only(@is_unswapped and inner.is_unswapped and identical(inner.plan, @plan.inner(name)))
   @progress.rng = inner.progress.rng

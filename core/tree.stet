@@ -1,6 +1,7 @@
 // How a run is kept: a tree with a node for each scope. Nodes are frozen, so that runs can share
 // the parts that an edit left alone.
 import ./choices { Choice, Value }
+import ./fingerprints { Fingerprint }
 import ./memos { Memo }
 import ./names
 
@@ -16,17 +17,89 @@ pub data Node {
   memo: Memo? = none,
   // One more than that of the node that this one replaced. A scope that doesn't exist has 0.
   version: Int = 0,
+  // It covers the entries, and the node that this one replaced. In a loaded run, only the root has
+  // one.
+  fingerprint: Fingerprint = Fingerprint {},
 }
 
 // Returns a node to stand in this one's place in the next run.
 pub fn Node.replaced_by(self, take entries: Map<Text, Entry>, take memo: Memo? = none) -> Node {
   version = @version.checked_add(1) else panic("no run is replayed 2^63 times")
-  Node { entries, memo, version }
+  fingerprint = with_entries(@fingerprint, entries)
+  Node { entries, memo, version, fingerprint }
+}
+
+fn with_entries(start: Fingerprint, entries: Map<Text, Entry>) -> Fingerprint {
+  var fingerprint = start.with_number(u64(entries.size))
+  for name, entry in entries {
+    fingerprint = match entry {
+      :pick(pick) => with_pick(fingerprint, name, pick)
+      :inner(node) => fingerprint.with_text(name).with_number(node.fingerprint.bits)
+    }
+  }
+
+  fingerprint
+}
+
+fn with_pick(fingerprint: Fingerprint, name: Str, pick: Pick) -> Fingerprint {
+  unlocked = fingerprint.with_text(name).with_value(pick.value)
+  if pick.is_locked { unlocked.with_number(1) } else { unlocked }
 }
 
 // Whether a replay took this node over untouched, given the one in its place in the earlier run.
 pub fn Node.is_shared_with(self, earlier: Node) -> Bool {
   @version > 0 and @version == earlier.version
+}
+
+// Makes `is_shared_with` right for each node below this one, even one that another run made. Any
+// that has the version of the earlier node in its place becomes that node.
+pub fn Node.share_with(edit self, earlier: Node) {
+  claim @version == old @version
+  claim every parts: [Str] { @shares_truly(earlier, parts) }
+
+  for name, edit entry in @entries {
+    invariant every other: Text {
+      _rest.has(other) or is_truly_shared(@entries.get(other), earlier.entries.get(other))
+    }
+
+    :inner(node) = edit entry else continue
+    some(:inner(before)) = earlier.entries.get(name) else continue
+    if node.is_shared_with(before) {
+      node = before
+    } else {
+      // allow(may-not-terminate): each call goes one part deeper, and a name has at most `max_parts`.
+      node.edit_value((edit inner) => inner.share_with(before))
+    }
+  }
+}
+
+// Whether each node on the way to a choice is the earlier one, if `is_shared_with` says so.
+pub spec fn Node.shares_truly(self, earlier: Node, parts: [Str]) -> Bool {
+  if parts.size < 2 { return true }
+  match (@entries.get(parts[0]), earlier.entries.get(parts[0])) {
+    (some(:inner(node)), some(:inner(before))) => if node.is_shared_with(before) {
+      identical(node, before)
+    } else {
+      node.shares_truly(before, parts[1..])
+    }
+    else => true
+  }
+}
+
+spec fn is_truly_shared(entry: Entry?, earlier: Entry?) -> Bool {
+  (some(:inner(node)), some(:inner(before))) = (entry, earlier) else return true
+  if node.is_shared_with(before) { return identical(node, before) }
+  every parts: [Str] { node.shares_truly(before, parts) }
+}
+
+pub proof fn shares_trivially(node: Node, earlier: Node, parts: [Str]) {
+  claim if identical(node, earlier) or node.entries.size == 0 or earlier.entries.size == 0 {
+    node.shares_truly(earlier, parts)
+  }
+
+  if parts.size > 1 and node.entries.get(parts[0]) is some(:inner(inner)) {
+    shares_trivially(inner, inner, parts[1..])
+  }
 }
 
 pub fn Pick.named(self, take name: Text) -> Choice {
@@ -70,9 +143,9 @@ pub fn Node.of(choices: [Choice]) -> Node? {
   for choice in choices {
     parts = names.split(choice.name)
     if parts.size > names.max_parts or not parts.all(names.is_part) { return none }
-    if not root.insert(parts, Pick { value: choice.value, is_locked: choice.is_locked }) {
-      return none
-    }
+    pick = Pick { value: choice.value, is_locked: choice.is_locked }
+    if not root.insert(parts, pick) { return none }
+    root.fingerprint = with_pick(root.fingerprint, choice.name, pick)
   }
 
   root

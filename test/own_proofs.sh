@@ -70,3 +70,27 @@ fn main() {
 }
 END
 passes stet prove
+
+# And for one that swaps its Scope with a second run's.
+cat > src/main.stet <<'END'
+import random { Rng }
+import local/reruns { Run, Scope }
+
+fn swapper(edit scope: Scope) -> Text {
+  var rng = random.new(2)
+  _ = reruns.record(edit rng, (edit other) => swap(edit scope, edit other)) catch _ {}
+  "{scope.int("x", 1, 9)}"
+}
+
+fn replayed(run: Run, edit rng: Rng) -> Run {
+  claim if succeeds and run.get("x")?.is_locked == true { identical(result.get("x"), run.get("x")) }
+
+  run.replay([], edit rng, swapper).run
+}
+
+fn main() {
+  var rng = random.new(1)
+  _ = replayed(reruns.record(edit rng, swapper).run, edit rng)
+}
+END
+passes stet prove
