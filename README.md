@@ -113,7 +113,7 @@ So `[:redraw("village"), :lock("village")]` gives a new village, all locked. Eve
 
 A replay returns the new `result` and `run`, the choices `added`, `dropped` and `changed`, the sections that `ran`, and the steps that `undo` it. Or it fails with a `Problem`, which has the `name` at fault and a `reason` (core/problems.stet lists them). The old run is never changed.
 
-`run.get(name)` and `run.choices()` read a run. Runs and steps can be saved, as with `json.encode(run)` and `json.decode<reruns.Run>(text)`. NOTES.md has the finer rules.
+`run.get(name)` and `run.choices()` read a run. Runs and steps can be saved, as with `json.encode(run)` and `json.decode_strict<reruns.Run>(text)`. That refuses a misspelled `"is_locked"`, which `json.decode` would ignore. NOTES.md has the finer rules.
 
 In a run of a million choices in 10,000 sections, recording took 0.1 s, redrawing one section 0.2 ms, and redrawing everything 0.8 s.
 

@@ -18,6 +18,12 @@ test "a saved run keeps its form" {
   expect json.encode(run) == saved
 }
 
+test "a strict load refuses a misspelled lock" {
+  saved = `[{"name":"n","value":{"int":3},"is_locked":true}]`
+  expect json.decode_strict<Run>(saved).get("n")?.is_locked == true
+  expect json.decode_strict<Run>(saved.replace("is_locked", "locked")) fails _
+}
+
 fn every_value(edit scope: Scope) -> Text {
   numbers = scope.group("a", (edit a) => "{a.int("n", 1, 6)} {a.float("x", 0.0, 1.0)}")
   "{numbers} {scope.chance("b", 0.5)} {scope.one_of("c", ["oak"])}"
