@@ -1,10 +1,8 @@
 # Notes
 
 ## Open questions
-- **Is it enough to refuse a swap only if the two `Scope`s began differently?** If the second run replays the same run, with the same steps and the same random numbers, its `Scope` of the same name is an equal value, and a swap doesn't fail. It can't lose a lock or a set value, but it can hide a problem that was caught. Telling those apart takes a port such as Random, which every user would have to grant, and then a section couldn't start a second run.
-- **Is it all right that generic code has to say more of a key?** To be an argument, a `Set<K>` or a `Map<K, V>` now needs `K: Key + Owned + Copy`, since a `Shared` copies its keys. Every real key meets that, but a generic record's line for `Argument`, or a function that passes a `Frozen<Set<K>>`, may have to add those words. We found no way to share keys without it.
-- **Should a step be able to name a choice that its own edit is about to add?** In `[:set("village/houses", :int(4)), :lock("village"), :unlock("village/house 3")]`, the last step fails with `:unknown_name`, by the rule against typos below. It takes a second edit, or an earlier step that sets that house.
-- **Does a choice that's redrawn only by its own name, and then held by a wide lock, have to be reached?** We say yes, since only a wide redraw is said to free one.
+- **Should a move refuse a proposal that gives an observation senseless parameters?** We say yes, since those "fail as for a choice", and a choice's make it refuse. The other reading is that the move fails.
+- **How should a move treat a float that has one possible value in one run, and a range in the other?** A probability can't be weighed against a density, and drawing the float again would break rule 2. So if an unlocked one would keep its value, the move refuses, and it takes a wide redraw to cross between such runs. A locked or an observed one counts by its log probability, as any other does.
 
 ## Rules that must always hold
 1. Replaying a run that I haven't edited gives me the same result, and uses no new random numbers.
@@ -19,17 +17,21 @@
 10. Redrawing a group or a section and then locking it gives me the same run in one edit as in two.
 11. Sharing a value never changes a result.
 12. No procedure can lose my lock without the edit failing.
+13. A run's log probabilities are exactly the same whichever edits led to it, and whichever sections were skipped.
+14. Moves have no bias: in the long run, each run that they can reach turns up in proportion to its probability, given my observations and locked choices.
+15. No move changes or loses a locked choice.
 
 ## Other rules
 - A section that's given a function with arguments stored in it, as in `section(name, village(_, climate))`, fails the run with `:stored_arguments`. The message says to write `section_with(name, village, climate)`.
 - A locked choice that the procedure no longer reaches fails the edit, unless that edit unlocks it, or freed it before locking it, as README.md says.
 - If several wide locks hold a freed choice, each group or section that they name has to be reached.
+- A choice that's redrawn only by its own name, and then held by a wide lock, has to be reached.
 - A dropped choice that a later edit reaches again is drawn afresh. Undoing the edit that dropped it brings back its old value and lock.
 - The caller passes in the random numbers, as a `random.Rng`. The package has no randomness of its own.
 - Setting a locked choice to another value, or redrawing it by its own name, fails unless an earlier step unlocks it.
 - A wide lock that locks the choices which its edit adds also locks one that a later step adds by setting it.
 - A lock after a set or a redraw in the same edit locks the new value.
-- A lock, an unlock or a redraw that names nothing in the run or in an earlier step fails the edit, so that a typo isn't ignored.
+- A lock, an unlock or a redraw that names nothing in the run or in an earlier step fails the edit, so that a typo isn't ignored. That includes a choice that the edit is about to add.
 - If an edit turns a group into a choice of the same name, or the reverse, a step with that name means the choice, once the run or an earlier step has it. So unlock such a group before setting the choice.
 - A redraw may give the same value again.
 - A value of another kind isn't allowed, so a float choice can't be set to `:int(3)`.
@@ -37,7 +39,7 @@
 - Parameters that allow no value, such as an empty range or a negative weight, fail the run and name the choice.
 - A normal choice whose draw overflows is drawn again.
 - A procedure can catch its own failures and rejections, and the choices that led to them stay in the run. Catching any other problem doesn't save the run.
-- `:swapped_scope` names the group or section that ended with another `Scope`, or `""` for the procedure. It's reported in place of any failure of that body, but an earlier problem in a scope around it comes first. A `Scope` that's swapped back in time is no problem.
+- `:swapped_scope` names the group or section that ended with another `Scope`, or `""` for the procedure. It's reported in place of any failure of that body, but an earlier problem in a scope around it comes first. A `Scope` that's swapped back in time is no problem. A swap that goes unnoticed can hide a problem that was caught.
 - The procedure itself always runs, and so does each section around one whose choice is edited. Locking and unlocking run no section.
 - A section that failed, or whose result doesn't read back from bytes as an equal value (it holds a NaN, say, or nests over 256 levels deep), isn't skipped. Any other returns its result as it reads back, even when it runs.
 - A replay pays for a `Shared`'s keys in each section, and not just once, in three odd cases: it has two `Shared`s that differ at most in a late key, it goes back and forth among over 100 that differ only in their keys, or the value is a tree that has a Map or a Set in each node and its children in separate fields.
@@ -45,3 +47,10 @@
 - An undo is an ordinary edit, so it fails if a lock that was added since is in its way.
 - A saved run has only its choices and locks, so the first replay after loading runs every section, and its steps can't name a group or a section that has no choices.
 - A full name has at most 1,000 parts. The spec gives no such limit, but each part takes stack, and an edit that makes a recursion endless should fail and not crash.
+- A log probability or a total that's too far below zero for a float is minus infinity, and doesn't fail the run. A total that includes minus infinity is minus infinity, unless it's unknown.
+- An observed value that a custom distribution doesn't allow has minus infinity, even if the distribution supplies no log probability.
+- Setting an observation fails with `:set_not_reached`, as for any name that no choice has.
+- A move looks for its proposal's name in the unedited replay. An unknown log probability there, even an observation's, fails it before anything else is looked at, and the first one is named.
+- A move tells an impossible proposal by the `Problem`'s reason, so it also refuses if the procedure passes on such a problem from a second run.
+- A nudge that overflows is out of range.
+- An accepted move's `ran` has the sections that ran in the unedited replay, and then any others that ran for the proposal.
