@@ -16,6 +16,7 @@ import ./core/edits
 import ./core/names
 import ./core/problems
 import ./core/scopes
+import ./core/scores
 import ./core/sharing
 import ./core/tree
 
@@ -26,6 +27,7 @@ pub type Step = edits.Step
 pub type Change = differences.Change
 pub type Problem = problems.Problem
 pub type Reason = problems.Reason
+pub type Totals = scores.Totals
 pub type Shared<T: Owned> = sharing.Shared<T>
 
 pub trait Argument = arguments.Argument
@@ -109,3 +111,10 @@ pub fn Run.choices(self) -> List<Choice> {
   @root.list_choices("", edit found)
   found
 }
+
+// Returns the log probabilities of the whole run, added up. A loaded run's are unknown until it's
+// replayed.
+pub fn Run.totals(self) -> Totals { @root.totals }
+
+// The same for what has this full name. Returns none if nothing in the run has it.
+pub fn Run.totals_of(self, name: Str) -> Totals? { @root.totals_at(names.split(name)) }

@@ -26,14 +26,14 @@ fn Difference.add_scope(edit self, path: Str, before: Node, after: Node) {
 
   for name, entry in after.entries {
     match entry {
-      :pick(pick) => @add_choice(path, name, before.pick(name), pick)
+      :pick(pick, _) => @add_choice(path, name, before.pick(name), pick)
       :inner(node) => @add_scope(names.join(path, name), before.inner_or_empty(name), node)
     }
   }
 
   for name, entry in before.entries {
     match entry {
-      :pick(pick) => if after.pick(name) is none { @add_choice(path, name, pick, none) }
+      :pick(pick, _) => if after.pick(name) is none { @add_choice(path, name, pick, none) }
       :inner(node) => if after.inner(name) is none {
         @add_scope(names.join(path, name), node, Node {})
       }

@@ -1,6 +1,6 @@
-// The kinds of choice. Each says which values it allows, and how to draw one. Parameters that make
-// no sense, such as a negative weight, allow nothing. That fails the run and doesn't panic, since
-// an edit to an earlier choice can be the cause.
+// The kinds of choice. Each says which values it allows, how to draw one, and how likely one is.
+// Parameters that make no sense, such as a negative weight, allow nothing. That fails the run and
+// doesn't panic, since an edit to an earlier choice can be the cause.
 part of scopes
 
 // Chooses a whole number from `low` to `high`, including both, each equally likely.
@@ -14,7 +14,12 @@ pub fn Scope.int(edit self, name: Str, low: Int, high: Int) -> Int fails Problem
 
   claim if (old self).may_draw(name) and low <= high { succeeds }
 
-  @choose_int(name, n => low <= n <= high, (edit rng) => draw_int(edit rng, low, high))
+  @choose_int(
+    name,
+    n => low <= n <= high,
+    (edit rng) => draw_int(edit rng, low, high),
+    _ => scores.of_int(low, high),
+  )
 }
 
 // Chooses a number from `low` to `high`, uniformly. Both have to be finite, and both are allowed.
@@ -39,6 +44,7 @@ pub fn Scope.float(edit self, name: Str, low: F64, high: F64) -> F64 fails Probl
       share = rng.float()
       (low * (1.0 - share) + high * share).clamp(low, high)
     },
+    _ => scores.of_float(low, high),
   )
 }
 
@@ -67,6 +73,7 @@ pub fn Scope.normal(edit self, name: Str, mean: F64, deviation: F64) -> F64 fail
     name,
     x => is_valid and x.is_finite() and (deviation > 0.0 or x == mean),
     (edit rng) => if is_valid { draw_normal(edit rng, mean, deviation) } else { none },
+    x => scores.of_normal(x, mean, deviation),
   )
 }
 
@@ -86,6 +93,7 @@ pub fn Scope.chance(edit self, name: Str, probability: F64) -> Bool fails Proble
     name,
     value => is_valid and value is :bool(b) and probability != if b { 0.0 } else { 1.0 },
     (edit rng) => if is_valid { :bool(rng.float() < probability) } else { none },
+    value => scores.of_chance(value is :bool(true), probability),
   )
   :bool(outcome) = chosen else panic("only true or false was allowed")
   outcome
@@ -107,7 +115,12 @@ pub fn Scope.one_of(edit self, name: Str, options: [Str]) -> Text fails Problem 
 
   claim if (old self).may_draw(name) and not options.is_empty() { succeeds }
 
-  @choose_text(name, text => options.has(text), (edit rng) => Text(try rng.choice(options)))
+  @choose_text(
+    name,
+    text => options.has(text),
+    (edit rng) => Text(try rng.choice(options)),
+    text => scores.of_option(text, options),
+  )
 }
 
 // Chooses one of the options, each as likely as its share of the weights. An option whose weight
@@ -127,6 +140,7 @@ pub fn Scope.weighted(edit self, name: Str, options: [(Text, F64)]) -> Text fail
     name,
     text => is_valid and options.any(((option, weight)) => option == text and weight > 0.0),
     (edit rng) => if is_valid { options[try rng.weighted(weights)].0 } else { none },
+    text => scores.of_weighted(text, options),
   )
 }
 
@@ -146,7 +160,7 @@ pub fn Scope.custom_int(
     succeeds and result == n and identical(@progress, old @progress)
   }
 
-  @choose_int(name, allows, draw)
+  @choose_int(name, allows, draw, _ => :not_supplied)
 }
 
 // Chooses a float by a distribution of your own, as `custom_int` does a whole number.
@@ -163,7 +177,7 @@ pub fn Scope.custom_float(
     succeeds and identical(result, x) and identical(@progress, old @progress)
   }
 
-  @choose_float(name, allows, draw)
+  @choose_float(name, allows, draw, _ => :not_supplied)
 }
 
 // The package calls these two in place of `custom_int` and `custom_float`. If it called those, Stet
@@ -173,9 +187,14 @@ fn Scope.choose_int(
   name: Str,
   allows: pure fn(Int) -> Bool,
   draw: readonly fn(edit Rng) -> Int?,
+  score: pure fn(Int) -> Score,
 ) -> Int fails Problem {
-  chosen =
-    @choose(name, value => value is :int(n) and allows(n), (edit rng) => :int(try draw(edit rng)))
+  chosen = @choose(
+    name,
+    value => value is :int(n) and allows(n),
+    (edit rng) => :int(try draw(edit rng)),
+    value => if value is :int(n) { score(n) } else { :mass(scores.impossible) },
+  )
   :int(n) = chosen else panic("only a whole number was allowed")
   n
 }
@@ -185,11 +204,13 @@ fn Scope.choose_float(
   name: Str,
   allows: pure fn(F64) -> Bool,
   draw: readonly fn(edit Rng) -> F64?,
+  score: pure fn(F64) -> Score,
 ) -> F64 fails Problem {
   chosen = @choose(
     name,
     value => value is :float(x) and allows(x),
     (edit rng) => :float(try draw(edit rng)),
+    value => if value is :float(x) { score(x) } else { :mass(scores.impossible) },
   )
   :float(x) = chosen else panic("only a float was allowed")
   x
@@ -200,11 +221,13 @@ fn Scope.choose_text(
   name: Str,
   allows: pure fn(Str) -> Bool,
   draw: readonly fn(edit Rng) -> Text?,
+  score: pure fn(Str) -> Score,
 ) -> Text fails Problem {
   chosen = @choose(
     name,
     value => value is :text(text) and allows(text),
     (edit rng) => :text(try draw(edit rng)),
+    value => if value is :text(text) { score(text) } else { :mass(scores.impossible) },
   )
   :text(text) = take chosen else panic("only a text was allowed")
   text

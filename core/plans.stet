@@ -52,7 +52,7 @@ fn check_name(parts: [Str]) -> Reason? {
 
 // Returns none for a choice that neither the earlier run nor the edit has.
 pub fn Plan.wish(self, name: Str) -> Wish? {
-  claim if not @wishes.has(name) and @earlier.entries.get(name) is some(:pick(pick)) {
+  claim if not @wishes.has(name) and @earlier.entries.get(name) is some(:pick(pick, _)) {
     identical(result, some(Wish { want: :keep(pick.value), is_locked: pick.is_locked }))
   }
 
@@ -155,7 +155,7 @@ fn Plan.choice_names(self) -> List<Text> {
     if @wishes.has(name) or @earlier.pick(name) is not none { result.has(name) }
   }
 
-  @earlier.entries.filter_map((name, entry) => if entry is :pick(_) { name } else { none })
+  @earlier.entries.filter_map((name, entry) => if entry is :pick(_, _) { name } else { none })
     + @wishes.keys().filter(name => @earlier.pick(name) is none)
 }
 
@@ -227,7 +227,7 @@ pub fn Plan.carried_over(self) -> Frozen<Node> {
     }
 
     match edit entry {
-      :pick(pick) => if @wishes.get(name) is some(wish) { pick.is_locked = wish.is_locked }
+      :pick(pick, _) => if @wishes.get(name) is some(wish) { pick.is_locked = wish.is_locked }
       :inner(node) => if @inner_plans.get(name) is some(inner) {
         node = inner.carried_over()
       } else {
@@ -361,7 +361,7 @@ pub spec fn Plan.is_carried(self, made: Node, parts: [Str]) -> Bool {
 
 spec fn Plan.is_entry_carried(self, name: Str, entry: Entry?) -> Bool {
   match @earlier.entries.get(name) {
-    some(:pick(was)) => entry is some(:pick(now))
+    some(:pick(was, _)) => entry is some(:pick(now, _))
       and identical(now.value, was.value)
       and @wish(name)?.is_locked == now.is_locked
     some(:inner(_)) => entry is some(:inner(node))
@@ -419,7 +419,7 @@ spec fn Plan.misses(self, made: Node, parts: [Str], unreached: Int) -> Bool {
 
 spec fn Plan.lacks(self, made: Node, name: Text, unreached: Int) -> Bool {
   is_binding(@wish(name)) and match made.entries.get(name) {
-    some(:pick(pick)) => not grants(pick, @wish(name))
+    some(:pick(pick, _)) => not grants(pick, @wish(name))
     else => not is_loose(@wish(name), unreached)
   }
 }
@@ -468,7 +468,7 @@ pub spec fn Plan.is_honored(self, made: Node, parts: [Str]) -> Bool {
 pub spec fn Plan.is_followed(self, made: Map<Text, Entry>, parts: [Str]) -> Bool {
   if parts.size == 0 { return true }
   match made.get(parts[0]) {
-    some(:pick(pick)) => not is_binding(@wish(parts[0])) or grants(pick, @wish(parts[0]))
+    some(:pick(pick, _)) => not is_binding(@wish(parts[0])) or grants(pick, @wish(parts[0]))
     some(:inner(node)) => @plan_for(parts[0]).is_honored(node, parts[1..])
       or (not node.is_shared_with(@plan_for(parts[0]).earlier)
         and @plan_for(parts[0]).is_followed(node.entries, parts[1..]))

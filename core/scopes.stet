@@ -13,6 +13,7 @@ import ./memos { Call, Memo }
 import ./names
 import ./plans { Plan }
 import ./problems { Problem, Reason }
+import ./scores { Score }
 import ./tree { Entry, Node, Pick }
 
 // What a procedure makes its choices through. It's unique, since a copy's choices would be lost.
@@ -211,6 +212,7 @@ fn Scope.choose(
   name: Str,
   allows: pure fn(Value) -> Bool,
   draw: readonly fn(edit Rng) -> Value?,
+  score: pure fn(Value) -> Score,
 ) -> Value fails Problem {
   spec asked = old @plan.wish(name)
   spec is_usable = (old self).can_use(name)
@@ -218,7 +220,7 @@ fn Scope.choose(
   // What the procedure gets is allowed, and is what's recorded.
   claim if succeeds {
     allows(result)
-      and @made.get(name) is some(:pick(pick))
+      and @made.get(name) is some(:pick(pick, _))
       and identical(pick.value, result)
       and pick.is_locked == (asked?.is_locked else @plan.locks_added)
   }
@@ -250,7 +252,7 @@ fn Scope.choose(
   wish = @plan.wish(name) else Wish { want: :redraw, is_locked: @plan.locks_added }
   if wish.value() is some(value) {
     if allows(value) {
-      @made[name] = :pick(Pick { value, is_locked: wish.is_locked })
+      @made[name] = :pick(Pick { value, is_locked: wish.is_locked }, score(value))
       return value
     }
 
@@ -259,7 +261,7 @@ fn Scope.choose(
 
   value = draw(edit @progress.rng) else fail @note_problem(name, :nothing_allowed)
   if not allows(value) { fail @note_problem(name, :bad_draw) }
-  @made[name] = :pick(Pick { value, is_locked: wish.is_locked })
+  @made[name] = :pick(Pick { value, is_locked: wish.is_locked }, score(value))
   value
 }
 
@@ -321,11 +323,13 @@ spec fn Scope.may_draw(self, name: Str) -> Bool {
 
 // Whether a choice is recorded with this value, and isn't locked at another or set to one.
 spec fn Scope.gave(self, name: Str, value: Value) -> Bool {
-  @made.get(name) is some(:pick(pick)) and identical(pick.value, value) and match @plan.wish(name) {
-    some(Wish { want: :set(held), .. } | Wish { want: :keep(held), is_locked: true, .. }) =>
-      identical(held, value)
-    else => true
-  }
+  @made.get(name) is some(:pick(pick, _))
+    and identical(pick.value, value)
+    and match @plan.wish(name) {
+      some(Wish { want: :set(held), .. } | Wish { want: :keep(held), is_locked: true, .. }) =>
+        identical(held, value)
+      else => true
+    }
 }
 
 fn Scope.check_name(edit self, name: Str) fails Problem {

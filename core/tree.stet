@@ -4,11 +4,12 @@ import ./choices { Choice, Value }
 import ./fingerprints { Fingerprint }
 import ./memos { Memo }
 import ./names
+import ./scores { Score, Totals }
 
 // A choice without its name, which is its place in the tree.
 pub data Pick { value: Value, is_locked: Bool }
 
-pub type Entry = pick(Pick) | inner(Frozen<Node>)
+pub type Entry = pick(Pick, Score) | inner(Frozen<Node>)
 
 pub data Node {
   // These are in the order that the procedure reached them.
@@ -20,20 +21,34 @@ pub data Node {
   // It covers the entries, and the node that this one replaced. In a loaded run, only the root has
   // one.
   fingerprint: Fingerprint = Fingerprint {},
+  // These cover the entries and all that's below them.
+  totals: Totals = scores.unknown,
 }
 
 // Returns a node to stand in this one's place in the next run.
 pub fn Node.replaced_by(self, take entries: Map<Text, Entry>, take memo: Memo? = none) -> Node {
   version = @version.checked_add(1) else panic("no run is replayed 2^63 times")
   fingerprint = with_entries(@fingerprint, entries)
-  Node { entries, memo, version, fingerprint }
+
+  // Adjusting the earlier totals would make their rounding depend on the edits that led here.
+  var totals = Totals { choices: 0.0, observations: 0.0 }
+  for _, entry in entries { totals = totals.plus(entry.totals()) }
+  Node { entries, memo, version, fingerprint, totals }
+}
+
+pub fn Entry.totals(self) -> Totals {
+  match self {
+    :pick(_, :not_saved) => scores.unknown
+    :pick(_, score) => Totals { choices: score.log(), observations: 0.0 }
+    :inner(node) => node.totals
+  }
 }
 
 fn with_entries(start: Fingerprint, entries: Map<Text, Entry>) -> Fingerprint {
   var fingerprint = start.with_number(u64(entries.size))
   for name, entry in entries {
     fingerprint = match entry {
-      :pick(pick) => with_pick(fingerprint, name, pick)
+      :pick(pick, _) => with_pick(fingerprint, name, pick)
       :inner(node) => fingerprint.with_text(name).with_number(node.fingerprint.bits)
     }
   }
@@ -111,7 +126,7 @@ pub fn Pick.is_same(self, other: Pick) -> Bool {
 }
 
 pub fn Node.pick(self, name: Str) -> Pick? {
-  if @entries.get(name) is some(:pick(pick)) { pick } else { none }
+  if @entries.get(name) is some(:pick(pick, _)) { pick } else { none }
 }
 
 pub fn Node.inner(self, name: Str) -> Frozen<Node>? {
@@ -127,11 +142,20 @@ pub fn Node.pick_at(self, parts: [Str]) -> Pick? {
   if parts.size == 1 { @pick(first) } else { (try @inner(first)).pick_at(parts[1..]) }
 }
 
+pub fn Node.totals_at(self, parts: [Str]) -> Totals? {
+  first = parts.first() else return @totals
+  if parts.size == 1 {
+    @entries.get(first)?.totals()
+  } else {
+    (try @inner(first)).totals_at(parts[1..])
+  }
+}
+
 // The choice whose full name has these parts.
 pub spec fn Node.at(self, parts: [Str]) -> Pick? {
   if parts.size == 0 { return none }
   match @entries.get(parts[0]) {
-    some(:pick(pick)) if parts.size == 1 => pick
+    some(:pick(pick, _)) if parts.size == 1 => pick
     some(:inner(node)) if parts.size > 1 => node.at(parts[1..])
     else => none
   }
@@ -154,7 +178,7 @@ pub fn Node.of(choices: [Choice]) -> Node? {
 // Returns false if the name is taken.
 fn Node.insert(edit self, parts: [Str], pick: Pick) -> Bool {
   [name, ..] = parts else return false
-  if parts.size == 1 { return @entries.put(name, :pick(pick)) is none }
+  if parts.size == 1 { return @entries.put(name, :pick(pick, :not_saved)) is none }
 
   edit entry = @entries.get_or_insert_by(name, () => :inner(Frozen.of(Node { version: 1 })))
   :inner(node) = edit entry else return false
@@ -167,7 +191,7 @@ fn Node.insert(edit self, parts: [Str], pick: Pick) -> Bool {
 pub fn Node.list_choices(self, path: Str, edit found: List<Choice>) {
   for name, entry in @entries {
     match entry {
-      :pick(pick) => found.push(pick.named(names.join(path, name)))
+      :pick(pick, _) => found.push(pick.named(names.join(path, name)))
       :inner(node) => node.list_choices(names.join(path, name), edit found)
     }
   }

@@ -1,5 +1,5 @@
 import random
-import reruns { Problem, Run, Scope, Step }
+import reruns { Problem, Run, Scope, Step, Totals }
 
 // A street of up to five houses. No house has more floors than the limit.
 pub fn street(edit scope: Scope) -> List<Int> {
@@ -11,7 +11,6 @@ pub fn street(edit scope: Scope) -> List<Int> {
 
 // A street whose limit is 900, and whose houses have 100, 500 and 800 floors.
 pub fn known_street() -> Run {
-  var rng = random.new(1)
   steps: List<Step> = [
     :set("limit", :int(900)),
     :set("houses", :int(3)),
@@ -20,7 +19,19 @@ pub fn known_street() -> Run {
     :set("house 2/floors", :int(800)),
   ]
 
-  reruns.record(edit rng, (edit _) => 0).run.replay(steps, edit rng, street).run
+  run_with(steps, street)
+}
+
+// A first run of a procedure, with the values that these steps set.
+pub fn run_with<T: Owned>(steps: [Step], procedure: fn(edit Scope) -> T fails Problem) -> Run {
+  var rng = random.new(1)
+  reruns.record(edit rng, (edit _) => 0).run.replay(steps, edit rng, procedure).run
+}
+
+// The total for choices and then that for observations, to six places.
+pub fn rounded(found: Totals?) -> Text {
+  totals = found else return "absent"
+  [totals.choices, totals.observations].map(total => total?.to_fixed(6) else "unknown").join(" ")
 }
 
 // Returns the problem with an edit, or none if it works.

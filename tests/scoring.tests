@@ -1,0 +1,73 @@
+import json
+import random
+import reruns { Run, Scope, Value }
+
+import ./helpers { known_street, rounded, run_with, street }
+import ./kinds { Distribution }
+
+const largest = F64.max_value()
+
+fn log_probability(from: Distribution, value: Value) -> F64 {
+  run = run_with([:set("x", value)], (edit s) => kinds.choose(edit s, "x", from))
+  expect run.totals_of("x") == run.totals() and run.totals().observations == 0.0
+  run.totals().choices else panic("it should be known")
+}
+
+fn six_places(from: Distribution, value: Value) -> Text { log_probability(from, value).to_fixed(6) }
+
+test "each kind of choice has its log probability" {
+  expect six_places(:int(1, 6), :int(2)) == "-1.791759"
+  expect six_places(:int(Int.min_value(), Int.max_value()), :int(2)) == "-44.361420"
+  expect six_places(:float(0.0, 0.5), :float(0.1)) == "0.693147"
+  expect six_places(:normal(1.0, 2.0), :float(4.0)) == "-2.737086"
+  expect six_places(:chance(0.25), :bool(false)) == "-0.287682"
+  expect six_places(:chance(0.25), :bool(true)) == "-1.386294"
+  expect six_places(:one_of(["a", "b", "a"]), :text("a")) == "-0.405465"
+  expect six_places(:weighted([("a", 1.0), ("b", 3.0), ("a", 4.0)]), :text("a")) == "-0.470004"
+}
+
+test "a value that's certain has 0, with no minus sign" {
+  expect log_probability(:float(2.0, 2.0), :float(2.0)).bits() == 0
+  expect log_probability(:normal(2.0, 0.0), :float(2.0)).bits() == 0
+  expect log_probability(:int(2, 2), :int(2)).bits() == 0
+  expect log_probability(:chance(each(0.0, -0.0)), :bool(false)).bits() == 0
+  expect log_probability(:chance(1.0), :bool(true)).bits() == 0
+  expect log_probability(:one_of(["", ""]), :text("")).bits() == 0
+  expect log_probability(:weighted([("a", 0.3), ("b", 0.0)]), :text("a")).bits() == 0
+}
+
+test "extreme parameters don't overflow on the way to a log probability" {
+  expect six_places(:float(-largest, largest), :float(0.0)) == "-710.475860"
+  expect six_places(:float(0.0, 5e-324), :float(0.0)) == "744.440072"
+  expect six_places(:normal(-largest, largest), :float(largest)) == "-712.701651"
+  expect six_places(:normal(1.0, 5e-324), :float(1.0)) == "743.521133"
+  expect six_places(:weighted([("a", 5e-324), ("b", largest)]), :text("a")) == "-1454.222785"
+  expect log_probability(:chance(1e-30), :bool(false)) == -1e-30
+}
+
+test "a value too unlikely for a float to tell is still allowed" {
+  expect log_probability(:normal(0.0, 1.0), :float(1e200)) == -F64.infinity()
+}
+
+test "a run has totals for each name in it, and for the whole" {
+  run = known_street()
+  expect rounded(run.totals_of("houses")) == "-1.791759 0.000000"
+  expect rounded(run.totals_of(each("house 1", "house 1/floors"))) == "-6.802395 0.000000"
+  expect rounded(run.totals()) == "-29.106699 0.000000" and run.totals_of("") == run.totals()
+  expect run.totals_of(each("house 3", "houses/x", "house 1/", "/")) is none
+}
+
+test "a kept choice is scored by its current parameters, locked or not" {
+  var rng = random.new(1)
+  step = each(reruns.Step.lock("house 1"), :unlock("house 1"))
+  run = known_street().replay([step, :set("limit", :int(1000))], edit rng, street).run
+  expect rounded(run.totals_of("house 1")) == "-6.907755 0.000000"
+}
+
+test "a loaded run's totals are unknown until it's replayed" {
+  var rng = random.new(1)
+  loaded = json.decode_strict<Run>(json.encode(known_street()))
+  expect rounded(loaded.totals_of(each("", "houses", "house 1"))) == "unknown unknown"
+  expect loaded.replay([], edit rng, street).run.totals() == known_street().totals()
+  expect rounded(json.decode_strict<Run>("[]").totals()) == "unknown unknown"
+}
