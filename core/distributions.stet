@@ -14,12 +14,7 @@ pub fn Scope.int(edit self, name: Str, low: Int, high: Int) -> Int fails Problem
 
   claim if (old self).may_draw(name) and low <= high { succeeds }
 
-  @choose_int(
-    name,
-    n => low <= n <= high,
-    (edit rng) => draw_int(edit rng, low, high),
-    _ => scores.of_int(low, high),
-  )
+  @choose_int(name, n => scores.of_int(n, low, high), (edit rng) => draw_int(edit rng, low, high))
 }
 
 // Chooses a number from `low` to `high`, uniformly. Both have to be finite, and both are allowed.
@@ -33,18 +28,16 @@ pub fn Scope.float(edit self, name: Str, low: F64, high: F64) -> F64 fails Probl
     succeeds and identical(result, x) and identical(@progress, old @progress)
   }
 
-  is_range = low.is_finite() and high.is_finite() and low <= high
   @choose_float(
     name,
-    x => is_range and low <= x <= high,
+    x => scores.of_float(x, low, high),
     (edit rng) => {
-      if not is_range { return none }
+      if not scores.is_range(low, high) { return none }
 
       // `high - low` could overflow, so this mixes the ends. Rounding can put that just outside.
       share = rng.float()
       (low * (1.0 - share) + high * share).clamp(low, high)
     },
-    _ => scores.of_float(low, high),
   )
 }
 
@@ -68,12 +61,11 @@ pub fn Scope.normal(edit self, name: Str, mean: F64, deviation: F64) -> F64 fail
 
   claim if (old self).may_draw(name) and makes_sense { succeeds }
 
-  is_valid = mean.is_finite() and deviation.is_finite() and deviation >= 0.0
+  is_valid = scores.is_normal(mean, deviation)
   @choose_float(
     name,
-    x => is_valid and x.is_finite() and (deviation > 0.0 or x == mean),
-    (edit rng) => if is_valid { draw_normal(edit rng, mean, deviation) } else { none },
     x => scores.of_normal(x, mean, deviation),
+    (edit rng) => if is_valid { draw_normal(edit rng, mean, deviation) } else { none },
   )
 }
 
@@ -88,12 +80,11 @@ pub fn Scope.chance(edit self, name: Str, probability: F64) -> Bool fails Proble
 
   claim if (old self).may_draw(name) and 0.0 <= probability <= 1.0 { succeeds }
 
-  is_valid = 0.0 <= probability <= 1.0
+  is_valid = scores.is_probability(probability)
   chosen = @choose(
     name,
-    value => is_valid and value is :bool(b) and probability != if b { 0.0 } else { 1.0 },
+    value => if value is :bool(b) { scores.of_chance(b, probability) } else { none },
     (edit rng) => if is_valid { :bool(rng.float() < probability) } else { none },
-    value => scores.of_chance(value is :bool(true), probability),
   )
   :bool(outcome) = chosen else panic("only true or false was allowed")
   outcome
@@ -117,9 +108,8 @@ pub fn Scope.one_of(edit self, name: Str, options: [Str]) -> Text fails Problem 
 
   @choose_text(
     name,
-    text => options.has(text),
-    (edit rng) => Text(try rng.choice(options)),
     text => scores.of_option(text, options),
+    (edit rng) => Text(try rng.choice(options)),
   )
 }
 
@@ -134,13 +124,12 @@ pub fn Scope.weighted(edit self, name: Str, options: [(Text, F64)]) -> Text fail
   }
 
   weights = options.map(((_, weight)) => weight)
-  is_valid = weights.all(weight => weight >= 0.0) and weights.sum().is_finite()
+  total = scores.total_of(weights)
   prove weights.sum().is_finite() == options.map(option => option.1).sum().is_finite()
   @choose_text(
     name,
-    text => is_valid and options.any(((option, weight)) => option == text and weight > 0.0),
-    (edit rng) => if is_valid { options[try rng.weighted(weights)].0 } else { none },
-    text => scores.of_weighted(text, options),
+    text => scores.of_weighted(text, options, try total),
+    (edit rng) => if total is not none { options[try rng.weighted(weights)].0 } else { none },
   )
 }
 
@@ -160,7 +149,7 @@ pub fn Scope.custom_int(
     succeeds and result == n and identical(@progress, old @progress)
   }
 
-  @choose_int(name, allows, draw, _ => :not_supplied)
+  @choose_int(name, n => if allows(n) { :not_supplied } else { none }, draw)
 }
 
 // Chooses a float by a distribution of your own, as `custom_int` does a whole number.
@@ -177,7 +166,7 @@ pub fn Scope.custom_float(
     succeeds and identical(result, x) and identical(@progress, old @progress)
   }
 
-  @choose_float(name, allows, draw, _ => :not_supplied)
+  @choose_float(name, x => if allows(x) { :not_supplied } else { none }, draw)
 }
 
 // The package calls these two in place of `custom_int` and `custom_float`. If it called those, Stet
@@ -185,15 +174,13 @@ pub fn Scope.custom_float(
 fn Scope.choose_int(
   edit self,
   name: Str,
-  allows: pure fn(Int) -> Bool,
+  score_of: pure fn(Int) -> Score?,
   draw: readonly fn(edit Rng) -> Int?,
-  score: pure fn(Int) -> Score,
 ) -> Int fails Problem {
   chosen = @choose(
     name,
-    value => value is :int(n) and allows(n),
+    value => if value is :int(n) { score_of(n) } else { none },
     (edit rng) => :int(try draw(edit rng)),
-    value => if value is :int(n) { score(n) } else { :mass(scores.impossible) },
   )
   :int(n) = chosen else panic("only a whole number was allowed")
   n
@@ -202,15 +189,13 @@ fn Scope.choose_int(
 fn Scope.choose_float(
   edit self,
   name: Str,
-  allows: pure fn(F64) -> Bool,
+  score_of: pure fn(F64) -> Score?,
   draw: readonly fn(edit Rng) -> F64?,
-  score: pure fn(F64) -> Score,
 ) -> F64 fails Problem {
   chosen = @choose(
     name,
-    value => value is :float(x) and allows(x),
+    value => if value is :float(x) { score_of(x) } else { none },
     (edit rng) => :float(try draw(edit rng)),
-    value => if value is :float(x) { score(x) } else { :mass(scores.impossible) },
   )
   :float(x) = chosen else panic("only a float was allowed")
   x
@@ -219,15 +204,13 @@ fn Scope.choose_float(
 fn Scope.choose_text(
   edit self,
   name: Str,
-  allows: pure fn(Str) -> Bool,
+  score_of: pure fn(Str) -> Score?,
   draw: readonly fn(edit Rng) -> Text?,
-  score: pure fn(Str) -> Score,
 ) -> Text fails Problem {
   chosen = @choose(
     name,
-    value => value is :text(text) and allows(text),
+    value => if value is :text(text) { score_of(text) } else { none },
     (edit rng) => :text(try draw(edit rng)),
-    value => if value is :text(text) { score(text) } else { :mass(scores.impossible) },
   )
   :text(text) = take chosen else panic("only a text was allowed")
   text

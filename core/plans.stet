@@ -59,6 +59,23 @@ pub fn Plan.wish(self, name: Str) -> Wish? {
   if @wishes.get(name) is some(wish) { wish } else { Wish.to_keep(try @earlier.pick(name)) }
 }
 
+// The same, but quicker if the choice is at `position` among the earlier run's entries.
+pub fn Plan.wish_near(self, name: Str, position: Size) -> Wish? {
+  claim identical(result, @wish(name))
+
+  if not @wishes.is_empty() { return @wish(name) }
+
+  entries = @earlier.entries
+  if entries.is_empty() { return none }
+  if position < entries.size
+      and entries.key_at(position) == name
+      and entries.value_at(position) is :pick(pick, _) {
+    return Wish.to_keep(pick)
+  }
+
+  @wish(name)
+}
+
 pub fn Plan.inner(self, name: Str) -> Frozen<Plan> {
   claim identical(result, @plan_for(name))
 

@@ -206,21 +206,20 @@ pub fn Scope.rejection(self, why: Str) -> Problem {
   Problem { name: @path, reason: :rejected(why) }
 }
 
-// Every choice is made here.
+// Every choice is made here. `score_of` returns none for a value that isn't allowed.
 fn Scope.choose(
   edit self,
   name: Str,
-  allows: pure fn(Value) -> Bool,
+  score_of: pure fn(Value) -> Score?,
   draw: readonly fn(edit Rng) -> Value?,
-  score: pure fn(Value) -> Score,
 ) -> Value fails Problem {
   spec asked = old @plan.wish(name)
   spec is_usable = (old self).can_use(name)
 
   // What the procedure gets is allowed, and is what's recorded.
   claim if succeeds {
-    allows(result)
-      and @made.get(name) is some(:pick(pick, _))
+    @made.get(name) is some(:pick(pick, score))
+      and identical(score_of(result), some(score))
       and identical(pick.value, result)
       and pick.is_locked == (asked?.is_locked else @plan.locks_added)
   }
@@ -231,7 +230,7 @@ fn Scope.choose(
   }
 
   claim if is_usable and asked is some(wish) and wish.want is :keep(value) | :set(value) {
-    if allows(value) {
+    if score_of(value) is not none {
       succeeds and identical(result, value) and identical(@progress, old @progress)
     } else if wish.want is :set(_) {
       fails Problem { reason: :set_not_allowed, .. }
@@ -249,10 +248,10 @@ fn Scope.choose(
   }
 
   @check_name(name)
-  wish = @plan.wish(name) else Wish { want: :redraw, is_locked: @plan.locks_added }
+  wish = @plan.wish_near(name, @made.size) else Wish { want: :redraw, is_locked: @plan.locks_added }
   if wish.value() is some(value) {
-    if allows(value) {
-      @made[name] = :pick(Pick { value, is_locked: wish.is_locked }, score(value))
+    if score_of(value) is some(score) {
+      @made[name] = :pick(Pick { value, is_locked: wish.is_locked }, score)
       return value
     }
 
@@ -260,8 +259,8 @@ fn Scope.choose(
   }
 
   value = draw(edit @progress.rng) else fail @note_problem(name, :nothing_allowed)
-  if not allows(value) { fail @note_problem(name, :bad_draw) }
-  @made[name] = :pick(Pick { value, is_locked: wish.is_locked }, score(value))
+  score = score_of(value) else fail @note_problem(name, :bad_draw)
+  @made[name] = :pick(Pick { value, is_locked: wish.is_locked }, score)
   value
 }
 

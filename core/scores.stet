@@ -14,8 +14,12 @@ pub type Score =
 // The log probabilities in part of a run, added up. A total is none if it's unknown.
 pub data Totals { choices: F64?, observations: F64? }
 
+pub const zero = Totals { choices: 0.0, observations: 0.0 }
 pub const unknown = Totals { choices: none, observations: none }
 pub const impossible = -F64.infinity()
+
+const ln_2 = F64(2).ln()
+const ln_root_tau = tau.sqrt().ln()
 
 pub fn Score.log(self) -> F64? {
   match self {
@@ -31,58 +35,95 @@ pub fn Totals.plus(self, other: Totals) -> Totals {
   }
 }
 
-fn sum(first: F64?, second: F64?) -> F64? {
+pub fn sum(first: F64?, second: F64?) -> F64? {
   (a, b) = (try first, try second)
 
   // Custom densities can add up to infinity, which would otherwise make this NaN.
   if a == impossible or b == impossible { impossible } else { a + b }
 }
 
-// The rest score a value that's allowed, by parameters that make sense. They write `0.0 - x` where
-// `-x` would give a certain value the log probability -0.0.
+// The rest score a value, or return none if it isn't allowed. They write `0.0 - x` where `-x` would
+// give a certain value the log probability -0.0.
 
-pub fn of_int(low: Int, high: Int) -> Score {
+pub fn of_int(n: Int, low: Int, high: Int) -> Score? {
+  if not low <= n <= high { return none }
+
   // The difference always fits in a u64, though it may not in an Int.
   :mass(0.0 - (F64(u64.wrap(high -% low)) + 1.0).ln())
 }
 
-pub fn of_float(low: F64, high: F64) -> Score {
+pub fn is_range(low: F64, high: F64) -> Bool {
+  low.is_finite() and high.is_finite() and low <= high
+}
+
+pub fn of_float(x: F64, low: F64, high: F64) -> Score? {
+  if not (is_range(low, high) and low <= x <= high) { return none }
   if low == high { return :mass(0.0) }
 
   width = high - low
   :density(0.0 - if width.is_finite() { width.ln() } else { (high / 2.0 - low / 2.0).ln() + ln_2 })
 }
 
-const ln_2 = F64(2).ln()
-const ln_root_tau = tau.sqrt().ln()
+pub fn is_normal(mean: F64, deviation: F64) -> Bool {
+  mean.is_finite() and deviation.is_finite() and deviation >= 0.0
+}
 
-pub fn of_normal(x: F64, mean: F64, deviation: F64) -> Score {
-  if deviation == 0.0 { return :mass(0.0) }
+pub fn of_normal(x: F64, mean: F64, deviation: F64) -> Score? {
+  if not (is_normal(mean, deviation) and x.is_finite()) { return none }
+  if deviation == 0.0 {
+    return if x == mean { :mass(0.0) } else { none }
+  }
 
   gap = x - mean
   z = if gap.is_finite() { gap / deviation } else { x / deviation - mean / deviation }
   :density(-0.5 * z * z - deviation.ln() - ln_root_tau)
 }
 
-pub fn of_chance(outcome: Bool, probability: F64) -> Score {
-  :mass(if outcome { probability.ln() } else { (0.0 - probability).log1p() })
-}
+pub fn is_probability(probability: F64) -> Bool { 0.0 <= probability <= 1.0 }
 
-pub fn of_option(text: Str, options: [Str]) -> Score {
-  of_share(F64(options.count(option => option == text)), F64(options.size))
-}
-
-pub fn of_weighted(text: Str, options: [(Text, F64)]) -> Score {
-  var own = 0.0, total = 0.0
-  for (option, weight) in options {
-    total += weight
-    if option == text { own += weight }
+pub fn of_chance(outcome: Bool, probability: F64) -> Score? {
+  if not is_probability(probability) or probability == if outcome { 0.0 } else { 1.0 } {
+    return none
   }
 
-  of_share(own, total)
+  // Subtracting a small probability from 1 would lose its digits.
+  if probability < 0.001 and not outcome { return :mass((0.0 - probability).log1p()) }
+  :mass([1.0 - probability, probability][Int(outcome)].ln())
+}
+
+pub fn of_option(text: Str, options: [Str]) -> Score? {
+  count = options.count(option => is_spelled(option, text))
+  if count > 0 { of_share(F64(count), F64(options.size)) } else { none }
+}
+
+// Returns none if a weight is negative, or the total isn't finite.
+pub fn total_of(weights: [F64]) -> F64? {
+  total = weights.sum()
+  if weights.all(weight => weight >= 0.0) and total.is_finite() { total } else { none }
+}
+
+pub fn of_weighted(text: Str, options: [(Text, F64)], total: F64) -> Score? {
+  var own = 0.0, is_allowed = false
+  for (option, weight) in options {
+    if is_spelled(option, text) and weight > 0.0 {
+      own += weight
+      is_allowed = true
+    }
+  }
+
+  if is_allowed { of_share(own, total) } else { none }
 }
 
 fn of_share(part: F64, whole: F64) -> Score {
   share = part / whole
   :mass(if share >= F64.smallest_normal() { share.ln() } else { part.ln() - whole.ln() })
+}
+
+// A quicker `==` for going through options, since most differ in their size or at one end.
+inline fn is_spelled(option: Str, text: Str) -> Bool {
+  claim result == (option == text)
+
+  if option.size != text.size { return false }
+  last = text.size - 1
+  last < 0 or (option[last] == text[last] and option[0] == text[0] and option == text)
 }

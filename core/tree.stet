@@ -28,32 +28,36 @@ pub data Node {
 // Returns a node to stand in this one's place in the next run.
 pub fn Node.replaced_by(self, take entries: Map<Text, Entry>, take memo: Memo? = none) -> Node {
   version = @version.checked_add(1) else panic("no run is replayed 2^63 times")
-  fingerprint = with_entries(@fingerprint, entries)
+  var fingerprint = @fingerprint.with_number(u64(entries.size))
 
   // Adjusting the earlier totals would make their rounding depend on the edits that led here.
-  var totals = Totals { choices: 0.0, observations: 0.0 }
-  for _, entry in entries { totals = totals.plus(entry.totals()) }
+  var totals = scores.zero
+  for name, entry in entries {
+    fingerprint = with_entry(fingerprint, name, entry)
+    entry.add_to(edit totals)
+  }
+
   Node { entries, memo, version, fingerprint, totals }
 }
 
-pub fn Entry.totals(self) -> Totals {
+fn Entry.add_to(self, edit totals: Totals) {
   match self {
-    :pick(_, :not_saved) => scores.unknown
-    :pick(_, score) => Totals { choices: score.log(), observations: 0.0 }
-    :inner(node) => node.totals
+    :pick(_, score) => totals.choices = scores.sum(totals.choices, score.log())
+    :inner(node) => totals = totals.plus(node.totals)
   }
 }
 
-fn with_entries(start: Fingerprint, entries: Map<Text, Entry>) -> Fingerprint {
-  var fingerprint = start.with_number(u64(entries.size))
-  for name, entry in entries {
-    fingerprint = match entry {
-      :pick(pick, _) => with_pick(fingerprint, name, pick)
-      :inner(node) => fingerprint.with_text(name).with_number(node.fingerprint.bits)
-    }
-  }
+pub fn Entry.totals(self) -> Totals {
+  var totals = if self is :pick(_, :not_saved) { scores.unknown } else { scores.zero }
+  @add_to(edit totals)
+  totals
+}
 
-  fingerprint
+fn with_entry(fingerprint: Fingerprint, name: Str, entry: Entry) -> Fingerprint {
+  match entry {
+    :pick(pick, _) => with_pick(fingerprint, name, pick)
+    :inner(node) => fingerprint.with_text(name).with_number(node.fingerprint.bits)
+  }
 }
 
 fn with_pick(fingerprint: Fingerprint, name: Str, pick: Pick) -> Fingerprint {
