@@ -135,21 +135,28 @@ pub fn Scope.weighted(edit self, name: Str, options: [(Text, F64)]) -> Text fail
 
 // Chooses a whole number by a distribution of your own. `allows` says which numbers it can give.
 // `draw` returns one of those, or none if there aren't any. It can't change anything but the random
-// numbers, since a replay that keeps the choice doesn't call it.
+// numbers, since a replay that keeps the choice doesn't call it. `log_probability` is only asked
+// about a number that's allowed, and has to be finite, or none if it's unknown.
 pub fn Scope.custom_int(
   edit self,
   name: Str,
   allows: pure fn(Int) -> Bool,
   draw: readonly fn(edit Rng) -> Int?,
+  log_probability: pure fn(Int) -> F64? = unknown_probability,
 ) -> Int fails Problem {
   claim if succeeds { @gave(name, :int(result)) }
   claim if fails Problem(problem) { problem.name == names.join(@path, name) }
-  claim if succeeds { allows(result) }
-  claim if (old self).wanted(name) is some(:int(n)) and allows(n) {
+  claim if succeeds {
+    allows(result) and is_finite_or_unknown(log_probability(result))
+  }
+
+  claim if (old self).wanted(name) is some(:int(n))
+      and allows(n)
+      and is_finite_or_unknown(log_probability(n)) {
     succeeds and result == n and identical(@progress, old @progress)
   }
 
-  @choose_int(name, n => if allows(n) { :not_supplied } else { none }, draw)
+  @choose_int(name, n => scores.of_custom_int(n, allows, log_probability), draw)
 }
 
 // Chooses a float by a distribution of your own, as `custom_int` does a whole number.
@@ -158,16 +165,22 @@ pub fn Scope.custom_float(
   name: Str,
   allows: pure fn(F64) -> Bool,
   draw: readonly fn(edit Rng) -> F64?,
+  log_density: pure fn(F64) -> F64? = unknown_density,
 ) -> F64 fails Problem {
   claim if succeeds { @gave(name, :float(result)) }
   claim if fails Problem(problem) { problem.name == names.join(@path, name) }
-  claim if succeeds { allows(result) }
-  claim if (old self).wanted(name) is some(:float(x)) and allows(x) {
+  claim if succeeds { allows(result) and is_finite_or_unknown(log_density(result)) }
+  claim if (old self).wanted(name) is some(:float(x))
+      and allows(x)
+      and is_finite_or_unknown(log_density(x)) {
     succeeds and identical(result, x) and identical(@progress, old @progress)
   }
 
-  @choose_float(name, x => if allows(x) { :not_supplied } else { none }, draw)
+  @choose_float(name, x => scores.of_custom_float(x, allows, log_density), draw)
 }
+
+pub fn unknown_probability(_: Int) -> F64? { none }
+pub fn unknown_density(_: F64) -> F64? { none }
 
 // The package calls these two in place of `custom_int` and `custom_float`. If it called those, Stet
 // would prove them only for the package's closures, and not for any that a user could pass.
@@ -236,6 +249,8 @@ fn draw_normal(edit rng: Rng, mean: F64, deviation: F64) -> F64 {
     if x.is_finite() { return x }
   }
 }
+
+spec fn is_finite_or_unknown(log: F64?) -> Bool { log?.is_finite() != false }
 
 spec fn has_chance(outcome: Bool, probability: F64) -> Bool {
   if outcome { 0.0 < probability <= 1.0 } else { 0.0 <= probability < 1.0 }

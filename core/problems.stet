@@ -18,6 +18,7 @@ pub type Reason =
   | too_deep
   | nothing_allowed
   | bad_draw
+  | bad_log_probability
   | stored_arguments
   // The procedure exchanged a Scope for that of a second run.
   | swapped_scope
@@ -41,6 +42,8 @@ fn explain(reason: Reason) -> Text {
     :too_deep => "is nested more than {names.max_parts} deep"
     :nothing_allowed => "has no value that it could take"
     :bad_draw => "drew a value that it doesn't allow"
+    :bad_log_probability =>
+      "has a log probability that is NaN or infinite for a value that it allows"
     :stored_arguments => "is given a call such as `f(_, x)`: write `section_with(name, f, x)`"
     :swapped_scope => "ended with a Scope other than the one that it was given"
     :rejected(why) => "was rejected: {why}"

@@ -230,7 +230,9 @@ fn Scope.choose(
   }
 
   claim if is_usable and asked is some(wish) and wish.want is :keep(value) | :set(value) {
-    if score_of(value) is not none {
+    if score_of(value) is some(:invalid) {
+      fails Problem { reason: :bad_log_probability, .. }
+    } else if score_of(value) is not none {
       succeeds and identical(result, value) and identical(@progress, old @progress)
     } else if wish.want is :set(_) {
       fails Problem { reason: :set_not_allowed, .. }
@@ -251,6 +253,7 @@ fn Scope.choose(
   wish = @plan.wish_near(name, @made.size) else Wish { want: :redraw, is_locked: @plan.locks_added }
   if wish.value() is some(value) {
     if score_of(value) is some(score) {
+      @check_score(name, score)
       @made[name] = :pick(Pick { value, is_locked: wish.is_locked }, score)
       return value
     }
@@ -260,6 +263,7 @@ fn Scope.choose(
 
   value = draw(edit @progress.rng) else fail @note_problem(name, :nothing_allowed)
   score = score_of(value) else fail @note_problem(name, :bad_draw)
+  @check_score(name, score)
   @made[name] = :pick(Pick { value, is_locked: wish.is_locked }, score)
   value
 }
@@ -337,6 +341,10 @@ fn Scope.check_name(edit self, name: Str) fails Problem {
   if not names.is_part(name) { fail @note_problem(name, :bad_name) }
   if @made.has(name) { fail @note_problem(name, :duplicate_name) }
   if @depth >= names.max_parts { fail @note_problem(name, :too_deep) }
+}
+
+fn Scope.check_score(edit self, name: Str, score: Score) fails Problem {
+  if score is :invalid { fail @note_problem(name, :bad_log_probability) }
 }
 
 fn Scope.note_problem(edit self, name: Str, take reason: Reason) -> Problem {

@@ -8,6 +8,8 @@ pub type Score =
   | density(F64)
   // A custom distribution supplied none.
   | not_supplied
+  // It supplied one that's NaN or infinite, which fails the run.
+  | invalid
   // The run was loaded, and hasn't been replayed.
   | not_saved
 
@@ -24,7 +26,7 @@ const ln_root_tau = tau.sqrt().ln()
 pub fn Score.log(self) -> F64? {
   match self {
     :mass(log) | :density(log) => log
-    :not_supplied | :not_saved => none
+    :not_supplied | :invalid | :not_saved => none
   }
 }
 
@@ -112,6 +114,28 @@ pub fn of_weighted(text: Str, options: [(Text, F64)], total: F64) -> Score? {
   }
 
   if is_allowed { of_share(own, total) } else { none }
+}
+
+pub fn of_custom_int(
+  n: Int,
+  allows: pure fn(Int) -> Bool,
+  log_probability: pure fn(Int) -> F64?,
+) -> Score? {
+  if not allows(n) { return none }
+
+  log = log_probability(n) else return :not_supplied
+  if log.is_finite() { :mass(log) } else { :invalid }
+}
+
+pub fn of_custom_float(
+  x: F64,
+  allows: pure fn(F64) -> Bool,
+  log_density: pure fn(F64) -> F64?,
+) -> Score? {
+  if not allows(x) { return none }
+
+  log = log_density(x) else return :not_supplied
+  if log.is_finite() { :density(log) } else { :invalid }
 }
 
 fn of_share(part: F64, whole: F64) -> Score {

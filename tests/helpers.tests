@@ -34,6 +34,16 @@ pub fn rounded(found: Totals?) -> Text {
   [totals.choices, totals.observations].map(total => total?.to_fixed(6) else "unknown").join(" ")
 }
 
+// README.md's exponential waiting time, and a die.
+pub fn die_and_wait(edit scope: Scope, has_density: Bool) -> F64 {
+  _ = scope.int("die", 1, 6)
+  if has_density {
+    scope.custom_float("wait", x => x >= 0.0, (edit rng) => -(1.0 - rng.float()).ln(), x => -x)
+  } else {
+    scope.custom_float("wait", x => x >= 0.0, (edit rng) => -(1.0 - rng.float()).ln())
+  }
+}
+
 // Returns the problem with an edit, or none if it works.
 pub fn problem_with<T: Owned>(
   run: Run,

@@ -57,6 +57,7 @@ pub fn choose(edit scope: Scope, name: Str, from: Distribution) -> Value fails P
         name,
         n => n % 2 == 0 and -2 * half <= n <= 2 * half,
         (edit rng) => if half < 0 { none } else { 2 * rng.between(-half, half) },
+        _ => -F64(2 * half + 1).ln(),
       )
     )
   }

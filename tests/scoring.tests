@@ -1,8 +1,8 @@
 import json
 import random
-import reruns { Run, Scope, Value }
+import reruns { Problem, Run, Scope, Value }
 
-import ./helpers { known_street, rounded, run_with, street }
+import ./helpers { die_and_wait, known_street, problem_with, rounded, run_with, street }
 import ./kinds { Distribution }
 
 const largest = F64.max_value()
@@ -70,4 +70,37 @@ test "a loaded run's totals are unknown until it's replayed" {
   expect rounded(loaded.totals_of(each("", "houses", "house 1"))) == "unknown unknown"
   expect loaded.replay([], edit rng, street).run.totals() == known_street().totals()
   expect rounded(json.decode_strict<Run>("[]").totals()) == "unknown unknown"
+}
+
+test "a custom distribution's log probability is unknown, unless it supplies one" {
+  plain = run_with([], (edit s) => s.group("g", (edit g) => die_and_wait(edit g, false)))
+  expect rounded(plain.totals_of("g/die")) == "-1.791759 0.000000"
+  expect rounded(plain.totals_of(each("g/wait", "g", ""))) == "unknown 0.000000"
+
+  supplied = run_with([:set("wait", :float(2.0))], (edit s) => die_and_wait(edit s, true))
+  expect rounded(supplied.totals()) == "-3.791759 0.000000"
+}
+
+test "a supplied log probability that isn't finite fails the run, even if that's caught" {
+  (bad, is_kept) = (each(F64.nan(), F64.infinity(), -F64.infinity()), each(false, true))
+  run = run_with([], (edit s) => if is_kept { _ = (s.int("n", 1, 1), s.float("x", 1.0, 1.0)) })
+  expect problem_with(
+    run,
+    [],
+    (edit s) => s.custom_int("n", _ => true, (edit _) => 1, _ => bad) catch _ { 0 },
+  ) == Problem { name: "n", reason: :bad_log_probability }
+  expect problem_with(
+    run,
+    [],
+    (edit s) => s.custom_float("x", _ => true, (edit _) => 1.0, _ => bad),
+  ) == Problem { name: "x", reason: :bad_log_probability }
+}
+
+test "a custom distribution isn't asked about a value that it doesn't allow" {
+  run = run_with([], (edit s) => s.int("n", 5, 5))
+  expect problem_with(
+    run,
+    [],
+    (edit s) => s.custom_int("n", n => n == 0, (edit _) => 0, n => [0.0][n]),
+  ) is none
 }
