@@ -27,6 +27,7 @@ fn Difference.add_scope(edit self, path: Str, before: Node, after: Node) {
   for name, entry in after.entries {
     match entry {
       :pick(pick, _) => @add_choice(path, name, before.pick(name), pick)
+      :observation(_) => {}
       :inner(node) => @add_scope(names.join(path, name), before.inner_or_empty(name), node)
     }
   }
@@ -34,6 +35,7 @@ fn Difference.add_scope(edit self, path: Str, before: Node, after: Node) {
   for name, entry in before.entries {
     match entry {
       :pick(pick, _) => if after.pick(name) is none { @add_choice(path, name, pick, none) }
+      :observation(_) => {}
       :inner(node) => if after.inner(name) is none {
         @add_scope(names.join(path, name), node, Node {})
       }

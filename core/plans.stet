@@ -245,6 +245,7 @@ pub fn Plan.carried_over(self) -> Frozen<Node> {
 
     match edit entry {
       :pick(pick, _) => if @wishes.get(name) is some(wish) { pick.is_locked = wish.is_locked }
+      :observation(_) => {}
       :inner(node) => if @inner_plans.get(name) is some(inner) {
         node = inner.carried_over()
       } else {
@@ -383,7 +384,7 @@ spec fn Plan.is_entry_carried(self, name: Str, entry: Entry?) -> Bool {
       and @wish(name)?.is_locked == now.is_locked
     some(:inner(_)) => entry is some(:inner(node))
       and every parts: [Str] { @inner(name).is_carried(node, parts) }
-    none => entry is none
+    some(:observation(_)) | none => identical(entry, @earlier.entries.get(name))
   }
 }
 
@@ -489,7 +490,7 @@ pub spec fn Plan.is_followed(self, made: Map<Text, Entry>, parts: [Str]) -> Bool
     some(:inner(node)) => @plan_for(parts[0]).is_honored(node, parts[1..])
       or (not node.is_shared_with(@plan_for(parts[0]).earlier)
         and @plan_for(parts[0]).is_followed(node.entries, parts[1..]))
-    none => true
+    some(:observation(_)) | none => true
   }
 }
 

@@ -1,7 +1,7 @@
 // Why a recording or an edit failed.
 import ./names
 
-// `name` is the full name of the choice, group or section at fault.
+// `name` is the full name of the choice, observation, group or section at fault.
 pub data Problem { name: Text, reason: Reason }
 
 pub type Reason =

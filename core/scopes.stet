@@ -1,5 +1,5 @@
 // Runs a procedure by a plan, and records the choices that it makes.
-part distributions
+part distributions, observations
 
 import bytes { Anywhere, Bytes }
 import random { Rng }

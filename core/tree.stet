@@ -9,7 +9,7 @@ import ./scores { Score, Totals }
 // A choice without its name, which is its place in the tree.
 pub data Pick { value: Value, is_locked: Bool }
 
-pub type Entry = pick(Pick, Score) | inner(Frozen<Node>)
+pub type Entry = pick(Pick, Score) | observation(Score) | inner(Frozen<Node>)
 
 pub data Node {
   // These are in the order that the procedure reached them.
@@ -43,6 +43,7 @@ pub fn Node.replaced_by(self, take entries: Map<Text, Entry>, take memo: Memo? =
 fn Entry.add_to(self, edit totals: Totals) {
   match self {
     :pick(_, score) => totals.choices = scores.sum(totals.choices, score.log())
+    :observation(score) => totals.observations = scores.sum(totals.observations, score.log())
     :inner(node) => totals = totals.plus(node.totals)
   }
 }
@@ -56,6 +57,7 @@ pub fn Entry.totals(self) -> Totals {
 fn with_entry(fingerprint: Fingerprint, name: Str, entry: Entry) -> Fingerprint {
   match entry {
     :pick(pick, _) => with_pick(fingerprint, name, pick)
+    :observation(score) => fingerprint.with_text(name).with_number(score.log()?.bits() else 1)
     :inner(node) => fingerprint.with_text(name).with_number(node.fingerprint.bits)
   }
 }
@@ -196,6 +198,7 @@ pub fn Node.list_choices(self, path: Str, edit found: List<Choice>) {
   for name, entry in @entries {
     match entry {
       :pick(pick, _) => found.push(pick.named(names.join(path, name)))
+      :observation(_) => {}
       :inner(node) => node.list_choices(names.join(path, name), edit found)
     }
   }

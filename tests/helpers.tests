@@ -44,6 +44,21 @@ pub fn die_and_wait(edit scope: Scope, has_density: Bool) -> F64 {
   }
 }
 
+// A mean, the values that were measured around it, and a die that has nothing to do with them.
+pub fn survey(edit scope: Scope, values: List<F64>) -> F64 {
+  mean = scope.normal("mean", 0.0, 10.0)
+  scope.section_with("data", measurements, (mean, values))
+  _ = scope.section("other", die)
+  mean
+}
+
+fn measurements(edit scope: Scope, given: (F64, List<F64>)) {
+  (mean, values) = given
+  for i, value in values { scope.observe_normal("y {i}", value, mean, 1.0) }
+}
+
+fn die(edit scope: Scope) -> Int { scope.int("die", 1, 6) }
+
 // Returns the problem with an edit, or none if it works.
 pub fn problem_with<T: Owned>(
   run: Run,

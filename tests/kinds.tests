@@ -63,6 +63,25 @@ pub fn choose(edit scope: Scope, name: Str, from: Distribution) -> Value fails P
   }
 }
 
+pub fn observe(edit scope: Scope, name: Str, from: Distribution, value: Value) fails Problem {
+  match (from, value) {
+    (:int(low, high), :int(n)) => scope.observe_int(name, n, low, high)
+    (:float(low, high), :float(x)) => scope.observe_float(name, x, low, high)
+    (:normal(mean, deviation), :float(x)) => scope.observe_normal(name, x, mean, deviation)
+    (:chance(probability), :bool(b)) => scope.observe_chance(name, b, probability)
+    (:one_of(options), :text(text)) => scope.observe_one_of(name, text, options)
+    (:weighted(options), :text(text)) => scope.observe_weighted(name, text, options)
+    (:even(half), :int(seen)) => scope.observe_custom_int(
+      name,
+      seen,
+      n => n % 2 == 0 and -2 * half <= n <= 2 * half,
+      (edit rng) => if half < 0 { none } else { 2 * rng.between(-half, half) },
+      _ => -F64(2 * half + 1).ln(),
+    )
+    else => panic("the value is of another kind")
+  }
+}
+
 // The rest is the model's own account of the distributions, from README.md.
 
 pub fn Distribution.makes_sense(self) -> Bool {

@@ -7,9 +7,15 @@ import ./kinds { Distribution }
 
 const largest = F64.max_value()
 
+// This also expects the same of observing the value, with no choice and no random number.
 fn log_probability(from: Distribution, value: Value) -> F64 {
   run = run_with([:set("x", value)], (edit s) => kinds.choose(edit s, "x", from))
   expect run.totals_of("x") == run.totals() and run.totals().observations == 0.0
+
+  var rng = random.new(1), twin = random.new(1)
+  seen = reruns.record(edit rng, (edit s) => kinds.observe(edit s, "x", from, value)).run
+  expect seen.totals() == reruns.Totals { choices: 0.0, observations: run.totals().choices }
+  expect seen.choices() == [] and rng.next() == twin.next()
   run.totals().choices else panic("it should be known")
 }
 
