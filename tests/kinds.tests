@@ -1,4 +1,5 @@
 // Every kind of choice, written as data so that both the package and the model can make one.
+import math { pi }
 import random { Rng }
 import reruns { Problem, Scope, Value }
 
@@ -111,6 +112,29 @@ pub fn Distribution.allows(self, value: Value) -> Bool {
     (:even(half), :int(n)) => n % 2 == 0 and n.abs() <= 2 * half
     else => false
   }
+}
+
+pub fn Distribution.log_probability(self, value: Value) -> F64 {
+  if not @allows(value) { return -F64.infinity() }
+
+  probability = match (self, value) {
+    (:int(low, high), _) => 1.0 / F64(high - low + 1)
+    (:float(low, high), _) if low < high => 1.0 / (high - low)
+    (:normal(mean, deviation), :float(x)) if deviation > 0.0 =>
+      (-((x - mean) / deviation).powi(2) / 2.0).exp() / (deviation * (2.0 * pi).sqrt())
+    (:chance(of_true), :bool(b)) => if b { of_true } else { 1.0 - of_true }
+    (:one_of(options), :text(text)) =>
+      F64(options.count(option => option == text)) / F64(options.size)
+    (:weighted(options), :text(text)) => options.sum(option => if option.0 == text {
+      option.1
+    } else {
+      0.0
+    }) / options.sum(option => option.1)
+    (:even(half), _) => 1.0 / F64(2 * half + 1)
+    else => 1.0
+  }
+
+  probability.ln()
 }
 
 pub fn Distribution.draw(self, edit rng: Rng) -> Value {

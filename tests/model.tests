@@ -3,8 +3,9 @@
 import bytes
 import json
 import random { Rng }
-import reruns { Choice, Problem, Reason, Replay, Run, Step, Value }
+import reruns { Choice, Problem, Reason, Replay, Run, Step, Totals, Value }
 
+import ./helpers { run_with }
 import ./kinds { Distribution, random_value, spelled, sway }
 import ./programs { Op, State, perform, random_ops, revised }
 
@@ -34,6 +35,9 @@ data Model {
   // The groups and sections of the earlier run.
   known_scopes: Set<Text> = Set(),
   held: Map<Text, Held> = Map(),
+  // The log probabilities of the choices, and of the observations.
+  chosen: Map<Text, F64> = Map(),
+  observed: Map<Text, F64> = Map(),
   scopes: Set<Text> = Set(),
   sections: Map<Text, SectionCall> = Map(),
 }
@@ -106,6 +110,7 @@ fn Model.choose(edit self, name: Str, from: Distribution) -> Value {
   }
 
   @held[name] = Held { value, is_locked: asked.is_locked() }
+  @chosen[name] = from.log_probability(value)
   value
 }
 
@@ -117,6 +122,12 @@ fn Model.run(edit self, prefix: Str, ops: [Op], first_mood: Int) -> State? {
       :choose(name, question) => {
         value = @choose(prefix + name, question.distribution(mood))
         ((mood + sway(value)) % 4, [spelled(value)])
+      }
+      :observe(name, question, value) => {
+        from = question.distribution(mood)
+        if not from.makes_sense() { fail refused(prefix + name, :nothing_allowed) }
+        @observed[prefix + name] = from.log_probability(value)
+        (mood, [])
       }
       :if_odd(odd, even) => try @run(prefix, if mood % 2 == 1 { odd } else { even }, mood)
       :group(name, inner) | :section(name, inner) => {
@@ -258,6 +269,7 @@ fn Trial.replay(edit self, steps: [Step], ops: List<Op>) {
     and peek(rng) == peek(next.rng)
   expect replay.ran == next.dependent_sections(@model)
   expect_differences(replay, @model, next)
+  expect_totals(replay.run, next, ops)
 
   again = replay.run.replay([], edit rng, (edit s) => perform(edit s, ops))
   expect again.result == result and again.undo == [] and peek(rng) == peek(next.rng)
@@ -301,6 +313,27 @@ fn expect_differences(replay: Replay<State>, before: Model, after: Model) {
       if was == now { none } else { (name, was, now) }
     })
 }
+
+// A run's totals are close to the model's, and exactly those of a first run with the same values.
+fn expect_totals(run: Run, model: Model, ops: [Op]) {
+  first = run_with(
+    model.held.map((name, held) => Step.set(name, held.value)),
+    (edit s) => perform(edit s, ops),
+  )
+  for name in model.scopes.keys() + model.chosen.keys() + model.observed.keys() + [""] {
+    totals = run.totals_of(name) else panic("it should be in the run")
+    expect totals.choices is some(choices) and is_close(choices, total_in(model.chosen, name))
+    expect totals.observations is some(seen) and is_close(seen, total_in(model.observed, name))
+    expect first.totals_of(name).map(bits_of) == bits_of(totals)
+  }
+}
+
+fn total_in(logs: Map<Text, F64>, scope: Str) -> F64 {
+  logs.map((name, log) => if name == scope or is_inside(name, scope) { log } else { 0.0 }).sum()
+}
+
+fn is_close(a: F64, b: F64) -> Bool { a == b or (a - b).abs() < 1e-9 }
+fn bits_of(totals: Totals) -> (u64?, u64?) { (totals.choices?.bits(), totals.observations?.bits()) }
 
 // A saved run has only its choices, so it forgets what sections returned, and any empty scopes.
 fn Trial.save_and_load(edit self, as_json: Bool) {

@@ -1,6 +1,6 @@
 // Random procedures, written as data so that both the package and the model can run them.
 import random { Rng }
-import reruns { Problem, Scope, Shared }
+import reruns { Problem, Scope, Shared, Value }
 
 import ./kinds { Distribution, Kind, spelled, sway }
 
@@ -8,6 +8,7 @@ import ./kinds { Distribution, Kind, spelled, sway }
 pub type Op =
   // Makes a choice that depends on the mood, and then sways it.
   | choose(Text, Question)
+  | observe(Text, Question, Value)
   | if_odd(List<Op>, List<Op>)
   | group(Text, List<Op>)
   | section(Text, List<Op>)
@@ -48,7 +49,7 @@ pub fn random_ops(
 }
 
 fn random_op(edit rng: Rng, depth: Int, brittle_share: F64, name: Str) -> Op {
-  match if depth == 0 { 0 } else { rng.below(13) } {
+  match if depth == 0 { 0 } else { rng.below(14) } {
     0..=3 => :choose(name, random_question(edit rng, brittle_share))
     4..=6 => :if_odd(
       random_ops(edit rng, depth - 1, brittle_share, name),
@@ -57,6 +58,10 @@ fn random_op(edit rng: Rng, depth: Int, brittle_share: F64, name: Str) -> Op {
     7 => :group(name, random_ops(edit rng, depth - 1, brittle_share))
     8 => :give_up
     9 => :careless(random_ops(edit rng, depth - 1, brittle_share, name))
+    10 => {
+      question = random_question(edit rng, brittle_share)
+      :observe(name, question, question.distribution(rng.below(3)).draw(edit rng))
+    }
     else => :section(name, random_ops(edit rng, depth - 1, brittle_share))
   }
 }
@@ -74,7 +79,7 @@ pub fn revised(edit rng: Rng, ops: [Op]) -> List<Op> {
 
 fn revised_op(edit rng: Rng, op: Op) -> Op {
   match (op, rng.below(15)) {
-    (:choose(name, _) | :group(name, _) | :section(name, _), 0) =>
+    (:choose(name, _) | :observe(name, _, _) | :group(name, _) | :section(name, _), 0) =>
       random_op(edit rng, 2, 0.05, name)
     (:choose(name, question), 1) => :choose(name, Question { ..question, extra: rng.below(4) })
     (:group(name, ops), 1) => :section(name, ops)
@@ -135,6 +140,10 @@ fn run_op(edit scope: Scope, op: Op, mood: Int) -> State fails Problem {
     :choose(name, question) => {
       value = kinds.choose(edit scope, name, question.distribution(mood))
       ((mood + sway(value)) % 4, [spelled(value)])
+    }
+    :observe(name, question, value) => {
+      kinds.observe(edit scope, name, question.distribution(mood), value)
+      (mood, [])
     }
     :if_odd(odd, even) => run_ops(edit scope, if mood % 2 == 1 { odd } else { even }, mood)
     :group(name, ops) => scope.group(
