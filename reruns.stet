@@ -13,6 +13,7 @@ import ./core/arguments
 import ./core/choices
 import ./core/differences { Difference }
 import ./core/edits
+import ./core/moves
 import ./core/names
 import ./core/problems
 import ./core/scopes
@@ -24,6 +25,7 @@ pub type Scope = scopes.Scope
 pub type Value = choices.Value
 pub type Choice = choices.Choice
 pub type Step = edits.Step
+pub type Proposal = moves.Proposal
 pub type Change = differences.Change
 pub type Problem = problems.Problem
 pub type Reason = problems.Reason
@@ -64,6 +66,19 @@ pub data Replay<T> {
   ran: List<Text>,
 }
 
+// What a replay returns, measured against the run that the move was given.
+pub data Move<T> {
+  // If it's false, the rest is the unedited replay's.
+  is_accepted: Bool,
+  result: T,
+  run: Run,
+  added: List<Choice>,
+  dropped: List<Choice>,
+  changed: List<Change>,
+  undo: List<Step>,
+  ran: List<Text>,
+}
+
 // Runs a procedure, drawing each of its choices from `rng`. If it fails, `rng` is left as it was.
 pub fn record<T: Owned, E>(
   edit rng: Rng,
@@ -73,7 +88,7 @@ pub fn record<T: Owned, E>(
 
   done = scopes.perform(Frozen.of(tree.Node {}), [], rng, procedure)
   rng = done.rng
-  Recording { result: done.result, run: Run { root: Frozen.of(done.root) } }
+  Recording { result: done.result, run: Run { root: done.root } }
 }
 
 // Runs a procedure again, with an edit. Each choice that the edit doesn't touch keeps its value if
@@ -93,7 +108,32 @@ pub fn Run.replay<T: Owned, E>(
   Difference { added, dropped, changed, undo } = differences.between(@root, done.root)
   Replay {
     result: done.result,
-    run: Run { root: Frozen.of(done.root) },
+    run: Run { root: done.root },
+    added,
+    dropped,
+    changed,
+    undo,
+    ran: done.ran,
+  }
+}
+
+// Takes one Metropolis-Hastings step from an unedited replay of this run. It runs the procedure up
+// to three times. `rng` moves on whether it accepts or refuses, but not if it fails.
+pub fn Run.move<T: Owned, E>(
+  self,
+  proposal: Proposal,
+  edit rng: Rng,
+  procedure: fn(edit Scope) -> T fails Problem | E,
+) -> Move<T> fails Problem | E {
+  claim if fails { identical(rng, old rng) }
+
+  moves.Outcome { done, unedited, is_accepted } = moves.perform(@root, proposal, rng, procedure)
+  rng = done.rng
+  Difference { added, dropped, changed, undo } = differences.between(@root, done.root, unedited)
+  Move {
+    is_accepted,
+    result: done.result,
+    run: Run { root: done.root },
     added,
     dropped,
     changed,

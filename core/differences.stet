@@ -14,21 +14,28 @@ pub data Difference {
   undo: List<Step> = [],
 }
 
-pub fn between(before: Node, after: Node) -> Difference {
+// If it took two replays to get from `before` to `after`, `via` is what the first one made.
+pub fn between(before: Node, after: Node, via: Frozen<Node>? = none) -> Difference {
   var difference = Difference {}
-  difference.add_scope("", before, after)
+  difference.add_scope("", before, after, via)
   difference
 }
 
 // allow(may-not-terminate): each call goes one part deeper, and a name has at most `max_parts`.
-fn Difference.add_scope(edit self, path: Str, before: Node, after: Node) {
-  if after.is_shared_with(before) { return }
+fn Difference.add_scope(edit self, path: Str, before: Node, after: Node, via: Frozen<Node>?) {
+  // A scope that one replay drops and the next adds again may have its old version by chance.
+  if after.is_shared_with(before) and via?.is_shared_with(before) != false { return }
 
   for name, entry in after.entries {
     match entry {
       :pick(pick, _) => @add_choice(path, name, before.pick(name), pick)
       :observation(_) => {}
-      :inner(node) => @add_scope(names.join(path, name), before.inner_or_empty(name), node)
+      :inner(node) => @add_scope(
+        names.join(path, name),
+        before.inner_or_empty(name),
+        node,
+        via?.inner_or_empty(name),
+      )
     }
   }
 
@@ -37,7 +44,7 @@ fn Difference.add_scope(edit self, path: Str, before: Node, after: Node) {
       :pick(pick, _) => if after.pick(name) is none { @add_choice(path, name, pick, none) }
       :observation(_) => {}
       :inner(node) => if after.inner(name) is none {
-        @add_scope(names.join(path, name), node, Node {})
+        @add_scope(names.join(path, name), node, Node {}, none)
       }
     }
   }

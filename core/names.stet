@@ -14,3 +14,9 @@ pub fn join(scope: Str, part: Str) -> Text {
 pub fn split(name: Str) -> List<Str> {
   if name.is_empty() { [] } else { name.split('/').list() }
 }
+
+// Whether `outer` is this name, or that of a scope around it.
+pub fn is_within(name: Str, outer: Str) -> Bool {
+  outer.is_empty()
+    or (name.strip_prefix(outer) is some(rest) and (rest.is_empty() or rest.starts_with("/")))
+}

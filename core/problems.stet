@@ -20,6 +20,8 @@ pub type Reason =
   | bad_draw
   | bad_log_probability
   | stored_arguments
+  // The move can't be made.
+  | unknown_log_probability
   // The procedure exchanged a Scope for that of a second run.
   | swapped_scope
   // The procedure gave up, by `Scope.rejection`.
@@ -45,6 +47,7 @@ fn explain(reason: Reason) -> Text {
     :bad_log_probability =>
       "has a log probability that is NaN or infinite for a value that it allows"
     :stored_arguments => "is given a call such as `f(_, x)`: write `section_with(name, f, x)`"
+    :unknown_log_probability => "has no log probability, and a move needs one"
     :swapped_scope => "ended with a Scope other than the one that it was given"
     :rejected(why) => "was rejected: {why}"
   }

@@ -29,6 +29,9 @@ pub unique type Scope {
   progress: Progress,
   // There's one for the whole run, which an inner scope has while it's open.
   labeler: Labeler,
+  // A move asks whether any of these other values for the scope's choices would be allowed too.
+  rivals: Frozen<Node>?,
+  allows_rival: Bool = false,
   // False once an inner scope has come back with another plan. No method changes a plan, so that
   // takes a procedure that starts a second run and swaps their scopes.
   is_unswapped: ProofOnly<Bool> = proof_only(true),
@@ -62,7 +65,13 @@ data Progress {
   problem: Problem? = none,
 }
 
-pub data Performance<T> { result: T, root: Node, ran: List<Text>, rng: Rng }
+pub data Performance<T> {
+  result: T,
+  root: Frozen<Node>,
+  ran: List<Text>,
+  rng: Rng,
+  allows_rival: Bool,
+}
 
 // Runs a procedure on a copy of `rng`, with an edit laid over an earlier run.
 pub fn perform<T: Owned, E>(
@@ -70,6 +79,7 @@ pub fn perform<T: Owned, E>(
   steps: [Step],
   rng: Rng,
   procedure: fn(edit Scope) -> T fails Problem | E,
+  take rivals: Frozen<Node>? = none,
 ) -> Performance<T> fails Problem | E {
   // A locked choice never changes or disappears, unless the edit unlocks it.
   claim if succeeds {
@@ -98,6 +108,7 @@ pub fn perform<T: Owned, E>(
     plan,
     progress: Progress { rng },
     labeler: Labeler(earlier.version),
+    rivals,
   }
 
   result = procedure(edit scope) catch failure {
@@ -106,8 +117,14 @@ pub fn perform<T: Owned, E>(
   }
 
   scope.check_ending(origin)
-  root = plan.finish(scope.made)
-  Performance { result, root, ran: scope.ran, rng: scope.progress.rng }
+  root = Frozen.of(plan.finish(scope.made))
+  Performance {
+    result,
+    root,
+    ran: scope.ran,
+    rng: scope.progress.rng,
+    allows_rival: scope.allows_rival,
+  }
 }
 
 fn origin_of(earlier: Node, steps: [Step], rng: Rng) -> Fingerprint {
@@ -184,7 +201,9 @@ fn Scope.run_section<F: Owned + Copy + Equal + Shown, A: Argument + Owned, T: By
   var inner = @open(name)
   call = Call.of(function, argument, inner.plan.earlier.memo, edit inner.labeler)
     else fail @note_problem(name, :stored_arguments)
-  if not inner.plan.changes_values() and inner.plan.earlier.memo?.recall<T>(call) is some(result) {
+  if inner.rivals is none
+      and not inner.plan.changes_values()
+      and inner.plan.earlier.memo?.recall<T>(call) is some(result) {
     @made[name] = :inner(inner.plan.carried_over())
     @labeler = take inner.labeler
     return result
@@ -250,6 +269,10 @@ fn Scope.choose(
   }
 
   @check_name(name)
+  if @rivals?.pick(name) is some(rival) and score_of(rival.value) is not none {
+    @allows_rival = true
+  }
+
   wish = @plan.wish_near(name, @made.size) else Wish { want: :redraw, is_locked: @plan.locks_added }
   if wish.value() is some(value) {
     if score_of(value) is some(score) {
@@ -281,6 +304,7 @@ fn Scope.open(edit self, name: Str) -> Scope fails Problem {
     plan: @plan.inner(name),
     progress: Progress { rng: @progress.rng },
     labeler: replace(edit @labeler, Labeler(0)),
+    rivals: @rivals?.inner(name),
   }
 }
 
@@ -300,6 +324,7 @@ fn Scope.close(edit self, name: Str, take inner: Scope, take memo: Memo? = none)
   @progress.rng = inner.progress.rng
   if @progress.problem is none { @progress.problem = inner.progress.problem }
   @labeler = take inner.labeler
+  if inner.allows_rival { @allows_rival = true }
   @ran.append(inner.ran)
   @made[name] = :inner(Frozen.of(inner.plan.earlier.replaced_by(inner.made, memo)))
 }

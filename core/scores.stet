@@ -30,6 +30,8 @@ pub fn Score.log(self) -> F64? {
   }
 }
 
+pub fn Totals.are_known(self) -> Bool { @choices is not none and @observations is not none }
+
 pub fn Totals.plus(self, other: Totals) -> Totals {
   Totals {
     choices: sum(@choices, other.choices),

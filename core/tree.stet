@@ -157,6 +157,19 @@ pub fn Node.totals_at(self, parts: [Str]) -> Totals? {
   }
 }
 
+// Returns the full name of the first choice or observation whose log probability is unknown.
+pub fn Node.first_unknown(self, path: Str) -> Text? {
+  if @totals.are_known() { return none }
+
+  for part, entry in @entries {
+    if entry.totals().are_known() { continue }
+    name = names.join(path, part)
+    return if entry is :inner(node) { node.first_unknown(name) } else { name }
+  }
+
+  none
+}
+
 // The choice whose full name has these parts.
 pub spec fn Node.at(self, parts: [Str]) -> Pick? {
   if parts.size == 0 { return none }

@@ -1,0 +1,95 @@
+// One Metropolis-Hastings step: replay a run, propose an edit to it, and accept or refuse that.
+import random { Rng }
+
+import ./edits { Step }
+import ./odds
+import ./problems { Problem }
+import ./scopes { Performance, Scope }
+import ./scores
+import ./tree { Node }
+
+pub type Proposal =
+  // Draws a choice, a group, a section or the whole run again, as the step of that name does.
+  | redraw(Text)
+
+pub data Outcome<T> {
+  // It's the unedited replay if the move refused.
+  done: Performance<T>,
+  unedited: Frozen<Node>,
+  is_accepted: Bool,
+}
+
+// Makes a move on a copy of `rng`.
+pub fn perform<T: Owned, E>(
+  earlier: Frozen<Node>,
+  proposal: Proposal,
+  rng: Rng,
+  procedure: fn(edit Scope) -> T fails Problem | E,
+) -> Outcome<T> fails Problem | E {
+  // No move changes or loses a locked choice.
+  claim if succeeds {
+    every parts: [Str] {
+      if earlier.at(parts)?.is_locked == true {
+        identical(result.done.root.at(parts), earlier.at(parts))
+      }
+    }
+  }
+
+  var done = scopes.perform(earlier, [], rng, procedure)
+  unedited = done.root
+  check_known(unedited)
+
+  // A replay that fails gives its random numbers back, and the next move mustn't use those again.
+  var own_rng = random.new(done.rng.next())
+  proposed = attempt(unedited, proposal, edit own_rng, procedure)
+    else return Outcome { done, unedited, is_accepted: false }
+
+  ran = Set.of(done.ran + proposed.ran).keys()
+  Outcome { done: Performance { ..proposed, ran, rng: done.rng }, unedited, is_accepted: true }
+}
+
+// Returns none to refuse.
+fn attempt<T: Owned, E>(
+  current: Frozen<Node>,
+  proposal: Proposal,
+  edit rng: Rng,
+  procedure: fn(edit Scope) -> T fails Problem | E,
+) -> Performance<T>? fails Problem | E {
+  step = step_for(proposal)
+  threshold = rng.float()
+  proposed = scopes.perform(current, [step], rng, procedure) catch Problem(problem) {
+    if is_impossible(problem) { return none }
+    fail problem
+  }
+
+  check_known(proposed.root)
+  if current.totals.choices == scores.impossible
+      or current.totals.observations == scores.impossible {
+    return proposed
+  }
+
+  ratio = odds.of(step, current, proposed.root)
+  if not threshold < ratio.log.exp() { return none }
+  if ratio.replacements.is_empty() { return proposed }
+
+  rivals = Node.of(ratio.replacements) else panic("these choices came from one run")
+  probe = scopes.perform(current, [], rng, procedure, Frozen.of(rivals))
+  if probe.allows_rival { none } else { proposed }
+}
+
+fn step_for(proposal: Proposal) -> Step {
+  match proposal {
+    :redraw(name) => :redraw(name)
+  }
+}
+
+// Whether a problem only means that the proposed run can't happen.
+fn is_impossible(problem: Problem) -> Bool {
+  problem.reason is :locked_not_allowed | :locked_not_reached | :nothing_allowed | :rejected(_)
+}
+
+fn check_known(root: Node) fails Problem {
+  if root.first_unknown("") is some(name) {
+    fail Problem { name, reason: :unknown_log_probability }
+  }
+}

@@ -1,0 +1,167 @@
+// What a single move does. How often it accepts is left to the chains.
+import json
+import random
+import reruns { Move, Problem, Proposal, Run, Scope }
+
+import ./helpers { die_and_wait, run_with, survey }
+
+// Makes a move, and expects the random numbers to move on just if it doesn't fail.
+fn moved<T: Owned, E>(
+  run: Run,
+  proposal: Proposal,
+  procedure: fn(edit Scope) -> T fails Problem | E,
+  seed: Int = 1,
+) -> Move<T> fails Problem | E {
+  var rng = random.new(seed), twin = random.new(seed)
+  move = run.move(proposal, edit rng, procedure) catch failure {
+    expect rng.next() == twin.next()
+    fail failure
+  }
+
+  expect rng.next() != twin.next()
+  move
+}
+
+fn changes_nothing<T: Owned>(move: Move<T>) -> Bool {
+  move.added == [] and move.dropped == [] and move.changed == [] and move.undo == []
+}
+
+test "a move works on a loaded run, with new data" (seed: Int) {
+  run = run_with([:set("mean", :float(5.0))], (edit s) => survey(edit s, [4.0]))
+  loaded = json.decode_strict<Run>(json.encode(run))
+  move = moved(loaded, :redraw("mean"), (edit s) => survey(edit s, [-5.0]), seed)
+  same = run_with([:set("mean", :float(move.result))], (edit s) => survey(edit s, [-5.0]))
+  expect move.run.totals() == same.totals() and move.ran == ["data", "other"]
+  expect move.is_accepted != changes_nothing(move)
+}
+
+type Trouble =
+  | lock_not_allowed
+  | lock_not_reached
+  | rejection
+  | empty_choice
+  | empty_observation
+  | bad_name
+  | no_density
+  | own
+
+data Gone {}
+
+// It runs into trouble unless "n" is 0, which a redraw all but never gives.
+fn troubled(edit scope: Scope, trouble: Trouble) -> Int {
+  n = scope.int("n", 0, Int.max_value())
+  if n > 0 {
+    match trouble {
+      :lock_not_allowed => return scope.int("held", 2, 2)
+      :lock_not_reached => return n
+      :rejection => fail scope.rejection("no")
+      :empty_choice => _ = scope.int("x", 1, 0)
+      :empty_observation => scope.observe_int("x", 1, 1, 0)
+      :bad_name => _ = scope.int("", 1, 1)
+      :no_density =>
+        scope.group("g", (edit g) => g.observe_custom_int("x", 1, _ => true, (edit _) => 1))
+      :own => fail Gone {}
+    }
+  }
+
+  _ = scope.int("held", 1, 1)
+  n
+}
+
+fn untroubled() -> Run {
+  run_with(
+    [:set("held", :int(1)), :lock("held")],
+    (edit s) => s.int("n", 0, 0) + s.int("held", 1, 1),
+  )
+}
+
+test "an impossible proposal is refused, even from an impossible run" {
+  (trouble, seen) = (each(Trouble.all[..5]), each(1, 7))
+  move = moved(untroubled(), :redraw("n"), (edit s) => {
+    s.observe_int("seen", seen, 1, 6)
+    troubled(edit s, trouble)
+  })
+
+  expect not move.is_accepted and move.result == 0 and changes_nothing(move)
+}
+
+test "any other failure of the proposal fails the move" {
+  expect moved(untroubled(), :redraw("n"), (edit s) => troubled(edit s, :own)) fails Gone {}
+  expect moved(untroubled(), :redraw("n"), (edit s) => troubled(edit s, :bad_name)) fails Problem {
+    reason: :bad_name,
+    ..,
+  }
+
+  expect moved(
+    untroubled(),
+    :redraw("n"),
+    (edit s) => troubled(edit s, :no_density),
+  ) fails Problem { name: "g/x", reason: :unknown_log_probability }
+}
+
+test "a move fails if the unedited replay does" {
+  expect moved(untroubled(), :redraw("n"), (edit s) => s.int("n", 0, 9)) fails Problem {
+    name: "held",
+    reason: :locked_not_reached,
+  }
+}
+
+test "a move fails on a locked or unknown name" {
+  run = run_with([:set("mean", :float(5.0)), :lock("mean")], (edit s) => survey(edit s, [4.0]))
+  (name, reason) = each(
+    ("mean", reruns.Reason.locked),
+    ("data/y 0", :unknown_name),
+    ("typo", :unknown_name),
+    ("data/", :bad_name),
+  )
+  _ = moved(run, :redraw(name), (edit s) => survey(edit s, [4.0])) catch problem {
+    expect problem == Problem { name, reason }
+    return
+  }
+
+  panic("the move should have failed")
+}
+
+test "a move fails on an unknown log probability, whatever it proposes" {
+  run = run_with([], (edit s) => die_and_wait(edit s, false))
+  expect moved(
+    run,
+    :redraw(each("die", "wait")),
+    (edit s) => die_and_wait(edit s, false),
+  ) fails Problem { name: "wait", reason: :unknown_log_probability }
+}
+
+// A redraw all but always makes "n" smaller, so "k" is drawn again. Going back would keep that.
+fn one_way(edit scope: Scope, seen: Int) {
+  _ = scope.section_with("inner", up_to, scope.int("n", 1, Int.max_value()))
+  _ = scope.normal("far", 0.0, 1.0)
+  scope.observe_int("seen", seen, 1, 6)
+}
+
+fn up_to(edit scope: Scope, n: Int) -> Int { scope.int("k", 1, n) }
+
+test "a proposal with no way back is accepted only if a current total is minus infinity" {
+  (far, seen) = (each(0.0, 1e200), each(1, 7))
+  most = reruns.Value.int(Int.max_value())
+  run = run_with(
+    [:set("n", most), :set("inner/k", most), :set("far", :float(far))],
+    (edit s) => one_way(edit s, seen),
+  )
+  expect moved(run, :redraw("n"), (edit s) => one_way(edit s, seen)).is_accepted
+    == (far > 0.0 or seen == 7)
+}
+
+fn annex(edit scope: Scope, is_at_zero: Bool) {
+  n = scope.int("n", 0, Int.max_value())
+  if (n == 0) == is_at_zero { _ = scope.section_with("annex", up_to, Int.max_value()) }
+}
+
+test "a section that the unedited replay drops and the proposal brings back is compared" {
+  run = run_with([:set("n", :int(0))], (edit s) => annex(edit s, true))
+  move = moved(run, :redraw("n"), (edit s) => annex(edit s, false))
+  expect move.changed.map(change => change.name) == ["n", "annex/k"] and move.added == []
+
+  var rng = random.new(1)
+  expect move.run.replay(move.undo, edit rng, (edit s) => annex(edit s, true)).run.choices()
+    == run.choices()
+}
