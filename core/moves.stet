@@ -2,7 +2,9 @@
 import random { Rng }
 
 import ./edits { Step }
+import ./names
 import ./odds
+import ./plans { Plan }
 import ./problems { Problem }
 import ./scopes { Performance, Scope }
 import ./scores
@@ -11,6 +13,8 @@ import ./tree { Node }
 pub type Proposal =
   // Draws a choice, a group, a section or the whole run again, as the step of that name does.
   | redraw(Text)
+  // Adds a normal amount, with this standard deviation, to a float choice.
+  | nudge(Text, F64)
 
 pub data Outcome<T> {
   // It's the unedited replay if the move refused.
@@ -55,10 +59,10 @@ fn attempt<T: Owned, E>(
   edit rng: Rng,
   procedure: fn(edit Scope) -> T fails Problem | E,
 ) -> Performance<T>? fails Problem | E {
-  step = step_for(proposal)
+  step = try step_for(proposal, current, edit rng)
   threshold = rng.float()
   proposed = scopes.perform(current, [step], rng, procedure) catch Problem(problem) {
-    if is_impossible(problem) { return none }
+    if is_impossible(problem, step) { return none }
     fail problem
   }
 
@@ -77,14 +81,29 @@ fn attempt<T: Owned, E>(
   if probe.allows_rival { none } else { proposed }
 }
 
-fn step_for(proposal: Proposal) -> Step {
+fn step_for(proposal: Proposal, current: Frozen<Node>, edit rng: Rng) -> Step? fails Problem {
   match proposal {
     :redraw(name) => :redraw(name)
+    :nudge(name, deviation) => {
+      start = float_to_nudge(current, name)
+      if not 0.0 < deviation < F64.infinity() { fail Problem { name, reason: :bad_deviation } }
+      x = start + deviation * rng.normal()
+      if x.is_finite() { :set(name, :float(x)) } else { none }
+    }
   }
 }
 
+fn float_to_nudge(current: Frozen<Node>, name: Str) -> F64 fails Problem {
+  // A name that's malformed, unknown or locked fails as it would in an edit.
+  _ = Plan(current, [:redraw(name)])
+  some(:float(x)) = current.pick_at(names.split(name))?.value
+    else fail Problem { name, reason: :not_a_float }
+  x
+}
+
 // Whether a problem only means that the proposed run can't happen.
-fn is_impossible(problem: Problem) -> Bool {
+fn is_impossible(problem: Problem, step: Step) -> Bool {
+  if problem.reason is :set_not_allowed { return step is :set(name, _) and name == problem.name }
   problem.reason is :locked_not_allowed | :locked_not_reached | :nothing_allowed | :rejected(_)
 }
 

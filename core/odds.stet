@@ -3,7 +3,8 @@
 //     P(proposed) × P(proposing the way back) / (P(current) × P(proposing the way there)).
 //
 // A choice that either way draws is a factor both above and below, and cancels out. That leaves the
-// observations, and the choices that both runs have and neither way draws.
+// observations, and the choices that both runs have and neither way draws. A nudged choice is one
+// of those, since a nudge is as likely as its opposite.
 import ./choices { Choice }
 import ./edits { Step }
 import ./names
@@ -50,10 +51,10 @@ fn Odds.add_scope(edit self, path: Str, before: Node, after: Node) {
 }
 
 fn Odds.add_choice(edit self, name: Str, was: Pick, old_score: Score, now: Pick, score: Score) {
-  is_named = names.is_within(name, @step.name()) and not now.is_locked
-  if is_named { return }
+  is_named = names.is_within(name, @step.name())
+  if is_named and @step is :redraw(_) and not now.is_locked { return }
 
-  if not now.is_same(was) {
+  if not is_named and not now.is_same(was) {
     @replacements.push(now.named(name))
   } else if not now.is_locked and (score is :density(_)) != (old_score is :density(_)) {
     // In one run this is the float's only value, and in the other it has no chance of coming up.

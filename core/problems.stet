@@ -22,6 +22,8 @@ pub type Reason =
   | stored_arguments
   // The move can't be made.
   | unknown_log_probability
+  | not_a_float
+  | bad_deviation
   // The procedure exchanged a Scope for that of a second run.
   | swapped_scope
   // The procedure gave up, by `Scope.rejection`.
@@ -48,6 +50,8 @@ fn explain(reason: Reason) -> Text {
       "has a log probability that is NaN or infinite for a value that it allows"
     :stored_arguments => "is given a call such as `f(_, x)`: write `section_with(name, f, x)`"
     :unknown_log_probability => "has no log probability, and a move needs one"
+    :not_a_float => "isn't a float choice, so it can't be nudged"
+    :bad_deviation => "can't be nudged by a deviation that isn't positive and finite"
     :swapped_scope => "ended with a Scope other than the one that it was given"
     :rejected(why) => "was rejected: {why}"
   }

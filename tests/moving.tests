@@ -114,7 +114,8 @@ test "a move fails on a locked or unknown name" {
     ("typo", :unknown_name),
     ("data/", :bad_name),
   )
-  _ = moved(run, :redraw(name), (edit s) => survey(edit s, [4.0])) catch problem {
+  proposal = each(Proposal.redraw(name), :nudge(name, 1e-300))
+  _ = moved(run, proposal, (edit s) => survey(edit s, [4.0])) catch problem {
     expect problem == Problem { name, reason }
     return
   }
@@ -164,4 +165,27 @@ test "a section that the unedited replay drops and the proposal brings back is c
   var rng = random.new(1)
   expect move.run.replay(move.undo, edit rng, (edit s) => annex(edit s, true)).run.choices()
     == run.choices()
+}
+
+fn waiting(edit scope: Scope) -> F64 { scope.group("g", (edit g) => die_and_wait(edit g, true)) }
+
+test "only a float can be nudged, and by a deviation that's positive and finite" {
+  run = run_with([], waiting)
+  expect moved(run, :nudge("g/die", 1.0), waiting) fails Problem {
+    name: "g/die",
+    reason: :not_a_float,
+  }
+
+  expect moved(run, :nudge(each("g", ""), 1.0), waiting) fails Problem { reason: :not_a_float, .. }
+
+  bad = each(0.0, -1.0, F64.nan(), F64.infinity())
+  expect moved(run, :nudge("g/wait", bad), waiting) fails Problem {
+    name: "g/wait",
+    reason: :bad_deviation,
+  }
+}
+
+test "a nudge that's out of range, or overflows, is refused" {
+  move = moved(run_with([], waiting), :nudge("g/wait", F64.max_value()), waiting, each(0..50))
+  expect not move.is_accepted and changes_nothing(move)
 }
