@@ -15,6 +15,8 @@ pub type Proposal =
   | redraw(Text)
   // Adds a normal amount, with this standard deviation, to a float choice.
   | nudge(Text, F64)
+  // Draws one unlocked choice again, which the move picks evenly.
+  | redraw_one
 
 pub data Outcome<T> {
   // It's the unedited replay if the move refused.
@@ -73,7 +75,10 @@ fn attempt<T: Owned, E>(
   }
 
   ratio = odds.of(step, current, proposed.root)
-  if not threshold < ratio.log.exp() { return none }
+  if not threshold < ratio.log.exp() * picking_odds(proposal, current, proposed.root) {
+    return none
+  }
+
   if ratio.replacements.is_empty() { return proposed }
 
   rivals = Node.of(ratio.replacements) else panic("these choices came from one run")
@@ -90,6 +95,19 @@ fn step_for(proposal: Proposal, current: Frozen<Node>, edit rng: Rng) -> Step? f
       x = start + deviation * rng.normal()
       if x.is_finite() { :set(name, :float(x)) } else { none }
     }
+    :redraw_one => {
+      if current.unlocked_count == 0 { return none }
+      :redraw(current.unlocked_name(rng.below(current.unlocked_count), ""))
+    }
+  }
+}
+
+// How much likelier the way back is to pick the same choice than the way there was.
+fn picking_odds(proposal: Proposal, current: Node, proposed: Node) -> F64 {
+  if proposal is :redraw_one {
+    F64(current.unlocked_count) / F64(proposed.unlocked_count)
+  } else {
+    1.0
   }
 }
 

@@ -23,6 +23,8 @@ pub data Node {
   fingerprint: Fingerprint = Fingerprint {},
   // These cover the entries and all that's below them.
   totals: Totals = scores.unknown,
+  // A loaded run's choices aren't counted.
+  unlocked_count: Size = 0,
 }
 
 // Returns a node to stand in this one's place in the next run.
@@ -32,12 +34,15 @@ pub fn Node.replaced_by(self, take entries: Map<Text, Entry>, take memo: Memo? =
 
   // Adjusting the earlier totals would make their rounding depend on the edits that led here.
   var totals = scores.zero
+  var unlocked_count: Size = 0
   for name, entry in entries {
     fingerprint = with_entry(fingerprint, name, entry)
     entry.add_to(edit totals)
+    unlocked_count =
+      Size.of(unlocked_count + entry.unlocked_count()) else panic("a run fits in memory")
   }
 
-  Node { entries, memo, version, fingerprint, totals }
+  Node { entries, memo, version, fingerprint, totals, unlocked_count }
 }
 
 fn Entry.add_to(self, edit totals: Totals) {
@@ -52,6 +57,14 @@ pub fn Entry.totals(self) -> Totals {
   var totals = if self is :pick(_, :not_saved) { scores.unknown } else { scores.zero }
   @add_to(edit totals)
   totals
+}
+
+fn Entry.unlocked_count(self) -> Size {
+  match self {
+    :pick(pick, _) => if pick.is_locked { 0 } else { 1 }
+    :observation(_) => 0
+    :inner(node) => node.unlocked_count
+  }
 }
 
 fn with_entry(fingerprint: Fingerprint, name: Str, entry: Entry) -> Fingerprint {
@@ -168,6 +181,22 @@ pub fn Node.first_unknown(self, path: Str) -> Text? {
   }
 
   none
+}
+
+// Returns the full name of the unlocked choice that has `position` others before it.
+pub fn Node.unlocked_name(self, position: Size, path: Str) -> Text {
+  var left: Size = position
+  for part, entry in @entries {
+    count = entry.unlocked_count()
+    if left < count {
+      name = names.join(path, part)
+      return if entry is :inner(node) { node.unlocked_name(left, name) } else { name }
+    }
+
+    left -= count
+  }
+
+  panic("the position is below the node's count")
 }
 
 // The choice whose full name has these parts.

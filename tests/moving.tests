@@ -189,3 +189,31 @@ test "a nudge that's out of range, or overflows, is refused" {
   move = moved(run_with([], waiting), :nudge("g/wait", F64.max_value()), waiting, each(0..50))
   expect not move.is_accepted and changes_nothing(move)
 }
+
+test "a move with nothing to pick refuses" {
+  var rng = random.new(1)
+  locked = run_with([], waiting).replay([:lock("")], edit rng, waiting).run
+  expect not moved(locked, :redraw_one, waiting).is_accepted
+  expect not moved(run_with([], (edit _) => 0), :redraw_one, (edit _) => 0).is_accepted
+}
+
+fn lopsided(edit scope: Scope, depth: Int) fails Problem {
+  scope.observe_int("seen", 1, 1, 6)
+  _ = scope.float("a", 0.0, 1.0)
+  if depth > 0 { scope.section_with("s", lopsided, depth - 1) }
+  _ = scope.float("b", 0.0, 1.0)
+}
+
+test "a move picks evenly among the unlocked choices, however they're nested" {
+  var rng = random.new(1), counts = Map<Text, Int>()
+  run = run_with([], (edit s) => lopsided(edit s, 2))
+    .replay([:lock("s/a")], edit rng, (edit s) => lopsided(edit s, 2)).run
+  for _ in 0..5000 {
+    counts.increment(
+      run.move(:redraw_one, edit rng, (edit s) => lopsided(edit s, 2)).changed[0].name
+    )
+  }
+
+  expect counts.keys().sorted() == ["a", "b", "s/b", "s/s/a", "s/s/b"]
+  expect counts.all((_, count) => 900 < count < 1100)
+}
