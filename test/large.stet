@@ -37,6 +37,33 @@ fn timed<T: Owned, E>(label: Str, work: fn() -> T fails E) -> T fails E {
 
 fn verify(holds: Bool) { require holds }
 
+fn cup(edit scope: Scope) {
+  for i in 0..side { _ = scope.int("die {i}", 1, 6) }
+}
+
+fn tray(edit scope: Scope) {
+  for i in 0..side { scope.section("cup {i}", cup) }
+}
+
+fn dice(edit scope: Scope) {
+  for i in 0..side { scope.section("tray {i}", tray) }
+}
+
+fn move_among_dice(edit rng: random.Rng) {
+  var run = reruns.record(edit rng, dice).run
+  start = Clock.monotonic()
+  for _ in 0..1000 {
+    move = run.move(:redraw_one, edit rng, dice)
+    verify(move.is_accepted and move.ran.size == 2)
+    run = move.run
+    verify(run.totals().choices?.to_fixed(2) == "-1791759.47")
+  }
+
+  took = Clock.monotonic() - start
+  Console.print("1,000 moves: {took}")
+  verify(took < 5s)
+}
+
 fn main() {
   var rng = random.new(1)
   first = timed("record", () => reruns.record(edit rng, world))
@@ -69,4 +96,6 @@ fn main() {
 
   // This takes milliseconds, where reading the list for each section would take a minute or so.
   verify(moved.ran == ["plot 7"] and Clock.monotonic() - start < 10s)
+
+  move_among_dice(edit rng)
 }

@@ -217,3 +217,22 @@ test "a move picks evenly among the unlocked choices, however they're nested" {
   expect counts.keys().sorted() == ["a", "b", "s/b", "s/s/a", "s/s/b"]
   expect counts.all((_, count) => 900 < count < 1100)
 }
+
+fn village(edit scope: Scope) {
+  for i in 0..scope.int("houses", 1, 5) { _ = scope.int("house {i}", 1, 100) }
+}
+
+fn world(edit scope: Scope) { scope.section("village", village) }
+
+test "a run that's all locked stays as it is" {
+  var rng = random.new(1)
+  locked = run_with([], world).replay([:lock("")], edit rng, world).run
+  expect not moved(locked, :redraw_one, world).is_accepted
+  expect changes_nothing(moved(locked, :redraw("village"), world))
+  _ = moved(locked, :redraw("village/houses"), world) catch problem {
+    expect "{problem}" == `"village/houses" is locked, so it can't be set or redrawn`
+    return
+  }
+
+  panic("the move should have failed")
+}

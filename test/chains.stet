@@ -1,0 +1,177 @@
+// Runs long chains of moves on models whose answers are known, which takes an optimized build.
+import json
+import random
+import reruns { Problem, Proposal, Run, Scope, Step }
+
+const warm_up = 1000
+const length = 400_000
+
+fn start<T: Owned>(steps: [Step], procedure: fn(edit Scope) -> T fails Problem) -> Run {
+  var rng = random.new(1)
+  reruns.record(edit rng, (edit _) => 0).run.replay(steps, edit rng, procedure).run
+}
+
+// Makes the proposals in turn, and returns the results that count.
+fn chain(
+  edit run: Run,
+  proposals: [Proposal],
+  procedure: fn(edit Scope) -> F64 fails Problem,
+) -> List<F64> {
+  var rng = random.new(2), results = List<F64>()
+  for i in 0..warm_up + length {
+    move = run.move(proposals[i % proposals.size], edit rng, procedure)
+    if move.is_accepted {
+      verify(move.run.replay(move.undo, edit rng, procedure).run.choices() == run.choices())
+    } else {
+      verify(move.added == [] and move.dropped == [] and move.changed == [])
+    }
+
+    if i >= warm_up { results.push(move.result) }
+    run = move.run
+  }
+
+  results
+}
+
+fn verify(holds: Bool) { require holds }
+
+fn check(label: Str, found: F64, wanted: F64) {
+  Console.print("{label}: {found.to_fixed(3)}, for {wanted.to_fixed(3)}")
+  verify((found - wanted).abs() <= if wanted == 0.0 { 0.0 } else { 0.02 })
+}
+
+// `shares` has the share of the moves that should give 1, then 2, and so on.
+fn check_shares(
+  label: Str,
+  steps: [Step],
+  proposals: [Proposal],
+  shares: [F64],
+  procedure: fn(edit Scope) -> Int fails Problem,
+) {
+  var run = start(steps, procedure)
+  results = chain(edit run, proposals, (edit s) => F64(procedure(edit s)))
+  for i, share in shares {
+    check("{label}, {i + 1}", F64(results.count(n => n == F64(i + 1))) / F64(length), share)
+  }
+}
+
+fn average(xs: [F64]) -> F64 { xs.sum() / F64(xs.size) }
+fn deviation(xs: [F64]) -> F64 { (average(xs.map(x => x * x)) - average(xs).powi(2)).sqrt() }
+
+fn survey(edit scope: Scope, values: [F64; 3]) -> F64 {
+  mean = scope.normal("mean", 0.0, 10.0)
+  scope.section_with("data", measurements, (mean, values))
+  _ = scope.section("other", die)
+  mean
+}
+
+fn measurements(edit scope: Scope, given: (F64, [F64; 3])) {
+  (mean, values) = given
+  for i, value in values { scope.observe_normal("y {i}", value, mean, 1.0) }
+}
+
+fn die(edit scope: Scope) -> Int { scope.int("die", 1, 6) }
+
+fn fit_a_mean() {
+  var run = start([:set("mean", :float(5.0))], (edit s) => survey(edit s, [4.0, 5.0, 6.0]))
+  var loaded = json.decode_strict<Run>(json.encode(run))
+  nudged = chain(edit run, [:nudge("mean", 1.0)], (edit s) => survey(edit s, [4.0, 5.0, 6.0]))
+  redrawn = chain(edit loaded, [:redraw("mean")], (edit s) => survey(edit s, [4.0, 5.0, 6.0]))
+  for means in [nudged, redrawn] {
+    check("mean", average(means), 4.983)
+    check("its deviation", deviation(means), 0.576)
+  }
+
+  later = chain(edit run, [:nudge("mean", 1.0)], (edit s) => survey(edit s, [14.0, 15.0, 16.0]))
+  check("mean of new data", average(later), 14.950)
+}
+
+fn n_and_k(edit scope: Scope) -> Int {
+  n = scope.int("n", 1, 3)
+  _ = scope.int("k", 1, n)
+  n
+}
+
+fn n_given_k(edit scope: Scope) -> Int {
+  n = scope.int("n", 1, 3)
+  scope.observe_int("k", 2, 1, n)
+  n
+}
+
+const third = 1.0 / 3.0
+
+fn vary_a_range() {
+  check_shares("free k", [], [:redraw_one], [third; 3], n_and_k)
+  check_shares(
+    "locked k",
+    [:set("n", :int(3)), :set("k", :int(2)), :lock("k")],
+    [:redraw_one],
+    [0.0, 0.6, 0.4],
+    n_and_k,
+  )
+  check_shares("observed k", [:set("n", :int(1))], [:redraw_one], [0.0, 0.6, 0.4], n_given_k)
+}
+
+fn village(edit scope: Scope) -> Int {
+  houses = scope.int("houses", 1, 5)
+  for i in 0..houses { _ = scope.int("house {i}", 1, 100) }
+  houses
+}
+
+fn world(edit scope: Scope) -> Int { scope.section("village", village) }
+
+fn add_and_drop() {
+  lock: List<Step> = [
+    :set("village/houses", :int(3)),
+    :set("village/house 2", :int(7)),
+    :lock("village/house 2"),
+  ]
+  for proposal in [Proposal.redraw_one, :redraw("village")] {
+    check_shares("houses", [], [proposal], [0.2; 5], world)
+    check_shares("locked house", lock, [proposal], [0.0, 0.0, third, third, third], world)
+  }
+}
+
+fn waiting(edit scope: Scope) -> F64 {
+  _ = die(edit scope)
+  scope.custom_float("wait", x => x >= 0.0, (edit rng) => -(1.0 - rng.float()).ln(), x => -x)
+}
+
+fn nudge_a_wait() {
+  var run = start([:set("wait", :float(2.0))], waiting)
+  waits = chain(edit run, [:nudge("wait", 1.0)], waiting)
+  check("wait", average(waits), 1.0)
+  verify(waits.all(wait => wait >= 0.0))
+}
+
+// When "n" changes, each float may be kept or drawn again, with or without a way back.
+fn sliding(edit scope: Scope) -> Int {
+  n = scope.int("n", 1, 3)
+  for name in ["a", "b"] { _ = scope.section_with(name, span, F64(n)) }
+  scope.observe_chance("seen", true, F64(n) / 6.0)
+  n
+}
+
+fn span(edit scope: Scope, low: F64) -> F64 { scope.float("x", low, 3.0 * low) }
+
+// "x" has one possible value if "n" is 1, and a range otherwise.
+fn spike_or_slab(edit scope: Scope) -> Int {
+  n = scope.int("n", 1, 2)
+  _ = scope.normal("x", 0.0, F64(n - 1))
+  n
+}
+
+fn main() {
+  fit_a_mean()
+  vary_a_range()
+  add_and_drop()
+  nudge_a_wait()
+  check_shares("sliding ranges", [], [:redraw_one], [third / 2.0, third, 0.5], sliding)
+  check_shares(
+    "spike or slab",
+    [],
+    [:redraw(""), :redraw("n"), :redraw("x"), :redraw("n")],
+    [0.5, 0.5],
+    spike_or_slab,
+  )
+}
