@@ -7,7 +7,7 @@ import reruns { Choice, Problem, Reason, Replay, Run, Step, Totals, Value }
 
 import ./helpers { run_with }
 import ./kinds { Distribution, random_value, spelled, sway }
-import ./programs { Op, State, perform, random_ops, revised }
+import ./programs { Op, State, perform, random_ops, random_proposal, revised }
 
 data Held { value: Value, is_locked: Bool }
 
@@ -405,4 +405,59 @@ test "the random edits reach every outcome" {
     "some sections skipped",
     "unknown_name",
   ]
+}
+
+// The model of a run that has just these choices, and its result.
+fn modeled(choices: [Choice], ops: [Op]) -> (Model, State) {
+  held = Map.of(
+    choices,
+    choice => (choice.name, Held { value: choice.value, is_locked: choice.is_locked }),
+  )
+  (model, result) = Model { rng: random.new(0), held }.replay([], ops)
+  expect listed(model.choices()) == listed(choices)
+  (model, result)
+}
+
+// Makes a random move, and checks all but whether it should have accepted.
+fn Trial.move(edit self, edit dice: Rng, ops: List<Op>) {
+  var rng = copy @model.rng
+  (unedited, _) = @model.replay([], ops) catch refusal {
+    _ = @run.move(:redraw_one, edit rng, (edit s) => perform(edit s, ops)) catch problem {
+      expect refusal.problems.has(problem) and peek(rng) == peek(@model.rng)
+      return
+    }
+
+    panic("the move should have failed")
+  }
+
+  proposal = random_proposal(edit dice, unedited.choices().filter(choice => not choice.is_locked))
+  reruns.Move { is_accepted, result, run, added, dropped, changed, undo, ran } =
+    @run.move(proposal, edit rng, (edit s) => perform(edit s, ops))
+  (next, expected) = modeled(run.choices(), ops)
+  expect result == expected and peek(rng) != peek(unedited.rng)
+  expect is_accepted or listed(run.choices()) == listed(unedited.choices())
+  expect listed(run.choices().filter(choice => choice.is_locked)).sorted()
+    == listed(@model.choices().filter(choice => choice.is_locked)).sorted()
+  expect_differences(Replay { result, run, added, dropped, changed, undo, ran }, @model, next)
+  expect_totals(run, next, ops)
+
+  undone = run.replay(undo, edit rng, (edit s) => perform(edit s, @ops))
+  expect listed(undone.run.choices()) == listed(@model.choices())
+  self = Trial { run, model: Model { ..next, rng }, ops, result, undo: (undo, @ops) }
+}
+
+test "a move gives a run of the model's, with the same locks, and says what changed" (seed: Int) {
+  var dice = random.new(seed)
+  for _ in 0..4 {
+    var trial = Trial.start(random.new(dice.next()), random_ops(edit dice, 4)) else continue
+    for _ in 0..25 {
+      if dice.chance(0.1) and dice.choice(trial.model.held.keys()) is some(name) {
+        trial.replay([:lock(name)], trial.ops)
+      }
+
+      if dice.chance(0.15) { trial.save_and_load(dice.chance(0.5)) }
+      ops = if dice.chance(0.2) { revised(edit dice, trial.ops) } else { trial.ops }
+      trial.move(edit dice, ops)
+    }
+  }
 }

@@ -1,6 +1,6 @@
 // Random procedures, written as data so that both the package and the model can run them.
 import random { Rng }
-import reruns { Problem, Scope, Shared, Value }
+import reruns { Choice, Problem, Proposal, Scope, Shared, Value }
 
 import ./kinds { Distribution, Kind, spelled, sway }
 
@@ -90,6 +90,15 @@ fn revised_op(edit rng: Rng, op: Op) -> Op {
     (:careless(ops), _) => :careless(revised(edit rng, ops))
     else => op
   }
+}
+
+pub fn random_proposal(edit rng: Rng, choices: [Choice]) -> Proposal {
+  choice = rng.choice(choices) else return :redraw_one
+  if choice.value is :float(_) and rng.chance(0.7) { return :nudge(choice.name, 1.0) }
+  if rng.chance(0.5) { return :redraw_one }
+
+  parts = choice.name.split('/').map(part => Text(part))
+  :redraw(parts[..rng.between(0, parts.size)].join("/"))
 }
 
 pub fn perform(edit scope: Scope, ops: [Op]) -> State {
