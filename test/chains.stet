@@ -102,13 +102,11 @@ const third = 1.0 / 3.0
 
 fn vary_a_range() {
   check_shares("free k", [], [:redraw_one], [third; 3], n_and_k)
-  check_shares(
-    "locked k",
-    [:set("n", :int(3)), :set("k", :int(2)), :lock("k")],
-    [:redraw_one],
-    [0.0, 0.6, 0.4],
-    n_and_k,
-  )
+  lock: List<Step> = [:set("n", :int(3)), :set("k", :int(2)), :lock("k")]
+  for proposal in [Proposal.redraw_one, :redraw("")] {
+    check_shares("locked k", lock, [proposal], [0.0, 0.6, 0.4], n_and_k)
+  }
+
   check_shares("observed k", [:set("n", :int(1))], [:redraw_one], [0.0, 0.6, 0.4], n_given_k)
 }
 
@@ -161,11 +159,27 @@ fn spike_or_slab(edit scope: Scope) -> Int {
   n
 }
 
+// Observations come and go with "n", and "x" is a choice, an observation or a group.
+fn shifting(edit scope: Scope) -> Int {
+  n = scope.int("n", 1, 3)
+  match n {
+    1 => {
+      _ = scope.int("x", 1, 9)
+      scope.observe_int("z", 1, 1, 2)
+    }
+    2 => scope.observe_int("x", 1, 1, 4)
+    else => scope.group("x", (edit x) => x.observe_int("y", 1, 1, 12))
+  }
+
+  n
+}
+
 fn main() {
   fit_a_mean()
   vary_a_range()
   add_and_drop()
   nudge_a_wait()
+  check_shares("shifting names", [], [:redraw_one], [0.6, 0.3, 0.1], shifting)
   check_shares("sliding ranges", [], [:redraw_one], [third / 2.0, third, 0.5], sliding)
   check_shares(
     "spike or slab",
