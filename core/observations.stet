@@ -25,7 +25,7 @@ pub fn Scope.observe_one_of(edit self, name: Str, value: Str, options: [Str]) fa
 
 pub fn Scope.observe_weighted(edit self, name: Str, value: Str, options: [(Text, F64)])
     fails Problem {
-  total = scores.total_of(options.map(((_, weight)) => weight))
+  total = scores.total_of(options)
   score = if total is some(sum) { scores.of_weighted(value, options, sum) } else { none }
   @observe(name, score, () => total is some(sum) and sum > 0.0)
 }

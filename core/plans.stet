@@ -60,7 +60,7 @@ pub fn Plan.wish(self, name: Str) -> Wish? {
 }
 
 // The same, but quicker if the choice is at `position` among the earlier run's entries.
-pub fn Plan.wish_near(self, name: Str, position: Size) -> Wish? {
+pub inline fn Plan.wish_near(self, name: Str, position: Size) -> Wish? {
   claim identical(result, @wish(name))
 
   if not @wishes.is_empty() { return @wish(name) }

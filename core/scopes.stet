@@ -156,6 +156,7 @@ pub fn Scope.group<T: Owned, E>(
   body: fn(edit Scope) -> T fails Problem | E,
 ) -> T fails Problem | E {
   var inner = @open(name)
+  inner.made.reserve(@likely_size(inner))
   result = body(edit inner) catch failure {
     // The caller may catch this and go on, so the choices that led to it are part of the run.
     @close(name, inner)
@@ -210,6 +211,7 @@ fn Scope.run_section<F: Owned + Copy + Equal + Shown, A: Argument + Owned, T: By
   }
 
   @ran.push(inner.path)
+  inner.made.reserve(@likely_size(inner))
   var result = body(edit inner) catch problem {
     @close(name, inner)
     fail problem
@@ -305,6 +307,16 @@ fn Scope.open(edit self, name: Str) -> Scope fails Problem {
     progress: Progress { rng: @progress.rng },
     labeler: replace(edit @labeler, Labeler(0)),
     rivals: @rivals?.inner(name),
+  }
+}
+
+// A scope tends to have as many entries as it had before, or else as the one just before it has.
+fn Scope.likely_size(self, inner: Scope) -> Size {
+  if inner.plan.earlier.version > 0 { return inner.plan.earlier.entries.size }
+  if not @made.is_empty() and @made.value_at(@made.size - 1) is :inner(node) {
+    node.entries.size
+  } else {
+    0
   }
 }
 

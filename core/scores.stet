@@ -1,6 +1,8 @@
 // How likely a value is, and how that adds up over a run. All logs are natural ones.
 import math { tau }
 
+import ./logs { ln }
+
 pub type Score =
   // The log of a probability.
   | mass(F64)
@@ -20,7 +22,6 @@ pub const zero = Totals { choices: 0.0, observations: 0.0 }
 pub const unknown = Totals { choices: none, observations: none }
 pub const impossible = -F64.infinity()
 
-const ln_2 = F64(2).ln()
 const ln_root_tau = tau.sqrt().ln()
 
 pub fn Score.log(self) -> F64? {
@@ -53,7 +54,7 @@ pub fn of_int(n: Int, low: Int, high: Int) -> Score? {
   if not low <= n <= high { return none }
 
   // The difference always fits in a u64, though it may not in an Int.
-  :mass(0.0 - (F64(u64.wrap(high -% low)) + 1.0).ln())
+  :mass(0.0 - ln(F64(u64.wrap(high -% low)) + 1.0))
 }
 
 pub fn is_range(low: F64, high: F64) -> Bool {
@@ -65,7 +66,7 @@ pub fn of_float(x: F64, low: F64, high: F64) -> Score? {
   if low == high { return :mass(0.0) }
 
   width = high - low
-  :density(0.0 - if width.is_finite() { width.ln() } else { (high / 2.0 - low / 2.0).ln() + ln_2 })
+  :density(0.0 - if width.is_finite() { ln(width) } else { ln(high / 2.0 - low / 2.0) + ln(2.0) })
 }
 
 pub fn is_normal(mean: F64, deviation: F64) -> Bool {
@@ -80,7 +81,7 @@ pub fn of_normal(x: F64, mean: F64, deviation: F64) -> Score? {
 
   gap = x - mean
   z = if gap.is_finite() { gap / deviation } else { x / deviation - mean / deviation }
-  :density(-0.5 * z * z - deviation.ln() - ln_root_tau)
+  :density(-0.5 * z * z - ln(deviation) - ln_root_tau)
 }
 
 pub fn is_probability(probability: F64) -> Bool { 0.0 <= probability <= 1.0 }
@@ -92,21 +93,21 @@ pub fn of_chance(outcome: Bool, probability: F64) -> Score? {
 
   // Subtracting a small probability from 1 would lose its digits.
   if probability < 0.001 and not outcome { return :mass((0.0 - probability).log1p()) }
-  :mass([1.0 - probability, probability][Int(outcome)].ln())
+  :mass(ln([1.0 - probability, probability][Int(outcome)]))
 }
 
 pub fn of_option(text: Str, options: [Str]) -> Score? {
   count = options.count(option => is_spelled(option, text))
-  if count > 0 { of_share(F64(count), F64(options.size)) } else { none }
+  if count > 0 { :mass(ln(F64(count) / F64(options.size))) } else { none }
 }
 
 // Returns none if a weight is negative, or the total isn't finite.
-pub fn total_of(weights: [F64]) -> F64? {
-  total = weights.sum()
-  if weights.all(weight => weight >= 0.0) and total.is_finite() { total } else { none }
+pub fn total_of(options: [(Text, F64)]) -> F64? {
+  total = options.sum(option => option.1)
+  if options.all(option => option.1 >= 0.0) and total.is_finite() { total } else { none }
 }
 
-pub fn of_weighted(text: Str, options: [(Text, F64)], total: F64) -> Score? {
+pub inline fn of_weighted(text: Str, options: [(Text, F64)], total: F64) -> Score? {
   var own = 0.0, is_allowed = false
   for (option, weight) in options {
     if is_spelled(option, text) and weight > 0.0 {
@@ -142,7 +143,7 @@ pub fn of_custom_float(
 
 fn of_share(part: F64, whole: F64) -> Score {
   share = part / whole
-  :mass(if share >= F64.smallest_normal() { share.ln() } else { part.ln() - whole.ln() })
+  :mass(if share >= F64.smallest_normal() { ln(share) } else { ln(part) - ln(whole) })
 }
 
 // A quicker `==` for going through options, since most differ in their size or at one end.
