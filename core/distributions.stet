@@ -115,7 +115,7 @@ pub fn Scope.one_of(edit self, name: Str, options: [Str]) -> Text fails Problem 
 
 // Chooses one of the options, each as likely as its share of the weights. An option whose weight
 // is 0 isn't allowed. No weight may be negative, and their total has to be finite.
-pub fn Scope.weighted(edit self, name: Str, options: [(Text, F64)]) -> Text fails Problem {
+pub inline fn Scope.weighted(edit self, name: Str, options: [(Text, F64)]) -> Text fails Problem {
   claim if succeeds { @gave(name, :text(result)) }
   claim if fails Problem(problem) { problem.name == names.join(@path, name) }
   claim if succeeds { has_weight(result, options) }
@@ -123,15 +123,13 @@ pub fn Scope.weighted(edit self, name: Str, options: [(Text, F64)]) -> Text fail
     succeeds and result == text and identical(@progress, old @progress)
   }
 
-  total = scores.total_of(options)
+  weights = options.map(((_, weight)) => weight)
+  total = scores.total_of(weights)
+  prove weights.sum().is_finite() == options.map(option => option.1).sum().is_finite()
   @choose_text(
     name,
     text => scores.of_weighted(text, options, try total),
-    (edit rng) => if total is not none {
-      options[try draw_position(edit rng, options)].0
-    } else {
-      none
-    },
+    (edit rng) => if total is not none { options[try rng.weighted(weights)].0 } else { none },
   )
 }
 
@@ -216,7 +214,7 @@ fn Scope.choose_float(
   x
 }
 
-fn Scope.choose_text(
+inline fn Scope.choose_text(
   edit self,
   name: Str,
   score_of: pure fn(Str) -> Score?,
@@ -250,16 +248,6 @@ fn draw_normal(edit rng: Rng, mean: F64, deviation: F64) -> F64 {
     x = mean + deviation * rng.normal()
     if x.is_finite() { return x }
   }
-}
-
-fn draw_position(edit rng: Rng, options: [(Text, F64)]) -> Int? {
-  claim if result is some(at) { 0 <= at < options.size }
-
-  // This saves a short list from being allocated for each choice.
-  var few = [0.0; 16]
-  if options.size > few.size { return rng.weighted(options.map(option => option.1)) }
-  for at, option in options { few[at] = option.1 }
-  rng.weighted(few[..options.size])
 }
 
 spec fn is_finite_or_unknown(log: F64?) -> Bool { log?.is_finite() != false }

@@ -25,7 +25,7 @@ pub fn Scope.observe_one_of(edit self, name: Str, value: Str, options: [Str]) fa
 
 pub fn Scope.observe_weighted(edit self, name: Str, value: Str, options: [(Text, F64)])
     fails Problem {
-  total = scores.total_of(options)
+  total = scores.total_of(options.map(((_, weight)) => weight))
   score = if total is some(sum) { scores.of_weighted(value, options, sum) } else { none }
   @observe(name, score, () => total is some(sum) and sum > 0.0)
 }
@@ -69,11 +69,7 @@ fn Scope.observe(edit self, name: Str, score: Score?, allows_any: readonly fn() 
   }
 
   @check_name(name)
-  if score is some(allowed) {
-    @check_score(name, allowed)
-  } else if not allows_any() {
-    fail @note_problem(name, :nothing_allowed)
-  }
-
+  if score is some(:invalid) { fail @note_problem(name, :bad_log_probability) }
+  if score is none and not allows_any() { fail @note_problem(name, :nothing_allowed) }
   @made[name] = :observation(score else :mass(scores.impossible))
 }

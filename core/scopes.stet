@@ -228,7 +228,7 @@ pub fn Scope.rejection(self, why: Str) -> Problem {
 }
 
 // Every choice is made here. `score_of` returns none for a value that isn't allowed.
-fn Scope.choose(
+inline fn Scope.choose(
   edit self,
   name: Str,
   score_of: pure fn(Value) -> Score?,
@@ -270,7 +270,8 @@ fn Scope.choose(
       and (old @progress.problem is not none or (first.name == blamed and first.reason == reason))
   }
 
-  @check_name(name)
+  // Storing the choice finds out whether its name is taken, which saves looking it up twice.
+  @check_part(name)
   if @rivals?.pick(name) is some(rival) and score_of(rival.value) is not none {
     @allows_rival = true
   }
@@ -278,19 +279,37 @@ fn Scope.choose(
   wish = @plan.wish_near(name, @made.size) else Wish { want: :redraw, is_locked: @plan.locks_added }
   if wish.value() is some(value) {
     if score_of(value) is some(score) {
-      @check_score(name, score)
-      @made[name] = :pick(Pick { value, is_locked: wish.is_locked }, score)
+      if store(edit @made, name, Pick { value, is_locked: wish.is_locked }, score) is some(reason) {
+        fail @note_bad_choice(name, reason)
+      }
+
       return value
     }
 
-    if wish.if_not_allowed() is some(reason) { fail @note_problem(name, reason) }
+    if wish.if_not_allowed() is some(reason) { fail @note_bad_choice(name, reason) }
   }
 
-  value = draw(edit @progress.rng) else fail @note_problem(name, :nothing_allowed)
-  score = score_of(value) else fail @note_problem(name, :bad_draw)
-  @check_score(name, score)
-  @made[name] = :pick(Pick { value, is_locked: wish.is_locked }, score)
+  value = draw(edit @progress.rng) else fail @note_bad_choice(name, :nothing_allowed)
+  score = score_of(value) else fail @note_bad_choice(name, :bad_draw)
+  if store(edit @made, name, Pick { value, is_locked: wish.is_locked }, score) is some(reason) {
+    fail @note_bad_choice(name, reason)
+  }
+
   value
+}
+
+// Returns the reason if it can't.
+inline fn store(edit made: Map<Text, Entry>, name: Str, take pick: Pick, score: Score) -> Reason? {
+  if score is :invalid { return :bad_log_probability }
+
+  first = try made.put(name, :pick(pick, score))
+  made[name] = first
+  :duplicate_name
+}
+
+// A name that's taken comes before any other problem with a choice.
+fn Scope.note_bad_choice(edit self, name: Str, take reason: Reason) -> Problem {
+  @note_problem(name, if @made.has(name) { :duplicate_name } else { reason })
 }
 
 fn Scope.open(edit self, name: Str) -> Scope fails Problem {
@@ -375,13 +394,13 @@ spec fn Scope.gave(self, name: Str, value: Value) -> Bool {
 fn Scope.check_name(edit self, name: Str) fails Problem {
   claim succeeds == (old self).can_use(name)
 
-  if not names.is_part(name) { fail @note_problem(name, :bad_name) }
+  @check_part(name)
   if @made.has(name) { fail @note_problem(name, :duplicate_name) }
-  if @depth >= names.max_parts { fail @note_problem(name, :too_deep) }
 }
 
-fn Scope.check_score(edit self, name: Str, score: Score) fails Problem {
-  if score is :invalid { fail @note_problem(name, :bad_log_probability) }
+fn Scope.check_part(edit self, name: Str) fails Problem {
+  if not names.is_part(name) { fail @note_problem(name, :bad_name) }
+  if @depth >= names.max_parts { fail @note_problem(name, :too_deep) }
 }
 
 fn Scope.note_problem(edit self, name: Str, take reason: Reason) -> Problem {

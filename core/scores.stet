@@ -102,14 +102,19 @@ pub fn of_option(text: Str, options: [Str]) -> Score? {
 }
 
 // Returns none if a weight is negative, or the total isn't finite.
-pub fn total_of(options: [(Text, F64)]) -> F64? {
-  total = options.sum(option => option.1)
-  if options.all(option => option.1 >= 0.0) and total.is_finite() { total } else { none }
+pub fn total_of(weights: [F64]) -> F64? {
+  total = weights.sum()
+  if weights.all(weight => weight >= 0.0) and total.is_finite() { total } else { none }
 }
 
 pub inline fn of_weighted(text: Str, options: [(Text, F64)], total: F64) -> Score? {
+  claim (result is not none) == any option in options { option.0 == text and option.1 > 0.0 }
+  claim result is not some(:invalid)
+
   var own = 0.0, is_allowed = false
-  for (option, weight) in options {
+  for at, (option, weight) in options {
+    invariant is_allowed == any seen in options[..at] { seen.0 == text and seen.1 > 0.0 }
+
     if is_spelled(option, text) and weight > 0.0 {
       own += weight
       is_allowed = true

@@ -37,12 +37,10 @@ fn timed<T: Owned, E>(label: Str, work: fn() -> T fails E) -> T fails E {
 
 fn verify(holds: Bool) { require holds }
 
-fn cup(edit scope: Scope) {
-  for i in 0..side { _ = scope.int("die {i}", 1, 6) }
-}
+fn cup(edit scope: Scope) -> Int { List.filled_by(side, i => scope.int("die {i}", 1, 6)).sum() }
 
 fn tray(edit scope: Scope) {
-  for i in 0..side { scope.section("cup {i}", cup) }
+  for i in 0..side { _ = scope.section("cup {i}", cup) }
 }
 
 fn dice(edit scope: Scope) {

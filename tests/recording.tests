@@ -101,3 +101,11 @@ test "a name can have 1,000 parts, and an endless recursion fails" {
 expect "{Problem { name: "a/b", reason: :duplicate_name }}" == `"a/b" is used twice`
 expect "{Choice { name: "a/b", value: :text("oak"), is_locked: true }}" == "a/b = oak (locked)"
 expect "{Choice { name: "x", value: :float(0.5) }}" == "x = 0.5"
+
+test "a repeated name is reported before anything else that's wrong with its choice" {
+  var rng = random.new(1)
+  expect reruns.record(
+    edit rng,
+    (edit s) => s.int("x", 1, 6) + s.int("x", 6, 1),
+  ) fails reruns.Problem { name: "x", reason: :duplicate_name }
+}
