@@ -156,6 +156,12 @@ inline fn is_spelled(option: Str, text: Str) -> Bool {
   claim result == (option == text)
 
   if option.size != text.size { return false }
+  if text.size >= 8 {
+    (a, b, end) = (option.bytes, text.bytes, text.size - 8)
+    differs = (a.load_le64(0) ^ b.load_le64(0)) | (a.load_le64(end) ^ b.load_le64(end))
+    return differs == 0 and option == text
+  }
+
   last = text.size - 1
   last < 0 or (option[last] == text[last] and option[0] == text[0] and option == text)
 }

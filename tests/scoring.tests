@@ -110,3 +110,11 @@ test "a custom distribution isn't asked about a value that it doesn't allow" {
     (edit s) => s.custom_int("n", n => n == 0, (edit _) => 0, n => [0.0][n]),
   ) is none
 }
+
+test "options that differ in just one letter don't add up" {
+  size = each(1..20)
+  text = "a".repeat(size)
+  others = List.filled_by(size, at => text[..at] + "b" + text[at + 1..])
+  expect six_places(:one_of(others + [text, text]), :text(text))
+    == (2.0 / F64(size + 2)).ln().to_fixed(6)
+}
