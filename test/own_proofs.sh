@@ -30,6 +30,7 @@ fn ridge(edit scope: Scope) -> (Text, Peak) {
   claim scope.continues(old scope)
 
   is_high = scope.chance("is high", 0.5)
+  scope.observe_normal("wind", 3.0, 1.0, 2.0)
   (scope.section_with("pass", pass, is_high), scope.section("peak", peak))
 }
 
@@ -57,6 +58,14 @@ fn edited(run: Run, steps: [Step], edit rng: Rng) -> Run {
   run.replay(steps, edit rng, mountains).run
 }
 
+fn moved(run: Run, proposal: reruns.Proposal, edit rng: Rng) -> Run {
+  claim every name: Text {
+    if succeeds and run.get(name)?.is_locked == true { identical(result.get(name), run.get(name)) }
+  }
+
+  run.move(proposal, edit rng, mountains).run
+}
+
 fn with_value(run: Run, name: Str, value: reruns.Value, edit rng: Rng) -> Run {
   claim if succeeds { identical(result.get(name)?.value, some(value)) }
 
@@ -67,6 +76,7 @@ fn main() {
   var rng = random.new(1)
   run = edited(reruns.record(edit rng, mountains).run, [:lock("base")], edit rng)
   _ = with_value(run, "ridges", :int(3), edit rng)
+  _ = moved(run, :redraw_one, edit rng)
 }
 END
 passes stet prove
