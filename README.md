@@ -1,6 +1,6 @@
 # reruns
 
-A Stet package that records a generator's random choices under stable names, so that one can be changed, locked or redrawn while the rest are kept and only the sections that depend on it run again.
+A Stet package that records a generator's random choices under stable names, so that one can be changed, locked or redrawn while the rest are kept and only the sections that depend on it run again. It also tells how likely a run is, and fits one to observed data.
 
 Add it to your project with `stet add PATH/TO/THIS/FOLDER local/reruns`. Then write a procedure that makes its choices through a `Scope`:
 
@@ -117,6 +117,65 @@ A replay returns the new `result` and `run`, the choices `added`, `dropped` and 
 
 In a run of a million choices in 10,000 sections, recording took 0.1 s, redrawing one section 0.2 ms, and redrawing everything 0.8 s.
 
+## How likely a run is
+
+Each choice has a log probability: the natural log of its probability, or of its density for a float, under its current parameters. A float with one possible value has 0, options with the same spelling add up, and locks make no difference.
+
+A custom distribution supplies its own as a last argument, such as `x => -x` for the waiting time above. It has to match the `draw`, or moves will be biased, and one that's NaN or infinite for an allowed value fails the run. Without it the log probability is unknown, as is any total that includes it.
+
+A procedure can also *observe* a known value. Put `observe_` before any call that makes a choice, and the value after the name, as in `scope.observe_int("roll", 4, 1, 6)`.
+
+- Names and parameters fail as a choice's do. A value that isn't allowed doesn't fail: its log probability is minus infinity.
+- It uses none of your random numbers. A custom `draw` is only called if the value isn't allowed, to see whether any is.
+- An observation isn't a choice, so it isn't listed, saved, added or dropped, and no step can name it.
+
+`run.totals()` gives the whole run's two totals, `choices` and `observations`. Each is none if it's unknown, as a loaded run's are until it's replayed. `run.totals_of(name)` gives those of a choice, an observation, a group or a section, or none if the run has no such name.
+
+## Fitting a model
+
+`run.move(proposal, edit rng, procedure)` takes one Metropolis-Hastings step. Over many moves, each run that they can reach turns up in proportion to its probability, given your observations and locked choices.
+
+```stet
+import random
+import local/reruns { Scope }
+
+fn model(edit scope: Scope) -> F64 {
+  mean = scope.normal("mean", 0.0, 10.0)
+  for i, y in [4.0, 5.0, 6.0] { scope.observe_normal("y {i}", y, mean, 1.0) }
+  mean
+}
+
+fn main() {
+  var rng = random.new(7)
+  var run = reruns.record(edit rng, model).run
+  var means = List<F64>()
+  for i in 0..101_000 {
+    move = run.move(:nudge("mean", 1.0), edit rng, model)
+    run = move.run
+
+    // The first moves depend on where the chain began. After those, a refused one counts too.
+    if i >= 1000 { means.push(move.result) }
+  }
+
+  Console.print((means.sum() / F64(means.size)).to_fixed(1))  // 5.0
+}
+```
+
+| Proposal | What it tries |
+|-|-|
+| `:redraw(name)` | Draws a choice, a group, a section or the whole run again, as that step does |
+| `:nudge(name, deviation)` | Adds a normal amount to a float choice |
+| `:redraw_one` | Draws one unlocked choice again, which it picks evenly |
+
+A move begins with an unedited replay, so it works after a load or with new data, and it runs the procedure up to three times. It returns what a replay does, measured against the run that you passed, and `is_accepted`. If it refuses, you get the unedited replay, and your random numbers have moved on.
+
+- It refuses if there's nothing to pick, or if a lock, a rejection, parameters that allow no value or a nudge out of range makes the proposal impossible. Apart from those, it always accepts if a current total is minus infinity.
+- It fails, naming the choice, on an unknown log probability anywhere in the run, a locked or unknown name, or a nudge of anything but a float or by a deviation that isn't positive and finite. Any other failure fails it too, as does a failed unedited replay. Your random numbers are then as they were.
+
+**Moves on single choices can't reach every run of some models.** If two coins are observed to match, neither can change alone. A move also refuses a proposal that it couldn't take back: with "k" from 1 to "n", it never lowers "n" below "k", since raising "n" again would keep the new "k". Nor does it carry an unlocked float between having one possible value and having a range. So mix in redraws of a group or a section that holds such choices together, or of the whole run.
+
+Among a million choices in 10,000 sections, 1,000 moves that picked their own took 0.1 s.
+
 ## What's proved, and what's tested
 
 Proved of a whole replay that succeeds, for the procedures under "Which procedures the proofs cover":
@@ -124,19 +183,20 @@ Proved of a whole replay that succeeds, for the procedures under "Which procedur
 - A choice that was locked is still there, locked and with the same value, unless the edit unlocks it or a scope around it.
 - A choice that the edit sets has that value, if no later step names it or a scope around it.
 
-Both are checked at the end of every replay, by a check that's proved to miss nothing, even if the procedure swaps `Scope`s. The proofs stop at the tree that holds a run: splitting a name at its slashes, handing that tree to you as a `Run`, and listing it are only tested.
+The first is also proved of a move, which never changes or loses a locked choice. Both are checked at the end of every replay, by a check that's proved to miss nothing, even if the procedure swaps `Scope`s. The proofs stop at the tree that holds a run: splitting a name at its slashes, handing that tree to you as a `Run`, and listing it are only tested.
 
 Proved of the parts that a replay is made of:
 
 - An edit asks to keep each choice that no step names, and only an unlock can take a lock off or free its value.
-- When the procedure asks for a choice by a valid name, and its kept or set value is allowed, it gets that value, and no random number is used. If a locked or set value isn't allowed, the request fails with that choice's name. A value that's handed out is allowed, and is the one that's recorded. That goes for `custom_int` and `custom_float` too, with any functions of yours that have no effects.
+- When the procedure asks for a choice by a valid name, and its kept or set value is allowed, it gets that value, and no random number is used. If a locked or set value isn't allowed, the request fails with that choice's name. A value that's handed out is allowed, and is the one that's recorded. That goes for `custom_int` and `custom_float` too, with any functions of yours that have no effects, unless the log probability that you supply is NaN or infinite.
 - `int`, `float`, `normal`, `chance`, `one_of` and `weighted` allow just the values that the table above says, and none if their parameters make no sense.
 - `int`, `normal`, `chance` and `one_of` don't fail if the name is valid, the parameters make sense, and the choice is neither locked nor set. For `float` and `weighted`, that's only tested.
+- Observing uses no random number, and makes or changes no choice. `observe_int`, `observe_float`, `observe_normal`, `observe_chance` and `observe_one_of` fail just if the name or the parameters are bad.
 - Once a scope has had a problem, no later call on it replaces that one, even a group or a section. That the problem gets out of a group or a section, and fails the run, is only tested.
 - A group or a section that ends with a `Scope` whose hash differs gives the scope around it the problem `:swapped_scope`, unless that already has one.
 - The test of whether an edit changes a value in a section misses no change. The copy that stands for a skipped section has all of its earlier choices and values, with the edit's locks.
 - The steps that undo one choice ask for its earlier value and lock, and no lock is in their way.
-- A recording or a replay that fails leaves your random numbers as they were.
+- A recording, a replay or a move that fails leaves your random numbers as they were.
 
 The rest is only tested:
 
@@ -146,8 +206,10 @@ The rest is only tested:
 - Which sections run, that their arguments are compared exactly, shared or not, and that skipping one never changes the result.
 - That a swap of `Scope`s fails the run.
 - Saving and loading, and how likely each value is.
+- Log probabilities and totals, and that they're exactly the same whichever edits led to a run.
+- When a move accepts, refuses or fails, and that moves have no bias.
 
-Swaps are tried on random pairs of replays (tests/swapping.tests). Apart from how likely values are, the others are compared with a plain model that skips nothing (tests/model.tests). Its random procedures make every kind of choice, catch problems, and pass arguments that `==` can't tell apart. Between edits, they're rewritten and their runs are saved and loaded.
+Swaps are tried on random pairs of replays (tests/swapping.tests). Bias is looked for in long chains whose answers are known (test/chains.stet), and in moves on random procedures (tests/balance.tests). A move's refusals and failures have examples (tests/moving.tests). Apart from how often each value is drawn, the others are compared with a plain model that skips nothing (tests/model.tests). Its random procedures make every kind of choice and observation, catch problems, and pass arguments that `==` can't tell apart. Between edits, they're rewritten and their runs are saved and loaded.
 
 ### Which procedures the proofs cover
 
@@ -161,7 +223,7 @@ Stet vouches only for the code that it has seen, so **none of this is proved of 
 
 ### Proving them for your own procedure
 
-Claim the rule that you rely on, on a function of yours that calls `replay`. `stet prove` then proves it for your types and your code. The procedure needs no claims of its own.
+Claim the rule that you rely on, on a function of yours that calls `replay` or `move`. `stet prove` then proves it for your types and your code. The procedure needs no claims of its own.
 
 ```stet
 import random { Rng }
@@ -191,4 +253,4 @@ fn main() {
 }
 ```
 
-The scripts in test/ install the package into a new project, run the first two examples there, and prove this one.
+The scripts in test/ install the package into a new project, run the first three examples there, and prove this one.

@@ -17,6 +17,10 @@ readme_example 2 > src/main.stet
 passes stet build --dev -o tmp/example
 [ "$(tmp/example)" = "spot 7" ]
 
+readme_example 3 > src/main.stet
+passes stet build --dev -o tmp/example
+[ "$(tmp/example)" = "5.0" ]
+
 passes stet prove deps
 
 # `stet add` proves only the claims that a guard needs, and `stet prove deps` takes it that code
