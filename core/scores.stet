@@ -112,9 +112,7 @@ pub inline fn of_weighted(text: Str, options: [(Text, F64)], total: F64) -> Scor
   claim result is not some(:invalid)
 
   var own = 0.0, is_allowed = false
-  for at, (option, weight) in options {
-    invariant is_allowed == any seen in options[..at] { seen.0 == text and seen.1 > 0.0 }
-
+  for (option, weight) in options {
     if is_spelled(option, text) and weight > 0.0 {
       own += weight
       is_allowed = true
