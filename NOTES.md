@@ -1,8 +1,7 @@
 # Notes
 
 ## Open questions
-- **Should a move refuse a proposal that gives an observation senseless parameters?** We say yes, since those "fail as for a choice", and a choice's make it refuse. The other reading is that the move fails.
-- **How should a move treat a float that has one possible value in one run, and a range in the other?** A probability can't be weighed against a density, and drawing the float again would break rule 2. So if an unlocked one would keep its value, the move refuses, and it takes a wide redraw to cross between such runs. A locked or an observed one counts by its log probability, as any other does.
+None.
 
 ## Rules that must always hold
 1. Replaying a run that I haven't edited gives me the same result, and uses no new random numbers.
@@ -20,6 +19,7 @@
 13. A run's log probabilities are exactly the same whichever edits led to it, and whichever sections were skipped.
 14. Moves have no bias: in the long run, each run that they can reach turns up in proportion to its probability, given my observations and locked choices.
 15. No move changes or loses a locked choice.
+16. A choice that I vary never comes back with the value that it had, unless a later step of mine sets or redraws it.
 
 ## Other rules
 - A section that's given a function with arguments stored in it, as in `section(name, village(_, climate))`, fails the run with `:stored_arguments`. The message says to write `section_with(name, village, climate)`.
@@ -34,6 +34,9 @@
 - A lock, an unlock or a redraw that names nothing in the run or in an earlier step fails the edit, so that a typo isn't ignored. That includes a choice that the edit is about to add.
 - If an edit turns a group into a choice of the same name, or the reverse, a step with that name means the choice, once the run or an earlier step has it. So unlock such a group before setting the choice.
 - A redraw may give the same value again.
+- To a vary, 0.0 and -0.0 are one value, and so are all NaNs.
+- Varying a choice that isn't in the run, but that an earlier step sets, has no value to leave out, so it's a redraw.
+- A varied choice whose parameters allow no value, or whose custom `draw` returns none or a value that isn't allowed, fails as a redrawn one does.
 - A value of another kind isn't allowed, so a float choice can't be set to `:int(3)`.
 - A choice whose distribution changes keeps its value, however unlikely that has become, as long as it's possible.
 - Parameters that allow no value, such as an empty range or a negative weight, fail the run and name the choice.
@@ -52,5 +55,8 @@
 - Setting an observation fails with `:set_not_reached`, as for any name that no choice has.
 - A move looks for its proposal's name in the unedited replay. An unknown log probability there, even an observation's, fails it before anything else is looked at, and the first one is named.
 - A move tells an impossible proposal by the `Problem`'s reason, so it also refuses if the procedure passes on such a problem from a second run.
+- A move refuses a proposal that gives an observation senseless parameters, as it does for a choice.
+- If a locked or an observed float has one possible value in one run and a range in the other, a move counts it by its log probability, as it does any other.
 - A nudge that overflows is out of range.
+- A move that varies a float refuses if its first draw repeats the value, unless a current total is minus infinity. A density doesn't say how likely a repeat is, so accepting a later draw would break rule 14.
 - An accepted move's `ran` has the sections that ran in the unedited replay, and then any others that ran for the proposal.
