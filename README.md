@@ -49,7 +49,9 @@ demo/main.stet is a longer example.
 | `one_of(name, ["a", "b"])`, `weighted(name, [("a", 1.0), ("b", 3.0)])` | A text. It's kept by its spelling, so the options can move. One with no weight isn't allowed |
 | `custom_int(name, allows, draw)`, `custom_float(name, allows, draw)` | A number from a distribution of your own |
 
-An exponential waiting time, for example, is `scope.custom_float("wait", x => x >= 0.0, (edit rng) => -(1.0 - rng.float()).ln())`. A replay that keeps a choice doesn't call its `draw`, so one that changes anything outside itself but `rng` doesn't compile.
+`one_of` and `weighted` read all of their options each time, even to keep a value, since options with the same spelling add up in its log probability. So their time grows with the length of the list.
+
+A custom exponential waiting time, for example, is `scope.custom_float("wait", x => x >= 0.0, (edit rng) => -(1.0 - rng.float()).ln())`. A replay that keeps a choice doesn't call its `draw`, so one that changes anything outside itself but `rng` doesn't compile.
 
 Three calls nest names. A choice's full name joins them with slashes, as in `village 1/houses`. Each part is used once in its scope, isn't empty and has no slash.
 
