@@ -1,7 +1,7 @@
 # Notes
 
 ## Open questions
-None.
+- **Should a vary on a run that was just loaded skip the other sections?** The ticket on varying says that only "village" runs, and that the same holds after saving and loading. But a saved run doesn't hold what its sections returned, and the code may have changed since, so skipping one could break rule 6. We keep it that the first replay after a load runs every section. The rest of that case holds at once, and all of it holds from the second replay on.
 
 ## Rules that must always hold
 1. Replaying a run that I haven't edited gives me the same result, and uses no new random numbers.

@@ -25,6 +25,12 @@ pub fn Value.is_same(self, other: Value) -> Bool {
   if self is :float(x) and other is :float(y) { x.bits() == y.bits() } else { self == other }
 }
 
+// Whether two values are too alike for one to be a variation of the other. The two zeros are, or a
+// normal with no deviation could pass from one to the other.
+pub fn Value.is_like(self, other: Value) -> Bool {
+  self == other or (self is :float(x) and other is :float(y) and x.is_nan() and y.is_nan())
+}
+
 // One choice of a run, under its full name.
 pub data Choice { name: Text, value: Value, is_locked: Bool = false }
 

@@ -14,7 +14,12 @@ pub fn Scope.int(edit self, name: Str, low: Int, high: Int) -> Int fails Problem
 
   claim if (old self).may_draw(name) and low <= high { succeeds }
 
-  @choose_int(name, n => scores.of_int(n, low, high), (edit rng) => draw_int(edit rng, low, high))
+  @choose_int(
+    name,
+    n => scores.of_int(n, low, high),
+    (edit rng) => draw_int(edit rng, low, high),
+    (edit rng, unwanted) => vary_int(edit rng, unwanted, low, high),
+  )
 }
 
 // Chooses a number from `low` to `high`, uniformly. Both have to be finite, and both are allowed.
@@ -85,6 +90,7 @@ pub fn Scope.chance(edit self, name: Str, probability: F64) -> Bool fails Proble
     name,
     value => if value is :bool(b) { scores.of_chance(b, probability) } else { none },
     (edit rng) => if is_valid { :bool(rng.float() < probability) } else { none },
+    (edit rng, unwanted) => vary_chance(edit rng, unwanted, probability),
   )
   :bool(outcome) = chosen else panic("only true or false was allowed")
   outcome
@@ -110,6 +116,7 @@ pub fn Scope.one_of(edit self, name: Str, options: [Str]) -> Text fails Problem 
     name,
     text => scores.of_option(text, options),
     (edit rng) => Text(try rng.choice(options)),
+    (edit rng, unwanted) => vary_one_of(edit rng, unwanted, options),
   )
 }
 
@@ -131,6 +138,7 @@ pub inline fn Scope.weighted(edit self, name: Str, options: [(Text, F64)]) -> Te
     name,
     text => scores.of_weighted(text, options, try total),
     (edit rng) => if total is not none { options[try rng.weighted(weights)].0 } else { none },
+    (edit rng, unwanted) => vary_weighted(edit rng, unwanted, options),
   )
 }
 
@@ -157,7 +165,17 @@ pub fn Scope.custom_int(
     succeeds and result == n and identical(@progress, old @progress)
   }
 
-  @choose_int(name, n => scores.of_custom_int(n, allows, log_probability), draw)
+  @choose_int(
+    name,
+    n => scores.of_custom_int(n, allows, log_probability),
+    draw,
+    (edit rng, unwanted) => vary_custom_int(
+      edit rng,
+      unwanted,
+      n => scores.of_custom_int(n, allows, log_probability),
+      draw,
+    ),
+  )
 }
 
 // Chooses a float by a distribution of your own, as `custom_int` does a whole number.
@@ -190,11 +208,13 @@ fn Scope.choose_int(
   name: Str,
   score_of: pure fn(Int) -> Score?,
   draw: readonly fn(edit Rng) -> Int?,
+  vary: fn(edit Rng, Value) -> Value fails Reason,
 ) -> Int fails Problem {
   chosen = @choose(
     name,
     value => if value is :int(n) { score_of(n) } else { none },
     (edit rng) => :int(try draw(edit rng)),
+    vary,
   )
   :int(n) = chosen else panic("only a whole number was allowed")
   n
@@ -210,6 +230,7 @@ fn Scope.choose_float(
     name,
     value => if value is :float(x) { score_of(x) } else { none },
     (edit rng) => :float(try draw(edit rng)),
+    (edit rng, unwanted) => vary_float(edit rng, unwanted, score_of, draw),
   )
   :float(x) = chosen else panic("only a float was allowed")
   x
@@ -220,11 +241,13 @@ inline fn Scope.choose_text(
   name: Str,
   score_of: pure fn(Str) -> Score?,
   draw: readonly fn(edit Rng) -> Text?,
+  vary: fn(edit Rng, Value) -> Value fails Reason,
 ) -> Text fails Problem {
   chosen = @choose(
     name,
     value => if value is :text(text) { score_of(text) } else { none },
     (edit rng) => :text(try draw(edit rng)),
+    vary,
   )
   :text(text) = take chosen else panic("only a text was allowed")
   text

@@ -7,8 +7,8 @@ import ./problems { Reason }
 import ./tree { Pick }
 
 // An edit is a list of steps, which apply in order. Each has the full name of a choice. All but
-// `set` may name a group or a section instead, or "" for the whole run. Such a step is wide, and
-// applies to each choice inside what it names.
+// `set` and `vary` may name a group or a section instead, or "" for the whole run. Such a step is
+// wide, and applies to each choice inside what it names.
 pub type Step =
   // The choice has to be reached with this value. It needn't be in the run yet.
   | set(Text, Value)
@@ -19,10 +19,13 @@ pub type Step =
   | unlock(Text)
   // Draws the choice again. In a group or a section, this passes over the locked ones.
   | redraw(Text)
+  // Draws the choice again, leaving out the value that it has in the run that's being edited.
+  | vary(Text)
 
 Step is Json, Bytes
 
-pub type Want = keep(Value) | set(Value) | redraw
+// `vary` holds the value to leave out.
+pub type Want = keep(Value) | set(Value) | redraw | vary(Value)
 
 // What a replay is asked to do with one choice.
 pub data Wish {
@@ -49,14 +52,14 @@ pub fn Wish.to_keep(pick: Pick) -> Wish {
 
 pub fn Step.name(self) -> Str {
   match self {
-    :set(name, _) | :lock(name) | :unlock(name) | :redraw(name) => name
+    :set(name, _) | :lock(name) | :unlock(name) | :redraw(name) | :vary(name) => name
   }
 }
 
 pub fn Wish.value(self) -> Value? {
   match @want {
     :keep(value) | :set(value) => value
-    :redraw => none
+    :redraw | :vary(_) => none
   }
 }
 
@@ -65,8 +68,8 @@ pub fn Wish.is_for(self, value: Value) -> Bool {
 }
 
 // Returns the wish as a step leaves it, or none if a lock is in the way. `distance` is to what the
-// step names.
-pub fn Wish.after(self, step: Step, distance: Distance = 0) -> Wish? {
+// step names. Only a vary needs `earlier`, the choice's value in the earlier run.
+pub fn Wish.after(self, step: Step, distance: Distance = 0, earlier: Value? = none) -> Wish? {
   // Nothing but an unlock takes a lock off, or changes the value under it.
   claim if @is_locked and step is not :unlock(_) and result is some(next) {
     next.is_locked and identical(next.value(), @value())
@@ -79,6 +82,7 @@ pub fn Wish.after(self, step: Step, distance: Distance = 0) -> Wish? {
       :lock(_) => identical(next.want, @want) and next.is_locked
       :unlock(_) => identical(next.want, @want) and not next.is_locked
       :redraw(_) => next.want is :redraw and not next.is_locked
+      :vary(_) => next.want is :redraw | :vary(_) and not next.is_locked
     }
   }
 
@@ -88,10 +92,11 @@ pub fn Wish.after(self, step: Step, distance: Distance = 0) -> Wish? {
       Wish { ..self, is_locked: true, lock_distance }
     }
     :unlock(_) => Wish { ..self, is_locked: false }
-    :redraw(_) => if @is_locked {
+    :redraw(_) | :vary(_) => if @is_locked {
       none
     } else {
-      Wish { want: :redraw, is_freed: @is_freed or distance > 0 }
+      want: Want = if step is :vary(_) and earlier is some(value) { :vary(value) } else { :redraw }
+      Wish { want, is_freed: @is_freed or distance > 0 }
     }
     :set(_, value) => if @is_locked and not @is_for(value) {
       none
@@ -110,17 +115,22 @@ pub fn Wish.if_not_allowed(self) -> Reason? {
 // of the scopes around it aren't reached either.
 pub fn Wish.if_not_reached(self, unreached: Distance) -> Reason? {
   // A freed choice's locks only ask that what they named is reached.
-  if @want is :redraw and @is_freed and @lock_distance > unreached { return none }
+  if @want is :redraw | :vary(_) and @is_freed and @lock_distance > unreached { return none }
   if @want is :set(_) { :set_not_reached } else if @is_locked { :locked_not_reached } else { none }
 }
 
-pub fn Wish.binds(self) -> Bool { @is_locked or @want is :set(_) }
+pub fn Wish.binds(self) -> Bool { @is_locked or @want is :set(_) | :vary(_) }
 
-// Why the edit fails, given what a replay made of a choice that's locked or set.
+// Why the edit fails, given what a replay made of a choice that's locked, set or varied.
 pub fn Wish.refusal(self, made: Pick?, unreached: Distance) -> Reason? {
   pick = made else return @if_not_reached(unreached)
 
   // A scope follows its own plan, so only another run's could have made anything else.
-  is_granted = pick.is_locked == @is_locked and (@want is :redraw or @is_for(pick.value))
+  is_granted = pick.is_locked == @is_locked and match @want {
+    :keep(value) | :set(value) => value.is_same(pick.value)
+    :redraw => true
+    :vary(unwanted) => not unwanted.is_like(pick.value)
+  }
+
   if is_granted { none } else { :swapped_scope }
 }

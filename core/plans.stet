@@ -39,7 +39,7 @@ pub fn Plan.new(earlier: Frozen<Node>, steps: [Step]) -> Plan fails Problem {
     parts = names.split(step.name())
     refusal = check_name(parts) else plan.apply(parts, step, follows_change)
     if refusal is some(reason) { fail Problem { name: step.name(), reason } }
-    if step is :set(_, _) | :redraw(_) { follows_change = true }
+    if step is :set(_, _) | :redraw(_) | :vary(_) { follows_change = true }
   }
 
   plan
@@ -103,12 +103,13 @@ fn Plan.apply(edit self, parts: [Str], step: Step, follows_change: Bool) -> Reas
 
   [name, ..] = parts else {
     if step is :set(_, _) { return :bad_name }
+    if step is :vary(_) { return :not_a_choice }
     @apply_to_all(step, follows_change, 1)
     return none
   }
 
   if parts.size == 1 and @wish(name) is some(wish) {
-    @wishes[name] = wish.after(step) else return :locked
+    @wishes[name] = wish.after(step, earlier: @earlier.pick(name)?.value) else return :locked
     return none
   }
 

@@ -12,6 +12,8 @@ pub type Reason =
   | set_not_reached
   | locked
   | unknown_name
+  | not_a_choice
+  | no_other_value
   // A name, a choice or a section is at fault.
   | bad_name
   | duplicate_name
@@ -41,6 +43,8 @@ fn explain(reason: Reason) -> Text {
     :set_not_reached => "is set, but no choice of that name is reached"
     :locked => "is locked, so it can't be set or redrawn"
     :unknown_name => "isn't in the run"
+    :not_a_choice => "isn't a choice, so it can't be varied"
+    :no_other_value => "has no other value that it could take"
     :bad_name => "has a part that is empty or has a slash in it"
     :duplicate_name => "is used twice"
     :too_deep => "is nested more than {names.max_parts} deep"

@@ -1,5 +1,5 @@
 // Runs a procedure by a plan, and records the choices that it makes.
-part distributions, observations
+part distributions, observations, variations
 
 import bytes { Anywhere, Bytes }
 import random { Rng }
@@ -136,6 +136,7 @@ fn origin_of(earlier: Node, steps: [Step], rng: Rng) -> Fingerprint {
       :lock(_) => named.with_number(1)
       :unlock(_) => named.with_number(2)
       :redraw(_) => named.with_number(3)
+      :vary(_) => named.with_number(4)
     }
   }
 
@@ -227,12 +228,14 @@ pub fn Scope.rejection(self, why: Str) -> Problem {
   Problem { name: @path, reason: :rejected(why) }
 }
 
-// Every choice is made here. `score_of` returns none for a value that isn't allowed.
+// Every choice is made here. `score_of` returns none for a value that isn't allowed, and `vary`
+// draws any value but the one that it's given.
 inline fn Scope.choose(
   edit self,
   name: Str,
   score_of: pure fn(Value) -> Score?,
   draw: readonly fn(edit Rng) -> Value?,
+  vary: fn(edit Rng, Value) -> Value fails Reason,
 ) -> Value fails Problem {
   spec asked = old @plan.wish(name)
   spec is_usable = (old self).can_use(name)
@@ -289,7 +292,12 @@ inline fn Scope.choose(
     if wish.if_not_allowed() is some(reason) { fail @note_bad_choice(name, reason) }
   }
 
-  value = draw(edit @progress.rng) else fail @note_bad_choice(name, :nothing_allowed)
+  value = if wish.want is :vary(unwanted) {
+    vary(edit @progress.rng, unwanted) catch reason { fail @note_bad_choice(name, reason) }
+  } else {
+    draw(edit @progress.rng) else fail @note_bad_choice(name, :nothing_allowed)
+  }
+
   score = score_of(value) else fail @note_bad_choice(name, :bad_draw)
   if store(edit @made, name, Pick { value, is_locked: wish.is_locked }, score) is some(reason) {
     fail @note_bad_choice(name, reason)

@@ -77,6 +77,7 @@ fn Model.ask(edit self, step: Step, follows_change: Bool) {
         }
       }
     }
+    :vary(_) => panic("no random edit varies a choice")
   }
 }
 

@@ -44,6 +44,13 @@ test "a run and an edit that were saved earlier still load and replay" {
   expect run.replay(steps[..2], edit rng, every_value).result == "4 0.5 true oak"
 }
 
+test "a vary is saved like any step" {
+  steps: List<Step> = [:vary("a/n")]
+  expect json.encode(steps) == `[{"vary":"a/n"}]`
+  expect json.decode_strict<List<Step>>(json.encode(steps)) == steps
+  expect bytes.try_decode<List<Step>>(bytes.encode(steps)) == steps
+}
+
 test "any list of choices is refused, or loads with just those" (spellings: List<List<u8>>) {
   saved = spellings.map(spelling => reruns.Choice {
     name: spelling.first_items(3).map(n => ["a", "b", "c", "é", " "][n % 5]).join("/"),
