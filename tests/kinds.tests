@@ -155,6 +155,31 @@ pub fn Distribution.draw(self, edit rng: Rng) -> Value {
   }
 }
 
+// Returns none if there's no other value. No NaN is allowed here, so `!=` tells values apart.
+pub fn Distribution.draw_other(self, edit rng: Rng, unwanted: Value) -> Value? {
+  match (self, unwanted) {
+    (:int(low, high), _) => {
+      all = List.filled_by(high - low + 1, i => Value.int(low + i))
+      rng.choice(all.filter(value => value != unwanted))
+    }
+    (:chance(_), :bool(b)) => if @allows(:bool(not b)) { :bool(not b) } else { none }
+    (:one_of(options), :text(text)) =>
+      :text(try rng.choice(options.filter(option => option != text)))
+    (:weighted(options), :text(text)) => {
+      others = options.filter(option => option.0 != text)
+      :text(others[try rng.weighted(others.map(option => option.1))].0)
+    }
+    else => {
+      for _ in 0..1000 {
+        value = @draw(edit rng)
+        if value != unwanted { return value }
+      }
+
+      none
+    }
+  }
+}
+
 // A value for an edit to set. It's usually of the same kind as `like`.
 pub fn random_value(edit rng: Rng, like: Value?) -> Value {
   any_kind = [Value.int(0), :float(0.0), :bool(true), :text("")][rng.below(4)]

@@ -19,6 +19,7 @@ data Asked {
   is_set: Bool = false,
   // Whether a wide redraw has freed it from its old value.
   is_freed: Bool = false,
+  is_varied: Bool = false,
 }
 
 fn Asked.is_locked(self) -> Bool { not @locks.is_empty() }
@@ -34,6 +35,7 @@ data Model {
   covers: List<(Text, Bool)> = [],
   // The groups and sections of the earlier run.
   known_scopes: Set<Text> = Set(),
+  held_before: Map<Text, Held> = Map(),
   held: Map<Text, Held> = Map(),
   // The log probabilities of the choices, and of the observations.
   chosen: Map<Text, F64> = Map(),
@@ -77,7 +79,11 @@ fn Model.ask(edit self, step: Step, follows_change: Bool) {
         }
       }
     }
-    :vary(_) => panic("no random edit varies a choice")
+    :vary(name) => {
+      @ask(:redraw(name), follows_change)
+      if not @asked.has(name) { fail refused(name, :not_a_choice) }
+      @asked[name].is_varied = true
+    }
   }
 }
 
@@ -107,6 +113,8 @@ fn Model.choose(edit self, name: Str, from: Distribution) -> Value {
     some(_) if asked.is_set => fail refused(name, :set_not_allowed)
     some(_) if asked.is_locked() => fail refused(name, :locked_not_allowed)
     _ if not from.makes_sense() => fail refused(name, :nothing_allowed)
+    _ if asked.is_varied and @held_before.has(name) =>
+      from.draw_other(edit @rng, @held_before[name].value) else fail refused(name, :no_other_value)
     else => from.draw(edit @rng)
   }
 
@@ -152,13 +160,13 @@ fn Model.run(edit self, prefix: Str, ops: [Op], first_mood: Int) -> State? {
 }
 
 fn Model.replay(self, steps: [Step], ops: [Op]) -> (Model, State) {
-  var next = Model { rng: @rng, known_scopes: @scopes }
+  var next = Model { rng: @rng, known_scopes: @scopes, held_before: @held }
   for name, held in @held {
     next.asked[name] = Asked { value: held.value, locks: if held.is_locked { [name] } else { [] } }
   }
 
   for at, step in steps {
-    next.ask(step, steps[..at].any(earlier => earlier is :set(_, _) | :redraw(_)))
+    next.ask(step, steps[..at].any(earlier => earlier is :set(_, _) | :redraw(_) | :vary(_)))
   }
 
   result = next.run("", ops, 0) else (0, [])
@@ -192,10 +200,11 @@ fn Model.dependent_sections(self, before: Model) -> List<Text> {
 fn random_step(edit rng: Rng, known: [Text], held: Map<Text, Held>) -> Step {
   name = rng.choice(known) else "0"
   wider = if rng.chance(0.15) { "" } else { name[..] }
-  match rng.below(8) {
+  match rng.below(10) {
     0..=2 => :set(name, random_value(edit rng, held.get(name)?.value))
     3 => :lock(wider)
     4 => :unlock(wider)
+    5 | 6 => :vary(wider)
     else => :redraw(wider)
   }
 }
@@ -205,10 +214,11 @@ fn overlapping_steps(edit rng: Rng, known: [Text], held: Map<Text, Held>) -> Lis
   parts = (rng.choice(known) else "0").split('/').map(part => Text(part))
   List.filled_by(Size(rng.between(2, 5)), at => {
     name = parts[..rng.between(0, parts.size)].join("/")
-    match rng.below(if at == 0 { 3 } else { 8 }) {
+    match rng.below(if at == 0 { 3 } else { 9 }) {
       0 | 1 => :redraw(name)
       2 => random_step(edit rng, known, held)
       3 => :unlock(name)
+      4 => :vary(parts.join("/"))
       else => :lock(name)
     }
   })
@@ -286,6 +296,10 @@ fn Trial.replay(edit self, steps: [Step], ops: List<Op>) {
 
   if replay.dropped.any(choice => next.asked[choice.name].is_locked()) {
     @events.add("freed choice dropped")
+  }
+
+  if replay.changed.any(change => next.asked[change.name].is_varied) {
+    @events.add("choice varied")
   }
 
   if not replay.undo.is_empty() {
@@ -394,11 +408,14 @@ test "the random edits reach every outcome" {
   for _ in 0..50 { events.add_all(try_edits(edit dice)) }
   expect events.keys().sorted() == [
     "added choice locked",
+    "choice varied",
     "freed choice dropped",
     "loaded run edited",
     "locked",
     "locked_not_allowed",
     "locked_not_reached",
+    "no_other_value",
+    "not_a_choice",
     "nothing_allowed",
     "procedure changed",
     "set_not_allowed",
