@@ -208,7 +208,7 @@ fn Scope.choose_int(
   name: Str,
   score_of: pure fn(Int) -> Score?,
   draw: readonly fn(edit Rng) -> Int?,
-  vary: fn(edit Rng, Value) -> Value fails Reason,
+  vary: fn(edit Rng, Value) -> Variation fails Reason,
 ) -> Int fails Problem {
   chosen = @choose(
     name,
@@ -241,7 +241,7 @@ inline fn Scope.choose_text(
   name: Str,
   score_of: pure fn(Str) -> Score?,
   draw: readonly fn(edit Rng) -> Text?,
-  vary: fn(edit Rng, Value) -> Value fails Reason,
+  vary: fn(edit Rng, Value) -> Variation fails Reason,
 ) -> Text fails Problem {
   chosen = @choose(
     name,

@@ -17,6 +17,8 @@ pub type Proposal =
   | nudge(Text, F64)
   // Draws one unlocked choice again, which the move picks evenly.
   | redraw_one
+  // Draws a choice again, leaving out its current value, as the step of that name does.
+  | vary(Text)
 
 pub data Outcome<T> {
   // It's the unedited replay if the move refused.
@@ -75,7 +77,8 @@ fn attempt<T: Owned, E>(
   }
 
   ratio = odds.of(step, current, proposed.root)
-  if not threshold < ratio.log.exp() * picking_odds(proposal, current, proposed.root) {
+  log_ratio = ratio.log + proposed.log_correction
+  if not threshold < log_ratio.exp() * picking_odds(proposal, current, proposed.root) {
     return none
   }
 
@@ -89,6 +92,7 @@ fn attempt<T: Owned, E>(
 fn step_for(proposal: Proposal, current: Frozen<Node>, edit rng: Rng) -> Step? fails Problem {
   match proposal {
     :redraw(name) => :redraw(name)
+    :vary(name) => :vary(name)
     :nudge(name, deviation) => {
       start = float_to_nudge(current, name)
       if not 0.0 < deviation < F64.infinity() { fail Problem { name, reason: :bad_deviation } }
@@ -122,6 +126,7 @@ fn float_to_nudge(current: Frozen<Node>, name: Str) -> F64 fails Problem {
 // Whether a problem only means that the proposed run can't happen.
 fn is_impossible(problem: Problem, step: Step) -> Bool {
   if problem.reason is :set_not_allowed { return step is :set(name, _) and name == problem.name }
+  if problem.reason is :no_other_value { return step == :vary(problem.name) }
   problem.reason is :locked_not_allowed | :locked_not_reached | :nothing_allowed | :rejected(_)
 }
 

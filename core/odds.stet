@@ -4,7 +4,8 @@
 //
 // A choice that either way draws is a factor both above and below, and cancels out. That leaves the
 // observations, and the choices that both runs have and neither way draws. A nudged choice is one
-// of those, since a nudge is as likely as its opposite.
+// of those, since a nudge is as likely as its opposite. A varied choice counts as drawn, and what
+// doesn't cancel out for it is its `Variation`'s correction, which the move adds.
 import ./choices { Choice }
 import ./edits { Step }
 import ./names
@@ -52,7 +53,7 @@ fn Odds.add_scope(edit self, path: Str, before: Node, after: Node) {
 
 fn Odds.add_choice(edit self, name: Str, was: Pick, old_score: Score, now: Pick, score: Score) {
   is_named = names.is_within(name, @step.name())
-  if is_named and @step is :redraw(_) and not now.is_locked { return }
+  if is_named and @step is :redraw(_) | :vary(_) and not now.is_locked { return }
 
   if not is_named and not now.is_same(was) {
     @replacements.push(now.named(name))

@@ -32,6 +32,8 @@ pub unique type Scope {
   // A move asks whether any of these other values for the scope's choices would be allowed too.
   rivals: Frozen<Node>?,
   allows_rival: Bool = false,
+  // A move needs this too. It's the total over the `Variation`s inside this scope.
+  log_correction: F64 = 0.0,
   // False once an inner scope has come back with another plan. No method changes a plan, so that
   // takes a procedure that starts a second run and swaps their scopes.
   is_unswapped: ProofOnly<Bool> = proof_only(true),
@@ -71,6 +73,7 @@ pub data Performance<T> {
   ran: List<Text>,
   rng: Rng,
   allows_rival: Bool,
+  log_correction: F64,
 }
 
 // Runs a procedure on a copy of `rng`, with an edit laid over an earlier run.
@@ -124,6 +127,7 @@ pub fn perform<T: Owned, E>(
     ran: scope.ran,
     rng: scope.progress.rng,
     allows_rival: scope.allows_rival,
+    log_correction: scope.log_correction,
   }
 }
 
@@ -235,7 +239,7 @@ inline fn Scope.choose(
   name: Str,
   score_of: pure fn(Value) -> Score?,
   draw: readonly fn(edit Rng) -> Value?,
-  vary: fn(edit Rng, Value) -> Value fails Reason,
+  vary: fn(edit Rng, Value) -> Variation fails Reason,
 ) -> Value fails Problem {
   spec asked = old @plan.wish(name)
   spec is_usable = (old self).can_use(name)
@@ -293,7 +297,9 @@ inline fn Scope.choose(
   }
 
   value = if wish.want is :vary(unwanted) {
-    vary(edit @progress.rng, unwanted) catch reason { fail @note_bad_choice(name, reason) }
+    other = vary(edit @progress.rng, unwanted) catch reason { fail @note_bad_choice(name, reason) }
+    @log_correction += other.log_correction
+    other.value
   } else {
     draw(edit @progress.rng) else fail @note_bad_choice(name, :nothing_allowed)
   }
@@ -364,6 +370,7 @@ fn Scope.close(edit self, name: Str, take inner: Scope, take memo: Memo? = none)
   if @progress.problem is none { @progress.problem = inner.progress.problem }
   @labeler = take inner.labeler
   if inner.allows_rival { @allows_rival = true }
+  @log_correction += inner.log_correction
   @ran.append(inner.ran)
   @made[name] = :inner(Frozen.of(inner.plan.earlier.replaced_by(inner.made, memo)))
 }

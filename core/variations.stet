@@ -5,41 +5,53 @@ part of scopes
 // How many times a float or a custom distribution is drawn before it counts as having no other.
 const most_draws = 1000
 
-fn vary_int(edit rng: Rng, unwanted: Value, low: Int, high: Int) -> Value fails Reason {
+// Leaving out a value makes each of the others likelier, by a factor that depends on that value. So
+// a move has to correct its ratio by the factor for the way back, over that for the way there. It
+// only ever leaves out a value that's allowed, and whose log probability is known.
+data Variation { value: Value, log_correction: F64 = 0.0 }
+
+fn vary_int(edit rng: Rng, unwanted: Value, low: Int, high: Int) -> Variation fails Reason {
   if unwanted is :int(gap) and low <= gap <= high {
     if low == high { fail :no_other_value }
     n = draw_int(edit rng, low, high - 1) else panic("the range has two numbers or more")
-    return :int(if n < gap { n } else { n + 1 })
+    return Variation { value: :int(if n < gap { n } else { n + 1 }) }
   }
 
-  :int(draw_int(edit rng, low, high) else fail :nothing_allowed)
+  Variation { value: :int(draw_int(edit rng, low, high) else fail :nothing_allowed) }
 }
 
-fn vary_chance(edit rng: Rng, unwanted: Value, probability: F64) -> Value fails Reason {
+fn vary_chance(edit rng: Rng, unwanted: Value, probability: F64) -> Variation fails Reason {
   if not scores.is_probability(probability) { fail :nothing_allowed }
-  :bool(outcome) = unwanted else return :bool(rng.float() < probability)
-  if scores.of_chance(not outcome, probability) is none { fail :no_other_value }
-  :bool(not outcome)
+  :bool(was) = unwanted else return Variation { value: :bool(rng.float() < probability) }
+  if scores.of_chance(not was, probability) is none { fail :no_other_value }
+
+  log_odds = probability.ln() - (1.0 - probability).ln()
+  Variation { value: :bool(not was), log_correction: if was { -log_odds } else { log_odds } }
 }
 
-fn vary_one_of(edit rng: Rng, unwanted: Value, options: [Str]) -> Value fails Reason {
+fn vary_one_of(edit rng: Rng, unwanted: Value, options: [Str]) -> Variation fails Reason {
   if options.is_empty() { fail :nothing_allowed }
+
   others = options.filter(option => not is_text(unwanted, option))
-  :text(rng.choice(others) else fail :no_other_value)
+  text = rng.choice(others) else fail :no_other_value
+  ways_back = options.count(option => option != text)
+  Variation { value: :text(text), log_correction: (F64(others.size) / F64(ways_back)).ln() }
 }
 
-fn vary_weighted(edit rng: Rng, unwanted: Value, options: [(Text, F64)]) -> Value fails Reason {
+fn vary_weighted(edit rng: Rng, unwanted: Value, options: [(Text, F64)]) -> Variation fails Reason {
   if not (scores.total_of(options.map(option => option.1)) is some(total) and total > 0.0) {
     fail :nothing_allowed
   }
 
+  // Subtracting a large weight from the total would lose the small ones.
   weights = weights_without(unwanted, options)
   rest = weights.sum()
   if rest == 0.0 { fail :no_other_value }
 
   // The weights that are left may be so tiny that a draw among them would round unevenly.
   at = rng.weighted(weights.map(weight => weight / rest)) else panic("the shares add up to 1")
-  :text(options[at].0)
+  value = Value.text(options[at].0)
+  Variation { value, log_correction: rest.ln() - weights_without(value, options).sum().ln() }
 }
 
 fn weights_without(unwanted: Value, options: [(Text, F64)]) -> List<F64> {
@@ -53,14 +65,31 @@ fn vary_custom_int(
   unwanted: Value,
   score_of: pure fn(Int) -> Score?,
   draw: readonly fn(edit Rng) -> Int?,
-) -> Value fails Reason {
+) -> Variation fails Reason {
   for _ in 0..most_draws {
     n = draw(edit rng) else fail :nothing_allowed
-    if score_of(n) is none { fail :bad_draw }
-    if not unwanted.is_like(:int(n)) { return :int(n) }
+    score = score_of(n) else fail :bad_draw
+    if unwanted.is_like(:int(n)) { continue }
+
+    if unwanted is :int(was)
+        and score_of(was)?.log() is some(before)
+        and score.log() is some(after) {
+      return Variation {
+        value: :int(n),
+        log_correction: (mean_draws(after) / mean_draws(before)).ln(),
+      }
+    }
+
+    return Variation { value: :int(n) }
   }
 
   fail :no_other_value
+}
+
+// How many draws it takes on average to leave out a value with this log probability, or to give up.
+// That's the factor by which it makes the others likelier: 1 + p + p² + …, with `most_draws` terms.
+fn mean_draws(log: F64) -> F64 {
+  if log < 0.0 { (F64(most_draws) * log).expm1() / log.expm1() } else { F64(most_draws) }
 }
 
 fn vary_float(
@@ -68,11 +97,16 @@ fn vary_float(
   unwanted: Value,
   score_of: pure fn(F64) -> Score?,
   draw: readonly fn(edit Rng) -> F64?,
-) -> Value fails Reason {
-  for _ in 0..most_draws {
+) -> Variation fails Reason {
+  for repeats in 0..most_draws {
     x = draw(edit rng) else fail :nothing_allowed
     if score_of(x) is none { fail :bad_draw }
-    if not unwanted.is_like(:float(x)) { return :float(x) }
+    if unwanted.is_like(:float(x)) { continue }
+
+    // A first draw is a plain redraw. A density doesn't say how likely a repeat is, so a move can't
+    // correct for a later draw, and has to refuse it.
+    log_correction = if repeats == 0 { 0.0 } else { scores.impossible }
+    return Variation { value: :float(x), log_correction }
   }
 
   fail :no_other_value

@@ -35,9 +35,9 @@ fn chain(
 
 fn verify(holds: Bool) { require holds }
 
-fn check(label: Str, found: F64, wanted: F64) {
+fn check(label: Str, found: F64, wanted: F64, tolerance: F64 = 0.02) {
   Console.print("{label}: {found.to_fixed(3)}, for {wanted.to_fixed(3)}")
-  verify((found - wanted).abs() <= if wanted == 0.0 { 0.0 } else { 0.02 })
+  verify((found - wanted).abs() <= if wanted == 0.0 { 0.0 } else { tolerance })
 }
 
 // `shares` has the share of the moves that should give 1, then 2, and so on.
@@ -51,7 +51,7 @@ fn check_shares(
   var run = start(steps, procedure)
   results = chain(edit run, proposals, (edit s) => F64(procedure(edit s)))
   for i, share in shares {
-    check("{label}, {i + 1}", F64(results.count(n => n == F64(i + 1))) / F64(length), share)
+    check("{label}, {i + 1}", F64(results.count(n => n == F64(i + 1))) / F64(length), share, 0.01)
   }
 }
 
@@ -174,11 +174,78 @@ fn shifting(edit scope: Scope) -> Int {
   n
 }
 
+fn rain(edit scope: Scope, probability: F64) -> Int {
+  is_raining = scope.chance("rain", probability)
+  scope.observe_chance("wet", true, if is_raining { 0.9 } else { 0.3 })
+  if is_raining { 1 } else { 2 }
+}
+
+fn numeral(text: Str) -> Int { text.to_int() else panic("it's a number") }
+
+// "k" may be kept or drawn again, with or without a way back.
+fn uneven_text(edit scope: Scope) -> Int {
+  n = numeral(scope.weighted("x", [("1", 5.0), ("2", 1.0), ("3", 3.0), ("1", 1.0)]))
+  _ = scope.int("k", 1, n)
+  n
+}
+
+// Gives 1, or else 2 or 3 with the probability `rare` each.
+fn uneven_int(edit scope: Scope, rare: F64) -> Int {
+  scope.custom_int(
+    "x",
+    n => 1 <= n <= 3,
+    (edit rng) => if rng.chance(2.0 * rare) { rng.between(2, 3) } else { 1 },
+    n => if n == 1 { (1.0 - 2.0 * rare).ln() } else { rare.ln() },
+  )
+}
+
+// A float that's usually exactly 0.
+fn often_zero(edit scope: Scope) -> Int {
+  amount = scope.custom_float(
+    "x",
+    x => 0.0 <= x <= 1.0,
+    (edit rng) => if rng.chance(0.8) { 0.0 } else { rng.float() },
+    x => if x == 0.0 { F64(0.8).ln() } else { F64(0.2).ln() },
+  )
+  if amount == 0.0 { 1 } else { 2 }
+}
+
+fn vary_choices() {
+  var rng = random.new(2), run = start([], die)
+  for _ in 0..length {
+    move = run.move(:vary("die"), edit rng, die)
+    verify(move.is_accepted and move.changed.size == 1)
+    run = move.run
+  }
+
+  check_shares("varied die", [], [:vary("die")], [1.0 / 6.0; 6], die)
+  check_shares("rain", [], [:vary("rain")], [0.75, 0.25], (edit s) => rain(edit s, 0.5))
+  check_shares("rare rain", [], [:vary("rain")], [0.25, 0.75], (edit s) => rain(edit s, 0.1))
+  check_shares("one of", [], [:vary("x")], [0.6, 0.2, 0.2], (edit s) => {
+    numeral(s.one_of("x", ["1", "2", "1", "3", "1"]))
+  })
+
+  check_shares("weighted", [], [:vary("s/x"), :redraw("s/k")], [0.6, 0.1, 0.3], (edit s) => {
+    s.section("s", uneven_text)
+  })
+
+  check_shares("custom", [], [:vary("x")], [0.8, 0.1, 0.1], (edit s) => uneven_int(edit s, 0.1))
+  check_shares("often zero", [], [:vary("x")], [0.8, 0.2], often_zero)
+
+  // From 1, over a third of the moves give up after their 1,000 draws.
+  check_shares("giving up", [], [:vary("x")], [0.5, 0.25, 0.25], (edit s) => {
+    n = uneven_int(edit s, 0.0005)
+    s.observe_chance("seen", true, if n == 1 { 0.001 } else { 0.999 })
+    n
+  })
+}
+
 fn main() {
   fit_a_mean()
   vary_a_range()
   add_and_drop()
   nudge_a_wait()
+  vary_choices()
   check_shares("shifting names", [], [:redraw_one], [0.6, 0.3, 0.1], shifting)
   check_shares("sliding ranges", [], [:redraw_one], [third / 2.0, third, 0.5], sliding)
   check_shares(

@@ -72,6 +72,15 @@ fn main() {
   )
   verify(one.ran == ["region 7", "region 7/village 7"])
 
+  house = "region 7/village 7/house 7"
+  varied = timed("vary one house", () => first.run.replay([:vary(house)], edit rng, world))
+  proposed = timed("propose that", () => first.run.move(:vary(house), edit rng, world))
+  verify(varied.ran == one.ran and proposed.ran == one.ran and proposed.is_accepted)
+
+  steps = first.run.choices().map(choice => reruns.Step.vary(choice.name))
+  each_varied = timed("vary every house", () => first.run.replay(steps, edit rng, world))
+  verify(each_varied.changed.size == steps.size)
+
   all = timed("redraw everything", () => first.run.replay([:redraw("")], edit rng, world))
   undone = timed("undo that", () => all.run.replay(all.undo, edit rng, world))
   verify(all.result != first.result and undone.result == first.result)

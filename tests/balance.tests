@@ -42,6 +42,7 @@ test "moves go each way equally often" {
       run = fair_run(edit rng, ops, locks) else continue
       move = run.move(proposal, edit rng, (edit s) => perform(edit s, ops)) catch problem {
         expect problem.reason is :locked | :unknown_name | :not_a_float
+          or (problem.reason is :not_a_choice and proposal is :vary(name) and run.get(name) is none)
         continue
       }
 
@@ -49,6 +50,7 @@ test "moves go each way equally often" {
         :redraw(_) => 0
         :nudge(_, _) => 1
         :redraw_one => 2
+        :vary(_) => 3
       }
 
       (before, after) = (measures(run), measures(move.run))
@@ -65,5 +67,5 @@ test "moves go each way equally often" {
     expect F64((tally.ups - tally.downs).abs()) <= 6.0 * F64(tally.ups + tally.downs).sqrt()
   }
 
-  expect [0, 1, 2].all(kind => tallies[(kind, 1)].ups > 1000)
+  expect [0, 1, 2, 3].all(kind => tallies[(kind, 1)].ups > 1000)
 }

@@ -77,7 +77,7 @@ fn untroubled() -> Run {
 
 test "an impossible proposal is refused, even from an impossible run" {
   (trouble, seen) = (each(Trouble.all[..5]), each(1, 7))
-  move = moved(untroubled(), :redraw("n"), (edit s) => {
+  move = moved(untroubled(), each(:redraw("n"), :vary("n")), (edit s) => {
     s.observe_int("seen", seen, 1, 6)
     troubled(edit s, trouble)
   })
@@ -114,7 +114,7 @@ test "a move fails on a locked or unknown name" {
     ("typo", :unknown_name),
     ("data/", :bad_name),
   )
-  proposal = each(Proposal.redraw(name), :nudge(name, 1e-300))
+  proposal = each(Proposal.redraw(name), :nudge(name, 1e-300), :vary(name))
   _ = moved(run, proposal, (edit s) => survey(edit s, [4.0])) catch problem {
     expect problem == Problem { name, reason }
     return
@@ -188,6 +188,34 @@ test "only a float can be nudged, and by a deviation that's positive and finite"
 test "a nudge that's out of range, or overflows, is refused" {
   move = moved(run_with([], waiting), :nudge("g/wait", F64.max_value()), waiting, each(0..50))
   expect not move.is_accepted and changes_nothing(move)
+}
+
+test "a move that varies a choice with no other value refuses, even from an impossible run" {
+  seen = each(1, 7)
+  move = moved(run_with([], (edit s) => s.int("die", 4, 4)), :vary("die"), (edit s) => {
+    s.observe_int("seen", seen, 1, 6)
+    s.int("die", 4, 4)
+  })
+
+  expect not move.is_accepted and move.result == 4 and changes_nothing(move)
+}
+
+// The observation outweighs odds that a float can't tell from certainty.
+fn long_shot(edit scope: Scope) -> Bool {
+  is_won = scope.weighted("text", [("a", 1e18), ("b", 1.0)]) == "b" or scope.chance("coin", 1e-18)
+  scope.observe_chance("seen", true, if is_won { 1.0 } else { 1e-19 })
+  is_won
+}
+
+test "a move can vary a choice away from a value that's all but certain" (seed: Int) {
+  expect moved(run_with([], long_shot), :vary(each("text", "coin")), long_shot, seed).result
+}
+
+test "a move varies the value that its unedited replay has" (seed: Int) {
+  run = run_with([], (edit s) => s.int("die", 9, 9))
+  var rng = random.new(seed)
+  unedited = run.replay([], edit rng, (edit s) => s.int("die", 1, 2)).result
+  expect moved(run, :vary("die"), (edit s) => s.int("die", 1, 2), seed).result == 3 - unedited
 }
 
 test "a move with nothing to pick refuses" {

@@ -95,6 +95,7 @@ fn revised_op(edit rng: Rng, op: Op) -> Op {
 pub fn random_proposal(edit rng: Rng, choices: [Choice]) -> Proposal {
   choice = rng.choice(choices) else return :redraw_one
   if choice.value is :float(_) and rng.chance(0.7) { return :nudge(choice.name, 1.0) }
+  if rng.chance(0.3) { return :vary(choice.name) }
   if rng.chance(0.5) { return :redraw_one }
 
   parts = choice.name.split('/').map(part => Text(part))

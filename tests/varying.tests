@@ -170,7 +170,7 @@ fn world(edit scope: Scope) -> Text {
   "{scope.section("village", village)} {scope.section("other", die)}"
 }
 
-test "only an unlocked choice of the run can be varied" {
+test "only an unlocked choice of the run can be varied, by an edit or a move" {
   var rng = random.new(1)
   run = run_with([], world).replay([:lock("other/die")], edit rng, world).run
   (name, message) = each(
@@ -180,4 +180,10 @@ test "only an unlocked choice of the run can be varied" {
     ("other/die", `"other/die" is locked, so it can't be set or redrawn`),
   )
   expect "{try problem_with(run, [:vary(name)], world)}" == message
+  _ = run.move(:vary(name), edit rng, world) catch problem {
+    expect "{problem}" == message
+    return
+  }
+
+  panic("the move should have failed")
 }
