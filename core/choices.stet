@@ -28,7 +28,14 @@ pub fn Value.is_same(self, other: Value) -> Bool {
 // Whether two values are too alike for one to be a variation of the other. The two zeros are, or a
 // normal with no deviation could pass from one to the other.
 pub fn Value.is_like(self, other: Value) -> Bool {
+  claim result or @differs_from(other)
+
   self == other or (self is :float(x) and other is :float(y) and x.is_nan() and y.is_nan())
+}
+
+// `!=` alone is true of a NaN and itself, and `identical` alone tells the two zeros apart.
+pub spec fn Value.differs_from(self, other: Value) -> Bool {
+  self != other and not identical(self, other)
 }
 
 // One choice of a run, under its full name.

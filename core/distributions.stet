@@ -13,6 +13,9 @@ pub fn Scope.int(edit self, name: Str, low: Int, high: Int) -> Int fails Problem
   }
 
   claim if (old self).may_draw(name) and low <= high { succeeds }
+  claim if (old self).unwanted(name) is some(value) {
+    succeeds == (low < high or (low == high and value != :int(low)))
+  }
 
   @choose_int(
     name,
@@ -84,6 +87,10 @@ pub fn Scope.chance(edit self, name: Str, probability: F64) -> Bool fails Proble
   }
 
   claim if (old self).may_draw(name) and 0.0 <= probability <= 1.0 { succeeds }
+  claim if (old self).unwanted(name) is some(value) {
+    succeeds
+      == any other in [false, true] { has_chance(other, probability) and value != :bool(other) }
+  }
 
   is_valid = scores.is_probability(probability)
   chosen = @choose(
@@ -111,6 +118,9 @@ pub fn Scope.one_of(edit self, name: Str, options: [Str]) -> Text fails Problem 
   }
 
   claim if (old self).may_draw(name) and not options.is_empty() { succeeds }
+  claim if (old self).unwanted(name) is some(value) {
+    succeeds == any option in options { not (value is :text(text) and text == option) }
+  }
 
   @choose_text(
     name,

@@ -82,7 +82,10 @@ pub fn Wish.after(self, step: Step, distance: Distance = 0, earlier: Value? = no
       :lock(_) => identical(next.want, @want) and next.is_locked
       :unlock(_) => identical(next.want, @want) and not next.is_locked
       :redraw(_) => next.want is :redraw and not next.is_locked
-      :vary(_) => next.want is :redraw | :vary(_) and not next.is_locked
+      :vary(_) => not next.is_locked and match earlier {
+        some(value) => identical(next.want, :vary(value))
+        none => next.want is :redraw
+      }
     }
   }
 

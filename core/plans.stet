@@ -101,6 +101,12 @@ fn Plan.apply(edit self, parts: [Str], step: Step, follows_change: Bool) -> Reas
     @wish_at(parts) is some(wish) and identical(wish.want, :set(value))
   }
 
+  claim if result is none and step is :vary(_) { is_left_out(@earlier.at(parts), @wish_at(parts)) }
+
+  claim if step is :lock(_) | :unlock(_) | :vary(_) {
+    every other: [Str] { keeps_vary(old self, self, other) }
+  }
+
   [name, ..] = parts else {
     if step is :set(_, _) { return :bad_name }
     if step is :vary(_) { return :not_a_choice }
@@ -133,6 +139,10 @@ fn Plan.apply_to_all(edit self, step: Step, follows_change: Bool, distance: Dist
     every other: [Str] { keeps_lock(old self, self, other) }
   }
 
+  claim if step is :lock(_) | :unlock(_) {
+    every other: [Str] { keeps_vary(old self, self, other) }
+  }
+
   if step is :lock(_) and follows_change { @locks_added = true }
   if step is :unlock(_) { @locks_added = false }
   prove every other: [Str] { identical(@wish_at(other), (old self).wish_at(other)) } by {
@@ -151,6 +161,10 @@ fn Plan.apply_to_all(edit self, step: Step, follows_change: Bool, distance: Dist
       every other: [Str] { keeps_lock(old self, self, other) }
     }
 
+    invariant if step is :lock(_) | :unlock(_) {
+      every other: [Str] { keeps_vary(old self, self, other) }
+    }
+
     spec before = self
     @edit_inner(
       name,
@@ -158,6 +172,10 @@ fn Plan.apply_to_all(edit self, step: Step, follows_change: Bool, distance: Dist
     )
     prove if step is not :unlock(_) {
       every other: [Str] { keeps_lock(before, self, other) }
+    }
+
+    prove if step is :lock(_) | :unlock(_) {
+      every other: [Str] { keeps_vary(before, self, other) }
     }
   }
 }
@@ -278,8 +296,8 @@ pub fn Plan.finish(self, take made: Map<Text, Entry>) -> Node fails Problem {
 }
 
 // Fails if a choice that has to be reached isn't in `made`, the node that a replay made for this
-// scope, or if one that's locked or set is there with another value or lock. `path` is the scope's
-// full name, and its last `unreached` parts weren't reached.
+// scope, or if one that's locked, set or varied is there with the wrong value or lock. `path` is
+// the scope's full name, and its last `unreached` parts weren't reached.
 // allow(may-not-terminate): each call goes one part deeper, and a name has at most `max_parts`.
 fn Plan.check_reached(self, made: Node, path: Str, unreached: Distance = 0) fails Problem {
   claim if succeeds {
@@ -327,6 +345,12 @@ pub spec fn says(steps: [Step], parts: [Str], earlier: Pick?, wish: Wish?) -> Bo
   (is_named(steps, parts) or is_kept(earlier, wish))
     and (is_unlocked(steps, parts) or is_still_locked(earlier, wish))
     and (value_set(steps, parts) is none or is_set_to(wish, value_set(steps, parts)))
+    and (not is_varied(steps, parts) or is_left_out(earlier, wish))
+}
+
+spec fn is_left_out(earlier: Pick?, wish: Wish?) -> Bool {
+  earlier is none
+    or (wish?.want is some(:vary(unwanted)) and identical(some(unwanted), earlier?.value))
 }
 
 spec fn is_set_to(wish: Wish?, value: Value?) -> Bool {
@@ -361,6 +385,13 @@ pub spec fn value_set(steps: [Step], parts: [Str]) -> Value? {
   last = steps.last() else return none
   if not covers(last, parts) { return value_set(steps[..steps.size - 1], parts) }
   if last is :set(name, value) and parts == names.split(name) { value } else { none }
+}
+
+// Whether a step varies this choice, and no later one sets or redraws it.
+pub spec fn is_varied(steps: [Step], parts: [Str]) -> Bool {
+  last = steps.last() else return false
+  if last is :set(_, _) | :redraw(_) and covers(last, parts) { return false }
+  (last is :vary(name) and parts == names.split(name)) or is_varied(steps[..steps.size - 1], parts)
 }
 
 pub spec fn Plan.wants_earlier_value(self, parts: [Str]) -> Bool {
@@ -417,6 +448,12 @@ spec fn keeps_lock(before: Plan, after: Plan, parts: [Str]) -> Bool {
       and identical(wish.value(), before.wish_at(parts)?.value()))
 }
 
+// If the choice that `parts` names was to be varied, it still is.
+spec fn keeps_vary(before: Plan, after: Plan, parts: [Str]) -> Bool {
+  earlier = before.earlier.at(parts)
+  not is_left_out(earlier, before.wish_at(parts)) or is_left_out(earlier, after.wish_at(parts))
+}
+
 spec fn is_within(parts: [Str], outer: [Str]) -> Bool {
   // A user's proof needs this, to show that a step covers the choice that it names.
   claim if parts == outer { result }
@@ -424,8 +461,8 @@ spec fn is_within(parts: [Str], outer: [Str]) -> Bool {
   outer.size == 0 or (parts.size > 0 and parts[0] == outer[0] and is_within(parts[1..], outer[1..]))
 }
 
-// Whether `parts` names a choice that is locked or set, and that `made` wrongly lacks or has
-// otherwise. This doesn't look inside a node that the replay took over untouched.
+// Whether `parts` names a choice that is locked, set or varied, and that `made` wrongly lacks or
+// has otherwise. This doesn't look inside a node that the replay took over untouched.
 spec fn Plan.misses(self, made: Node, parts: [Str], unreached: Int) -> Bool {
   if parts.size == 0 or (@is_untouched() and made.is_shared_with(@earlier)) { return false }
   if parts.size > 1 {
@@ -443,9 +480,11 @@ spec fn Plan.lacks(self, made: Node, name: Text, unreached: Int) -> Bool {
   }
 }
 
-// Whether a wide redraw freed a choice, and its locks all name scopes that were reached.
+// Whether a choice may be dropped: it's only varied, or a wide redraw freed it and its locks all
+// name scopes that were reached.
 spec fn is_loose(asked: Wish?, unreached: Int) -> Bool {
-  asked is some(Wish { want: :redraw, is_freed: true, lock_distance, .. })
+  if asked is some(Wish { want: :vary(_), is_locked: false, .. }) { return true }
+  asked is some(Wish { want: :redraw | :vary(_), is_freed: true, lock_distance, .. })
     and lock_distance > unreached
 }
 
@@ -475,8 +514,8 @@ proof fn empty_plan_misses_nothing(plan: Plan, made: Node, parts: [Str], unreach
   }
 }
 
-// If the choice that `parts` names is locked or set, `made` has it, with that value and lock.
-// Only one that was freed, and that only wide locks hold, can be missing.
+// If the choice that `parts` names is locked, set or varied, `made` has it, with the value and lock
+// that the edit asks for. Only one that `is_loose` can be missing.
 pub spec fn Plan.is_honored(self, made: Node, parts: [Str]) -> Bool {
   not is_binding(@wish_at(parts))
     or (made.at(parts) is some(pick) and grants(pick, @wish_at(parts)))
@@ -496,13 +535,15 @@ pub spec fn Plan.is_followed(self, made: Map<Text, Entry>, parts: [Str]) -> Bool
 }
 
 spec fn is_binding(wish: Wish?) -> Bool {
-  wish is some(Wish { is_locked: true, .. } | Wish { want: :set(_), .. })
+  wish is some(Wish { is_locked: true, .. } | Wish { want: :set(_) | :vary(_), .. })
 }
 
 spec fn grants(pick: Pick, asked: Wish?) -> Bool {
-  asked is some(wish)
-    and pick.is_locked == wish.is_locked
-    and (wish.want is :redraw or identical(wish.value(), some(pick.value)))
+  asked is some(wish) and pick.is_locked == wish.is_locked and match wish.want {
+    :keep(value) | :set(value) => identical(value, pick.value)
+    :redraw => true
+    :vary(unwanted) => unwanted.differs_from(pick.value)
+  }
 }
 
 proof fn checked_is_honored(plan: Plan, made: Node, parts: [Str], unreached: Int) {

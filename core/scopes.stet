@@ -38,7 +38,8 @@ pub unique type Scope {
   // takes a procedure that starts a second run and swaps their scopes.
   is_unswapped: ProofOnly<Bool> = proof_only(true),
 }
-  // No choice that's locked or set has been given another value, here or in any inner scope.
+  // No choice that's locked, set or varied has been given a wrong value, here or in any inner
+  // scope.
   claim not @is_unswapped or every parts: [Str] { @plan.is_followed(@made, parts) }
   claim every method { identical(@plan, old @plan) }
 
@@ -98,6 +99,17 @@ pub fn perform<T: Owned, E>(
     every parts: [Str] {
       if plans.value_set(steps, parts) is some(value) {
         identical(result.root.at(parts)?.value, some(value))
+      }
+    }
+  }
+
+  // A choice that's varied never comes back with the value that it had.
+  claim if succeeds {
+    every parts: [Str] {
+      if plans.is_varied(steps, parts)
+          and earlier.at(parts) is some(was)
+          and result.root.at(parts) is some(now) {
+        was.value.differs_from(now.value)
       }
     }
   }
@@ -388,20 +400,27 @@ spec fn Scope.wanted(self, name: Str) -> Value? {
   }
 }
 
-// Whether a choice's name can be used, and no lock or set holds it to one value.
+// Whether a choice's name can be used, and no lock, set or vary rules out any of its values.
 spec fn Scope.may_draw(self, name: Str) -> Bool {
   @can_use(name)
-    and @plan.wish(name)
-      is not some(Wish { want: :set(_), .. } | Wish { want: :keep(_), is_locked: true, .. })
+    and @plan.wish(name) is not some(
+      Wish { want: :set(_) | :vary(_), .. } | Wish { want: :keep(_), is_locked: true, .. }
+    )
 }
 
-// Whether a choice is recorded with this value, and isn't locked at another or set to one.
+// The value that a choice is varied from, if its name can be used.
+spec fn Scope.unwanted(self, name: Str) -> Value? {
+  if @can_use(name) and @plan.wish(name)?.want is some(:vary(value)) { value } else { none }
+}
+
+// Whether a choice is recorded with this value, and no lock, set or vary rules that out.
 spec fn Scope.gave(self, name: Str, value: Value) -> Bool {
   @made.get(name) is some(:pick(pick, _))
     and identical(pick.value, value)
     and match @plan.wish(name) {
       some(Wish { want: :set(held), .. } | Wish { want: :keep(held), is_locked: true, .. }) =>
         identical(held, value)
+      some(Wish { want: :vary(unwanted), .. }) => unwanted.differs_from(value)
       else => true
     }
 }

@@ -11,6 +11,8 @@ const most_draws = 1000
 data Variation { value: Value, log_correction: F64 = 0.0 }
 
 fn vary_int(edit rng: Rng, unwanted: Value, low: Int, high: Int) -> Variation fails Reason {
+  claim if succeeds { unwanted.differs_from(result.value) }
+
   if unwanted is :int(gap) and low <= gap <= high {
     if low == high { fail :no_other_value }
     n = draw_int(edit rng, low, high - 1) else panic("the range has two numbers or more")
@@ -21,6 +23,8 @@ fn vary_int(edit rng: Rng, unwanted: Value, low: Int, high: Int) -> Variation fa
 }
 
 fn vary_chance(edit rng: Rng, unwanted: Value, probability: F64) -> Variation fails Reason {
+  claim if succeeds { unwanted.differs_from(result.value) }
+
   if not scores.is_probability(probability) { fail :nothing_allowed }
   :bool(was) = unwanted else return Variation { value: :bool(rng.float() < probability) }
   if scores.of_chance(not was, probability) is none { fail :no_other_value }
@@ -30,6 +34,8 @@ fn vary_chance(edit rng: Rng, unwanted: Value, probability: F64) -> Variation fa
 }
 
 fn vary_one_of(edit rng: Rng, unwanted: Value, options: [Str]) -> Variation fails Reason {
+  claim if succeeds { unwanted.differs_from(result.value) }
+
   if options.is_empty() { fail :nothing_allowed }
 
   others = options.filter(option => not is_text(unwanted, option))
@@ -39,6 +45,8 @@ fn vary_one_of(edit rng: Rng, unwanted: Value, options: [Str]) -> Variation fail
 }
 
 fn vary_weighted(edit rng: Rng, unwanted: Value, options: [(Text, F64)]) -> Variation fails Reason {
+  claim if succeeds { unwanted.differs_from(result.value) }
+
   if not (scores.total_of(options.map(option => option.1)) is some(total) and total > 0.0) {
     fail :nothing_allowed
   }
@@ -66,6 +74,8 @@ fn vary_custom_int(
   score_of: pure fn(Int) -> Score?,
   draw: readonly fn(edit Rng) -> Int?,
 ) -> Variation fails Reason {
+  claim if succeeds { unwanted.differs_from(result.value) }
+
   for _ in 0..most_draws {
     n = draw(edit rng) else fail :nothing_allowed
     score = score_of(n) else fail :bad_draw
@@ -98,6 +108,8 @@ fn vary_float(
   score_of: pure fn(F64) -> Score?,
   draw: readonly fn(edit Rng) -> F64?,
 ) -> Variation fails Reason {
+  claim if succeeds { unwanted.differs_from(result.value) }
+
   for repeats in 0..most_draws {
     x = draw(edit rng) else fail :nothing_allowed
     if score_of(x) is none { fail :bad_draw }

@@ -1,5 +1,5 @@
 #!/bin/sh
-# A user has to be able to prove the rules on locks and set values for procedures of their own.
+# A user has to be able to prove the rules on locked, set and varied choices for their own procedures.
 set -eu
 . test/new_user.inc
 
@@ -72,10 +72,19 @@ fn with_value(run: Run, name: Str, value: reruns.Value, edit rng: Rng) -> Run {
   run.replay([:set(name, value)], edit rng, mountains).run
 }
 
+fn varied(run: Run, name: Str, edit rng: Rng) -> Run {
+  claim if succeeds and run.get(name) is some(was) and result.get(name) is some(now) {
+    now.value != was.value
+  }
+
+  run.replay([:vary(name)], edit rng, mountains).run
+}
+
 fn main() {
   var rng = random.new(1)
   run = edited(reruns.record(edit rng, mountains).run, [:lock("base")], edit rng)
   _ = with_value(run, "ridges", :int(3), edit rng)
+  _ = varied(run, "ridges", edit rng)
   _ = moved(run, :redraw_one, edit rng)
 }
 END

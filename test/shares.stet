@@ -45,11 +45,11 @@ fn village(edit scope: Scope) -> Text {
   trade
 }
 
-fn die(edit scope: Scope) -> Int { scope.int("die", 1, 6) }
+fn die(edit scope: Scope, faces: Int) -> Int { scope.int("die", 1, faces) }
 
 fn world(edit scope: Scope) -> Text {
   trade = scope.section("village", village)
-  _ = scope.section("other", die)
+  _ = scope.section_with("other", die, 6)
   trade
 }
 
