@@ -159,6 +159,20 @@ test "a varied choice has to be reached just if a redrawn one would" {
     == Problem { name, reason: :locked_not_reached }
 }
 
+test "a procedure can't get around a vary by catching its problem, or by a swap" {
+  expect varied(:int(0), (edit s) => stuck(edit s) catch _ { 0 }) fails Problem {
+    name: "x",
+    reason: :no_other_value,
+  }
+
+  expect varied(:int(0), (edit s) => {
+    var rng = random.new(1)
+    _ = run_at(:int(0))
+      .replay([:redraw("x")], edit rng, (edit other) => swap(edit s, edit other)) catch _ {}
+    stuck(edit s)
+  }) fails Problem { name: "", reason: :swapped_scope }
+}
+
 fn village(edit scope: Scope) -> Text {
   trade = scope.weighted("trade", [("farming", 8.0), ("fishing", 1.0), ("mining", 3.0)])
   "{trade} {scope.int("houses", 1, 5)}"
