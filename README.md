@@ -30,6 +30,9 @@ fn main() {
   undone = edited.run.replay(edited.undo, edit rng, world)
   Console.print("{undone.result == first.result}")  // true
 
+  // Village 2 takes up any trade but the one that it had.
+  Console.print(first.run.replay([:vary("village 2/trade")], edit rng, world).result[2])
+
   _ = edited.run.replay([:set("most houses", :int(10))], edit rng, world) catch problem {
     // "village 0/houses" is locked at a value that is no longer allowed
     Console.print("{problem}")
@@ -102,16 +105,23 @@ Equal contents skip a section, even if they're made afresh, and any difference t
 | Step | What it does |
 |-|-|
 | `:set(name, value)` | Gives a choice a value: `:int(3)`, `:float(0.5)`, `:bool(true)` or `:text("oak")`. It may be a choice that this edit brings about |
-| `:redraw(name)` | Draws a choice again |
+| `:vary(name)` | Draws a choice again, leaving out the value that it has in `run` |
+| `:redraw(name)` | Draws a choice again, which may give the same value |
 | `:lock(name)`, `:unlock(name)` | A locked choice has to be reached with its value in every later replay |
 
 The last three can also name a group or a section, or `""` for the whole run. Such a step is *wide*.
 
 - A wide redraw passes over the locked choices, and frees the rest from their old values.
-- A wide lock that comes after any set or redraw in its edit also locks the choices that this edit adds inside it, at any depth. A later unlock takes that off what it names. No lock covers a choice that a later edit adds.
+- A wide lock that comes after any set, vary or redraw in its edit also locks the choices that this edit adds inside it, at any depth. A later unlock takes that off what it names. No lock covers a choice that a later edit adds.
 - A freed choice that only wide locks hold is dropped if it isn't reached again. But the edit fails if the locked group or section itself isn't reached.
 
 So `[:redraw("village"), :lock("village")]` gives a new village, all locked. Every other locked choice has to be reached, so lowering the number of houses and locking the village, with no redraw, takes two edits.
+
+When you vary a choice, its other allowed values keep their proportions. If a village farms, with a weight of 8 against 1 for fishing and 3 for mining, varying its trade gives fishing a quarter of the time, and otherwise mining.
+
+- `int`, `chance`, `one_of` and `weighted` find another value however unlikely it is. A float or a custom distribution is drawn up to 1,000 times, and then counts as having no other.
+- With no other value, the edit fails with `:no_other_value`. Naming a group, a section or the whole run fails with `:not_a_choice`.
+- In all else it's a redraw of that choice by its own name. A later set or redraw of the choice, wide or not, replaces it.
 
 A replay returns the new `result` and `run`, the choices `added`, `dropped` and `changed`, the sections that `ran`, and the steps that `undo` it. Or it fails with a `Problem`, which has the `name` at fault and a `reason` (core/problems.stet lists them). The old run is never changed.
 
@@ -166,13 +176,39 @@ fn main() {
 | Proposal | What it tries |
 |-|-|
 | `:redraw(name)` | Draws a choice, a group, a section or the whole run again, as that step does |
+| `:vary(name)` | Draws any other value for a choice, as that step does |
 | `:nudge(name, deviation)` | Adds a normal amount to a float choice |
 | `:redraw_one` | Draws one unlocked choice again, which it picks evenly |
 
+A vary spends no move on the value that a choice already has, and allows for that in deciding whether to accept:
+
+```stet
+import random
+import local/reruns { Scope }
+
+fn weather(edit scope: Scope) -> Bool {
+  is_raining = scope.chance("rain", 0.5)
+  scope.observe_chance("wet", true, if is_raining { 0.9 } else { 0.3 })
+  is_raining
+}
+
+fn main() {
+  var rng = random.new(7), rainy = 0
+  var run = reruns.record(edit rng, weather).run
+  for _ in 0..100_000 {
+    move = run.move(:vary("rain"), edit rng, weather)
+    run = move.run
+    if move.result { rainy += 1 }
+  }
+
+  Console.print((F64(rainy) / 100_000.0).to_fixed(2))  // 0.75
+}
+```
+
 A move begins with an unedited replay, so it works after a load or with new data, and it runs the procedure up to three times. It returns what a replay does, measured against the run that you passed, and `is_accepted`. If it refuses, you get the unedited replay, and your random numbers have moved on.
 
-- It refuses if there's nothing to pick, or if a lock, a rejection, parameters that allow no value or a nudge out of range makes the proposal impossible. Apart from those, it always accepts if a current total is minus infinity.
-- It fails, naming the choice, on an unknown log probability anywhere in the run, a locked or unknown name, or a nudge of anything but a float or by a deviation that isn't positive and finite. Any other failure fails it too, as does a failed unedited replay. Your random numbers are then as they were.
+- It refuses if there's nothing to pick or no other value to vary to, or if a lock, a rejection, parameters that allow no value or a nudge out of range makes the proposal impossible. Apart from those, it always accepts if a current total is minus infinity.
+- It fails, naming the choice, on an unknown log probability anywhere in the run, a locked or unknown name, a vary of anything but a choice, or a nudge of anything but a float or by a deviation that isn't positive and finite. Any other failure fails it too, as does a failed unedited replay. Your random numbers are then as they were.
 
 **Moves on single choices can't reach every run of some models.** If two coins are observed to match, neither can change alone. A move also refuses a proposal that it couldn't take back: with "k" from 1 to "n", it never lowers "n" below "k", since raising "n" again would keep the new "k". Nor does it carry an unlocked float between having one possible value and having a range. So mix in redraws of a group or a section that holds such choices together, or of the whole run.
 
@@ -184,15 +220,17 @@ Proved of a whole replay that succeeds, for the procedures under "Which procedur
 
 - A choice that was locked is still there, locked and with the same value, unless the edit unlocks it or a scope around it.
 - A choice that the edit sets has that value, if no later step names it or a scope around it.
+- A choice that the edit varies doesn't come back with the value that it had, if no later set or redraw names it or a scope around it.
 
-The first is also proved of a move, which never changes or loses a locked choice. Both are checked at the end of every replay, by a check that's proved to miss nothing, even if the procedure swaps `Scope`s. The proofs stop at the tree that holds a run: splitting a name at its slashes, handing that tree to you as a `Run`, and listing it are only tested.
+The first is also proved of a move, which never changes or loses a locked choice. All three are checked at the end of every replay, by a check that's proved to miss nothing, even if the procedure swaps `Scope`s. The proofs stop at the tree that holds a run: splitting a name at its slashes, handing that tree to you as a `Run`, and listing it are only tested.
 
 Proved of the parts that a replay is made of:
 
 - An edit asks to keep each choice that no step names, and only an unlock can take a lock off or free its value.
 - When the procedure asks for a choice by a valid name, and its kept or set value is allowed, it gets that value, and no random number is used. If a locked or set value isn't allowed, the request fails with that choice's name. A value that's handed out is allowed, and is the one that's recorded. That goes for `custom_int` and `custom_float` too, with any functions of yours that have no effects, unless the log probability that you supply is NaN or infinite.
 - `int`, `float`, `normal`, `chance`, `one_of` and `weighted` allow just the values that the table above says, and none if their parameters make no sense.
-- `int`, `normal`, `chance` and `one_of` don't fail if the name is valid, the parameters make sense, and the choice is neither locked nor set. For `float` and `weighted`, that's only tested.
+- `int`, `normal`, `chance` and `one_of` don't fail if the name is valid, the parameters make sense, and the choice isn't locked, set or varied. For `float` and `weighted`, that's only tested.
+- A varied `int`, `chance` or `one_of` whose name is valid succeeds just if it allows another value. For the other kinds, finding one is only tested.
 - Observing uses no random number, and makes or changes no choice. `observe_int`, `observe_float`, `observe_normal`, `observe_chance` and `observe_one_of` fail just if the name or the parameters are bad.
 - Once a scope has had a problem, no later call on it replaces that one, even a group or a section. That the problem gets out of a group or a section, and fails the run, is only tested.
 - A group or a section that ends with a `Scope` whose hash differs gives the scope around it the problem `:swapped_scope`, unless that already has one.
@@ -209,13 +247,14 @@ The rest is only tested:
 - That a swap of `Scope`s fails the run.
 - Saving and loading, and how likely each value is.
 - Log probabilities and totals, and that they're exactly the same whichever edits led to a run.
-- When a move accepts, refuses or fails, and that moves have no bias.
+- When a move accepts, refuses or fails, that an accepted vary changes its choice, and that moves have no bias.
+- That a seed gives the same edits and moves as it did before `:vary` was added (tests/seeds.tests).
 
-Swaps are tried on random pairs of replays (tests/swapping.tests). Bias is looked for in long chains whose answers are known (test/chains.stet), and in moves on random procedures (tests/balance.tests). A move's refusals and failures have examples (tests/moving.tests). Apart from how often each value is drawn, the others are compared with a plain model that skips nothing (tests/model.tests). Its random procedures make every kind of choice and observation, catch problems, and pass arguments that `==` can't tell apart. Between edits, they're rewritten and their runs are saved and loaded.
+Swaps are tried on random pairs of replays (tests/swapping.tests). Bias is looked for in long chains whose answers are known (test/chains.stet), and in moves on random procedures (tests/balance.tests). A move's refusals and failures have examples (tests/moving.tests). How often a varied choice takes each value is counted in test/shares.stet. Apart from how often each value is drawn, the others are compared with a plain model that skips nothing (tests/model.tests). Its random procedures make every kind of choice and observation, catch problems, and pass arguments that `==` can't tell apart. Between edits, they're rewritten and their runs are saved and loaded.
 
 ### Which procedures the proofs cover
 
-The rules on locks and set values are proved for any procedure, so long as **it and its groups return an `Int`,** and fail with nothing but a `Problem` or an `Int`. Those are the sample types at which Stet proves generic code. The package never looks at such a result, but Stet doesn't carry a proof over to other types.
+The rules on locked, set and varied choices are proved for any procedure, so long as **it and its groups return an `Int`,** and fail with nothing but a `Problem` or an `Int`. Those are the sample types at which Stet proves generic code. The package never looks at such a result, but Stet doesn't carry a proof over to other types.
 
 The rules on a scope's first problem, and on your random numbers after a failure, are proved for any body or procedure at those same types.
 
@@ -255,4 +294,4 @@ fn main() {
 }
 ```
 
-The scripts in test/ install the package into a new project, run the first three examples there, and prove this one.
+The scripts in test/ install the package into a new project, run the first four examples there, and prove this one.

@@ -13,8 +13,8 @@ pub type Step =
   // The choice has to be reached with this value. It needn't be in the run yet.
   | set(Text, Value)
   // From now on the choice has to be reached with the value that it has, or that this edit gives
-  // it. A wide lock that follows any set or redraw also locks the choices that the edit adds, and
-  // lets it drop those that a wide redraw has freed.
+  // it. A wide lock that follows any set, vary or redraw also locks the choices that the edit adds,
+  // and lets it drop those that a wide redraw has freed.
   | lock(Text)
   | unlock(Text)
   // Draws the choice again. In a group or a section, this passes over the locked ones.

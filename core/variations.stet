@@ -96,8 +96,8 @@ fn vary_custom_int(
   fail :no_other_value
 }
 
-// How many draws it takes on average to leave out a value with this log probability, or to give up.
-// That's the factor by which it makes the others likelier: 1 + p + p² + …, with `most_draws` terms.
+// The mean number of draws taken to leave out a value with this log probability, or give up.
+// That's the factor by which it makes the others likelier: 1 + p + p² + …, to `most_draws` terms.
 fn mean_draws(log: F64) -> F64 {
   if log < 0.0 { (F64(most_draws) * log).expm1() / log.expm1() } else { F64(most_draws) }
 }

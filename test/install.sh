@@ -10,6 +10,7 @@ diff - tmp/printed <<'END'
 32 houses, fishing; 38 houses, mining; 3 houses, mining
 32 houses, fishing; 16 houses, fishing; 3 houses, mining
 true
+3 houses, fishing
 "village 0/houses" is locked at a value that is no longer allowed
 END
 
@@ -20,6 +21,10 @@ passes stet build --dev -o tmp/example
 readme_example 3 > src/main.stet
 passes stet build --dev -o tmp/example
 [ "$(tmp/example)" = "5.0" ]
+
+readme_example 4 > src/main.stet
+passes stet build --dev -o tmp/example
+[ "$(tmp/example)" = "0.75" ]
 
 passes stet prove deps
 

@@ -3,7 +3,7 @@
 set -eu
 . test/new_user.inc
 
-readme_example 4 > src/main.stet
+readme_example 5 > src/main.stet
 passes stet prove
 
 # The same goes for a procedure that makes every call on a Scope, and for any edit and any name.
