@@ -216,25 +216,27 @@ Among a million choices in 10,000 sections, 1,000 moves that picked their own to
 
 ## What's proved, and what's tested
 
-Proved of a whole replay that succeeds, for the procedures under "Which procedures the proofs cover":
+Proved of the run that a successful replay makes, for the procedures under "Which procedures the proofs cover":
 
 - A choice that was locked is still there, locked and with the same value, unless the edit unlocks it or a scope around it.
 - A choice that the edit sets has that value, if no later step names it or a scope around it.
 - A choice that the edit varies doesn't come back with the value that it had, if no later set or redraw names it or a scope around it.
 
-The first is also proved of a move, which never changes or loses a locked choice. All three are checked at the end of every replay, by a check that's proved to miss nothing, even if the procedure swaps `Scope`s. The proofs stop at the tree that holds a run: splitting a name at its slashes, handing that tree to you as a `Run`, and listing it are only tested.
+All three are checked at the end of every replay, by a check that's proved to miss nothing, even if the procedure swaps `Scope`s. It's also proved that a move never changes or loses a locked choice.
+
+These proofs are about the recorded choices, and not the `result`. They also leave out the package's outer layer: passing on your run and steps, splitting names at their slashes, and returning and listing the new run are only tested.
 
 Proved of the parts that a replay is made of:
 
-- An edit asks to keep each choice that no step names, and only an unlock can take a lock off or free its value.
+- An edit asks to keep a choice unless a step names it or a scope around it. Only an unlock can take a lock off or free its value.
 - When the procedure asks for a choice by a valid name, and its kept or set value is allowed, it gets that value, and no random number is used. If a locked or set value isn't allowed, the request fails with that choice's name. A value that's handed out is allowed, and is the one that's recorded. That goes for `custom_int` and `custom_float` too, with any functions of yours that have no effects, unless the log probability that you supply is NaN or infinite.
 - `int`, `float`, `normal`, `chance`, `one_of` and `weighted` allow just the values that the table above says, and none if their parameters make no sense.
 - `int`, `normal`, `chance` and `one_of` don't fail if the name is valid, the parameters make sense, and the choice isn't locked, set or varied. For `float` and `weighted`, that's only tested.
 - A varied `int`, `chance` or `one_of` whose name is valid succeeds just if it allows another value. For the other kinds, finding one is only tested.
 - Observing uses no random number, and makes or changes no choice. `observe_int`, `observe_float`, `observe_normal`, `observe_chance` and `observe_one_of` fail just if the name or the parameters are bad.
 - Once a scope has had a problem, no later call on it replaces that one, even a group or a section. That the problem gets out of a group or a section, and fails the run, is only tested.
-- A group or a section that ends with a `Scope` whose hash differs gives the scope around it the problem `:swapped_scope`, unless that already has one.
-- The test of whether an edit changes a value in a section misses no change. The copy that stands for a skipped section has all of its earlier choices and values, with the edit's locks.
+- The check for a swap records `:swapped_scope` if a group's or a section's `Scope` has the wrong hash, unless there's an earlier problem. That each group and section ends with this check is only tested.
+- The check of whether an edit changes a value in a section misses no change. A skipped section's choices are copied with all of their earlier values, and with the edit's locks.
 - The steps that undo one choice ask for its earlier value and lock, and no lock is in their way.
 - A recording, a replay or a move that fails leaves your random numbers as they were.
 
@@ -250,7 +252,7 @@ The rest is only tested:
 - When a move accepts, refuses or fails, that an accepted vary changes its choice, and that moves have no bias.
 - That a seed gives the same edits and moves as it did before `:vary` was added (tests/seeds.tests).
 
-Swaps are tried on random pairs of replays (tests/swapping.tests). Bias is looked for in long chains whose answers are known (test/chains.stet), and in moves on random procedures (tests/balance.tests). A move's refusals and failures have examples (tests/moving.tests). How often a varied choice takes each value is counted in test/shares.stet. Apart from how often each value is drawn, the others are compared with a plain model that skips nothing (tests/model.tests). Its random procedures make every kind of choice and observation, catch problems, and pass arguments that `==` can't tell apart. Between edits, they're rewritten and their runs are saved and loaded.
+Swaps are tried on random pairs of replays (tests/swapping.tests). Bias is looked for in long chains whose answers are known (test/chains.stet), and in moves on random procedures (tests/balance.tests). A move's refusals and failures have examples (tests/moving.tests). How often a varied choice takes each value is counted in test/shares.stet. The other rules, apart from how often each value is drawn, are tested against a plain model that skips nothing (tests/model.tests). Its random procedures make every kind of choice and observation, catch problems, and pass arguments that `==` can't tell apart. Between edits, they're rewritten and their runs are saved and loaded.
 
 ### Which procedures the proofs cover
 
@@ -260,7 +262,7 @@ The rules on a scope's first problem, and on your random numbers after a failure
 
 Stet vouches only for the code that it has seen, so **none of this is proved of your own program until you ask for it,** as below.
 
-`stet prove core/scopes.stet --list-claims` shows these proofs. It marks `Scope`'s first claim as "only for the closures and arguments that this program passes", because the package's helpers take closures too. Those it passes include the ones that call any function of yours. Without a file's name, the command shows the proofs for the demo's procedure instead, and so puts that mark on all of these rules.
+`stet prove reruns.stet --list-claims` lists all of these proofs, each with its limits. Without the file's name, it lists the proofs for the demo's procedure instead.
 
 ### Proving them for your own procedure
 
