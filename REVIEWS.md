@@ -79,3 +79,76 @@ fn forest(edit scope: Scope) -> Int fails Problem { bush(edit scope, scope.float
 - **Should a rejected recording leave the random numbers as they were?** README.md says so. But a loop that tries `record` again with the same `rng` then gets the same rejection every time. One of mine did.
 - **Should README.md's timings say that the sections are nested?** They're for 100 sections of 100. With 10,000 side by side, redrawing one took 16 ms and not 0.2 ms, and 1,000 moves took 10 s and not 0.1 s.
 - **May a swap hide a problem?** NOTES.md says that it can. A procedure caught the failure of `int("bad", 2, 1)`, swapped `Scope`s with a second recording from the same seed, and succeeded. That's unlikely to happen by accident.
+
+## 2027-01-08, at c4cd2c2
+
+A second review, of what the first one left out. I installed the package in a new project, and called it from built programs, and from tests run as JavaScript and Wasm. I didn't try the findings above again, and the code hasn't changed since.
+
+These were right:
+
+- Sections whose functions differ only in their module, their type arguments, or which parameter gets the argument.
+- Twenty kinds of argument, plain, in a `Shared` and in two of them. They included refined, distinct and recursive types, and records with their own `==` or a stand-in.
+- Chains of 600,000 mixed moves on six models, each within 0.003 of weighted recordings. The models had a name that changes kind, choices that swap order, sliding float ranges, caught rejections, a deviation that may be 0, and a custom count of floats.
+- Four chains at once from one run, and the deepest run inside a task and as JavaScript.
+- Saved runs cut short at every byte, or with clashing names, a repeated field or a number out of range. All were refused.
+
+### Bugs, worst first
+
+**1. A run grows by a whole copy of a `Shared` with each edit, if the procedure makes it.**
+
+This is README.md's example of sharing, with each spot's place chosen at random:
+
+```stet
+fn world(edit scope: Scope) -> List<F64> {
+  period = scope.int("period", 2, 9)
+  heights = Shared.of(List.filled_by(1_000_000, i => F64(i % period)))
+  List.filled_by(2000, i => {
+    scope.section_with("spot {i}", spot, (heights, scope.int("place {i}", 0, 999_999)))
+  })
+}
+```
+
+- Input: record it, and then `run = run.replay([:redraw("place {i}")], edit rng, world).run` for i from 0 to 499, keeping nothing but the latest run.
+- Right: memory stays near the 8 MB of one map. The map's contents never change, and README.md says that it can be made "inside the procedure or outside". Redrawing "spot {i}" instead peaks at 17 MB, and the same edits with the map made outside peak at 13 MB.
+- Seen: **773 MB after 100 edits, and 3.8 GB after 500.** At that rate, moving each spot once takes 15 GB. 1,000 `:redraw_one` moves took 3.7 GB, and adding 500 spots, one in each replay, took 3.8 GB. Terrain that depends on a choice can't be made outside.
+
+**2. A chain of nudges that begins at an impossible run wanders off, and gives a wild fit.**
+
+```stet
+// Three readings of 5, each rounded to a whole number.
+fn rounded(edit scope: Scope) -> F64 {
+  var sum = 0.0
+  for i in 0..3 {
+    m = scope.normal("m {i}", 0.0, 10.0)
+    scope.observe_float("y {i}", 5.0, m - 0.5, m + 0.5)
+    sum += m
+  }
+
+  sum / 3.0
+}
+```
+
+- Input: from a recording, 400,000 moves that propose `:nudge("m {rng.below(3)}", 1.0)`, after 1,000 that aren't counted, for each of the seeds 1 to 10.
+- Right: an average of 5.0, by rule 14, since nudges can reach every run. All ten chains give that if they begin with each "m" at 5.2.
+- Seen: **-132.7, 47.3, 138.4, 165.0, -324.8** and so on, with no failure. Each chain spent all of its time in impossible runs. Ten times as many moves made it worse: -212.0, 186.0, 264.6, -136.6, -496.1.
+- README.md's advice helps only in part. With `:redraw("")` as every other move, the averages were from 3.5 to 5.0.
+- The ticket on fitting has a move always accept while a total is minus infinity, so the owner has to say which rule gives way. README.md states that rule, but doesn't say to find a possible run before counting.
+
+**3. As Wasm, an edit that makes a recursion endless crashes.**
+
+```stet
+fn river(edit scope: Scope, p: F64) -> Int fails Problem {
+  if scope.chance("goes on", p) { 1 + scope.section_with("next", river, p) } else { 1 }
+}
+
+fn land(edit scope: Scope) -> Int fails Problem { river(edit scope, scope.float("p", 0.0, 1.0)) }
+```
+
+- Input: under `stet test --wasm`, from a run of `land`, the edit `[:set("p", :float(1.0))]`.
+- Right: it fails with `:too_deep`, as it does natively and as JavaScript. NOTES.md says that such an edit "should fail and not crash".
+- Seen: it runs out of stack (`it stopped: Depth`). So does recording 900 nested sections, which is within the limit, though 800 work. README.md doesn't say which targets the package is for.
+
+### Gaps for the owner to decide
+
+- **Should one observation that's never possible spoil a fit silently?** Add a missing reading, as a NaN, to the 4, 5 and 6 of README.md's fitted model. Every move is then accepted, and three seeds give the means -12.5, 3.0 and -30.5 in place of 5.0. That follows from README.md's rules, and only `totals()` shows it.
+- **Should a tree whose branches are shared be read as if they weren't?** Take a uniform quadtree of floats, in which each level is one `Frozen` held four times. With 16 levels it has 17 nodes, and recording with it as a section's argument is instant, but an unedited replay with the very same tree takes 17 s. `Shared.of` takes 9 s for 14 levels. README.md only says that the value is read.
