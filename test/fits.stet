@@ -1,0 +1,118 @@
+// Fits models whose answers are known. Each chain begins from a recording, as a user's does, and is
+// tried with several seeds.
+import random { Rng }
+import reruns { Move, Problem, Proposal, Scope }
+
+const warm_up = 50_000
+const length = 400_000
+
+fn verify(holds: Bool) { require holds }
+
+// Checks the average of `measure` over the moves that count. `propose` is given a move's number.
+fn check<T: Owned>(
+  label: Str,
+  wanted: F64,
+  tolerance: F64,
+  procedure: fn(edit Scope) -> T fails Problem,
+  propose: fn(Int, edit Rng) -> Proposal,
+  measure: fn(Move<T>) -> F64,
+) {
+  for seed in 1..=5 {
+    var rng = random.new(seed), sum = 0.0
+    var run = reruns.record(edit rng, procedure).run
+    for i in 0..warm_up + length {
+      proposal = propose(i, edit rng)
+      move = run.move(proposal, edit rng, procedure)
+      if i >= warm_up { sum += measure(move) }
+      run = move.run
+    }
+
+    average = sum / F64(length)
+    Console.print("{label}, seed {seed}: {average.to_fixed(3)}, for {wanted.to_fixed(3)}")
+    verify((average - wanted).abs() <= tolerance)
+  }
+}
+
+// Three readings of 5, each rounded to a whole number.
+fn rounded(edit scope: Scope) -> F64 {
+  var sum = 0.0
+  for i in 0..3 {
+    m = scope.normal("m {i}", 0.0, 10.0)
+    scope.observe_float("y {i}", 5.0, m - 0.5, m + 0.5)
+    sum += m
+  }
+
+  sum / 3.0
+}
+
+fn fit_rounded_readings(mixes_redraws: Bool) {
+  check(
+    "rounded readings",
+    4.996,
+    0.02,
+    rounded,
+    (i, edit rng) => {
+      if mixes_redraws and i % 2 == 1 { :redraw("") } else { :nudge("m {rng.below(3)}", 1.0) }
+    },
+    move => {
+      totals = move.run.totals()
+      verify(totals.choices?.is_finite() == true and totals.observations?.is_finite() == true)
+      move.result
+    },
+  )
+}
+
+fn gap(edit scope: Scope) { scope.observe_normal("y", F64.nan(), 0.0, 1.0) }
+
+fn with_gap(edit scope: Scope, is_in_section: Bool) -> F64 {
+  mean = scope.normal("mean", 0.0, 10.0)
+  for i, y in [4.0, 5.0, 6.0] { scope.observe_normal("y {i}", y, mean, 1.0) }
+  if is_in_section {
+    scope.section("gap", gap)
+  } else {
+    scope.observe_normal("gap", F64.nan(), mean, 1.0)
+  }
+
+  mean
+}
+
+fn fit_around_a_gap(is_in_section: Bool) {
+  check(
+    "a NaN among the readings",
+    4.983,
+    0.02,
+    (edit s) => with_gap(edit s, is_in_section),
+    (_, edit _) => :nudge("mean", 1.0),
+    move => {
+      verify(move.run.totals().observations == -F64.infinity() and move.ran == [])
+      move.result
+    },
+  )
+}
+
+// No run is possible, but 3 and 4 come closest.
+fn too_few_faces(edit scope: Scope) -> Int {
+  n = scope.int("n", 1, 4)
+  for roll in [2, 3, 9] { scope.observe_int("roll {roll}", roll, 1, n) }
+  n
+}
+
+fn fit_the_impossible() {
+  check(
+    "3 faces",
+    0.64,
+    0.01,
+    too_few_faces,
+    (_, edit _) => :redraw("n"),
+    move => {
+      verify(move.result >= 3)
+      F64(Int(move.result == 3))
+    },
+  )
+}
+
+fn main() {
+  for mixes_redraws in [false, true] { fit_rounded_readings(mixes_redraws) }
+  for is_in_section in [false, true] { fit_around_a_gap(is_in_section) }
+  fit_the_impossible()
+}
