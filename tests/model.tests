@@ -436,6 +436,10 @@ fn modeled(choices: [Choice], ops: [Op]) -> (Model, State) {
   (model, result)
 }
 
+fn Model.impossible_count(self) -> Int {
+  (@chosen.values() + @observed.values()).count(log => log == -F64.infinity())
+}
+
 // Makes a random move, and checks all but whether it should have accepted.
 fn Trial.move(edit self, edit dice: Rng, ops: List<Op>) {
   var rng = copy @model.rng
@@ -454,6 +458,7 @@ fn Trial.move(edit self, edit dice: Rng, ops: List<Op>) {
   (next, expected) = modeled(run.choices(), ops)
   expect result == expected and peek(rng) != peek(unedited.rng)
   expect is_accepted or listed(run.choices()) == listed(unedited.choices())
+  expect next.impossible_count() <= unedited.impossible_count()
   expect listed(run.choices().filter(choice => choice.is_locked)).sorted()
     == listed(@model.choices().filter(choice => choice.is_locked)).sorted()
   expect_differences(Replay { result, run, added, dropped, changed, undo, ran }, @model, next)
