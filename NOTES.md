@@ -51,6 +51,7 @@
 - A saved run has only its choices and locks, so the first replay after loading runs every section, and its steps can't name a group or a section that has no choices.
 - A full name has at most 1,000 parts. The spec gives no such limit, but each part takes stack, and an edit that makes a recursion endless should fail and not crash.
 - A log probability or a total that's too far below zero for a float is minus infinity, and doesn't fail the run. A total that includes minus infinity is minus infinity, unless it's unknown.
+- A total that's minus infinity only because its sum overflowed doesn't make a run impossible to a move.
 - An observed value that a custom distribution doesn't allow has minus infinity, even if the distribution supplies no log probability.
 - Setting an observation fails with `:set_not_reached`, as for any name that no choice has.
 - A move looks for its proposal's name in the unedited replay. An unknown log probability there, even an observation's, fails it before anything else is looked at, and the first one is named.
@@ -58,5 +59,5 @@
 - A move refuses a proposal that gives an observation senseless parameters, as it does for a choice.
 - If a locked or an observed float has one possible value in one run and a range in the other, a move counts it by its log probability, as it does any other.
 - A nudge that overflows is out of range.
-- A move that varies a float refuses if its first draw repeats the value, unless a current total is minus infinity. A density doesn't say how likely a repeat is, so accepting a later draw would break rule 14.
+- A move that varies a float refuses if its first draw repeats the value, unless the proposal has fewer minus infinities. A density doesn't say how likely a repeat is, so accepting a later draw would break rule 14.
 - An accepted move's `ran` has the sections that ran in the unedited replay, and then any others that ran for the proposal.

@@ -207,8 +207,11 @@ fn main() {
 
 A move begins with an unedited replay, so it works after a load or with new data, and it runs the procedure up to three times. It returns what a replay does, measured against the run that you passed, and `is_accepted`. If it refuses, you get the unedited replay, and your random numbers have moved on.
 
-- It refuses if there's nothing to pick or no other value to vary to, or if a lock, a rejection, parameters that allow no value or a nudge out of range makes the proposal impossible. Apart from those, it always accepts if a current total is minus infinity.
+- It refuses if there's nothing to pick or no other value to vary to, or if a lock, a rejection, parameters that allow no value or a nudge out of range makes the proposal impossible.
+- Apart from those, it counts the choices and observations whose log probability is minus infinity. It accepts a proposal that has fewer of them than the current run, and refuses one that has more. With equally many, it decides as usual, taking each as 0.
 - It fails, naming the choice, on an unknown log probability anywhere in the run, a locked or unknown name, a vary of anything but a choice, or a nudge of anything but a float or by a deviation that isn't positive and finite. Any other failure fails it too, as does a failed unedited replay. Your random numbers are then as they were.
+
+**A chain may never find a possible run,** so check that both of `run.totals()` are finite before you count its moves. An observation that no run allows, such as a NaN, keeps its total at minus infinity, and the chain fits the rest.
 
 **Moves on single choices can't reach every run of some models.** If two coins are observed to match, neither can change alone. A move also refuses a proposal that it couldn't take back: with "k" from 1 to "n", it never lowers "n" below "k", since raising "n" again would keep the new "k". Nor does it carry an unlocked float between having one possible value and having a range. So mix in redraws of a group or a section that holds such choices together, or of the whole run.
 
@@ -252,7 +255,7 @@ The rest is only tested:
 - When a move accepts, refuses or fails, that an accepted vary changes its choice, and that moves have no bias.
 - That a seed gives the same edits and moves as it did before `:vary` was added (tests/seeds.tests).
 
-Swaps are tried on random pairs of replays (tests/swapping.tests). Bias is looked for in long chains whose answers are known (test/chains.stet), and in moves on random procedures (tests/balance.tests). A move's refusals and failures have examples (tests/moving.tests). How often a varied choice takes each value is counted in test/shares.stet. The other rules, apart from how often each value is drawn, are tested against a plain model that skips nothing (tests/model.tests). Its random procedures make every kind of choice and observation, catch problems, and pass arguments that `==` can't tell apart. Between edits, they're rewritten and their runs are saved and loaded.
+Swaps are tried on random pairs of replays (tests/swapping.tests). Bias is looked for in long chains whose answers are known (test/chains.stet and test/fits.stet), and in moves on random procedures (tests/balance.tests). A move's refusals and failures have examples (tests/moving.tests), and moves from impossible runs are tried on random procedures (tests/impossible.tests). How often a varied choice takes each value is counted in test/shares.stet. The other rules, apart from how often each value is drawn, are tested against a plain model that skips nothing (tests/model.tests). Its random procedures make every kind of choice and observation, catch problems, and pass arguments that `==` can't tell apart. Between edits, they're rewritten and their runs are saved and loaded.
 
 ### Which procedures the proofs cover
 

@@ -7,7 +7,6 @@ import ./odds
 import ./plans { Plan }
 import ./problems { Problem }
 import ./scopes { Performance, Scope }
-import ./scores
 import ./tree { Node }
 
 pub type Proposal =
@@ -71,12 +70,10 @@ fn attempt<T: Owned, E>(
   }
 
   check_known(proposed.root)
-  if current.totals.choices == scores.impossible
-      or current.totals.observations == scores.impossible {
-    return proposed
-  }
-
   ratio = odds.of(step, current, proposed.root)
+  if ratio.impossible_after < ratio.impossible_before { return proposed }
+  if ratio.impossible_after > ratio.impossible_before { return none }
+
   log_ratio = ratio.log + proposed.log_correction
   if not threshold < log_ratio.exp() * picking_odds(proposal, current, proposed.root) {
     return none

@@ -31,6 +31,8 @@ pub fn Score.log(self) -> F64? {
   }
 }
 
+pub fn Score.is_impossible(self) -> Bool { @log() == impossible }
+
 pub fn Totals.are_known(self) -> Bool { @choices is not none and @observations is not none }
 
 pub fn Totals.plus(self, other: Totals) -> Totals {

@@ -21,6 +21,23 @@ test "a move accepts fewer impossible observations, and refuses more" {
   expect counts.keys().sorted() == [0, 2, 3, 4] and counts.all((_, count) => 900 < count < 1100)
 }
 
+// Each log probability is finite, but their total isn't.
+fn remote(edit scope: Scope) -> Int {
+  n = scope.int("n", 1, 2)
+  for i in 0..4 {
+    scope.observe_normal("y {i}", 1e154, 0.0, 1.0 + 0.01 * F64(n))
+  }
+
+  n
+}
+
+test "a total that only overflows makes nothing impossible" (seed: Int) {
+  var rng = random.new(seed)
+  run = run_with([:set("n", :int(2))], remote)
+  expect run.totals().observations == -F64.infinity()
+  expect run.move(:redraw("n"), edit rng, remote).result == 2
+}
+
 // A choice gets minus infinity by having this value, under a normal whose deviation is 1.
 const far = 1e200
 

@@ -133,23 +133,24 @@ test "a move fails on an unknown log probability, whatever it proposes" {
 }
 
 // A redraw all but always makes "n" smaller, so "k" is drawn again. Going back would keep that.
+// It also makes a 0 possible to see, but not a 7.
 fn one_way(edit scope: Scope, seen: Int) {
-  _ = scope.section_with("inner", up_to, scope.int("n", 1, Int.max_value()))
+  n = scope.int("n", 1, Int.max_value())
+  _ = scope.section_with("inner", up_to, n)
   _ = scope.normal("far", 0.0, 1.0)
-  scope.observe_int("seen", seen, 1, 6)
+  scope.observe_int("seen", seen, if n == Int.max_value() { 1 } else { 0 }, 6)
 }
 
 fn up_to(edit scope: Scope, n: Int) -> Int { scope.int("k", 1, n) }
 
-test "a proposal with no way back is accepted only if a current total is minus infinity" {
-  (far, seen) = (each(0.0, 1e200), each(1, 7))
+test "a proposal with no way back is accepted only if less of it is impossible" {
+  (far, seen) = (each(0.0, 1e200), each(0, 1, 7))
   most = reruns.Value.int(Int.max_value())
   run = run_with(
     [:set("n", most), :set("inner/k", most), :set("far", :float(far))],
     (edit s) => one_way(edit s, seen),
   )
-  expect moved(run, :redraw("n"), (edit s) => one_way(edit s, seen)).is_accepted
-    == (far > 0.0 or seen == 7)
+  expect moved(run, :redraw("n"), (edit s) => one_way(edit s, seen)).is_accepted == (seen == 0)
 }
 
 fn annex(edit scope: Scope, is_at_zero: Bool) {
