@@ -96,6 +96,8 @@ fn main() {
 
 Equal contents skip a section, even if they're made afresh, and any difference that counts in a plain argument runs it. **Contents are compared by their SHA-256 hash,** so two values with the same hash would be taken as equal. Only the keys of Maps and Sets aren't hashed: a `Shared` keeps a second copy of those, which a replay compares exactly, once.
 
+**The rest of an argument that holds a `Shared` is compared in the same way,** by its hash and its keys. That reads all of it for each section, even inside a `Frozen`, so share each of its large parts.
+
 `Shared.of` reads the whole value, so call it once for each value, and pass copies of what it returns. The replay above takes 15 ms, or 1 ms if the `Shared` is made outside the procedure and kept.
 
 ## Editing

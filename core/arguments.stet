@@ -43,9 +43,14 @@ F64 is Blurred
 Set<K> is Blurred
 Map<K, V> is Blurred
 
-// What a search is for, and has found: the keys of every Map and Set, or the summary of every
-// Shared that isn't inside another.
-pub type Found = keys(List<Hidden>) | summaries(List<Frozen<Summary>>)
+// What a search is for, and has found.
+pub type Found =
+  // The keys of every Map and Set.
+  | keys(List<Hidden>)
+  // The same, but only outside any Shared.
+  | outer_keys(List<Hidden>)
+  // The summary of every Shared that isn't inside another.
+  | summaries(List<Frozen<Summary>>)
 
 trait Keyed {}
 pub trait Summarized {}
@@ -53,11 +58,17 @@ pub trait Summarized {}
 Set<K> is Keyed
 Map<K, V> is Keyed
 
-pub fn keys_in<A: Argument>(value: A) -> List<Hidden> {
-  var found = Found.keys([])
+pub fn summary_of<A: Argument>(value: A) -> Summary { summarize(value, :keys([])) }
+
+// Stands for all of a value but the keys inside its Shareds, and so takes no time to read those.
+pub fn outer_summary_of<A: Argument>(value: A) -> Summary { summarize(value, :outer_keys([])) }
+
+fn summarize<A: Argument>(value: A, take found: Found) -> Summary {
+  var hash = Sha256()
+  value.add_to(edit hash)
   search<A>([value], edit found)
-  :keys(keys) = take found else panic("a search keeps its aim")
-  keys
+  :keys(keys) | :outer_keys(keys) = take found else panic("a search keeps its aim")
+  Summary { hash: hash.digest(), keys }
 }
 
 pub fn summaries_in<A: Argument>(value: A) -> List<Frozen<Summary>> {
@@ -69,7 +80,7 @@ pub fn summaries_in<A: Argument>(value: A) -> List<Frozen<Summary>> {
 
 pub fn search<A: Argument>(values: [read A], edit found: Found) {
   may_find = match found {
-    :keys(_) => A.facts.leads_to<Keyed>()
+    :keys(_) | :outer_keys(_) => A.facts.leads_to<Keyed>()
     :summaries(_) => A.facts.leads_to<Summarized>()
   }
 
@@ -238,7 +249,9 @@ Set<K: Owned + Copy> is Argument {
   fn add_to(self, edit hash: Sha256) { add_int(edit hash, @size) }
 
   fn search_parts(sets: [read Self], edit found: Found) {
-    if edit found is :keys(keys) { keys.push(Hidden.of(sets.flat_map(set => set.keys()))) }
+    if edit found is :keys(keys) | :outer_keys(keys) {
+      keys.push(Hidden.of(sets.flat_map(set => set.keys())))
+    }
   }
 }
 
@@ -255,7 +268,10 @@ Map<K: Owned + Copy, V: Argument> is Argument {
   }
 
   fn search_parts(maps: [read Self], edit found: Found) {
-    if edit found is :keys(keys) { keys.push(Hidden.of(maps.flat_map(map => map.keys()))) }
+    if edit found is :keys(keys) | :outer_keys(keys) {
+      keys.push(Hidden.of(maps.flat_map(map => map.keys())))
+    }
+
     var values = List<read V>()
     for map in maps {
       for _, value in map { values.push(value) }

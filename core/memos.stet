@@ -27,11 +27,12 @@ pub fn Call.of<F: Owned + Copy + Equal + Shown, A: Argument + Owned>(
     shared.push(labeler.label(summary, earlier?.call.shared.get(at)))
   }
 
-  call = Call { shared, hidden: Hidden.of((function, Exactly { argument })) }
+  if shared.is_empty() {
+    return Call { shared, hidden: Hidden.of((function, Exactly { argument })) }
+  }
 
-  // Otherwise each edit would leave the run with one more copy of a Shared that's made afresh.
-  if not call.shared.is_empty() and earlier is some(memo) and memo.call == call { return memo.call }
-  call
+  // A run never holds a Shared, or it would gain a copy whenever one that's made afresh is passed.
+  Call { shared, hidden: Hidden.of((function, arguments.outer_summary_of(argument))) }
 }
 
 type Exactly<A: Argument + Owned> { argument: A }

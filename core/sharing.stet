@@ -9,10 +9,8 @@ import ./summaries { Summary }
 pub type Shared<T: Owned> { frozen: Frozen<T>, summary: Frozen<Summary> }
 
 pub fn Shared.of<T: Argument + Owned>(take value: T) -> Shared<T> {
-  var hash = Sha256()
-  value.add_to(edit hash)
-  keys = arguments.keys_in(value)
-  Shared { frozen: Frozen.of(value), summary: Frozen.of(Summary { hash: hash.digest(), keys }) }
+  summary = Frozen.of(arguments.summary_of(value))
+  Shared { frozen: Frozen.of(value), summary }
 }
 
 pub fn Shared.value(self) -> read T { @frozen.value }
@@ -24,15 +22,14 @@ Shared<T: Equal> is Equal {
 pub Shared<T> is Summarized
 
 pub Shared<T: Argument> is Argument {
-  // The keys are left to `memos.Call`, which holds the whole summary.
-  fn is_same(self, other: Self) -> Bool { @summary.hash == other.summary.hash }
+  fn is_same(self, other: Self) -> Bool { @summary == other.summary }
 
   fn add_to(self, edit hash: Sha256) { hash.add(@summary.hash) }
 
   fn search_parts(all: [read Self], edit found: Found) {
     if edit found is :summaries(listed) {
       for shared in all { listed.push(shared.summary) }
-    } else {
+    } else if found is :keys(_) {
       var values = List<read T>()
       for shared in all { values.push(shared.value()) }
       arguments.search<T>(values, edit found)

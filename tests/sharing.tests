@@ -11,8 +11,14 @@ fn runs_again<A: Argument + Owned + Copy>(before: A, after: A) -> Bool {
   first.run.replay([], edit rng, (edit s) => s.section_with("x", look<A>, after)).ran == ["x"]
 }
 
+// The rest of an argument that holds a Shared is compared as its contents are.
+fn beside_shared<A: Owned>(take value: A) -> (Shared<Int>, A) { (Shared.of(0), value) }
+
 fn are_told_apart<A: Argument + Owned + Copy>(a: A, b: A) -> Bool {
-  runs_again(Shared.of(a), Shared.of(b)) and not runs_again(Shared.of(a), Shared.of(a))
+  runs_again(Shared.of(a), Shared.of(b))
+    and not runs_again(Shared.of(a), Shared.of(a))
+    and runs_again(beside_shared(a), beside_shared(b))
+    and not runs_again(beside_shared(a), beside_shared(a))
 }
 
 // The package can't read a Cell, so it can only be an argument as a key.
@@ -111,6 +117,7 @@ test "a shared value is told from another just when a plain one is" (seed: Int) 
   for a in things {
     for b in things {
       expect runs_again(Shared.of(a), Shared.of(b)) == runs_again(a, b)
+      expect runs_again(beside_shared(a), beside_shared(b)) == runs_again(a, b)
     }
   }
 }
@@ -136,6 +143,18 @@ test "a key or a sign counts at any depth, inside a Shared or around one" {
   (before, after) = (held_by(outer, held_by(inner, a)), held_by(outer, held_by(inner, b)))
   expect are_told_apart(before, after)
   expect runs_again(before, after) and not runs_again(before, held_by(outer, held_by(inner, a)))
+}
+
+fn glance<A: Owned>(edit _: Scope, _argument: A) -> Int { 1 }
+
+test "another function isn't skipped for having the same Shared" {
+  var rng = random.new(1)
+  first = reruns.record(edit rng, (edit s) => s.section_with("x", look<Shared<Int>>, Shared.of(0)))
+  expect first.run.replay(
+    [],
+    edit rng,
+    (edit s) => s.section_with("x", glance<Shared<Int>>, Shared.of(0)),
+  ).result == 1
 }
 
 type Trees = Shared<Set<Int>>
