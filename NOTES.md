@@ -20,6 +20,7 @@
 14. Moves have no bias: in the long run, each run that they can reach turns up in proportion to its probability, given my observations and locked choices.
 15. No move changes or loses a locked choice.
 16. A choice that I vary never comes back with the value that it had, unless a later step of mine sets or redraws it.
+17. Editing a run again and again never piles up copies of a shared value.
 
 ## Other rules
 - A section that's given a function with arguments stored in it, as in `section(name, village(_, climate))`, fails the run with `:stored_arguments`. The message says to write `section_with(name, village, climate)`.
@@ -46,6 +47,7 @@
 - The procedure itself always runs, and so does each section around one whose choice is edited. Locking and unlocking run no section.
 - A section that failed, or whose result doesn't read back from bytes as an equal value (it holds a NaN, say, or nests over 256 levels deep), isn't skipped. Any other returns its result as it reads back, even when it runs.
 - A replay pays for a `Shared`'s keys in each section, and not just once, in three odd cases: it has two `Shared`s that differ at most in a late key, it goes back and forth among over 100 that differ only in their keys, or the value is a tree that has a Map or a Set in each node and its children in separate fields.
+- A replay that passes a section a new `Shared` with keys looks through the run's other such sections for an equal one, so as not to keep those keys twice. It does that for at most 100 that differ only in their keys, and may keep a second copy of the keys of any more.
 - A replay may be given another procedure, or other data. Choices are matched by name, and the undo then needs the earlier procedure.
 - An undo is an ordinary edit, so it fails if a lock that was added since is in its way.
 - A saved run has only its choices and locks, so the first replay after loading runs every section, and its steps can't name a group or a section that has no choices.

@@ -98,7 +98,7 @@ Equal contents skip a section, even if they're made afresh, and any difference t
 
 **The rest of an argument that holds a `Shared` is compared in the same way,** by its hash and its keys. That reads all of it for each section, even inside a `Frozen`, so share each of its large parts.
 
-`Shared.of` reads the whole value, so call it once for each value, and pass copies of what it returns. The replay above takes 15 ms, or 1 ms if the `Shared` is made outside the procedure and kept.
+`Shared.of` reads the whole value, so call it once for each value, and pass copies of what it returns. A run keeps only the hash and the keys, so editing it doesn't pile up copies of a value that's made afresh. The replay above takes 15 ms, or 1 ms if the `Shared` is made outside the procedure and kept.
 
 ## Editing
 
@@ -251,6 +251,7 @@ The rest is only tested:
 - That a lock, an unlock or a redraw takes effect on each choice that it names, which added choices a wide lock covers, and that redrawing and locking is the same in one edit as in two.
 - The lists of what was added, dropped and changed, and the whole undo.
 - Which sections run, that their arguments are compared exactly, shared or not, and that skipping one never changes the result.
+- That edits don't pile up copies of a shared value (test/memory.stet and test/copies.stet).
 - That a swap of `Scope`s fails the run.
 - Saving and loading, and how likely each value is.
 - Log probabilities and totals, and that they're exactly the same whichever edits led to a run.

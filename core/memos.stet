@@ -55,6 +55,9 @@ pub fn Memo.of<T: Bytes<Anywhere> + Owned + Equal>(take call: Call, edit result:
   Memo { call, result: Frozen.of(encoded) }
 }
 
+// The summaries of the Shareds that the section was given.
+pub fn Memo.shared(self) -> [Labeled] { @call.shared }
+
 // Returns the remembered result, if it came from the same call.
 pub fn Memo.recall<T: Bytes<Anywhere> + Owned>(self, call: Call) -> T? {
   if call != @call { return none }

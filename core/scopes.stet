@@ -122,7 +122,7 @@ pub fn perform<T: Owned, E>(
     depth: 0,
     plan,
     progress: Progress { rng },
-    labeler: Labeler(earlier.version),
+    labeler: Labeler(earlier),
     rivals,
   }
 
@@ -350,7 +350,7 @@ fn Scope.open(edit self, name: Str) -> Scope fails Problem {
     depth: @depth + 1,
     plan: @plan.inner(name),
     progress: Progress { rng: @progress.rng },
-    labeler: replace(edit @labeler, Labeler(0)),
+    labeler: replace(edit @labeler, Labeler.absent()),
     rivals: @rivals?.inner(name),
   }
 }

@@ -2,6 +2,7 @@
 // the parts that an edit left alone.
 import ./choices { Choice, Value }
 import ./fingerprints { Fingerprint }
+import ./labels { Label, Labeled }
 import ./memos { Memo }
 import ./names
 import ./scores { Score, Totals }
@@ -25,6 +26,8 @@ pub data Node {
   totals: Totals = scores.unknown,
   // A loaded run's choices aren't counted.
   unlocked_count: Size = 0,
+  // Whether a section below this node was given a Shared that has keys.
+  has_keys_below: Bool = false,
 }
 
 // Returns a node to stand in this one's place in the next run.
@@ -35,14 +38,35 @@ pub fn Node.replaced_by(self, take entries: Map<Text, Entry>, take memo: Memo? =
   // Adjusting the earlier totals would make their rounding depend on the edits that led here.
   var totals = scores.zero
   var unlocked_count: Size = 0
+  var has_keys_below = false
   for name, entry in entries {
     fingerprint = with_entry(fingerprint, name, entry)
     entry.add_to(edit totals)
     unlocked_count =
       Size.of(unlocked_count + entry.unlocked_count()) else panic("a run fits in memory")
+    if entry is :inner(node) and node.has_keys() { has_keys_below = true }
   }
 
-  Node { entries, memo, version, fingerprint, totals, unlocked_count }
+  Node { entries, memo, version, fingerprint, totals, unlocked_count, has_keys_below }
+}
+
+fn Node.has_keys(self) -> Bool {
+  @has_keys_below or (@memo is some(memo) and memo.shared().any(labeled => labeled.has_keys()))
+}
+
+// Adds the summary of each Shared that has keys, and that this section or one below it was given.
+pub fn Node.list_keyed(self, edit found: Map<Label, Labeled>) {
+  if @memo is some(memo) {
+    for labeled in memo.shared() {
+      if labeled.has_keys() { found[labeled.label] = labeled }
+    }
+  }
+
+  if not @has_keys_below { return }
+
+  for _, entry in @entries {
+    if entry is :inner(node) { node.list_keyed(edit found) }
+  }
 }
 
 fn Entry.add_to(self, edit totals: Totals) {
