@@ -111,8 +111,47 @@ fn fit_the_impossible() {
   )
 }
 
+type Coin = chance | int | one_of | weighted | custom
+
+fn toss(edit scope: Scope, name: Str, coin: Coin) -> Bool {
+  match coin {
+    :chance => scope.chance(name, 0.5)
+    :int => scope.int(name, 0, 1) == 1
+    :one_of => scope.one_of(name, ["heads", "tails"]) == "heads"
+    :weighted => scope.weighted(name, [("heads", 2.0), ("tails", 2.0)]) == "heads"
+    :custom =>
+      scope.custom_int(name, n => n is 0 | 1, (edit rng) => rng.below(2), _ => F64(0.5).ln()) == 1
+  }
+}
+
+fn coins(edit scope: Scope, coin: Coin) -> Bool {
+  do_match = toss(edit scope, "a", coin) == toss(edit scope, "b", coin)
+  _ = scope.int("die", 1, 6)
+  do_match
+}
+
+fn vary_in_turn(coin: Coin) {
+  var counted = 0, accepted = 0
+  check(
+    "{coin} coins match",
+    0.5,
+    0.01,
+    (edit s) => coins(edit s, coin),
+    (i, edit _) => :vary(["a", "b", "die"][i % 3]),
+    move => {
+      verify(move.changed.size == Int(move.is_accepted))
+      counted += 1
+      accepted += Int(move.is_accepted)
+      F64(Int(move.result))
+    },
+  )
+
+  verify(F64(accepted) >= 0.89 * F64(counted))
+}
+
 fn main() {
   for mixes_redraws in [false, true] { fit_rounded_readings(mixes_redraws) }
   for is_in_section in [false, true] { fit_around_a_gap(is_in_section) }
   fit_the_impossible()
+  for coin in Coin.all { vary_in_turn(coin) }
 }
