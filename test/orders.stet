@@ -1,0 +1,68 @@
+// Makes moves in a fixed order, over and over, on small random models. Moves that are each fair can
+// still fall into step with one another, so this compares the share of every run with its exact
+// one.
+import random { Rng }
+import reruns { Proposal, Scope }
+
+const length = 100_000
+
+// Some fair dice, and how likely an observation is for each way that they can fall.
+data Model { faces: List<Size>, likelihoods: List<F64> }
+
+// Most runs are equally likely, since that's when a move has the least reason to refuse.
+fn random_model(edit rng: Rng) -> Model {
+  faces: List<Size> = List.filled_by(rng.between(2, 4), _ => if rng.chance(0.7) { 2 } else { 3 })
+  uneven_share = [0.0, 0.1, 0.5][rng.below(3)]
+  var run_count = 1
+  for count in faces { run_count *= count }
+  Model {
+    faces,
+    likelihoods: List.filled_by(run_count, _ => if rng.chance(uneven_share) { 0.25 } else { 0.5 }),
+  }
+}
+
+// Returns the run's place in `likelihoods`.
+fn Model.perform(self, edit scope: Scope) -> Int {
+  var place = 0
+  for i, count in @faces { place = place * count + scope.int("{i}", 0, count - 1) }
+  scope.observe_chance("seen", true, @likelihoods[place])
+  place
+}
+
+// Each choice is named at least once, so every run can be reached.
+fn random_order(edit rng: Rng, choice_count: Size) -> List<Proposal> {
+  var named = List.filled_by(choice_count, i => i)
+  for _ in 0..rng.below(3) { named.push(rng.below(choice_count)) }
+  rng.shuffle(edit named)
+  named.map(i => if rng.chance(0.85) { Proposal.vary("{i}") } else { :redraw("{i}") })
+}
+
+// How far the share of any run is from its probability.
+fn worst_error(edit rng: Rng, model: Model, order: [Proposal]) -> F64 {
+  var run = reruns.record(edit rng, (edit s) => model.perform(edit s)).run
+  var errors = model.likelihoods.map(likelihood => -likelihood / model.likelihoods.sum())
+  for i in 0..length {
+    move = run.move(order[i % order.size], edit rng, (edit s) => model.perform(edit s))
+    errors[move.result] += 1.0 / F64(length)
+    run = move.run
+  }
+
+  errors.map(error => error.abs()).max() else panic("a model has runs")
+}
+
+fn verify(holds: Bool) { require holds }
+
+fn main() {
+  var rng = random.new(1), biased = 0
+  for _ in 0..80 {
+    model = random_model(edit rng)
+    order = random_order(edit rng, model.faces.size)
+    error = worst_error(edit rng, model, order)
+    if error > 0.01 {
+      Console.print("{model} is out by {error.to_fixed(3)} for {order}")
+      biased += 1
+    }
+  }
+
+  verify(biased == 0)
+}
