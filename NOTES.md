@@ -17,7 +17,7 @@
 11. Sharing a value never changes a result.
 12. No procedure can lose my lock without the edit failing.
 13. A run's log probabilities are exactly the same whichever edits led to it, and whichever sections were skipped.
-14. Moves have no bias: in the long run, each run that they can reach turns up in proportion to its probability, given my observations and locked choices.
+14. Moves have no bias, whether I make them in a fixed order or a random one: in the long run, each run that they can reach turns up in proportion to its probability, given my observations and locked choices.
 15. No move changes or loses a locked choice.
 16. A choice that I vary never comes back with the value that it had, unless a later step of mine sets or redraws it.
 17. Editing a run again and again never piles up copies of a shared value.
@@ -62,4 +62,5 @@
 - If a locked or an observed float has one possible value in one run and a range in the other, a move counts it by its log probability, as it does any other.
 - A nudge that overflows is out of range.
 - A move that varies a float refuses if its first draw repeats the value, unless the proposal has fewer minus infinities. A density doesn't say how likely a repeat is, so accepting a later draw would break rule 14.
+- A move that varies never refuses a proposal with fewer minus infinities. The one in 16 comes only from those with equally many.
 - An accepted move's `ran` has the sections that ran in the unedited replay, and then any others that ran for the proposal.

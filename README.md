@@ -147,7 +147,7 @@ A procedure can also *observe* a known value. Put `observe_` before any call tha
 
 ## Fitting a model
 
-`run.move(proposal, edit rng, procedure)` takes one Metropolis-Hastings step. Over many moves, each run that they can reach turns up in proportion to its probability, given your observations and locked choices.
+`run.move(proposal, edit rng, procedure)` takes one Metropolis-Hastings step. Over many moves, in a fixed order or a random one, each run that they can reach turns up in proportion to its probability, given your observations and locked choices.
 
 ```stet
 import random
@@ -182,7 +182,7 @@ fn main() {
 | `:nudge(name, deviation)` | Adds a normal amount to a float choice |
 | `:redraw_one` | Draws one unlocked choice again, which it picks evenly |
 
-A vary spends no move on the value that a choice already has, and allows for that in deciding whether to accept:
+A vary never proposes the value that a choice already has, and allows for that in deciding whether to accept. It also refuses one in 16 of the proposals that those odds would accept, so that choices which are varied in a fixed order don't stay in step:
 
 ```stet
 import random
@@ -258,7 +258,7 @@ The rest is only tested:
 - When a move accepts, refuses or fails, that an accepted vary changes its choice, and that moves have no bias.
 - That a seed gives the same edits and moves as it did before `:vary` was added (tests/seeds.tests).
 
-Swaps are tried on random pairs of replays (tests/swapping.tests). Bias is looked for in long chains whose answers are known (test/chains.stet and test/fits.stet), and in moves on random procedures (tests/balance.tests). A move's refusals and failures have examples (tests/moving.tests), and moves from impossible runs are tried on random procedures (tests/impossible.tests). How often a varied choice takes each value is counted in test/shares.stet. The other rules, apart from how often each value is drawn, are tested against a plain model that skips nothing (tests/model.tests). Its random procedures make every kind of choice and observation, catch problems, and pass arguments that `==` can't tell apart. Between edits, they're rewritten and their runs are saved and loaded.
+Swaps are tried on random pairs of replays (tests/swapping.tests). Bias is looked for in long chains whose answers are known (test/chains.stet and test/fits.stet), in random fixed orders of moves (test/orders.stet), and in moves on random procedures (tests/balance.tests). A move's refusals and failures have examples (tests/moving.tests), and moves from impossible runs are tried on random procedures (tests/impossible.tests). How often a varied choice takes each value is counted in test/shares.stet. The other rules, apart from how often each value is drawn, are tested against a plain model that skips nothing (tests/model.tests). Its random procedures make every kind of choice and observation, catch problems, and pass arguments that `==` can't tell apart. Between edits, they're rewritten and their runs are saved and loaded.
 
 ### Which procedures the proofs cover
 

@@ -26,6 +26,11 @@ pub data Outcome<T> {
   is_accepted: Bool,
 }
 
+// A vary always changes its choice, so if none were refused, two coins that are varied in turn
+// would stay in step for ever. Accepting the same share of the way there and the way back adds no
+// bias.
+const share_of_varies = 15.0 / 16.0
+
 // Makes a move on a copy of `rng`.
 pub fn perform<T: Owned, E>(
   earlier: Frozen<Node>,
@@ -75,9 +80,9 @@ fn attempt<T: Owned, E>(
   if ratio.impossible_after > ratio.impossible_before { return none }
 
   log_ratio = ratio.log + proposed.log_correction
-  if not threshold < log_ratio.exp() * picking_odds(proposal, current, proposed.root) {
-    return none
-  }
+  chance = log_ratio.exp() * picking_odds(proposal, current, proposed.root)
+  share = if proposal is :vary(_) { share_of_varies } else { 1.0 }
+  if not (threshold < share and threshold < share * chance) { return none }
 
   if ratio.replacements.is_empty() { return proposed }
 

@@ -211,13 +211,15 @@ fn often_zero(edit scope: Scope) -> Int {
 }
 
 fn vary_choices() {
-  var rng = random.new(2), run = start([], die)
+  var rng = random.new(2), run = start([], die), accepted = 0
   for _ in 0..length {
     move = run.move(:vary("die"), edit rng, die)
-    verify(move.is_accepted and move.changed.size == 1)
+    verify(move.changed.size == Int(move.is_accepted))
+    accepted += Int(move.is_accepted)
     run = move.run
   }
 
+  check("accepted varies", F64(accepted) / F64(length), 15.0 / 16.0, 0.01)
   check_shares("varied die", [], [:vary("die")], [1.0 / 6.0; 6], die)
   check_shares("rain", [], [:vary("rain")], [0.75, 0.25], (edit s) => rain(edit s, 0.5))
   check_shares("rare rain", [], [:vary("rain")], [0.25, 0.75], (edit s) => rain(edit s, 0.1))

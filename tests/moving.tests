@@ -208,15 +208,24 @@ fn long_shot(edit scope: Scope) -> Bool {
   is_won
 }
 
-test "a move can vary a choice away from a value that's all but certain" (seed: Int) {
-  expect moved(run_with([], long_shot), :vary(each("text", "coin")), long_shot, seed).result
+test "a move can vary a choice away from a value that's all but certain" {
+  (run, name) = (run_with([], long_shot), each("text", "coin"))
+  wins = List.filled_by(1000, seed => moved(run, :vary(name), long_shot, seed).result)
+  expect wins.count(is_won => is_won) >= 900
 }
 
-test "a move varies the value that its unedited replay has" (seed: Int) {
+test "a move varies the value that its unedited replay has" {
   run = run_with([], (edit s) => s.int("die", 9, 9))
-  var rng = random.new(seed)
-  unedited = run.replay([], edit rng, (edit s) => s.int("die", 1, 2)).result
-  expect moved(run, :vary("die"), (edit s) => s.int("die", 1, 2), seed).result == 3 - unedited
+  var accepted = 0
+  for seed in 0..1000 {
+    var rng = random.new(seed)
+    unedited = run.replay([], edit rng, (edit s) => s.int("die", 1, 2)).result
+    move = moved(run, :vary("die"), (edit s) => s.int("die", 1, 2), seed)
+    expect move.result == if move.is_accepted { 3 - unedited } else { unedited }
+    accepted += Int(move.is_accepted)
+  }
+
+  expect accepted >= 900
 }
 
 test "a move with nothing to pick refuses" {
