@@ -149,9 +149,53 @@ fn vary_in_turn(coin: Coin) {
   verify(F64(accepted) >= 0.89 * F64(counted))
 }
 
+// A custom float that has just these values, each equally likely.
+fn one_of_floats(edit scope: Scope, values: [F64]) -> F64 {
+  scope.custom_float(
+    "x",
+    x => values.has(x),
+    (edit rng) => rng.choice(values),
+    _ => -F64(values.size).ln(),
+  )
+}
+
+// If it's on, "x" is a float that's within `reach` of 0.
+fn check_switch(
+  label: Str,
+  proposals: [Proposal],
+  reach: F64,
+  if_off: fn(edit Scope) -> F64 fails Problem,
+) {
+  check(
+    label,
+    0.5,
+    0.01,
+    (edit s) => {
+      is_on = s.chance("on", 0.5)
+      _ = if is_on { s.float("x", 0.0 - reach, reach) } else { if_off(edit s) }
+      is_on
+    },
+    (i, edit _) => proposals[i % proposals.size],
+    move => F64(Int(move.result)),
+  )
+}
+
+fn switch_floats() {
+  in_turn = [Proposal.redraw("on"), :redraw("")]
+  check_switch("a range or 0", in_turn, 0.5, (edit s) => one_of_floats(edit s, [0.0]))
+  check_switch("a range or two values", in_turn, 0.5, (edit s) => one_of_floats(edit s, [
+    0.0, 0.25,
+  ]))
+  check_switch("0 or 0", [:redraw("on")], 0.0, (edit s) => one_of_floats(edit s, [0.0]))
+  check_switch("two ranges", [:redraw("on")], 0.5, (edit s) => {
+    s.custom_float("x", x => x.abs() <= 0.5, (edit rng) => rng.float() - 0.5, _ => 0.0)
+  })
+}
+
 fn main() {
   for mixes_redraws in [false, true] { fit_rounded_readings(mixes_redraws) }
   for is_in_section in [false, true] { fit_around_a_gap(is_in_section) }
   fit_the_impossible()
   for coin in Coin.all { vary_in_turn(coin) }
+  switch_floats()
 }
