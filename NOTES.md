@@ -59,7 +59,8 @@
 - A move looks for its proposal's name in the unedited replay. An unknown log probability there, even an observation's, fails it before anything else is looked at, and the first one is named.
 - A move tells an impossible proposal by the `Problem`'s reason, so it also refuses if the procedure passes on such a problem from a second run.
 - A move refuses a proposal that gives an observation senseless parameters, as it does for a choice.
-- If a locked or an observed float has one possible value in one run and a range in the other, a move counts it by its log probability, as it does any other.
+- If a locked or an observed float has an exact value in one run and is in a range in the other, a move counts it by its log probability, as it does any other.
+- A custom float that supplies a log probability has its `allows` asked about the floats next to its value too, whether it's chosen or observed.
 - A nudge that overflows is out of range.
 - A move that varies a float refuses if its first draw repeats the value, unless the proposal has fewer minus infinities. A density doesn't say how likely a repeat is, so accepting a later draw would break rule 14.
 - A move that varies never refuses a proposal with fewer minus infinities. The one in 16 comes only from those with equally many.

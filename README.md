@@ -137,6 +137,8 @@ Each choice has a log probability: the natural log of its probability, or of its
 
 A custom distribution supplies its own as a last argument, such as `x => -x` for the waiting time above. It has to match the `draw`, or moves will be biased, and one that's NaN or infinite for an allowed value fails the run. Without it the log probability is unknown, as is any total that includes it.
 
+A custom float's value is *exact* if it allows neither of the two floats next to that value, counting the two zeros as one. What you supply is then the log of its probability, and a move treats it as it does a built-in float with one possible value. Any other value is in a range, and you supply the log of its density. **Moves can be biased if a value inside a range has a chance of its own,** as with rainfall that's often exactly 0. Write that as a chance and a float: `if scope.chance("is dry", 0.5) { 0.0 } else { scope.float("rain", 0.0, 9.0) }`.
+
 A procedure can also *observe* a known value. Put `observe_` before any call that makes a choice, and the value after the name, as in `scope.observe_int("roll", 4, 1, 6)`.
 
 - Names and parameters fail as a choice's do. A value that isn't allowed doesn't fail: its log probability is minus infinity.
@@ -215,7 +217,7 @@ A move begins with an unedited replay, so it works after a load or with new data
 
 **A chain may never find a possible run,** so check that both of `run.totals()` are finite before you count its moves. An observation that no run allows, such as a NaN, keeps its total at minus infinity, and the chain fits the rest.
 
-**Moves on single choices can't reach every run of some models.** If two coins are observed to match, neither can change alone. A move also refuses a proposal that it couldn't take back: with "k" from 1 to "n", it never lowers "n" below "k", since raising "n" again would keep the new "k". Nor does it carry an unlocked float between having one possible value and having a range. So mix in redraws of a group or a section that holds such choices together, or of the whole run.
+**Moves on single choices can't reach every run of some models.** If two coins are observed to match, neither can change alone. A move also refuses a proposal that it couldn't take back: with "k" from 1 to "n", it never lowers "n" below "k", since raising "n" again would keep the new "k". Nor does it carry an unlocked float between having an exact value and being in a range. So mix in redraws of a group or a section that holds such choices together, or of the whole run.
 
 Among a million choices in 10,000 sections, 1,000 moves that picked their own took 0.1 s.
 
@@ -258,7 +260,7 @@ The rest is only tested:
 - When a move accepts, refuses or fails, that an accepted vary changes its choice, and that moves have no bias.
 - That a seed gives the same edits and moves as it did before `:vary` was added (tests/seeds.tests).
 
-Swaps are tried on random pairs of replays (tests/swapping.tests). Bias is looked for in long chains whose answers are known (test/chains.stet and test/fits.stet), in random fixed orders of moves (test/orders.stet), and in moves on random procedures (tests/balance.tests). A move's refusals and failures have examples (tests/moving.tests), and moves from impossible runs are tried on random procedures (tests/impossible.tests). How often a varied choice takes each value is counted in test/shares.stet. The other rules, apart from how often each value is drawn, are tested against a plain model that skips nothing (tests/model.tests). Its random procedures make every kind of choice and observation, catch problems, and pass arguments that `==` can't tell apart. Between edits, they're rewritten and their runs are saved and loaded.
+Swaps are tried on random pairs of replays (tests/swapping.tests). Bias is looked for in long chains whose answers are known (test/chains.stet and test/fits.stet), in random fixed orders of moves (test/orders.stet), and in moves on random procedures (tests/balance.tests). A move's refusals and failures have examples (tests/moving.tests), and moves from impossible runs are tried on random procedures (tests/impossible.tests). Which custom floats are exact is tried on random sets of them (tests/exact.tests). How often a varied choice takes each value is counted in test/shares.stet. The other rules, apart from how often each value is drawn, are tested against a plain model that skips nothing (tests/model.tests). Its random procedures make every kind of choice and observation, catch problems, and pass arguments that `==` can't tell apart. Between edits, they're rewritten and their runs are saved and loaded.
 
 ### Which procedures the proofs cover
 

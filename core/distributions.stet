@@ -188,7 +188,9 @@ pub fn Scope.custom_int(
   )
 }
 
-// Chooses a float by a distribution of your own, as `custom_int` does a whole number.
+// Chooses a float by a distribution of your own, as `custom_int` does a whole number. If neither
+// float next to a value is allowed, that value is exact, and `log_density` gives the log of its
+// probability.
 pub fn Scope.custom_float(
   edit self,
   name: Str,

@@ -65,7 +65,7 @@ fn Odds.add_choice(edit self, name: Str, was: Pick, old_score: Score, now: Pick,
   if not is_named and not now.is_same(was) {
     @replacements.push(now.named(name))
   } else if not now.is_locked and (score is :density(_)) != (old_score is :density(_)) {
-    // In one run this is the float's only value, and in the other it has no chance of coming up.
+    // In one run this value is exact, and in the other it has no chance of coming up.
     @log = scores.impossible
   } else {
     @log += log_or_zero(score) - log_or_zero(old_score)

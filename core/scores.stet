@@ -6,7 +6,7 @@ import ./logs { ln }
 pub type Score =
   // The log of a probability.
   | mass(F64)
-  // The log of a density, for a float that has more than one possible value.
+  // The log of a density, for a float whose value is in a range.
   | density(F64)
   // A custom distribution supplied none.
   | not_supplied
@@ -143,7 +143,22 @@ pub fn of_custom_float(
   if not allows(x) { return none }
 
   log = log_density(x) else return :not_supplied
-  if log.is_finite() { :density(log) } else { :invalid }
+  if not log.is_finite() { return :invalid }
+  if is_in_range(x, allows) { :density(log) } else { :mass(log) }
+}
+
+// Whether a float next to this one is allowed. An infinity has only one, and a NaN has none.
+fn is_in_range(x: F64, allows: pure fn(F64) -> Bool) -> Bool {
+  above = x.nextafter(F64.infinity())
+  if above > x and allows_value(above, allows) { return true }
+
+  below = x.nextafter(-F64.infinity())
+  below < x and allows_value(below, allows)
+}
+
+// The two zeros count as one value.
+fn allows_value(x: F64, allows: pure fn(F64) -> Bool) -> Bool {
+  allows(x) or (x == 0.0 and allows(-x))
 }
 
 fn of_share(part: F64, whole: F64) -> Score {
