@@ -65,7 +65,74 @@ fn too_deep_seeds(procedure: fn(edit Scope) -> Int fails Problem) -> List<Int> {
   })
 }
 
+// What a thicket does before it branches, and so the first thing to be too deep.
+type Opening = nothing | choice | observation
+type Branch = group | section
+data Thicket { opening: Opening, branches: List<Branch> }
+
+// It never ends, and catches every failure.
+fn grow(edit scope: Scope, thicket: Thicket) fails Problem {
+  match thicket.opening {
+    :nothing => {}
+    :choice => _ = scope.int("x", 1, 6) catch _ {}
+    :observation => scope.observe_int("x", 1, 1, 6) catch _ {}
+  }
+
+  for i, branch in thicket.branches {
+    match branch {
+      // allow(may-not-terminate): the package has to end it.
+      :group => scope.group("{i}", (edit inner) => grow(edit inner, thicket)) catch _ {}
+      :section => scope.section_with("{i}", grow, copy thicket) catch _ {}
+    }
+  }
+}
+
+// However it branches, an edit or a move that leads to one fails with the run's first problem.
+fn try_random_thicket(edit dice: random.Rng) {
+  thicket = Thicket {
+    opening: Opening.all[dice.below(3)],
+    branches: List.filled_by([1, 2, 3, 20][dice.below(4)], _ => Branch.all[dice.below(2)]),
+  }
+
+  (has_earlier_problem, is_move) = (dice.chance(0.3), dice.chance(0.5))
+  problem = problem_of(() => {
+    var rng = random.new(1)
+    run = reruns.record(edit rng, (edit s) => s.int("n", 0, 0)).run
+    if is_move {
+      _ = run.move(:vary("n"), edit rng, (edit s) => plant(edit s, thicket, has_earlier_problem))
+    } else {
+      _ = run.replay(
+        [:vary("n")],
+        edit rng,
+        (edit s) => plant(edit s, thicket, has_earlier_problem),
+      )
+    }
+  })
+
+  deepest = "0/".repeat(1000) + if thicket.opening is :nothing { "0" } else { "x" }
+  verify(
+    problem
+      == if has_earlier_problem {
+        Problem { name: "empty", reason: :nothing_allowed }
+      } else {
+        Problem { name: deepest, reason: :too_deep }
+      }
+  )
+}
+
+fn plant(edit scope: Scope, thicket: Thicket, has_earlier_problem: Bool) {
+  if scope.int("n", 0, 1) == 0 { return }
+  if has_earlier_problem {
+    _ = scope.int("empty", 1, 0) catch _ {}
+  }
+
+  grow(edit scope, thicket)
+}
+
 fn main() {
+  var dice = random.new(1)
+  for _ in 0..200 { try_random_thicket(edit dice) }
+
   verify(too_deep_seeds(try_bushes) == [2, 3, 4, 5, 11, 15])
   make_it_endless()
   verify(not too_deep_seeds((edit s) => bush(edit s, 0.7)).is_empty())
