@@ -52,6 +52,7 @@
 - An undo is an ordinary edit, so it fails if a lock that was added since is in its way.
 - A saved run has only its choices and locks, so the first replay after loading runs every section, and its steps can't name a group or a section that has no choices.
 - A full name has at most 1,000 parts. The spec gives no such limit, but each part takes stack, and an edit that makes a recursion endless should fail and not crash.
+- Once a run has gone too deep 1,000 times, its later groups and sections fail with `:too_deep` without running. The run still reports its first problem. So a loop that tries sections until one succeeds, catching every failure, never ends after that. One that catches only rejections does.
 - A log probability or a total that's too far below zero for a float is minus infinity, and doesn't fail the run. A total that includes minus infinity is minus infinity, unless it's unknown.
 - A total that's minus infinity only because its sum overflowed doesn't make a run impossible to a move.
 - An observed value that a custom distribution doesn't allow has minus infinity, even if the distribution supplies no log probability.

@@ -56,7 +56,7 @@ demo/main.stet is a longer example.
 
 A custom exponential waiting time, for example, is `scope.custom_float("wait", x => x >= 0.0, (edit rng) => -(1.0 - rng.float()).ln())`. A replay that keeps a choice doesn't call its `draw`, so one that changes anything outside itself but `rng` doesn't compile.
 
-Three calls nest names. A choice's full name joins them with slashes, as in `village 1/houses`. Each part is used once in its scope, isn't empty and has no slash.
+Three calls nest names. A choice's full name joins them with slashes, as in `village 1/houses`. Each part is used once in its scope, isn't empty and has no slash. A name of over 1,000 parts fails the run with `:too_deep`, even if that's caught. Once that has happened 1,000 times, later groups and sections fail without running, so a loop that retries them should catch only rejections.
 
 - `group(name, (edit inner) => …)` takes a closure, and runs whenever it's reached.
 - `section(name, peak)` takes a function's name, and `section_with(name, village, most_houses)` also takes its argument. A replay skips it if the function and argument are the same and no choice inside it is to change.
@@ -254,6 +254,7 @@ The rest is only tested:
 - The lists of what was added, dropped and changed, and the whole undo.
 - Which sections run, that their arguments are compared exactly, shared or not, and that skipping one never changes the result.
 - That edits don't pile up copies of a shared value (test/memory.stet and test/copies.stet).
+- That an endless recursion fails, even if it catches its branches' failures (test/bushes.stet).
 - That a swap of `Scope`s fails the run.
 - Saving and loading, and how likely each value is.
 - Log probabilities and totals, and that they're exactly the same whichever edits led to a run.

@@ -66,7 +66,14 @@ data Progress {
   rng: Rng,
   // The first problem in the scope is kept, so that a procedure can't hide it with a `catch`.
   problem: Problem? = none,
+  // How many times the whole run has gone too deep.
+  too_deep_count: Int = 0,
 }
+
+// After going too deep this many times, a run opens no more scopes. It's bound to fail anyway, and
+// a recursion that catches its branches' failures could have 2^1000 left to try. Stopping at the
+// first would hang a procedure that tries again until a section succeeds.
+const most_too_deep = 1000
 
 pub data Performance<T> {
   result: T,
@@ -344,12 +351,13 @@ fn Scope.open(edit self, name: Str) -> Scope fails Problem {
   }
 
   @check_name(name)
+  if @progress.too_deep_count >= most_too_deep { fail @note_problem(name, :too_deep) }
   Scope {
     origin: @origin.with_text(name),
     path: names.join(@path, name),
     depth: @depth + 1,
     plan: @plan.inner(name),
-    progress: Progress { rng: @progress.rng },
+    progress: Progress { rng: @progress.rng, too_deep_count: @progress.too_deep_count },
     labeler: replace(edit @labeler, Labeler.absent()),
     rivals: @rivals?.inner(name),
   }
@@ -379,6 +387,7 @@ fn Scope.close(edit self, name: Str, take inner: Scope, take memo: Memo? = none)
   @is_unswapped =
     proof_only(@is_unswapped and inner.is_unswapped and identical(inner.plan, @plan.inner(name)))
   @progress.rng = inner.progress.rng
+  @progress.too_deep_count = inner.progress.too_deep_count
   if @progress.problem is none { @progress.problem = inner.progress.problem }
   @labeler = take inner.labeler
   if inner.allows_rival { @allows_rival = true }
@@ -434,7 +443,10 @@ fn Scope.check_name(edit self, name: Str) fails Problem {
 
 fn Scope.check_part(edit self, name: Str) fails Problem {
   if not names.is_part(name) { fail @note_problem(name, :bad_name) }
-  if @depth >= names.max_parts { fail @note_problem(name, :too_deep) }
+  if @depth >= names.max_parts {
+    @progress.too_deep_count += 1
+    fail @note_problem(name, :too_deep)
+  }
 }
 
 fn Scope.note_problem(edit self, name: Str, take reason: Reason) -> Problem {

@@ -113,7 +113,7 @@ fn try_random_thicket(edit dice: random.Rng) {
   verify(
     problem
       == if has_earlier_problem {
-        Problem { name: "empty", reason: :nothing_allowed }
+        Problem { name: "a/b", reason: :bad_name }
       } else {
         Problem { name: deepest, reason: :too_deep }
       }
@@ -123,7 +123,7 @@ fn try_random_thicket(edit dice: random.Rng) {
 fn plant(edit scope: Scope, thicket: Thicket, has_earlier_problem: Bool) {
   if scope.int("n", 0, 1) == 0 { return }
   if has_earlier_problem {
-    _ = scope.int("empty", 1, 0) catch _ {}
+    _ = scope.int("a/b", 1, 6) catch _ {}
   }
 
   grow(edit scope, thicket)

@@ -77,3 +77,28 @@ test "a problem that was caught is reported in place of the procedure's own fail
     0
   }) fails Problem { name: "first", reason: :nothing_allowed }
 }
+
+fn sink(edit scope: Scope, depth: Int, times: Int) {
+  if depth < 1000 {
+    scope.group("g", (edit inner) => sink(edit inner, depth + 1, times))
+  } else {
+    for i in 0..times {
+      _ = scope.int("{i}", 1, 6) catch _ {}
+    }
+  }
+}
+
+test "a run's groups still run until it has gone too deep 1,000 times" {
+  var rng = random.new(1), has_run = false
+  times = each(1, 999, 1000)
+  _ = reruns.record(edit rng, (edit s) => {
+    sink(edit s, 0, times)
+    s.group("later", (edit _) => { has_run = true })
+  }) catch problem {
+    expect problem == Problem { name: "g/".repeat(1000) + "0", reason: :too_deep }
+    expect has_run == (times < 1000)
+    return
+  }
+
+  panic("the recording should have failed")
+}
