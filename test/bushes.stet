@@ -44,11 +44,13 @@ fn bare_bush(edit scope: Scope, p: F64) -> Int fails Problem {
   scope.section_with("l", bare_bush, p) + scope.section_with("r", bare_bush, p)
 }
 
+fn one_try(edit scope: Scope) -> Int { bare_bush(edit scope, 0.7) }
+
 fn try_bushes(edit scope: Scope) -> Int {
   var tries = 0
   loop {
     tries += 1
-    return scope.section_with("try {tries}", bare_bush, 0.7) catch _ { continue }
+    return scope.section("try {tries}", one_try) catch _ { continue }
   }
 }
 

@@ -27,7 +27,8 @@ type Parcel =
   | keyed(Map<Int, Shared<Land>>)
   | second(Shared<Set<Int>>, Frozen<Shared<Land>>)
 
-fn spot(edit scope: Scope, _parcel: Parcel) -> Int { scope.int("huts", 1, 9) }
+fn spot(edit scope: Scope, _parcel: Parcel) { scope.section("camp", camp) }
+fn camp(edit scope: Scope) { _ = scope.int("huts", 1, 9) }
 
 fn spots(edit scope: Scope, site: (Shared<Land>, List<Text>)) {
   (land, names) = site
@@ -40,7 +41,7 @@ fn spots(edit scope: Scope, site: (Shared<Land>, List<Text>)) {
       else => :second(Shared.of(Set.of([n])), Frozen.of(land))
     }
 
-    _ = scope.section_with(name, spot, parcel)
+    scope.section_with(name, spot, parcel)
   }
 }
 

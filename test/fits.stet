@@ -62,11 +62,15 @@ fn fit_rounded_readings(mixes_redraws: Bool) {
   )
 }
 
+fn readings(edit scope: Scope, mean: F64) {
+  for i, y in [4.0, 5.0, 6.0] { scope.observe_normal("y {i}", y, mean, 1.0) }
+}
+
 fn gap(edit scope: Scope) { scope.observe_normal("y", F64.nan(), 0.0, 1.0) }
 
 fn with_gap(edit scope: Scope, is_in_section: Bool) -> F64 {
   mean = scope.normal("mean", 0.0, 10.0)
-  for i, y in [4.0, 5.0, 6.0] { scope.observe_normal("y {i}", y, mean, 1.0) }
+  scope.section_with("readings", readings, mean)
   if is_in_section {
     scope.section("gap", gap)
   } else {
@@ -84,7 +88,7 @@ fn fit_around_a_gap(is_in_section: Bool) {
     (edit s) => with_gap(edit s, is_in_section),
     (_, edit _) => :nudge("mean", 1.0),
     move => {
-      verify(move.run.totals().observations == -F64.infinity() and move.ran == [])
+      verify(move.run.totals().observations == -F64.infinity() and not move.ran.has("gap"))
       move.result
     },
   )

@@ -11,8 +11,10 @@ fn megabytes_resident() -> Int {
   (runtime.read(:resident) else panic("a native program knows its size")) / 1_000_000
 }
 
+fn survey(edit scope: Scope) -> Int { scope.int("period", 2, 9) }
+
 fn heights_of(edit scope: Scope) -> Heights {
-  period = scope.int("period", 2, 9)
+  period = scope.section("survey", survey)
   Shared.of(List.filled_by(1_000_000, i => F64(i % period)))
 }
 

@@ -21,10 +21,22 @@ fn random_model(edit rng: Rng) -> Model {
   }
 }
 
+fn die(edit scope: Scope, faces: Size) -> Int { scope.int("face", 0, faces - 1) }
+fn coin(edit scope: Scope) -> Int { die(edit scope, 2) }
+
 // Returns the run's place in `likelihoods`.
 fn Model.perform(self, edit scope: Scope) -> Int {
   var place = 0
-  for i, count in @faces { place = place * count + scope.int("{i}", 0, count - 1) }
+  for i, count in @faces {
+    face = if count == 2 {
+      scope.section("{i}", coin)
+    } else {
+      scope.section_with("{i}", die, count)
+    }
+
+    place = place * count + face
+  }
+
   scope.observe_chance("seen", true, @likelihoods[place])
   place
 }
@@ -34,7 +46,7 @@ fn random_order(edit rng: Rng, choice_count: Size) -> List<Proposal> {
   var named = List.filled_by(choice_count, i => i)
   for _ in 0..rng.below(3) { named.push(rng.below(choice_count)) }
   rng.shuffle(edit named)
-  named.map(i => if rng.chance(0.85) { Proposal.vary("{i}") } else { :redraw("{i}") })
+  named.map(i => if rng.chance(0.85) { Proposal.vary("{i}/face") } else { :redraw("{i}") })
 }
 
 // How far the share of any run is from its probability.
