@@ -1,7 +1,7 @@
 # Notes
 
 ## Open questions
-- **Should a vary on a run that was just loaded skip the other sections?** The ticket on varying says that only "village" runs, and that the same holds after saving and loading. But a saved run doesn't hold what its sections returned, and the code may have changed since, so skipping one could break rule 6. We keep it that the first replay after a load runs every section. The rest of that case holds at once, and all of it holds from the second replay on.
+- **Does rule 17 have to cover over 100 `Shared`s that differ only in their keys?** Keys can't be hashed, so finding an equal `Shared` means comparing it with each such one, and doing that for all of them takes time by the square of their number. So a replay does it for 100, and may keep another copy of the keys of any more. It never keeps the rest of their contents.
 
 ## Rules that must always hold
 1. Replaying a run that I haven't edited gives me the same result, and uses no new random numbers.
@@ -47,7 +47,8 @@
 - The procedure itself always runs, and so does each section around one whose choice is edited. Locking and unlocking run no section.
 - A section that failed, or whose result doesn't read back from bytes as an equal value (it holds a NaN, say, or nests over 256 levels deep), isn't skipped. Any other returns its result as it reads back, even when it runs.
 - A replay pays for a `Shared`'s keys in each section, and not just once, in three odd cases: it has two `Shared`s that differ at most in a late key, it goes back and forth among over 100 that differ only in their keys, or the value is a tree that has a Map or a Set in each node and its children in separate fields.
-- A replay that passes a section a new `Shared` with keys looks through the run's other such sections for an equal one, so as not to keep those keys twice. It does that for at most 100 that differ only in their keys, and may keep a second copy of the keys of any more.
+- A `Shared` that holds another has its own copy of the inner one's keys.
+- A replay that passes a section a new `Shared` with keys looks through the run's other such sections for an equal one, so as not to keep those keys twice. That takes time by their number, even if they're skipped.
 - A replay may be given another procedure, or other data. Choices are matched by name, and the undo then needs the earlier procedure.
 - An undo is an ordinary edit, so it fails if a lock that was added since is in its way.
 - A saved run has only its choices and locks, so the first replay after loading runs every section, and its steps can't name a group or a section that has no choices.
@@ -64,5 +65,5 @@
 - A custom float that supplies a log probability has its `allows` asked about the floats next to its value too, whether it's chosen or observed.
 - A nudge that overflows is out of range.
 - A move that varies a float refuses if its first draw repeats the value, unless the proposal has fewer minus infinities. A density doesn't say how likely a repeat is, so accepting a later draw would break rule 14.
-- A move that varies never refuses a proposal with fewer minus infinities. The one in 16 comes only from those with equally many.
+- The one vary in 16 that a move refuses is never one that leads to fewer minus infinities.
 - An accepted move's `ran` has the sections that ran in the unedited replay, and then any others that ran for the proposal.

@@ -27,8 +27,7 @@ pub data Outcome<T> {
 }
 
 // A vary always changes its choice, so if none were refused, two coins that are varied in turn
-// would stay in step for ever. Accepting the same share of the way there and the way back adds no
-// bias.
+// would stay in step for ever. The share is the same for the way back, so it adds no bias.
 const share_of_varies = 15.0 / 16.0
 
 // Makes a move on a copy of `rng`.

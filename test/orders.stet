@@ -1,6 +1,5 @@
 // Makes moves in a fixed order, over and over, on small random models. Moves that are each fair can
-// still fall into step with one another, so this compares the share of every run with its exact
-// one.
+// still fall into step with one another, so this checks the share of every run.
 import random { Rng }
 import reruns { Proposal, Scope }
 
