@@ -253,7 +253,7 @@ The rest is only tested:
 - That a lock, an unlock or a redraw takes effect on each choice that it names, which added choices a wide lock covers, and that redrawing and locking is the same in one edit as in two.
 - The lists of what was added, dropped and changed, and the whole undo.
 - Which sections run, that their arguments are compared exactly, shared or not, and that skipping one never changes the result.
-- That edits don't pile up copies of a shared value (test/memory.stet and test/copies.stet).
+- That edits don't pile up copies of a shared value (test/copies.stet, and at full size slow/memory.stet).
 - That an endless recursion fails, even if it catches its branches' failures (test/bushes.stet).
 - That a swap of `Scope`s fails the run.
 - Saving and loading, and how likely each value is.
