@@ -1,8 +1,5 @@
 # Notes
 
-## Open questions
-- **Does rule 17 have to cover over 100 `Shared`s that differ only in their keys?** Keys can't be hashed, so finding an equal `Shared` means comparing it with each such one, and doing that for all of them takes time by the square of their number. So a replay does it for 100, and may keep another copy of the keys of any more. It never keeps the rest of their contents.
-
 ## Rules that must always hold
 1. Replaying a run that I haven't edited gives me the same result, and uses no new random numbers.
 2. A choice that I didn't touch keeps its value whenever it's reached and still allowed.
@@ -20,7 +17,7 @@
 14. Moves have no bias, whether I make them in a fixed order or a random one: in the long run, each run that they can reach turns up in proportion to its probability, given my observations and locked choices.
 15. No move changes or loses a locked choice.
 16. A choice that I vary never comes back with the value that it had, unless a later step of mine sets or redraws it.
-17. Editing a run again and again never piles up copies of a shared value.
+17. Editing a run again and again never piles up copies of a shared value. That has one limit: among `Shared`s that differ only in their keys, a replay looks for an older copy of at most 100, and may keep another copy of the keys of any more. It never keeps the rest of their contents.
 
 ## Other rules
 - A section that's given a function with arguments stored in it, as in `section(name, village(_, climate))`, fails the run with `:stored_arguments`. The message says to write `section_with(name, village, climate)`.
