@@ -1,6 +1,6 @@
 // Which values of a custom float a move takes as exact, and which as being in a range.
 import random
-import reruns { Problem, Scope }
+import reruns { Problem, Scope, Step }
 
 import ./helpers { run_with }
 
@@ -68,4 +68,31 @@ test "a custom value is exact just if neither float next to it is allowed" (seed
       }
     }
   }
+}
+
+// At 0, "x" has a density of 4 if it's on, and a probability of 1 if not.
+fn range_or_zero(edit scope: Scope, is_observed: Bool) -> Bool {
+  is_on = scope.chance("on", 0.5)
+  (low, high) = if is_on { (-0.125, 0.125) } else { (0.0, 0.0) }
+  if is_observed {
+    scope.observe_float("x", 0.0, low, high)
+  } else {
+    _ = scope.float("x", low, high)
+  }
+
+  is_on
+}
+
+test "an observed or a locked float counts by its log probability, exact or not" {
+  is_observed = each(true, false)
+  steps: List<Step> = if is_observed { [] } else { [:set("x", :float(0.0)), :lock("x")] }
+  var rng = random.new(1), times_on = 0
+  var run = run_with(steps, (edit s) => range_or_zero(edit s, is_observed))
+  for _ in 0..100_000 {
+    move = run.move(:redraw("on"), edit rng, (edit s) => range_or_zero(edit s, is_observed))
+    run = move.run
+    times_on += Int(move.result)
+  }
+
+  expect 79_000 <= times_on <= 81_000
 }

@@ -38,6 +38,26 @@ test "a total that only overflows makes nothing impossible" (seed: Int) {
   expect run.move(:redraw("n"), edit rng, remote).result == 2
 }
 
+// The wait's distribution supplies no log probability.
+fn waited(edit scope: Scope, wait: F64) -> Int {
+  scope.observe_custom_float("wait", wait, x => x >= 0.0, (edit rng) => rng.float())
+  scope.int("die", 1, 6)
+}
+
+test "an observed value that isn't allowed needs no log probability for a move" (seed: Int) {
+  var rng = random.new(seed)
+  negative = run_with([], (edit s) => waited(edit s, -1.0))
+  expect negative.totals().observations == -F64.infinity()
+  expect negative.move(:redraw("die"), edit rng, (edit s) => waited(edit s, -1.0)).is_accepted
+
+  positive = run_with([], (edit s) => waited(edit s, 1.0))
+  expect positive.totals().observations is none
+  expect positive.move(:redraw("die"), edit rng, (edit s) => waited(edit s, 1.0)) fails Problem {
+    name: "wait",
+    reason: :unknown_log_probability,
+  }
+}
+
 // A choice gets minus infinity by having this value, under a normal whose deviation is 1.
 const far = 1e200
 

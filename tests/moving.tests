@@ -274,3 +274,32 @@ test "a run that's all locked stays as it is" {
 
   panic("the move should have failed")
 }
+
+fn three_dice(edit scope: Scope, last_faces: Int) {
+  for (name, faces) in [("a", 6), ("b", 6), ("c", last_faces)] {
+    _ = scope.section_with(name, up_to, faces)
+  }
+}
+
+test "a move lists the sections of its unedited replay before those of its proposal" (seed: Int) {
+  run = run_with([], (edit s) => three_dice(edit s, 6))
+  move = moved(run, :redraw("a"), (edit s) => three_dice(edit s, 8), seed)
+  expect move.is_accepted and move.ran == ["c", "a"]
+}
+
+// If "n" is 1, it passes on the failure of a second recording, whose choice has an empty range.
+fn second_recording(edit scope: Scope, name: Str) {
+  if scope.int("n", 0, 1) == 0 { return }
+
+  var rng = random.new(1)
+  _ = reruns.record(edit rng, (edit other) => other.int(name, 2, 1))
+}
+
+test "a move goes by a problem's reason, even if it comes from a second run" {
+  run = run_with([:set("n", :int(0))], (edit s) => second_recording(edit s, "x"))
+  expect not moved(run, :vary("n"), (edit s) => second_recording(edit s, "x")).is_accepted
+  expect moved(run, :vary("n"), (edit s) => second_recording(edit s, "a/b")) fails Problem {
+    name: "a/b",
+    reason: :bad_name,
+  }
+}

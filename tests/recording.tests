@@ -51,6 +51,29 @@ test "a problem fails the run even if the procedure catches it, and uses no rand
   expect rng.next() == twin.next()
 }
 
+fn only_six(edit scope: Scope) -> Int {
+  die = scope.int("die", 1, 6)
+  if die != 6 { fail scope.rejection("{die}") }
+  die
+}
+
+fn try_for_six(edit rng: random.Rng) -> Text {
+  _ = reruns.record(edit rng, only_six) catch Problem { reason: :rejected(die), .. } { return die }
+  "success"
+}
+
+test "a rejected recording is rejected again, until the caller takes a random number" {
+  var rng = random.new(1), tries = List<Text>()
+  for _ in 0..3 { expect try_for_six(edit rng) == "5" }
+
+  for _ in 0..9 {
+    tries.push(try_for_six(edit rng))
+    _ = rng.next()
+  }
+
+  expect tries.join(" ") == "5 4 4 3 5 1 1 3 success"
+}
+
 data Unlucky {}
 
 fn unlucky(edit scope: Scope) -> Int {

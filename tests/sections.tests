@@ -3,7 +3,7 @@ import json
 import random
 import reruns { Problem, Replay, Run, Scope, Step }
 
-import ./helpers { problem_with }
+import ./helpers { problem_with, run_with }
 
 data Farm is Bytes { crop: Text, acres: Int }
 
@@ -79,6 +79,25 @@ test "a section whose result can't be remembered runs every time" {
   first = reruns.record(edit rng, (edit s) => s.section("x", lossy))
   again = first.run.replay([], edit rng, (edit s) => s.section("x", lossy))
   expect again.result == first.result and again.ran == ["x"]
+}
+
+fn gauge(edit scope: Scope) -> F64 {
+  if scope.chance("is broken", 0.5) { F64.nan() } else { 1.0 }
+}
+
+fn station(edit scope: Scope) -> F64 { scope.section("gauge", gauge) }
+
+test "a section runs every time if its result is a NaN" (is_broken: Bool) {
+  var rng = random.new(1), twin = random.new(1)
+  run = run_with([:set("gauge/is broken", :bool(is_broken))], station)
+  again = run.replay([], edit rng, station)
+  if is_broken {
+    expect again.ran == ["gauge"] and again.result.is_nan()
+  } else {
+    expect again.ran == [] and again.result == 1.0
+  }
+
+  expect rng.next() == twin.next()
 }
 
 type Trail = end | leg(Box<Trail>)

@@ -41,3 +41,28 @@ test "a seed keeps giving the same edits and moves, if they vary nothing" {
   expect (fnv.hash_64(results).hex(16), rng.next().hex(16))
     == ("2a69fab389c5363f", "c59d7d17da9d7ed9")
 }
+
+fn die_and_letter(edit scope: Scope) -> Text {
+  "{scope.int("die", 1, 6)}{scope.weighted("letter", [("a", 8.0), ("b", 1.0), ("c", 3.0)])}"
+}
+
+test "a seed keeps giving the same varies, as edits and as moves" {
+  (as_moves, expected) =
+    each((false, "5a 3a 3c 5c 5a 1a 1c 6c 6a 5a 5c"), (true, "5a 6a 6a 4a 4a 2a 2a 5a 5a 3a 3c"))
+  var rng = random.new(1)
+  first = reruns.record(edit rng, die_and_letter)
+  var run = first.run
+  var results: List<Text> = [first.result]
+  for i in 0..10 {
+    name = ["die", "letter"][i % 2]
+    run = if as_moves {
+      run.move(:vary(name), edit rng, die_and_letter).run
+    } else {
+      run.replay([:vary(name)], edit rng, die_and_letter).run
+    }
+
+    results.push(run.choices().map(choice => "{choice.value}").join(""))
+  }
+
+  expect results.join(" ") == expected
+}

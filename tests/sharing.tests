@@ -196,3 +196,27 @@ test "sections that share sets of one size run just when theirs change" (seed: I
     before = expected
   }
 }
+
+fn only_tree(edit _: Scope, trees: Trees) -> Int { trees.value().keys()[0] }
+
+fn groves(edit scope: Scope, trees: [Int]) -> List<Int> {
+  List.filled_by(trees.size, i => {
+    scope.section_with("grove {i}", only_tree, Shared.of(Set.of([trees[i]])))
+  })
+}
+
+test "over 100 sets that differ only in their keys are still compared exactly" {
+  var rng = random.new(1)
+  trees = List<Int>.filled_by(150, i => i)
+  run = reruns.record(edit rng, (edit s) => groves(edit s, trees)).run
+
+  same = run.replay([], edit rng, (edit s) => groves(edit s, trees))
+  expect same.ran == [] and same.result.sum() == 11_175
+
+  last_changed = run.replay([], edit rng, (edit s) => groves(edit s, trees[..149].list() + [0]))
+  expect last_changed.ran == ["grove 149"] and last_changed.result.sum() == 11_026
+
+  reversed = run.replay([], edit rng, (edit s) => groves(edit s, trees.reversed()))
+  expect reversed.ran.size == 150 and reversed.result == trees.reversed()
+  expect reversed.run.replay([], edit rng, (edit s) => groves(edit s, trees.reversed())).ran == []
+}
