@@ -427,9 +427,8 @@ proof fn untouched_plan_keeps(plan: Plan, parts: [Str]) {
   if parts.size > 1 { untouched_plan_keeps(plan.inner(parts[0]), parts[1..]) }
 }
 
-// The plan for an inner scope. A recursive spec that Scope's claim uses has to call this and not
-// `inner`. A project that installs the package doesn't assume that `inner` returns, and would then
-// know nothing about a Scope that a user's function has edited.
+// The plan for an inner scope. `wish_at` calls this and not `inner`, since a project that installs
+// the package doesn't assume that `inner` returns.
 spec fn Plan.plan_for(self, name: Str) -> Frozen<Plan> {
   earlier = if @earlier.entries.get(name) is some(:inner(node)) { node } else { Frozen.of(Node {}) }
   @inner_plans.get(name) else Frozen.of(Plan { earlier, locks_added: @locks_added })
@@ -520,18 +519,6 @@ pub spec fn Plan.is_honored(self, made: Node, parts: [Str]) -> Bool {
   not is_binding(@wish_at(parts))
     or (made.at(parts) is some(pick) and grants(pick, @wish_at(parts)))
     or (made.at(parts) is none and is_loose(@wish_at(parts), 0))
-}
-
-// The same of a scope that's still being made, which may not have reached the choice.
-pub spec fn Plan.is_followed(self, made: Map<Text, Entry>, parts: [Str]) -> Bool {
-  if parts.size == 0 { return true }
-  match made.get(parts[0]) {
-    some(:pick(pick, _)) => not is_binding(@wish(parts[0])) or grants(pick, @wish(parts[0]))
-    some(:inner(node)) => @plan_for(parts[0]).is_honored(node, parts[1..])
-      or (not node.is_shared_with(@plan_for(parts[0]).earlier)
-        and @plan_for(parts[0]).is_followed(node.entries, parts[1..]))
-    some(:observation(_)) | none => true
-  }
 }
 
 spec fn is_binding(wish: Wish?) -> Bool {

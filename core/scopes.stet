@@ -34,32 +34,15 @@ pub unique type Scope {
   allows_rival: Bool = false,
   // A move needs this too. It's the total over the `Variation`s inside this scope.
   log_correction: F64 = 0.0,
-  // False once an inner scope has come back with another plan. No method changes a plan, so that
-  // takes a procedure that starts a second run and swaps their scopes.
-  is_unswapped: ProofOnly<Bool> = proof_only(true),
 }
-  // No choice that's locked, set or varied has been given a wrong value, here or in any inner
-  // scope.
-  claim not @is_unswapped or every parts: [Str] { @plan.is_followed(@made, parts) }
+  // No method changes a plan. But a procedure can swap its Scope for a second run's, so the rules
+  // on locked, set and varied choices rest on `Plan.finish`, which trusts nothing in a Scope.
   claim every method { identical(@plan, old @plan) }
 
   // Nothing that a procedure does after a problem can hide it, or put another in its place.
   claim every method {
     if old @progress.problem is not none { identical(@progress.problem, old @progress.problem) }
   }
-
-  // With these exceptions, it depends on the body that's given the inner scope.
-  claim every method except [group, section, section_with, run_section, close] {
-    @continues(old self)
-  }
-
-// Whether this is still the scope that `earlier` was: neither it nor one inside it has been swapped
-// for another run's, and if it had a problem, it has the same one.
-pub spec fn Scope.continues(self, earlier: Scope) -> Bool {
-  identical(@plan, earlier.plan)
-    and (@is_unswapped or not earlier.is_unswapped)
-    and (earlier.progress.problem is none or identical(@progress.problem, earlier.progress.problem))
-}
 
 // What an inner scope hands back to the one around it.
 data Progress {
@@ -347,7 +330,7 @@ fn Scope.note_bad_choice(edit self, name: Str, take reason: Reason) -> Problem {
 
 fn Scope.open(edit self, name: Str) -> Scope fails Problem {
   claim if succeeds {
-    identical(result.plan, @plan.inner(name)) and result.is_unswapped
+    identical(result.plan, @plan.inner(name)) and result.made.is_empty()
   }
 
   @check_name(name)
@@ -374,7 +357,11 @@ fn Scope.likely_size(self, inner: Scope) -> Size {
 }
 
 fn Scope.close(edit self, name: Str, take inner: Scope, take memo: Memo? = none) {
-  claim if inner.is_unswapped and identical(inner.plan, @plan.inner(name)) { @continues(old self) }
+  claim @made.get(name) is some(:inner(node)) and identical(node.entries, inner.made)
+  claim every other: Text {
+    other == name or identical(@made.get(other), (old @made).get(other))
+  }
+
   claim if old @progress.problem is none {
     if inner.origin == @origin.with_text(name) {
       identical(@progress.problem, inner.progress.problem)
@@ -384,8 +371,6 @@ fn Scope.close(edit self, name: Str, take inner: Scope, take memo: Memo? = none)
   }
 
   if inner.origin != @origin.with_text(name) { _ = @note_problem(name, :swapped_scope) }
-  @is_unswapped =
-    proof_only(@is_unswapped and inner.is_unswapped and identical(inner.plan, @plan.inner(name)))
   @progress.rng = inner.progress.rng
   @progress.too_deep_count = inner.progress.too_deep_count
   if @progress.problem is none { @progress.problem = inner.progress.problem }

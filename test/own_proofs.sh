@@ -15,33 +15,23 @@ import local/reruns { Run, Scope, Step }
 data Peak is Bytes { height: F64 }
 
 fn peak(edit scope: Scope) -> Peak {
-  claim scope.continues(old scope)
-
   Peak { height: scope.normal("height", 1.0, 2.0) + scope.float("snow", 0.0, 1.0) }
 }
 
 fn pass(edit scope: Scope, is_high: Bool) -> Text {
-  claim scope.continues(old scope)
-
   if is_high { scope.weighted("path", [("ice", 1.0)]) } else { scope.one_of("path", ["road"]) }
 }
 
 fn ridge(edit scope: Scope) -> (Text, Peak) {
-  claim scope.continues(old scope)
-
   is_high = scope.chance("is high", 0.5)
   scope.observe_normal("wind", 3.0, 1.0, 2.0)
   (scope.section_with("pass", pass, is_high), scope.section("peak", peak))
 }
 
 fn mountains(edit scope: Scope) -> F64 {
-  claim scope.continues(old scope)
-
   _ = scope.custom_int("huts", n => n > 0, (edit _) => 3) catch _ {}
   var total = scope.custom_float("base", x => x >= 0.0, (edit rng) => rng.float())
   for i in 0..scope.int("ridges", 1, 9) {
-    invariant scope.continues(old scope)
-
     total += scope.group("ridge {i}", ridge).1.height
   }
 
