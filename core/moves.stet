@@ -5,6 +5,7 @@ import ./edits { Step }
 import ./names
 import ./odds
 import ./plans { Plan }
+import ./probes { Probe }
 import ./problems { Problem }
 import ./scopes { Performance, Scope }
 import ./tree { Node }
@@ -78,7 +79,7 @@ fn attempt<T: Owned, E>(
   if ratio.impossible_after < ratio.impossible_before { return proposed }
   if ratio.impossible_after > ratio.impossible_before { return none }
 
-  log_ratio = ratio.log + proposed.log_correction
+  log_ratio = ratio.log + proposed.probe.log_correction
   chance = log_ratio.exp() * picking_odds(proposal, current, proposed.root)
   share = if proposal is :vary(_) { share_of_varies } else { 1.0 }
   if not (threshold < share and threshold < share * chance) { return none }
@@ -86,8 +87,8 @@ fn attempt<T: Owned, E>(
   if ratio.replacements.is_empty() { return proposed }
 
   rivals = Node.of(ratio.replacements) else panic("these choices came from one run")
-  probe = scopes.perform(current, [], rng, procedure, Frozen.of(rivals))
-  if probe.allows_rival { none } else { proposed }
+  probed = scopes.perform(current, [], rng, procedure, Probe(Frozen.of(rivals)))
+  if probed.probe.allows_rival { none } else { proposed }
 }
 
 fn step_for(proposal: Proposal, current: Frozen<Node>, edit rng: Rng) -> Step? fails Problem {

@@ -12,6 +12,7 @@ import ./labels { Labeler }
 import ./memos { Call, Memo }
 import ./names
 import ./plans { Plan }
+import ./probes { Probe }
 import ./problems { Problem, Reason }
 import ./scores { Score }
 import ./tree { Entry, Node, Pick }
@@ -24,16 +25,8 @@ pub unique type Scope {
   depth: Int,
   plan: Frozen<Plan>,
   made: Map<Text, Entry> = Map(),
-  // The full names of the sections that have run inside this scope.
-  ran: List<Text> = [],
   progress: Progress,
-  // There's one for the whole run, which an inner scope has while it's open.
-  labeler: Labeler,
-  // A move asks whether any of these other values for the scope's choices would be allowed too.
-  rivals: Frozen<Node>?,
-  allows_rival: Bool = false,
-  // A move needs this too. It's the total over the `Variation`s inside this scope.
-  log_correction: F64 = 0.0,
+  probe: Probe,
 }
   // No method changes a plan. But a procedure can swap its Scope for a second run's, so the rules
   // on locked, set and varied choices rest on `Plan.finish`, which trusts nothing in a Scope.
@@ -44,13 +37,32 @@ pub unique type Scope {
     if old @progress.problem is not none { identical(@progress.problem, old @progress.problem) }
   }
 
-// What an inner scope hands back to the one around it.
+// How far the run has got. An inner scope carries on from it, and hands it back when it closes.
 data Progress {
+  // These three are the whole run's.
   rng: Rng,
+  labeler: Labeler,
+  too_deep_count: Int = 0,
   // The first problem in the scope is kept, so that a procedure can't hide it with a `catch`.
   problem: Problem? = none,
-  // How many times the whole run has gone too deep.
-  too_deep_count: Int = 0,
+  // The full names of the sections that have run inside the scope.
+  ran: List<Text> = [],
+}
+
+fn Progress.for_inner(edit self) -> Progress {
+  Progress {
+    rng: @rng,
+    labeler: replace(edit @labeler, Labeler.absent()),
+    too_deep_count: @too_deep_count,
+  }
+}
+
+fn Progress.take_back(edit self, take inner: Progress) {
+  @rng = inner.rng
+  @labeler = take inner.labeler
+  @too_deep_count = inner.too_deep_count
+  if @problem is none { @problem = inner.problem }
+  @ran.append(inner.ran)
 }
 
 // After going too deep this many times, a run opens no more scopes. It's bound to fail anyway, and
@@ -58,14 +70,7 @@ data Progress {
 // first would hang a procedure that tries again until a section succeeds.
 const most_too_deep = 1000
 
-pub data Performance<T> {
-  result: T,
-  root: Frozen<Node>,
-  ran: List<Text>,
-  rng: Rng,
-  allows_rival: Bool,
-  log_correction: F64,
-}
+pub data Performance<T> { result: T, root: Frozen<Node>, ran: List<Text>, rng: Rng, probe: Probe }
 
 // Runs a procedure on a copy of `rng`, with an edit laid over an earlier run.
 pub fn perform<T: Owned, E>(
@@ -73,7 +78,7 @@ pub fn perform<T: Owned, E>(
   steps: [Step],
   rng: Rng,
   procedure: fn(edit Scope) -> T fails Problem | E,
-  take rivals: Frozen<Node>? = none,
+  take probe: Probe = Probe(),
 ) -> Performance<T> fails Problem | E {
   // A locked choice never changes or disappears, unless the edit unlocks it.
   claim if succeeds {
@@ -111,9 +116,8 @@ pub fn perform<T: Owned, E>(
     path: "",
     depth: 0,
     plan,
-    progress: Progress { rng },
-    labeler: Labeler(earlier),
-    rivals,
+    progress: Progress { rng, labeler: Labeler(earlier) },
+    probe,
   }
 
   result = procedure(edit scope) catch failure {
@@ -123,14 +127,7 @@ pub fn perform<T: Owned, E>(
 
   scope.check_ending(origin)
   root = Frozen.of(plan.finish(scope.made))
-  Performance {
-    result,
-    root,
-    ran: scope.ran,
-    rng: scope.progress.rng,
-    allows_rival: scope.allows_rival,
-    log_correction: scope.log_correction,
-  }
+  Performance { result, root, ran: scope.progress.ran, rng: scope.progress.rng, probe: scope.probe }
 }
 
 fn origin_of(earlier: Node, steps: [Step], rng: Rng) -> Fingerprint {
@@ -207,17 +204,19 @@ fn Scope.run_section<F: Owned + Copy + Equal + Shown, A: Argument + Owned, T: By
   body: fn(edit Scope) -> T fails Problem,
 ) -> T fails Problem {
   var inner = @open(name)
-  call = Call.of(function, argument, inner.plan.earlier.memo, edit inner.labeler)
+  call = Call.of(function, argument, inner.plan.earlier.memo, edit inner.progress.labeler)
     else fail @note_problem(name, :stored_arguments)
-  if inner.rivals is none
+  if not inner.probe.has_rivals()
       and not inner.plan.changes_values()
       and inner.plan.earlier.memo?.recall<T>(call) is some(result) {
     @made[name] = :inner(inner.plan.carried_over())
-    @labeler = take inner.labeler
+
+    // Nothing ran, so only the labeler has anything new.
+    @progress.labeler = take inner.progress.labeler
     return result
   }
 
-  @ran.push(inner.path)
+  @progress.ran.push(inner.path)
   inner.made.reserve(@likely_size(inner))
   var result = body(edit inner) catch problem {
     @close(name, inner)
@@ -281,9 +280,7 @@ inline fn Scope.choose(
 
   // Storing the choice finds out whether its name is taken, which saves looking it up twice.
   @check_part(name)
-  if @rivals?.pick(name) is some(rival) and score_of(rival.value) is not none {
-    @allows_rival = true
-  }
+  @probe.try_rival(name, rival => score_of(rival) is not none)
 
   wish = @plan.wish_near(name, @made.size) else Wish { want: :redraw, is_locked: @plan.locks_added }
   if wish.value() is some(value) {
@@ -300,7 +297,7 @@ inline fn Scope.choose(
 
   value = if wish.want is :vary(unwanted) {
     other = vary(edit @progress.rng, unwanted) catch reason { fail @note_bad_choice(name, reason) }
-    @log_correction += other.log_correction
+    @probe.add_correction(other.log_correction)
     other.value
   } else {
     draw(edit @progress.rng) else fail @note_bad_choice(name, :nothing_allowed)
@@ -340,9 +337,8 @@ fn Scope.open(edit self, name: Str) -> Scope fails Problem {
     path: names.join(@path, name),
     depth: @depth + 1,
     plan: @plan.inner(name),
-    progress: Progress { rng: @progress.rng, too_deep_count: @progress.too_deep_count },
-    labeler: replace(edit @labeler, Labeler.absent()),
-    rivals: @rivals?.inner(name),
+    progress: @progress.for_inner(),
+    probe: @probe.for_inner(name),
   }
 }
 
@@ -371,13 +367,8 @@ fn Scope.close(edit self, name: Str, take inner: Scope, take memo: Memo? = none)
   }
 
   if inner.origin != @origin.with_text(name) { _ = @note_problem(name, :swapped_scope) }
-  @progress.rng = inner.progress.rng
-  @progress.too_deep_count = inner.progress.too_deep_count
-  if @progress.problem is none { @progress.problem = inner.progress.problem }
-  @labeler = take inner.labeler
-  if inner.allows_rival { @allows_rival = true }
-  @log_correction += inner.log_correction
-  @ran.append(inner.ran)
+  @progress.take_back(inner.progress)
+  @probe.take_back(inner.probe)
   @made[name] = :inner(Frozen.of(inner.plan.earlier.replaced_by(inner.made, memo)))
 }
 
