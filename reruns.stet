@@ -18,7 +18,6 @@ import ./core/names
 import ./core/problems
 import ./core/scopes
 import ./core/scores
-import ./core/sharing
 import ./core/tree
 
 pub type Scope = scopes.Scope
@@ -30,7 +29,7 @@ pub type Change = differences.Change
 pub type Problem = problems.Problem
 pub type Reason = problems.Reason
 pub type Totals = scores.Totals
-pub type Shared<T: Owned> = sharing.Shared<T>
+pub type Shared<T: Owned> = arguments.Shared<T>
 
 pub trait Argument = arguments.Argument
 

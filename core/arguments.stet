@@ -1,9 +1,9 @@
 // Compares the arguments of two calls of a section. `==` won't do, since it ignores things that a
 // section can see, such as the order of a Map and the sign of a zero.
+part sharing
+
 import sha256 { Sha256 }
 import type_parts { Array, Refused }
-
-import ./summaries { Hidden, Summary, add_int }
 
 // A type whose values can be compared in everything that a section could see of them.
 pub trait Argument: Equal reads {
@@ -14,6 +14,8 @@ pub trait Argument: Equal reads {
 
   internal is_same(self, other: Self) -> Bool uses nothing
 
+  // The other two members are for making a `Summary` (sharing.stet).
+
   // Adds all that `is_same` compares, apart from the keys of Maps and Sets. Sizes and cases come
   // first, so that no value's bytes begin with another's. The default is there so that a user who
   // writes `is_same` is told that it's private, and isn't asked for this too.
@@ -21,7 +23,7 @@ pub trait Argument: Equal reads {
 
   // Goes on with a `search`. It takes many values at once, so that a million small Sets make one
   // list of keys.
-  internal search_parts(_values: [read Self], edit _found: Found) uses nothing {}
+  internal search_parts(_values: [read Self], _aim: Aim, edit _found: Found) uses nothing {}
 }
 
 pub fn are_same<A: Argument>(a: A, b: A) -> Bool {
@@ -43,49 +45,17 @@ F64 is Blurred
 Set<K> is Blurred
 Map<K, V> is Blurred
 
-// What a search is for, and has found.
-pub type Found =
-  // The keys of every Map and Set.
-  | keys(List<Hidden>)
-  // The same, but only outside any Shared.
-  | outer_keys(List<Hidden>)
-  // The summary of every Shared that isn't inside another.
-  | summaries(List<Frozen<Summary>>)
+// A value whose type is hidden. All that can be done with it is `==`.
+pub type Hidden { wrapper: fn(()) }
 
-trait Keyed {}
-pub trait Summarized {}
-
-Set<K> is Keyed
-Map<K, V> is Keyed
-
-pub fn summary_of<A: Argument>(value: A) -> Summary { summarize(value, :keys([])) }
-
-// Stands for all of a value but the keys inside its Shareds, and so takes no time to read those.
-pub fn outer_summary_of<A: Argument>(value: A) -> Summary { summarize(value, :outer_keys([])) }
-
-fn summarize<A: Argument>(value: A, take found: Found) -> Summary {
-  var hash = Sha256()
-  value.add_to(edit hash)
-  search<A>([value], edit found)
-  :keys(keys) | :outer_keys(keys) = take found else panic("a search keeps its aim")
-  Summary { hash: hash.digest(), keys }
+pub fn Hidden.of<T: Owned + Equal>(take value: T) -> Hidden {
+  Hidden { wrapper: hold(_, Frozen.of(value)) }
 }
 
-pub fn summaries_in<A: Argument>(value: A) -> List<Frozen<Summary>> {
-  var found = Found.summaries([])
-  search<A>([value], edit found)
-  :summaries(all) = take found else panic("a search keeps its aim")
-  all
-}
+// This is never called. Storing it with an argument is what hides that argument's type.
+fn hold<T: Owned>(_: (), _held: Frozen<T>) {}
 
-pub fn search<A: Argument>(values: [read A], edit found: Found) {
-  may_find = match found {
-    :keys(_) | :outer_keys(_) => A.facts.leads_to<Keyed>()
-    :summaries(_) => A.facts.leads_to<Summarized>()
-  }
-
-  if may_find and not values.is_empty() { A.search_parts(values, edit found) }
-}
+// The rest of this file makes each kind of type an Argument.
 
 F32 is Argument {
   fn is_same(self, other: F32) -> Bool { @bits() == other.bits() }
@@ -187,13 +157,13 @@ List<T: Argument> is Argument {
   fn is_same(self, other: Self) -> Bool { have_same_items(self, other) }
   fn add_to(self, edit hash: Sha256) { add_items(self, edit hash) }
 
-  fn search_parts(lists: [read Self], edit found: Found) {
+  fn search_parts(lists: [read Self], aim: Aim, edit found: Found) {
     var items = List<read T>()
     for list in lists {
       for item in list { items.push(item) }
     }
 
-    search<T>(items, edit found)
+    search<T>(items, aim, edit found)
   }
 }
 
@@ -201,13 +171,13 @@ Array<T: Argument, n> is Argument {
   fn is_same(self, other: Self) -> Bool { have_same_items(self, other) }
   fn add_to(self, edit hash: Sha256) { add_items(self, edit hash) }
 
-  fn search_parts(arrays: [read Self], edit found: Found) {
+  fn search_parts(arrays: [read Self], aim: Aim, edit found: Found) {
     var items = List<read T>()
     for array in arrays {
       for item in array { items.push(item) }
     }
 
-    search<T>(items, edit found)
+    search<T>(items, aim, edit found)
   }
 }
 
@@ -230,13 +200,13 @@ Deque<T: Argument> is Argument {
     for item in self { item.add_to(edit hash) }
   }
 
-  fn search_parts(deques: [read Self], edit found: Found) {
+  fn search_parts(deques: [read Self], aim: Aim, edit found: Found) {
     var items = List<read T>()
     for deque in deques {
       for item in deque { items.push(item) }
     }
 
-    search<T>(items, edit found)
+    search<T>(items, aim, edit found)
   }
 }
 
@@ -248,9 +218,9 @@ Set<K: Owned + Copy> is Argument {
 
   fn add_to(self, edit hash: Sha256) { add_int(edit hash, @size) }
 
-  fn search_parts(sets: [read Self], edit found: Found) {
-    if edit found is :keys(keys) | :outer_keys(keys) {
-      keys.push(Hidden.of(sets.flat_map(set => set.keys())))
+  fn search_parts(sets: [read Self], aim: Aim, edit found: Found) {
+    if aim is :all_keys | :outer_keys {
+      found.keys.push(Hidden.of(sets.flat_map(set => set.keys())))
     }
   }
 }
@@ -267,9 +237,9 @@ Map<K: Owned + Copy, V: Argument> is Argument {
     for _, value in self { value.add_to(edit hash) }
   }
 
-  fn search_parts(maps: [read Self], edit found: Found) {
-    if edit found is :keys(keys) | :outer_keys(keys) {
-      keys.push(Hidden.of(maps.flat_map(map => map.keys())))
+  fn search_parts(maps: [read Self], aim: Aim, edit found: Found) {
+    if aim is :all_keys | :outer_keys {
+      found.keys.push(Hidden.of(maps.flat_map(map => map.keys())))
     }
 
     var values = List<read V>()
@@ -277,7 +247,7 @@ Map<K: Owned + Copy, V: Argument> is Argument {
       for _, value in map { values.push(value) }
     }
 
-    search<V>(values, edit found)
+    search<V>(values, aim, edit found)
   }
 }
 
@@ -300,11 +270,11 @@ every record of Argument is Argument {
     for part in Self { self[part].add_to(edit hash) }
   }
 
-  fn search_parts(records: [read Self], edit found: Found) {
+  fn search_parts(records: [read Self], aim: Aim, edit found: Found) {
     for part<F> in Self {
       var fields = List<read F>()
       for each_record in records { fields.push(each_record[part]) }
-      search<F>(fields, edit found)
+      search<F>(fields, aim, edit found)
     }
   }
 }
@@ -331,11 +301,11 @@ every wrapper of Argument is Argument {
     for part in Self { self[part].add_to(edit hash) }
   }
 
-  fn search_parts(wrappers: [read Self], edit found: Found) {
+  fn search_parts(wrappers: [read Self], aim: Aim, edit found: Found) {
     for part<F> in Self {
       var insides = List<read F>()
       for wrapper in wrappers { insides.push(wrapper[part]) }
-      search<F>(insides, edit found)
+      search<F>(insides, aim, edit found)
     }
   }
 }
@@ -363,7 +333,7 @@ every variant of Argument is Argument {
     }
   }
 
-  fn search_parts(variants: [read Self], edit found: Found) {
+  fn search_parts(variants: [read Self], aim: Aim, edit found: Found) {
     for case in Self {
       for part<F> in case {
         var values = List<read F>()
@@ -372,7 +342,7 @@ every variant of Argument is Argument {
           values.push(held[part])
         }
 
-        search<F>(values, edit found)
+        search<F>(values, aim, edit found)
       }
     }
   }

@@ -3,7 +3,7 @@
 // `==` on a summary's keys is instant if both are copies of one summary, and otherwise reads them.
 // So a section's call holds the earlier run's summary in place of a new one that's equal to it, and
 // a label tells apart those that aren't. That also keeps edits from piling up copies of the keys.
-import ./summaries { Summary }
+import ./arguments { Summary }
 import ./tree { Node }
 
 // The version of the run that first had a summary, and its number in that run.

@@ -2,9 +2,8 @@
 // types, so a memo has to hold its call and its result in forms that don't mention the type.
 import bytes { Anywhere, Bytes }
 
-import ./arguments { Argument }
+import ./arguments { Argument, Hidden }
 import ./labels { Labeled, Labeler }
-import ./summaries { Hidden }
 
 // Stands for a function and its argument. Two are equal just when no section could tell them apart.
 pub type Call { shared: List<Labeled>, hidden: Hidden }
