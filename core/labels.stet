@@ -1,41 +1,41 @@
-// Lets a replay compare the keys of a Shared with the earlier run's once, and not for each section.
+// Picks which copy of a Shared's summary a section's call holds. That saves time and memory, and
+// never changes whether the section is skipped.
 //
 // `==` on a summary's keys is instant if both are copies of one summary, and otherwise reads them.
-// So a section's call holds the earlier run's summary in place of a new one that's equal to it, and
-// a label tells apart those that aren't. That also keeps edits from piling up copies of the keys.
+// So a call holds the earlier run's summary in place of a new one that's equal to it, and a label
+// tells apart those that aren't. A replay then reads the keys once, and not for each section, and
+// edits don't pile up copies of them.
 import ./arguments { Summary }
+import ./memos { Label, Labeled, Memo }
 import ./tree { Node }
 
-// The version of the run that first had a summary, and its number in that run.
-pub type Label = (Int, Int)
-
-// The label comes first, so that `==` stops there if it differs.
-pub data Labeled { label: Label, summary: Frozen<Summary> }
-
-pub fn Labeled.has_keys(self) -> Bool { not @summary.keys.is_empty() }
-
+// There's one for each replay.
 pub type Labeler {
+  // A new label is made of these two.
   version: Int = 0,
   count: Int = 0,
-  // The summaries that one replay has met, by their hashes.
-  met: Map<[u8; 32], List<Meeting>> = Map(),
+  // Both Maps go by a summary's hash.
+  substitutions: Map<[u8; 32], List<Substitution>> = Map(),
+  held: Map<[u8; 32], Held> = Map(),
   // The earlier run, until `held` is filled from it. Most replays never need that.
   unread: Frozen<Node>? = none,
-  held: Map<[u8; 32], Held> = Map(),
 }
 
-// The earlier run's summaries that have keys, and one hash.
-data Held { all: List<Labeled> = [], searches: Int = 0 }
-
-data Meeting {
+// What the replay has worked out about one summary, for the next section that's given an equal one.
+data Substitution {
   given: Frozen<Summary>,
-  labeled: Labeled,
-  // The earlier summaries that it's been compared with, and each of them if it was equal.
+  // What a call holds in its place. That's the earlier run's summary that was last found to be
+  // equal, or until there is one, `given` under a new label.
+  substitute: Labeled,
+  // The earlier run's summaries that it's been compared with, and each of them if it was equal.
   compared: Map<Label, Labeled?> = Map(),
 }
 
-// Sets of one size all have one hash. If each section has its own, looking through all of them
-// would take longer than comparing again.
+// The earlier run's summaries that have keys and one hash, and how often they've been searched.
+data Held { all: List<Labeled> = [], searches: Int = 0 }
+
+// Sets of one size all have one hash. If each section has its own, looking through all of their
+// substitutions would take longer than comparing again.
 const most_recalled = 100
 
 // Nor can each of them be compared with each that the earlier run has.
@@ -48,24 +48,51 @@ pub fn Labeler.new(earlier: Frozen<Node>) -> Labeler {
 // Takes the place of one that an inner scope has.
 pub fn Labeler.absent() -> Labeler { Labeler {} }
 
-// `earlier` is the summary that was in this one's place when the section was last called.
-pub fn Labeler.label(edit self, given: Frozen<Summary>, earlier: Labeled?) -> Labeled {
-  edit met = @met.get_or_insert(given.hash, [])
-  start = max(met.size - most_recalled, 0)
-  if edit met[start..].last_where(meeting => meeting.given == given) is some(meeting) {
-    return meeting.label(earlier)
+// Returns what a call should hold for the summaries in its argument. `earlier` is the section's
+// memo in the earlier run.
+pub inline fn Labeler.label_all(
+  edit self,
+  summaries: [Frozen<Summary>],
+  earlier: Memo?,
+) -> List<Labeled> {
+  var all = List<Labeled>()
+  for at, given in summaries { all.push(@substitute_for(given, earlier?.shared().get(at))) }
+  all
+}
+
+// `previous` is the summary that was in this one's place when the section was last called.
+fn Labeler.substitute_for(edit self, given: Frozen<Summary>, previous: Labeled?) -> Labeled {
+  edit same_hash = @substitutions.get_or_insert(given.hash, [])
+  start = max(same_hash.size - most_recalled, 0)
+  if edit same_hash[start..].last_where(other => other.given == given) is some(known) {
+    _ = known.adopt_if_equal(previous)
+    return known.substitute
   }
 
   @count += 1
-  label = (@version, @count)
-  var meeting = Meeting { given, labeled: Labeled { label, summary: given } }
-  if meeting.label(earlier).label == label and @find_held(given) is some(equal) {
-    meeting.labeled = equal
+  var added = Substitution {
+    given,
+    substitute: Labeled { label: (@version, @count), summary: given },
   }
 
-  labeled = meeting.labeled
-  @met[given.hash].push(meeting)
-  labeled
+  if not added.adopt_if_equal(previous) and @find_held(given) is some(equal) {
+    added.substitute = equal
+  }
+
+  substitute = added.substitute
+  @substitutions[given.hash].push(added)
+  substitute
+}
+
+// Makes `previous` the substitute if it's equal, and returns whether it is.
+fn Substitution.adopt_if_equal(edit self, previous: Labeled?) -> Bool {
+  other = previous else return false
+  equal = @compared.get_or_insert_by(other.label, () => {
+    if other.summary == @given { other } else { none }
+  })
+
+  @substitute = equal else return false
+  true
 }
 
 // Looks for an equal summary in any section of the earlier run. One without keys is too small to be
@@ -75,7 +102,7 @@ fn Labeler.find_held(edit self, given: Frozen<Summary>) -> Labeled? {
 
   if @unread.take() is some(root) {
     var found = Map<Label, Labeled>()
-    root.list_keyed(edit found)
+    list_keyed(root, edit found)
     for _, labeled in found {
       @held.get_or_insert(labeled.summary.hash, Held {}).all.push(labeled)
     }
@@ -87,14 +114,17 @@ fn Labeler.find_held(edit self, given: Frozen<Summary>) -> Labeled? {
   held.all.first_where(labeled => labeled.summary == given)
 }
 
-fn Meeting.label(edit self, earlier: Labeled?) -> Labeled {
-  if earlier is some(other) {
-    equal = @compared.get_or_insert_by(other.label, () => {
-      if other.summary == @given { other } else { none }
-    })
-
-    if equal is some(labeled) { @labeled = labeled }
+// Adds the summary of each Shared that has keys, and that this section or one below it was given.
+fn list_keyed(node: Node, edit found: Map<Label, Labeled>) {
+  if node.memo is some(memo) {
+    for labeled in memo.shared() {
+      if labeled.has_keys() { found[labeled.label] = labeled }
+    }
   }
 
-  @labeled
+  if not node.has_keys_below { return }
+
+  for _, entry in node.entries {
+    if entry is :inner(inner) { list_keyed(inner, edit found) }
+  }
 }

@@ -2,30 +2,35 @@
 // types, so a memo has to hold its call and its result in forms that don't mention the type.
 import bytes { Anywhere, Bytes }
 
-import ./arguments { Argument, Hidden }
-import ./labels { Labeled, Labeler }
+import ./arguments { Argument, Hidden, Summary }
 
 // Stands for a function and its argument. Two are equal just when no section could tell them apart.
 pub type Call { shared: List<Labeled>, hidden: Hidden }
 
 pub type Memo { call: Call, result: Frozen<List<u8>> }
 
-// Returns none if the function has arguments stored in it, as `village(_, climate)` does. Those can
-// only be compared by `==`, which isn't exact. `earlier` is the section's memo in the earlier run.
-pub fn Call.of<F: Owned + Copy + Equal + Shown, A: Argument + Owned>(
+// The summary of a Shared, as a call holds it. The label comes first, so that `==` stops there if
+// it differs. A new call gets the same label as the last one if its summary is equal (labels.stet).
+pub data Labeled { label: Label, summary: Frozen<Summary> }
+
+// The version of the run that first had a summary, and its number in that run.
+pub type Label = (Int, Int)
+
+pub fn Labeled.has_keys(self) -> Bool { not @summary.keys.is_empty() }
+
+// Whether a function has arguments stored in it, as `village(_, climate)` does. Those can only be
+// compared by `==`, which isn't exact, so it mustn't be made into a Call.
+pub fn has_stored_arguments<F: Shown>(function: F) -> Bool {
+  // Stet prints each stored argument as `…`, and has no other way to ask about them.
+  "{function}".contains("…")
+}
+
+// `shared` stands for the Shareds in the argument, in order.
+pub fn Call.of<F: Owned + Equal, A: Argument + Owned>(
   take function: F,
   take argument: A,
-  earlier: Memo?,
-  edit labeler: Labeler,
-) -> Call? {
-  // Stet prints each stored argument as `…`, and has no other way to ask about them.
-  if "{function}".contains("…") { return none }
-
-  var shared = List<Labeled>()
-  for at, summary in arguments.summaries_in(argument) {
-    shared.push(labeler.label(summary, earlier?.call.shared.get(at)))
-  }
-
+  take shared: List<Labeled>,
+) -> Call {
   if shared.is_empty() {
     return Call { shared, hidden: Hidden.of((function, Exactly { argument })) }
   }
@@ -56,6 +61,8 @@ pub fn Memo.of<T: Bytes<Anywhere> + Owned + Equal>(take call: Call, edit result:
 
 // The summaries of the Shareds that the section was given.
 pub fn Memo.shared(self) -> [Labeled] { @call.shared }
+
+pub fn Memo.has_keys(self) -> Bool { @call.shared.any(labeled => labeled.has_keys()) }
 
 // Returns the remembered result, if it came from the same call.
 pub fn Memo.recall<T: Bytes<Anywhere> + Owned>(self, call: Call) -> T? {

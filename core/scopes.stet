@@ -204,8 +204,11 @@ fn Scope.run_section<F: Owned + Copy + Equal + Shown, A: Argument + Owned, T: By
   body: fn(edit Scope) -> T fails Problem,
 ) -> T fails Problem {
   var inner = @open(name)
-  call = Call.of(function, argument, inner.plan.earlier.memo, edit inner.progress.labeler)
-    else fail @note_problem(name, :stored_arguments)
+  if memos.has_stored_arguments(function) { fail @note_problem(name, :stored_arguments) }
+
+  summaries = arguments.summaries_in(argument)
+  shared = inner.progress.labeler.label_all(summaries, inner.plan.earlier.memo)
+  call = Call.of(function, argument, shared)
   if not inner.probe.has_rivals()
       and not inner.plan.changes_values()
       and inner.plan.earlier.memo?.recall<T>(call) is some(result) {

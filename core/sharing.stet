@@ -45,6 +45,9 @@ pub data Summary { hash: [u8; 32], keys: List<Hidden> }
 pub fn outer_summary_of<A: Argument>(value: A) -> Summary { summarize(value, :outer_keys) }
 
 pub fn summaries_in<A: Argument>(value: A) -> List<Frozen<Summary>> {
+  // Every section's call asks this, and most can be answered from the type.
+  if not A.facts.leads_to<Summarized>() { return [] }
+
   var found = Found {}
   search<A>([value], :summaries, edit found)
   found.summaries

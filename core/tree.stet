@@ -2,7 +2,6 @@
 // the parts that an edit left alone.
 import ./choices { Choice, Value }
 import ./fingerprints { Fingerprint }
-import ./labels { Label, Labeled }
 import ./memos { Memo }
 import ./names
 import ./scores { Score, Totals }
@@ -26,7 +25,8 @@ pub data Node {
   totals: Totals = scores.unknown,
   // A loaded run's choices aren't counted.
   unlocked_count: Size = 0,
-  // Whether a section below this node was given a Shared that has keys.
+  // Whether a section below this node was given a Shared that has keys. A search for those
+  // (labels.stet) can pass over the other nodes.
   has_keys_below: Bool = false,
 }
 
@@ -50,24 +50,7 @@ pub fn Node.replaced_by(self, take entries: Map<Text, Entry>, take memo: Memo? =
   Node { entries, memo, version, fingerprint, totals, unlocked_count, has_keys_below }
 }
 
-fn Node.has_keys(self) -> Bool {
-  @has_keys_below or (@memo is some(memo) and memo.shared().any(labeled => labeled.has_keys()))
-}
-
-// Adds the summary of each Shared that has keys, and that this section or one below it was given.
-pub fn Node.list_keyed(self, edit found: Map<Label, Labeled>) {
-  if @memo is some(memo) {
-    for labeled in memo.shared() {
-      if labeled.has_keys() { found[labeled.label] = labeled }
-    }
-  }
-
-  if not @has_keys_below { return }
-
-  for _, entry in @entries {
-    if entry is :inner(node) { node.list_keyed(edit found) }
-  }
-}
+fn Node.has_keys(self) -> Bool { @has_keys_below or @memo?.has_keys() == true }
 
 fn Entry.add_to(self, edit totals: Totals) {
   match self {
