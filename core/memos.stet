@@ -5,6 +5,8 @@ import bytes { Anywhere, Bytes }
 import ./arguments { Argument, Hidden, Summary }
 
 // Stands for a function and its argument. Two are equal just when no section could tell them apart.
+// A plain argument is compared part by part (arguments.stet), and one that holds a Shared by its
+// summaries (sharing.stet).
 pub type Call { shared: List<Labeled>, hidden: Hidden }
 
 pub type Memo { call: Call, result: Frozen<List<u8>> }
@@ -64,8 +66,9 @@ pub fn Memo.shared(self) -> [Labeled] { @call.shared }
 
 pub fn Memo.has_keys(self) -> Bool { @call.shared.any(labeled => labeled.has_keys()) }
 
-// Returns the remembered result, if it came from the same call.
-pub fn Memo.recall<T: Bytes<Anywhere> + Owned>(self, call: Call) -> T? {
-  if call != @call { return none }
+pub fn Memo.is_for(self, call: Call) -> Bool { call == @call }
+
+// `T` has to be what the call's function returns.
+pub fn Memo.recall<T: Bytes<Anywhere> + Owned>(self) -> T {
   bytes.try_decode<T>(@result) else panic("a memo's result read back when it was made")
 }
