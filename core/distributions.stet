@@ -92,11 +92,10 @@ pub fn Scope.chance(edit self, name: Str, probability: F64) -> Bool fails Proble
       == any other in [false, true] { has_chance(other, probability) and value != :bool(other) }
   }
 
-  is_valid = scores.is_probability(probability)
   chosen = @choose(
     name,
     value => if value is :bool(b) { scores.of_chance(b, probability) } else { none },
-    (edit rng) => if is_valid { :bool(rng.float() < probability) } else { none },
+    (edit rng) => draw_chance(edit rng, probability),
     (edit rng, unwanted) => vary_chance(edit rng, unwanted, probability),
   )
   :bool(outcome) = chosen else panic("only true or false was allowed")
@@ -141,14 +140,16 @@ pub inline fn Scope.weighted(edit self, name: Str, options: [(Text, F64)]) -> Te
     succeeds and result == text and identical(@progress, old @progress)
   }
 
-  weights = options.map(((_, weight)) => weight)
-  total = scores.total_of(weights)
-  prove weights.sum().is_finite() == options.map(option => option.1).sum().is_finite()
+  weights = Weights.of(options)
+  prove weights.by_option.sum().is_finite() == options.map(option => option.1).sum().is_finite()
   @choose_text(
     name,
-    text => scores.of_weighted(text, options, try total),
-    (edit rng) => if total is not none { options[try rng.weighted(weights)].0 } else { none },
-    (edit rng, unwanted) => vary_weighted(edit rng, unwanted, options),
+    text => scores.of_weighted(text, options, weights),
+    (edit rng) => {
+      if weights.total is none { return none }
+      options[try rng.weighted(weights.by_option)].0
+    },
+    (edit rng, unwanted) => vary_weighted(edit rng, unwanted, options, weights.allow_any()),
   )
 }
 
@@ -175,17 +176,7 @@ pub fn Scope.custom_int(
     succeeds and result == n and identical(@progress, old @progress)
   }
 
-  @choose_int(
-    name,
-    n => scores.of_custom_int(n, allows, log_probability),
-    draw,
-    (edit rng, unwanted) => vary_custom_int(
-      edit rng,
-      unwanted,
-      n => scores.of_custom_int(n, allows, log_probability),
-      draw,
-    ),
-  )
+  @choose_custom_int(name, n => scores.of_custom_int(n, allows, log_probability), draw)
 }
 
 // Chooses a float by a distribution of your own, as `custom_int` does a whole number. If neither
@@ -213,7 +204,7 @@ pub fn Scope.custom_float(
 pub fn unknown_probability(_: Int) -> F64? { none }
 pub fn unknown_density(_: F64) -> F64? { none }
 
-// The package calls these two in place of `custom_int` and `custom_float`. If it called those, Stet
+// The package calls these in place of `custom_int` and `custom_float`. If it called those, Stet
 // would prove them only for the package's closures, and not for any that a user could pass.
 fn Scope.choose_int(
   edit self,
@@ -230,6 +221,17 @@ fn Scope.choose_int(
   )
   :int(n) = chosen else panic("only a whole number was allowed")
   n
+}
+
+inline fn Scope.choose_custom_int(
+  edit self,
+  name: Str,
+  score_of: pure fn(Int) -> Score?,
+  draw: readonly fn(edit Rng) -> Int?,
+) -> Int fails Problem {
+  @choose_int(name, score_of, draw, (edit rng, unwanted) => {
+    vary_custom_int(edit rng, unwanted, score_of, draw)
+  })
 }
 
 fn Scope.choose_float(
@@ -274,6 +276,10 @@ fn draw_int(edit rng: Rng, low: Int, high: Int) -> Int? {
     n = Int.wrap(rng.next())
     if low <= n <= high { return n }
   }
+}
+
+fn draw_chance(edit rng: Rng, probability: F64) -> Value? {
+  if scores.is_probability(probability) { :bool(rng.float() < probability) } else { none }
 }
 
 fn draw_normal(edit rng: Rng, mean: F64, deviation: F64) -> F64 {

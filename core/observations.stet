@@ -43,9 +43,8 @@ pub fn Scope.observe_weighted(edit self, name: Str, value: Str, options: [(Text,
     fails Problem {
   claim @only_observed(old self)
 
-  total = scores.total_of(options.map(((_, weight)) => weight))
-  score = if total is some(sum) { scores.of_weighted(value, options, sum) } else { none }
-  @observe(name, score, () => total is some(sum) and sum > 0.0)
+  weights = Weights.of(options)
+  @observe(name, scores.of_weighted(value, options, weights), () => weights.allow_any())
 }
 
 // Only `draw` can tell that a custom distribution allows nothing. So if the value isn't allowed,

@@ -14,7 +14,7 @@ import ./names
 import ./plans { Plan }
 import ./probes { Probe }
 import ./problems { Problem, Reason }
-import ./scores { Score }
+import ./scores { Score, Weights }
 import ./tree { Entry, Node, Pick }
 
 // What a procedure makes its choices through. It's unique, since a copy's choices would be lost.

@@ -103,16 +103,26 @@ pub fn of_option(text: Str, options: [Str]) -> Score? {
   if count > 0 { :mass(ln(F64(count) / F64(options.size))) } else { none }
 }
 
-// Returns none if a weight is negative, or the total isn't finite.
-pub fn total_of(weights: [F64]) -> F64? {
-  total = weights.sum()
-  if weights.all(weight => weight >= 0.0) and total.is_finite() { total } else { none }
+// The weights of a choice's options. There's no total if one is negative, or their sum isn't
+// finite.
+pub data Weights { by_option: List<F64>, total: F64? }
+
+pub inline fn Weights.of(options: [(Text, F64)]) -> Weights {
+  by_option = options.map(option => option.1)
+  total = by_option.sum()
+  make_sense = by_option.all(weight => weight >= 0.0) and total.is_finite()
+  Weights { by_option, total: if make_sense { total } else { none } }
 }
 
-pub inline fn of_weighted(text: Str, options: [(Text, F64)], total: F64) -> Score? {
-  claim (result is not none) == any option in options { option.0 == text and option.1 > 0.0 }
+pub fn Weights.allow_any(self) -> Bool { @total is some(total) and total > 0.0 }
+
+// `weights` are those of `options`.
+pub inline fn of_weighted(text: Str, options: [(Text, F64)], weights: Weights) -> Score? {
+  claim (result is not none)
+    == (weights.total is not none and any option in options { option.0 == text and option.1 > 0.0 })
   claim result is not some(:invalid)
 
+  total = try weights.total
   var own = 0.0, is_allowed = false
   for (option, weight) in options {
     if is_spelled(option, text) and weight > 0.0 {

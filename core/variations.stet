@@ -25,9 +25,12 @@ fn vary_int(edit rng: Rng, unwanted: Value, low: Int, high: Int) -> Variation fa
 fn vary_chance(edit rng: Rng, unwanted: Value, probability: F64) -> Variation fails Reason {
   claim if succeeds { unwanted.differs_from(result.value) }
 
-  if not scores.is_probability(probability) { fail :nothing_allowed }
-  :bool(was) = unwanted else return Variation { value: :bool(rng.float() < probability) }
-  if scores.of_chance(not was, probability) is none { fail :no_other_value }
+  :bool(was) = unwanted
+    else return Variation { value: draw_chance(edit rng, probability) else fail :nothing_allowed }
+
+  if scores.of_chance(not was, probability) is none {
+    fail if scores.of_chance(was, probability) is none { :nothing_allowed } else { :no_other_value }
+  }
 
   log_odds = probability.ln() - (1.0 - probability).ln()
   Variation { value: :bool(not was), log_correction: if was { -log_odds } else { log_odds } }
@@ -44,20 +47,23 @@ fn vary_one_of(edit rng: Rng, unwanted: Value, options: [Str]) -> Variation fail
   Variation { value: :text(text), log_correction: (F64(others.size) / F64(ways_back)).ln() }
 }
 
-fn vary_weighted(edit rng: Rng, unwanted: Value, options: [(Text, F64)]) -> Variation fails Reason {
+fn vary_weighted(
+  edit rng: Rng,
+  unwanted: Value,
+  options: [(Text, F64)],
+  allows_any: Bool,
+) -> Variation fails Reason {
   claim if succeeds { unwanted.differs_from(result.value) }
 
-  if not (scores.total_of(options.map(option => option.1)) is some(total) and total > 0.0) {
-    fail :nothing_allowed
-  }
+  if not allows_any { fail :nothing_allowed }
 
   // Subtracting a large weight from the total would lose the small ones.
-  weights = weights_without(unwanted, options)
-  rest = weights.sum()
+  others = weights_without(unwanted, options)
+  rest = others.sum()
   if rest == 0.0 { fail :no_other_value }
 
   // The weights that are left may be so tiny that a draw among them would round unevenly.
-  at = rng.weighted(weights.map(weight => weight / rest)) else panic("the shares add up to 1")
+  at = rng.weighted(others.map(weight => weight / rest)) else panic("the shares add up to 1")
   value = Value.text(options[at].0)
   Variation { value, log_correction: rest.ln() - weights_without(value, options).sum().ln() }
 }
@@ -76,24 +82,15 @@ fn vary_custom_int(
 ) -> Variation fails Reason {
   claim if succeeds { unwanted.differs_from(result.value) }
 
-  for _ in 0..most_draws {
-    n = draw(edit rng) else fail :nothing_allowed
-    score = score_of(n) else fail :bad_draw
-    if unwanted.is_like(:int(n)) { continue }
-
-    if unwanted is :int(was)
-        and score_of(was)?.log() is some(before)
-        and score.log() is some(after) {
-      return Variation {
-        value: :int(n),
-        log_correction: (mean_draws(after) / mean_draws(before)).ln(),
-      }
-    }
-
-    return Variation { value: :int(n) }
+  other = draw_other(edit rng, n => unwanted.is_like(:int(n)), score_of, draw)
+  value = Value.int(other.number)
+  if unwanted is :int(was)
+      and score_of(was)?.log() is some(before)
+      and other.score.log() is some(after) {
+    return Variation { value, log_correction: (mean_draws(after) / mean_draws(before)).ln() }
   }
 
-  fail :no_other_value
+  Variation { value }
 }
 
 // The mean number of draws taken to leave out a value with this log probability, or give up.
@@ -110,15 +107,27 @@ fn vary_float(
 ) -> Variation fails Reason {
   claim if succeeds { unwanted.differs_from(result.value) }
 
-  for repeats in 0..most_draws {
-    x = draw(edit rng) else fail :nothing_allowed
-    if score_of(x) is none { fail :bad_draw }
-    if unwanted.is_like(:float(x)) { continue }
+  other = draw_other(edit rng, x => unwanted.is_like(:float(x)), score_of, draw)
 
-    // A first draw is a plain redraw. A density doesn't say how likely a repeat is, so a move can't
-    // correct for a later draw, and has to refuse it.
-    log_correction = if repeats == 0 { 0.0 } else { scores.impossible }
-    return Variation { value: :float(x), log_correction }
+  // A first draw is a plain redraw. A density doesn't say how likely a repeat is, so a move can't
+  // correct for a later draw, and has to refuse it.
+  log_correction = if other.is_first_draw { 0.0 } else { scores.impossible }
+  Variation { value: :float(other.number), log_correction }
+}
+
+data Drawn<N> { number: N, score: Score, is_first_draw: Bool }
+
+// Draws until it gets a number that isn't unwanted, for a distribution that can't leave one out.
+fn draw_other<N: Plain>(
+  edit rng: Rng,
+  is_unwanted: pure fn(N) -> Bool,
+  score_of: pure fn(N) -> Score?,
+  draw: readonly fn(edit Rng) -> N?,
+) -> Drawn<N> fails Reason {
+  for repeats in 0..most_draws {
+    number = draw(edit rng) else fail :nothing_allowed
+    score = score_of(number) else fail :bad_draw
+    if not is_unwanted(number) { return Drawn { number, score, is_first_draw: repeats == 0 } }
   }
 
   fail :no_other_value
