@@ -70,16 +70,16 @@ fn attempt<T: Owned, E>(
   step = try step_for(proposal, current, edit rng)
   threshold = rng.float()
   proposed = scopes.perform(current, [step], rng, procedure) catch Problem(problem) {
-    if is_impossible(problem, step) { return none }
+    if rules_out(problem, step) { return none }
     fail problem
   }
 
   check_known(proposed.root)
   ratio = odds.of(step, current, proposed.root)
-  if ratio.impossible_after < ratio.impossible_before { return proposed }
-  if ratio.impossible_after > ratio.impossible_before { return none }
+  if ratio.extra_minus_infinities < 0 { return proposed }
+  if ratio.extra_minus_infinities > 0 or ratio.switches_exactness { return none }
 
-  log_ratio = ratio.log + proposed.probe.log_correction
+  log_ratio = ratio.log + try proposed.probe.log_correction
   chance = log_ratio.exp() * picking_odds(proposal, current, proposed.root)
   share = if proposal is :vary(_) { share_of_varies } else { 1.0 }
   if not (threshold < share and threshold < share * chance) { return none }
@@ -126,7 +126,7 @@ fn float_to_nudge(current: Frozen<Node>, name: Str) -> F64 fails Problem {
 }
 
 // Whether a problem only means that the proposed run can't happen.
-fn is_impossible(problem: Problem, step: Step) -> Bool {
+fn rules_out(problem: Problem, step: Step) -> Bool {
   if problem.reason is :set_not_allowed { return step is :set(name, _) and name == problem.name }
   if problem.reason is :no_other_value { return step == :vary(problem.name) }
   problem.reason is :locked_not_allowed | :locked_not_reached | :nothing_allowed | :rejected(_)

@@ -1,5 +1,5 @@
 // Observing a known value, by any distribution that a choice can have. That uses no random numbers.
-// Names and parameters fail as a choice's do, but a value that isn't allowed is only impossible.
+// Names and parameters fail as a choice's do, but a value that isn't allowed gets minus infinity.
 part of scopes
 
 pub fn Scope.observe_int(edit self, name: Str, value: Int, low: Int, high: Int) fails Problem {
@@ -86,7 +86,7 @@ fn Scope.observe(edit self, name: Str, score: Score?, allows_any: readonly fn() 
   @check_name(name)
   if score is some(:invalid) { fail @note_problem(name, :bad_log_probability) }
   if score is none and not allows_any() { fail @note_problem(name, :nothing_allowed) }
-  @made[name] = :observation(score else :mass(scores.impossible))
+  @made[name] = :observation(score else :mass(scores.minus_infinity))
 }
 
 // Whether no random number has been used since `earlier`, and no choice made, changed or lost.

@@ -20,7 +20,7 @@ pub data Totals { choices: F64?, observations: F64? }
 
 pub const zero = Totals { choices: 0.0, observations: 0.0 }
 pub const unknown = Totals { choices: none, observations: none }
-pub const impossible = -F64.infinity()
+pub const minus_infinity = -F64.infinity()
 
 const ln_root_tau = tau.sqrt().ln()
 
@@ -31,7 +31,7 @@ pub fn Score.log(self) -> F64? {
   }
 }
 
-pub fn Score.is_impossible(self) -> Bool { @log() == impossible }
+pub fn Score.is_minus_infinity(self) -> Bool { @log() == minus_infinity }
 
 pub fn Totals.are_known(self) -> Bool { @choices is not none and @observations is not none }
 
@@ -46,7 +46,7 @@ pub fn sum(first: F64?, second: F64?) -> F64? {
   (a, b) = (try first, try second)
 
   // Custom densities can add up to infinity, which would otherwise make this NaN.
-  if a == impossible or b == impossible { impossible } else { a + b }
+  if a == minus_infinity or b == minus_infinity { minus_infinity } else { a + b }
 }
 
 // The rest score a value, or return none if it isn't allowed. They write `0.0 - x` where `-x` would

@@ -7,8 +7,9 @@ const most_draws = 1000
 
 // Leaving out a value makes each of the others likelier, by a factor that depends on that value. So
 // a move has to correct its ratio by the factor for the way back, over that for the way there. It
-// only ever leaves out a value that's allowed, and whose log probability is known.
-data Variation { value: Value, log_correction: F64 = 0.0 }
+// only ever leaves out a value that's allowed, and whose log probability is known. The correction
+// is none if it can't be worked out.
+data Variation { value: Value, log_correction: F64? = 0.0 }
 
 fn vary_int(edit rng: Rng, unwanted: Value, low: Int, high: Int) -> Variation fails Reason {
   claim if succeeds { unwanted.differs_from(result.value) }
@@ -109,9 +110,9 @@ fn vary_float(
 
   other = draw_other(edit rng, x => unwanted.is_like(:float(x)), score_of, draw)
 
-  // A first draw is a plain redraw. A density doesn't say how likely a repeat is, so a move can't
-  // correct for a later draw, and has to refuse it.
-  log_correction = if other.is_first_draw { 0.0 } else { scores.impossible }
+  // A first draw is a plain redraw. A density doesn't say how likely a repeat is, so the
+  // correction for a later draw is unknown.
+  log_correction = if other.is_first_draw { 0.0 } else { none }
   Variation { value: :float(other.number), log_correction }
 }
 
