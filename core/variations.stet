@@ -83,7 +83,7 @@ fn vary_custom_int(
 ) -> Variation fails Reason {
   claim if succeeds { unwanted.differs_from(result.value) }
 
-  other = draw_other(edit rng, n => unwanted.is_like(:int(n)), score_of, draw)
+  other = draw_other(edit rng, n => unwanted is :int(was) and n == was, score_of, draw)
   value = Value.int(other.number)
   if unwanted is :int(was)
       and score_of(was)?.log() is some(before)
@@ -112,11 +112,12 @@ fn vary_float(
 
   // A first draw is a plain redraw. A density doesn't say how likely a repeat is, so the
   // correction for a later draw is unknown.
-  log_correction = if other.is_first_draw { 0.0 } else { none }
+  log_correction = if other.repeats == 0 { 0.0 } else { none }
   Variation { value: :float(other.number), log_correction }
 }
 
-data Drawn<N> { number: N, score: Score, is_first_draw: Bool }
+// `repeats` is how many unwanted draws came before this one.
+data Drawn<N> { number: N, score: Score, repeats: Int }
 
 // Draws until it gets a number that isn't unwanted, for a distribution that can't leave one out.
 fn draw_other<N: Plain>(
@@ -128,7 +129,7 @@ fn draw_other<N: Plain>(
   for repeats in 0..most_draws {
     number = draw(edit rng) else fail :nothing_allowed
     score = score_of(number) else fail :bad_draw
-    if not is_unwanted(number) { return Drawn { number, score, is_first_draw: repeats == 0 } }
+    if not is_unwanted(number) { return Drawn { number, score, repeats } }
   }
 
   fail :no_other_value
