@@ -3,9 +3,9 @@ import random
 import reruns { Problem, Run, Scope, Shared }
 import runtime
 
-type Heights = Shared<List<F64>>
+import /test/common { verify }
 
-fn verify(holds: Bool) { require holds }
+type Heights = Shared<List<F64>>
 
 fn megabytes_resident() -> Int {
   (runtime.read(:resident) else panic("a native program knows its size")) / 1_000_000

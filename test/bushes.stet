@@ -3,7 +3,7 @@ import random
 import reruns { Problem, Scope }
 import tasks
 
-fn verify(holds: Bool) { require holds }
+import ./common { empty_run, verify }
 
 // This stops work that runs away, so that it doesn't fill the machine's memory.
 fn problem_of(work: fn() fails Problem) -> Problem? {
@@ -27,8 +27,7 @@ fn forest(edit scope: Scope) -> Int { bush(edit scope, scope.float("p", 0.0, 1.0
 fn make_it_endless() {
   problem = problem_of(() => {
     var rng = random.new(1)
-    empty = reruns.record(edit rng, (edit _) => 0).run
-    run = empty.replay([:set("p", :float(0.3))], edit rng, forest).run
+    run = empty_run().replay([:set("p", :float(0.3))], edit rng, forest).run
     var twin = copy rng
     _ = run.replay([:set("p", :float(1.0))], edit rng, forest) catch failure {
       verify(rng.next() == twin.next())

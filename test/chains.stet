@@ -3,13 +3,10 @@ import json
 import random
 import reruns { Problem, Proposal, Run, Scope, Step }
 
+import ./common { run_with, verify }
+
 const warm_up = 1000
 const length = 400_000
-
-fn start<T: Owned>(steps: [Step], procedure: fn(edit Scope) -> T fails Problem) -> Run {
-  var rng = random.new(1)
-  reruns.record(edit rng, (edit _) => 0).run.replay(steps, edit rng, procedure).run
-}
 
 // Makes the proposals in turn, and returns the results that count.
 fn chain(
@@ -33,8 +30,6 @@ fn chain(
   results
 }
 
-fn verify(holds: Bool) { require holds }
-
 fn check(label: Str, found: F64, wanted: F64, tolerance: F64 = 0.02) {
   Console.print("{label}: {found.to_fixed(3)}, for {wanted.to_fixed(3)}")
   verify((found - wanted).abs() <= if wanted == 0.0 { 0.0 } else { tolerance })
@@ -48,7 +43,7 @@ fn check_shares(
   shares: [F64],
   procedure: fn(edit Scope) -> Int fails Problem,
 ) {
-  var run = start(steps, procedure)
+  var run = run_with(steps, procedure)
   results = chain(edit run, proposals, (edit s) => F64(procedure(edit s)))
   for i, share in shares {
     check("{label}, {i + 1}", F64(results.count(n => n == F64(i + 1))) / F64(length), share, 0.01)
@@ -73,7 +68,7 @@ fn measurements(edit scope: Scope, given: (F64, [F64; 3])) {
 fn die(edit scope: Scope) -> Int { scope.int("die", 1, 6) }
 
 fn fit_a_mean() {
-  var run = start([:set("mean", :float(5.0))], (edit s) => survey(edit s, [4.0, 5.0, 6.0]))
+  var run = run_with([:set("mean", :float(5.0))], (edit s) => survey(edit s, [4.0, 5.0, 6.0]))
   var loaded = json.decode_strict<Run>(json.encode(run))
   nudged = chain(edit run, [:nudge("mean", 1.0)], (edit s) => survey(edit s, [4.0, 5.0, 6.0]))
   redrawn = chain(edit loaded, [:redraw("mean")], (edit s) => survey(edit s, [4.0, 5.0, 6.0]))
@@ -136,7 +131,7 @@ fn waiting(edit scope: Scope) -> F64 {
 }
 
 fn nudge_a_wait() {
-  var run = start([:set("wait", :float(2.0))], waiting)
+  var run = run_with([:set("wait", :float(2.0))], waiting)
   waits = chain(edit run, [:nudge("wait", 1.0)], waiting)
   check("wait", average(waits), 1.0)
   verify(waits.all(wait => wait >= 0.0))
@@ -211,7 +206,7 @@ fn often_zero(edit scope: Scope) -> Int {
 }
 
 fn vary_choices() {
-  var rng = random.new(2), run = start([], die), accepted = 0
+  var rng = random.new(2), run = run_with([], die), accepted = 0
   for _ in 0..length {
     move = run.move(:vary("die"), edit rng, die)
     verify(move.changed.size == Int(move.is_accepted))

@@ -5,6 +5,8 @@ import reruns { Problem, Scope, Shared }
 import runtime
 import tasks
 
+import ./common { verify }
+
 // A Map's keys are kept apart from the rest of a Shared, so each kind could pile up by itself.
 type Kind = list | map | nested
 type Land = list(List<Text>) | map(Map<Text, F64>) | nested(Shared<Set<Text>>)
@@ -100,8 +102,6 @@ fn copies_gained(edit rng: Rng, kind: Kind, shapes: [Shape]) -> Int {
   verify(not run.choices().is_empty())
   gained
 }
-
-fn verify(holds: Bool) { require holds }
 
 fn main() {
   var rng = random.new(1), most = 0

@@ -3,10 +3,10 @@
 import random { Rng }
 import reruns { Move, Problem, Proposal, Scope }
 
+import ./common { verify }
+
 const warm_up = 50_000
 const length = 400_000
-
-fn verify(holds: Bool) { require holds }
 
 // Checks the average of `measure` over the moves that count. `propose` is given a move's number.
 fn check<T: Owned>(

@@ -3,6 +3,8 @@ import json
 import random
 import reruns { Run, Scope }
 
+import ./common { verify }
+
 const side = 100
 
 fn village(edit scope: Scope) -> Int {
@@ -34,8 +36,6 @@ fn timed<T: Owned, E>(label: Str, work: fn() -> T fails E) -> T fails E {
   Console.print("{label}: {Clock.monotonic() - start}")
   result
 }
-
-fn verify(holds: Bool) { require holds }
 
 fn cup(edit scope: Scope) -> Int { List.filled_by(side, i => scope.int("die {i}", 1, 6)).sum() }
 

@@ -3,6 +3,8 @@
 import random { Rng }
 import reruns { Proposal, Scope }
 
+import ./common { verify }
+
 const length = 100_000
 
 // Some fair dice, and how likely an observation is for each way that they can fall.
@@ -60,8 +62,6 @@ fn worst_error(edit rng: Rng, model: Model, order: [Proposal]) -> F64 {
 
   errors.map(error => error.abs()).max() else panic("a model has runs")
 }
-
-fn verify(holds: Bool) { require holds }
 
 fn main() {
   var rng = random.new(1), biased = 0

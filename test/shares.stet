@@ -3,18 +3,9 @@ import json
 import random
 import reruns { Problem, Run, Scope, Step, Value }
 
+import ./common { run_with, verify }
+
 const tries = 400_000
-
-fn run_with<T: Owned>(
-  name: Str,
-  value: Value,
-  procedure: fn(edit Scope) -> T fails Problem,
-) -> Run {
-  var rng = random.new(1)
-  reruns.record(edit rng, (edit _) => 0).run.replay([:set(name, value)], edit rng, procedure).run
-}
-
-fn verify(holds: Bool) { require holds }
 
 // No result may come up but those in `shares`.
 fn check(counts: Map<Text, Int>, shares: [(Text, F64)]) {
@@ -30,7 +21,7 @@ fn check_shares<T: Owned + Shown>(
   shares: [(Text, F64)],
   procedure: fn(edit Scope) -> T fails Problem,
 ) {
-  run = run_with("x", value, procedure)
+  run = run_with([:set("x", value)], procedure)
   var rng = random.new(2), counts = Map<Text, Int>()
   for _ in 0..tries {
     counts.increment("{run.replay([:vary("x")], edit rng, procedure).result}")
@@ -74,8 +65,8 @@ fn fraction(edit scope: Scope) -> Text {
 }
 
 fn main() {
-  (run, steps) =
-    (run_with("village/trade", :text("farming"), world), [Step.vary("village/trade")].list())
+  run = run_with([:set("village/trade", :text("farming"))], world)
+  steps: List<Step> = [:vary("village/trade")]
   stop_farming(run, steps, ["village"])
 
   // A saved run doesn't hold what its sections returned, so none is skipped until it's replayed.

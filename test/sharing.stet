@@ -2,6 +2,8 @@
 import random
 import reruns { Argument, Scope, Shared }
 
+import ./common { verify }
+
 const spot_count = 2000
 const map_size = 1_000_000
 
@@ -28,8 +30,6 @@ fn surveyed_spots(edit scope: Scope) -> List<F64> {
   map = Shared.of(scope.section("survey", survey))
   spots(edit scope, map)
 }
-
-fn verify(holds: Bool) { require holds }
 
 // Takes the best of several tries, since other scripts run beside this one.
 fn verify_time<E>(label: Str, limit: Duration, work: fn() fails E) fails E {

@@ -18,7 +18,8 @@ fn weighted(edit s: Scope, oak: F64, elm: F64) -> Value {
   :text(s.weighted("x", [("oak", oak), ("elm", elm)]))
 }
 
-fn run_with(value: Value, is_locked: Bool) -> Run {
+// A loaded run whose only choice is "x". It can have any value, since no procedure had to allow it.
+fn loaded_x(value: Value, is_locked: Bool) -> Run {
   choices: List<reruns.Choice> = [reruns.Choice { name: "x", value, is_locked }]
   Run.from_stand_in(choices) else panic("one choice makes a run")
 }
@@ -26,31 +27,31 @@ fn run_with(value: Value, is_locked: Bool) -> Run {
 fn expect_allowed(value: Value, take procedure: Procedure) {
   var rng = random.new(1), twin = random.new(1)
   for is_locked in [false, true] {
-    expect run_with(value, is_locked).replay([], edit rng, procedure).result == value
+    expect loaded_x(value, is_locked).replay([], edit rng, procedure).result == value
   }
 
-  expect run_with(:text("other"), false).replay([:set("x", value)], edit rng, procedure).result
+  expect loaded_x(:text("other"), false).replay([:set("x", value)], edit rng, procedure).result
     == value
   expect rng.next() == twin.next()
 }
 
 fn expect_not_forced(value: Value, take procedure: Procedure) {
-  expect problem_with(run_with(value, true), [], procedure)
+  expect problem_with(loaded_x(value, true), [], procedure)
     == Problem { name: "x", reason: :locked_not_allowed }
-  expect problem_with(run_with(value, false), [:set("x", value)], procedure)
+  expect problem_with(loaded_x(value, false), [:set("x", value)], procedure)
     == Problem { name: "x", reason: :set_not_allowed }
 }
 
 // An earlier value gives way to the one that a new run would draw.
 fn expect_replaced(value: Value, take procedure: Procedure) {
   var rng = random.new(1), twin = random.new(1)
-  drawn = run_with(value, false).replay([], edit rng, procedure).result
+  drawn = loaded_x(value, false).replay([], edit rng, procedure).result
   expect drawn != value and drawn == reruns.record(edit twin, procedure).result
   expect_not_forced(value, procedure)
 }
 
 fn expect_nothing_allowed(value: Value, take procedure: Procedure) {
-  expect problem_with(run_with(value, false), [], procedure)
+  expect problem_with(loaded_x(value, false), [], procedure)
     == Problem { name: "x", reason: :nothing_allowed }
   expect_not_forced(value, procedure)
 }

@@ -4,13 +4,12 @@
 import random { Rng }
 import reruns { Proposal, Run, Step }
 
-import ./helpers { run_with }
+import /test/common { empty_run }
 import ./programs { Op, perform, random_ops, random_proposal }
 
 // Returns a run in proportion to its probability, or none. No density here is above 1.
 fn fair_run(edit rng: Rng, ops: [Op], locks: [Step]) -> Run? {
-  run = run_with([], (edit _) => 0)
-      .replay(locks, edit rng, (edit s) => perform(edit s, ops)).run catch _ {
+  run = empty_run().replay(locks, edit rng, (edit s) => perform(edit s, ops)).run catch _ {
     return none
   }
 

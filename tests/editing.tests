@@ -1,6 +1,7 @@
 import random
 import reruns { Problem, Reason, Run, Scope, Step, Value }
 
+import /test/common { run_with }
 import ./helpers { known_street, problem_with, street }
 
 fn floors_after(steps: [Step]) -> List<Int> {
@@ -93,14 +94,9 @@ test "a locked choice can't be set or redrawn, and a wider redraw passes over it
     == [100, 500, twin.between(1, 900)]
 }
 
-fn run_with<T: Owned>(value: Value, procedure: fn(edit Scope) -> T fails Problem) -> Run {
-  var rng = random.new(1)
-  reruns.record(edit rng, procedure).run.replay([:set("x", value)], edit rng, procedure).run
-}
-
 test "an option is kept by its text, and an outcome with no chance isn't kept" (seed: Int) {
   var rng = random.new(seed)
-  oak = run_with(:text("oak"), (edit s) => s.one_of("x", ["ash", "oak"]))
+  oak = run_with([:set("x", :text("oak"))], (edit s) => s.one_of("x", ["ash", "oak"]))
   expect oak.replay([], edit rng, (edit s) => s.one_of("x", ["oak", "elm", "fir"])).result == "oak"
   expect oak.replay([], edit rng, (edit s) => s.one_of("x", ["ash"])).result == "ash"
   expect oak.replay([], edit rng, (edit s) => s.weighted("x", [("oak", 1e-9), ("elm", 1.0)])).result
@@ -109,12 +105,12 @@ test "an option is kept by its text, and an outcome with no chance isn't kept" (
     == "elm"
 
   side = each(true, false)
-  coin = run_with(:bool(side), (edit s) => s.chance("x", 0.5))
+  coin = run_with([:set("x", :bool(side))], (edit s) => s.chance("x", 0.5))
   expect coin.replay([], edit rng, (edit s) => s.chance("x", each(0.001, 0.999))).result == side
   expect coin.replay([], edit rng, (edit s) => s.chance("x", if side { 0.0 } else { 1.0 })).result
     != side
 
-  three = run_with(:float(3.0), (edit s) => s.normal("x", 0.0, 1.0))
+  three = run_with([:set("x", :float(3.0))], (edit s) => s.normal("x", 0.0, 1.0))
   expect three.replay([], edit rng, (edit s) => s.normal("x", 100.0, 0.1)).result == 3.0
   expect three.replay([], edit rng, (edit s) => s.normal("x", 100.0, 0.0)).result == 100.0
   expect three.replay([], edit rng, (edit s) => s.float("x", 0.0, 3.0)).result == 3.0

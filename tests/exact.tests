@@ -2,7 +2,7 @@
 import random
 import reruns { Problem, Scope, Step }
 
-import ./helpers { run_with }
+import /test/common { run_with }
 
 // Whether a move carries "x" from one distribution to another. Both have to give it a log of 0.
 fn is_carried(

@@ -2,6 +2,7 @@
 import random
 import reruns { Problem, Scope }
 
+import /test/common { empty_run }
 import ./helpers { known_street, problem_with, street }
 
 type Sequel =
@@ -59,10 +60,9 @@ fn careless_die(edit scope: Scope, sequel: Sequel) -> Int {
 }
 
 test "a problem that's caught inside a group or a section still fails the run" {
-  var rng = random.new(1)
   sequel = each(Sequel.all)
   first = Problem { name: "x/first", reason: :nothing_allowed }
-  empty = reruns.record(edit rng, (edit _) => 0).run
+  empty = empty_run()
   expect problem_with(empty, [], (edit s) => s.group("x", (edit x) => careless_die(edit x, sequel)))
     == first
   expect problem_with(empty, [], (edit s) => s.section_with("x", careless_die, sequel)) == first

@@ -1,6 +1,8 @@
 import random
 import reruns { Problem, Run, Scope, Step, Totals }
 
+import /test/common { run_with }
+
 // A street of up to five houses. No house has more floors than the limit.
 pub fn street(edit scope: Scope) -> List<Int> {
   limit = scope.int("limit", 1, 1000)
@@ -20,12 +22,6 @@ pub fn known_street() -> Run {
   ]
 
   run_with(steps, street)
-}
-
-// A first run of a procedure, with the values that these steps set.
-pub fn run_with<T: Owned>(steps: [Step], procedure: fn(edit Scope) -> T fails Problem) -> Run {
-  var rng = random.new(1)
-  reruns.record(edit rng, (edit _) => 0).run.replay(steps, edit rng, procedure).run
 }
 
 // The total for choices and then that for observations, to six places.

@@ -2,7 +2,7 @@
 import random { Rng }
 import reruns { Problem, Run, Scope, Step }
 
-import ./helpers { run_with }
+import /test/common { run_with }
 
 fn rolls(edit scope: Scope) -> Int {
   n = scope.int("n", 1, 4)

@@ -2,6 +2,7 @@
 import random { Rng }
 import reruns { Problem, Run, Scope, Step }
 
+import /test/common { run_with }
 import ./helpers { problem_with }
 import ./programs { Op, perform, random_ops }
 
@@ -20,14 +21,9 @@ fn after(run: Run, steps: [Step], procedure: fn(edit Scope) -> List<Int> fails P
   run.replay(steps, edit rng, procedure).run
 }
 
-fn empty_run() -> Run {
-  var rng = random.new(1)
-  reruns.record(edit rng, (edit _) => 0).run
-}
-
 fn houses(count: Int) -> Step { :set("village/houses", :int(count)) }
 
-fn three_houses() -> Run { after(empty_run(), [houses(3)], world) }
+fn three_houses() -> Run { run_with([houses(3)], world) }
 
 fn locks(run: Run) -> List<Bool> { run.choices().map(choice => choice.is_locked) }
 
@@ -91,7 +87,7 @@ test "a choice that a wide redraw freed, and only wide locks hold, can be droppe
 }
 
 test "a locked section has to be reached itself" {
-  run = after(empty_run(), [:set("count", :int(1))], maybe_world)
+  run = run_with([:set("count", :int(1))], maybe_world)
   clear: List<Step> = [:redraw(""), :set("count", :int(0))]
   binding: List<Step> =
     each([:lock("village")], [:lock("village"), :lock("")], [:lock(""), :lock("village")])

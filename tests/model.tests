@@ -5,7 +5,7 @@ import json
 import random { Rng }
 import reruns { Choice, Problem, Reason, Replay, Run, Step, Totals, Value }
 
-import ./helpers { run_with }
+import /test/common { run_with }
 import ./kinds { Distribution, random_value, spelled, sway }
 import ./programs { Op, State, perform, random_ops, random_proposal, revised }
 

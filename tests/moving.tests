@@ -3,7 +3,8 @@ import json
 import random
 import reruns { Move, Problem, Proposal, Run, Scope }
 
-import ./helpers { die_and_wait, run_with, survey }
+import /test/common { empty_run, run_with }
+import ./helpers { die_and_wait, survey }
 
 // Makes a move, and expects the random numbers to move on just if it doesn't fail.
 fn moved<T: Owned, E>(
@@ -232,7 +233,7 @@ test "a move with nothing to pick refuses" {
   var rng = random.new(1)
   locked = run_with([], waiting).replay([:lock("")], edit rng, waiting).run
   expect not moved(locked, :redraw_one, waiting).is_accepted
-  expect not moved(run_with([], (edit _) => 0), :redraw_one, (edit _) => 0).is_accepted
+  expect not moved(empty_run(), :redraw_one, (edit _) => 0).is_accepted
 }
 
 fn lopsided(edit scope: Scope, depth: Int) fails Problem {

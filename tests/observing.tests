@@ -2,7 +2,8 @@ import json
 import random
 import reruns { Problem, Run, Scope, Step, Value }
 
-import ./helpers { problem_with, rounded, run_with, survey }
+import /test/common { empty_run, run_with }
+import ./helpers { problem_with, rounded, survey }
 import ./kinds { Distribution, observe }
 
 fn model(edit scope: Scope) -> F64 { survey(edit scope, [4.0, 5.0, 6.0]) }
@@ -56,7 +57,7 @@ test "an observation doesn't stand in for a locked choice" {
 
 fn problem_of(procedure: fn(edit Scope) fails Problem) -> Problem? {
   // Catching the problem mustn't save the run.
-  problem_with(run_with([], (edit _) => 0), [], (edit s) => procedure(edit s) catch _ {})
+  problem_with(empty_run(), [], (edit s) => procedure(edit s) catch _ {})
 }
 
 test "an observation's name fails as a choice's does" {

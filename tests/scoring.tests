@@ -2,7 +2,8 @@ import json
 import random
 import reruns { Problem, Run, Scope, Value }
 
-import ./helpers { die_and_wait, known_street, problem_with, rounded, run_with, street }
+import /test/common { run_with }
+import ./helpers { die_and_wait, known_street, problem_with, rounded, street }
 import ./kinds { Distribution }
 
 const largest = F64.max_value()

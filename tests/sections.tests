@@ -3,7 +3,8 @@ import json
 import random
 import reruns { Problem, Replay, Run, Scope, Step }
 
-import ./helpers { problem_with, run_with }
+import /test/common { run_with }
+import ./helpers { problem_with }
 
 data Farm is Bytes { crop: Text, acres: Int }
 
@@ -22,14 +23,9 @@ fn land(edit scope: Scope) -> (List<Farm>, F64) {
   (scope.section_with("valley", valley, is_wet), scope.section("peak", peak))
 }
 
-fn run_of<T: Owned>(procedure: fn(edit Scope) -> T fails Problem) -> Run {
-  var rng = random.new(1)
-  reruns.record(edit rng, procedure).run
-}
-
 fn edited_dry_land(steps: [Step]) -> Replay<(List<Farm>, F64)> {
   var rng = random.new(2)
-  run_of(land).replay([:set("rain", :int(10))], edit rng, land).run.replay(steps, edit rng, land)
+  run_with([:set("rain", :int(10))], land).replay(steps, edit rng, land)
 }
 
 test "a section runs again only if its arguments or its choices change" {
@@ -54,7 +50,7 @@ test "locking runs nothing again, and the locks hold" {
 
 test "a set that names nothing in a section isn't skipped with it" {
   name = each("peak/typo", "peak/typo/x", "valley/farm 0")
-  expect problem_with(run_of(land), [:set(name, :int(1))], land)
+  expect problem_with(run_with([], land), [:set(name, :int(1))], land)
     == Problem { name, reason: :set_not_reached }
 }
 
@@ -172,7 +168,7 @@ fn nest(edit scope: Scope, parts: Int) -> Int {
 
 test "the deepest run can be edited, locked and undone" {
   var rng = random.new(1)
-  run = run_of((edit s) => nest(edit s, 1000))
+  run = run_with([], (edit s) => nest(edit s, 1000))
   edited = run.replay([:redraw(""), :lock("")], edit rng, (edit s) => nest(edit s, 1000))
   expect edited.ran.size == 999
   expect edited.run.replay(edited.undo, edit rng, (edit s) => nest(edit s, 1000)).run.choices()
@@ -188,7 +184,7 @@ fn market(edit scope: Scope) -> Text {
 
 test "a section runs again if its Map's order changes" {
   var rng = random.new(1)
-  inland = run_of(market).replay([:set("is_port", :bool(false))], edit rng, market)
+  inland = run_with([], market).replay([:set("is_port", :bool(false))], edit rng, market)
   coastal = inland.run.replay([:set("is_port", :bool(true))], edit rng, market)
   expect inland.result == "ore" and coastal.result == "fish" and coastal.ran == ["export"]
   expect coastal.run.replay([], edit rng, market).ran == []
@@ -202,7 +198,7 @@ fn inverted(edit scope: Scope) -> F64 {
 
 test "a section runs again if its zero changes sign, as it does once the run is saved" {
   var rng = random.new(1)
-  plus = run_of(inverted).replay([:set("x", :float(0.0))], edit rng, inverted)
+  plus = run_with([], inverted).replay([:set("x", :float(0.0))], edit rng, inverted)
   minus = plus.run.replay([:set("x", :float(-0.0))], edit rng, inverted)
   expect plus.result == F64.infinity() and minus.result == -F64.infinity()
   expect json.decode<Run>(json.encode(minus.run)).replay([], edit rng, inverted).result
@@ -213,7 +209,7 @@ fn is_missing(edit _: Scope, x: F64) -> Bool { x.is_nan() }
 
 test "a section is skipped even if its argument is a NaN" {
   var rng = random.new(1)
-  run = run_of((edit s) => s.section_with("x", is_missing, 0.0 / 0.0))
+  run = run_with([], (edit s) => s.section_with("x", is_missing, 0.0 / 0.0))
   expect run.replay([], edit rng, (edit s) => s.section_with("x", is_missing, 0.0 / 0.0)).ran == []
 }
 
@@ -222,7 +218,7 @@ fn ratio(edit _: Scope, above: F64, below: F64 = 1.0) -> F64 { above / below }
 test "a function with stored arguments is refused, since they can't be compared exactly" {
   refusal = Problem { name: "x", reason: :stored_arguments }
   expect "{refusal}".ends_with("write `section_with(name, f, x)`")
-  run = run_of((edit s) => s.section_with("x", ratio, 1.0))
+  run = run_with([], (edit s) => s.section_with("x", ratio, 1.0))
   expect problem_with(run, [], (edit s) => s.section("x", inverse(_, 0.0))) == refusal
   expect problem_with(run, [], (edit s) => s.section_with("x", ratio(_, _, 0.0), 1.0)) == refusal
   expect problem_with(run, [], (edit s) => s.section("x", inverse(_, 0.0)) catch _ { 0.0 })

@@ -3,6 +3,8 @@ import random { Rng }
 import reruns { Argument, Scope, Shared }
 import time
 
+import /test/common { empty_run }
+
 fn look<A: Owned>(edit _: Scope, _argument: A) -> Int { 0 }
 
 fn runs_again<A: Argument + Owned + Copy>(before: A, after: A) -> Bool {
@@ -176,7 +178,7 @@ fn forest(edit scope: Scope, sets: [Set<Int>], picks: [(Int, Int)]) -> List<Text
 test "sections that share sets of one size run just when theirs change" (seed: Int) {
   var rng = random.new(seed)
   var sets = List.filled(3, Set.of([0, 1])), picks = List<(Int, Int)>(), before = List<Text>()
-  var run = reruns.record(edit rng, (edit _) => 0).run
+  var run = empty_run()
   for _ in 0..30 {
     redrawn = rng.below(8)
     steps: List<reruns.Step> = if redrawn < picks.size { [:redraw("{redrawn}")] } else { [] }

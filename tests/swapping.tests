@@ -3,6 +3,7 @@ import json
 import random
 import reruns { Problem, Run, Scope, Step }
 
+import /test/common { empty_run }
 import ./helpers { problem_with }
 
 fn x(edit scope: Scope) -> Int { scope.int("x", 1, 1_000_000) }
@@ -100,8 +101,7 @@ fn toured(run: Run, steps: [Step]) -> Run {
 
 // Runs that differ in as little as a value, a lock, or how often they've been replayed.
 fn relatives() -> List<Run> {
-  var rng = random.new(5)
-  empty = reruns.record(edit rng, (edit _) => 0).run
+  empty = empty_run()
   first = toured(empty, [])
   edits: List<List<Step>> = [
     [],

@@ -2,17 +2,18 @@
 import random
 import reruns { Problem, Run, Scope, Step, Value }
 
-import ./helpers { known_street, problem_with, run_with, street }
+import /test/common { run_with }
+import ./helpers { known_street, problem_with, street }
 import ./kinds { Distribution, Kind }
 
-// A run whose only choice is "x".
-fn run_at(value: Value) -> Run {
-  run_with([:set("x", value)], (edit s) => match value {
-    :int(n) => Value.int(s.int("x", n, n))
+// Chooses "x" in a way that allows this value.
+fn offer(edit s: Scope, value: Value) -> Value {
+  match value {
+    :int(n) => :int(s.int("x", n, n))
     :float(_) => :float(s.custom_float("x", _ => true, (edit _) => 0.0))
     :bool(_) => :bool(s.chance("x", 0.5))
     :text(text) => :text(s.one_of("x", [text]))
-  })
+  }
 }
 
 // Varies "x", and expects a failure to leave the random numbers as they were.
@@ -22,7 +23,8 @@ fn varied<T: Owned>(
   seed: Int = 1,
 ) -> T {
   var rng = random.new(seed), twin = random.new(seed)
-  run_at(value).replay([:vary("x")], edit rng, procedure).result catch problem {
+  run = run_with([:set("x", value)], (edit s) => offer(edit s, value))
+  run.replay([:vary("x")], edit rng, procedure).result catch problem {
     expect rng.next() == twin.next()
     fail problem
   }
@@ -112,7 +114,8 @@ test "senseless parameters and bad draws fail as they do in a redraw" {
   }
 
   (drawn, reason) = each((some(0), reruns.Reason.bad_draw), (none, :nothing_allowed))
-  (run, steps) = (run_at(each(:int(0), :int(1), :float(0.0), :float(1.0))), [Step.vary("x")])
+  was = each(Value.int(0), :int(1), :float(0.0), :float(1.0))
+  (run, steps) = (run_with([:set("x", was)], (edit s) => offer(edit s, was)), [Step.vary("x")])
   expect problem_with(run, steps, (edit s) => s.custom_int("x", n => n > 0, (edit _) => drawn))
     == Problem { name: "x", reason }
   expect problem_with(
@@ -167,7 +170,7 @@ test "a procedure can't get around a vary by catching its problem, or by a swap"
 
   expect varied(:int(0), (edit s) => {
     var rng = random.new(1)
-    _ = run_at(:int(0))
+    _ = run_with([:set("x", :int(0))], stuck)
       .replay([:redraw("x")], edit rng, (edit other) => swap(edit s, edit other)) catch _ {}
     stuck(edit s)
   }) fails Problem { name: "", reason: :swapped_scope }
