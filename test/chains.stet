@@ -3,36 +3,34 @@ import json
 import random
 import reruns { Problem, Proposal, Run, Scope, Step }
 
-import ./common { run_with, verify }
+import ./common { Chain, average, run_with, verify, verify_near }
 
-const warm_up = 1000
-const length = 400_000
-
-// Makes the proposals in turn, and returns the results that count.
-fn chain(
+// Makes the proposals in turn, and returns the results that count. An accepted move has to be
+// undone by its undo, and a refused one has to change nothing.
+fn sample(
   edit run: Run,
   proposals: [Proposal],
-  procedure: fn(edit Scope) -> F64 fails Problem,
+  procedure: readonly fn(edit Scope) -> F64 fails Problem,
 ) -> List<F64> {
-  var rng = random.new(2), results = List<F64>()
-  for i in 0..warm_up + length {
-    move = run.move(proposals[i % proposals.size], edit rng, procedure)
-    if move.is_accepted {
-      verify(move.run.replay(move.undo, edit rng, procedure).run.choices() == run.choices())
-    } else {
-      verify(move.added == [] and move.dropped == [] and move.changed == [])
-    }
+  var chain = Chain { run, rng: random.new(2), warm_up: 1000, length: 400_000 }
+  results = chain.walk(
+    procedure,
+    (i, edit _) => proposals[i % proposals.size],
+    link => {
+      move = link.move
+      if move.is_accepted {
+        var rng = random.new(2)
+        verify(
+          move.run.replay(move.undo, edit rng, procedure).run.choices() == link.before.choices()
+        )
+      } else {
+        verify(move.added == [] and move.dropped == [] and move.changed == [])
+      }
+    },
+  )
 
-    if i >= warm_up { results.push(move.result) }
-    run = move.run
-  }
-
+  run = chain.run
   results
-}
-
-fn check(label: Str, found: F64, wanted: F64, tolerance: F64 = 0.02) {
-  Console.print("{label}: {found.to_fixed(3)}, for {wanted.to_fixed(3)}")
-  verify((found - wanted).abs() <= if wanted == 0.0 { 0.0 } else { tolerance })
 }
 
 // `shares` has the share of the moves that should give 1, then 2, and so on.
@@ -41,16 +39,16 @@ fn check_shares(
   steps: [Step],
   proposals: [Proposal],
   shares: [F64],
-  procedure: fn(edit Scope) -> Int fails Problem,
+  procedure: readonly fn(edit Scope) -> Int fails Problem,
 ) {
   var run = run_with(steps, procedure)
-  results = chain(edit run, proposals, (edit s) => F64(procedure(edit s)))
+  results = sample(edit run, proposals, (edit s) => F64(procedure(edit s)))
   for i, share in shares {
-    check("{label}, {i + 1}", F64(results.count(n => n == F64(i + 1))) / F64(length), share, 0.01)
+    found = average(results.map(n => F64(Int(n == F64(i + 1)))))
+    verify_near("{label}, {i + 1}", found, share, 0.01)
   }
 }
 
-fn average(xs: [F64]) -> F64 { xs.sum() / F64(xs.size) }
 fn deviation(xs: [F64]) -> F64 { (average(xs.map(x => x * x)) - average(xs).powi(2)).sqrt() }
 
 fn survey(edit scope: Scope, values: [F64; 3]) -> F64 {
@@ -70,15 +68,15 @@ fn die(edit scope: Scope) -> Int { scope.int("die", 1, 6) }
 fn fit_a_mean() {
   var run = run_with([:set("mean", :float(5.0))], (edit s) => survey(edit s, [4.0, 5.0, 6.0]))
   var loaded = json.decode_strict<Run>(json.encode(run))
-  nudged = chain(edit run, [:nudge("mean", 1.0)], (edit s) => survey(edit s, [4.0, 5.0, 6.0]))
-  redrawn = chain(edit loaded, [:redraw("mean")], (edit s) => survey(edit s, [4.0, 5.0, 6.0]))
+  nudged = sample(edit run, [:nudge("mean", 1.0)], (edit s) => survey(edit s, [4.0, 5.0, 6.0]))
+  redrawn = sample(edit loaded, [:redraw("mean")], (edit s) => survey(edit s, [4.0, 5.0, 6.0]))
   for means in [nudged, redrawn] {
-    check("mean", average(means), 4.983)
-    check("its deviation", deviation(means), 0.576)
+    verify_near("mean", average(means), 4.983, 0.02)
+    verify_near("its deviation", deviation(means), 0.576, 0.02)
   }
 
-  later = chain(edit run, [:nudge("mean", 1.0)], (edit s) => survey(edit s, [14.0, 15.0, 16.0]))
-  check("mean of new data", average(later), 14.950)
+  later = sample(edit run, [:nudge("mean", 1.0)], (edit s) => survey(edit s, [14.0, 15.0, 16.0]))
+  verify_near("mean of new data", average(later), 14.950, 0.02)
 }
 
 fn n_and_k(edit scope: Scope) -> Int {
@@ -132,8 +130,8 @@ fn waiting(edit scope: Scope) -> F64 {
 
 fn nudge_a_wait() {
   var run = run_with([:set("wait", :float(2.0))], waiting)
-  waits = chain(edit run, [:nudge("wait", 1.0)], waiting)
-  check("wait", average(waits), 1.0)
+  waits = sample(edit run, [:nudge("wait", 1.0)], waiting)
+  verify_near("wait", average(waits), 1.0, 0.02)
   verify(waits.all(wait => wait >= 0.0))
 }
 
@@ -206,15 +204,17 @@ fn often_zero(edit scope: Scope) -> Int {
 }
 
 fn vary_choices() {
-  var rng = random.new(2), run = run_with([], die), accepted = 0
-  for _ in 0..length {
-    move = run.move(:vary("die"), edit rng, die)
-    verify(move.changed.size == Int(move.is_accepted))
-    accepted += Int(move.is_accepted)
-    run = move.run
-  }
+  var chain = Chain { run: run_with([], die), rng: random.new(2), length: 400_000 }, accepted = 0
+  _ = chain.walk(
+    die,
+    (_, edit _) => :vary("die"),
+    link => {
+      verify(link.move.changed.size == Int(link.move.is_accepted))
+      accepted += Int(link.move.is_accepted)
+    },
+  )
 
-  check("accepted varies", F64(accepted) / F64(length), 15.0 / 16.0, 0.01)
+  verify_near("accepted varies", F64(accepted) / F64(chain.length), 15.0 / 16.0, 0.01)
   check_shares("varied die", [], [:vary("die")], [1.0 / 6.0; 6], die)
   check_shares("rain", [], [:vary("rain")], [0.75, 0.25], (edit s) => rain(edit s, 0.5))
   check_shares("rare rain", [], [:vary("rain")], [0.25, 0.75], (edit s) => rain(edit s, 0.1))

@@ -3,10 +3,7 @@
 import random { Rng }
 import reruns { Move, Problem, Proposal, Scope }
 
-import ./common { verify }
-
-const warm_up = 50_000
-const length = 400_000
+import ./common { Chain, verify, verify_near }
 
 // Checks the average of `measure` over the moves that count. `propose` is given a move's number.
 fn check<T: Owned>(
@@ -19,17 +16,10 @@ fn check<T: Owned>(
 ) {
   for seed in 1..=5 {
     var rng = random.new(seed), sum = 0.0
-    var run = reruns.record(edit rng, procedure).run
-    for i in 0..warm_up + length {
-      proposal = propose(i, edit rng)
-      move = run.move(proposal, edit rng, procedure)
-      if i >= warm_up { sum += measure(move) }
-      run = move.run
-    }
-
-    average = sum / F64(length)
-    Console.print("{label}, seed {seed}: {average.to_fixed(3)}, for {wanted.to_fixed(3)}")
-    verify((average - wanted).abs() <= tolerance)
+    recording = reruns.record(edit rng, procedure)
+    var chain = Chain { run: recording.run, rng, warm_up: 50_000, length: 400_000 }
+    _ = chain.walk(procedure, propose, link => if link.counts { sum += measure(link.move) })
+    verify_near("{label}, seed {seed}", sum / F64(chain.length), wanted, tolerance)
   }
 }
 

@@ -3,9 +3,7 @@
 import random { Rng }
 import reruns { Proposal, Scope }
 
-import ./common { verify }
-
-const length = 100_000
+import ./common { Chain, verify }
 
 // Some fair dice, and how likely an observation is for each way that they can fall.
 data Model { faces: List<Size>, likelihoods: List<F64> }
@@ -52,14 +50,14 @@ fn random_order(edit rng: Rng, choice_count: Size) -> List<Proposal> {
 
 // How far the share of any run is from its probability.
 fn worst_error(edit rng: Rng, model: Model, order: [Proposal]) -> F64 {
-  var run = reruns.record(edit rng, (edit s) => model.perform(edit s)).run
-  var errors = model.likelihoods.map(likelihood => -likelihood / model.likelihoods.sum())
-  for i in 0..length {
-    move = run.move(order[i % order.size], edit rng, (edit s) => model.perform(edit s))
-    errors[move.result] += 1.0 / F64(length)
-    run = move.run
-  }
+  run = reruns.record(edit rng, (edit s) => model.perform(edit s)).run
+  var chain = Chain { run, rng, length: 100_000 }
+  places =
+    chain.walk((edit s) => model.perform(edit s), (i, edit _) => order[i % order.size], _ => {})
+  rng = chain.rng
 
+  var errors = model.likelihoods.map(likelihood => -likelihood / model.likelihoods.sum())
+  for place in places { errors[place] += 1.0 / F64(places.size) }
   errors.map(error => error.abs()).max() else panic("a model has runs")
 }
 
