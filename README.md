@@ -253,15 +253,15 @@ The rest is only tested:
 - That a lock, an unlock or a redraw takes effect on each choice that it names, which added choices a wide lock covers, and that redrawing and locking is the same in one edit as in two.
 - The lists of what was added, dropped and changed, and the whole undo.
 - Which sections run, that their arguments are compared exactly, shared or not, and that skipping one never changes the result.
-- That edits don't pile up copies of a shared value (test/copies.stet, and at full size slow/memory.stet).
-- That an endless recursion fails, even if it catches its branches' failures (test/bushes.stet).
+- That edits don't pile up copies of a shared value (test/shared_memory.stet, and at full size slow/shared_memory_at_full_size.stet).
+- That an endless recursion fails, even if it catches its branches' failures (test/endless_recursion.stet).
 - That a swap of `Scope`s fails the run.
 - Saving and loading, and how likely each value is.
 - Log probabilities and totals, and that they're exactly the same whichever edits led to a run.
 - When a move accepts, refuses or fails, that an accepted vary changes its choice, and that moves have no bias.
 - That a seed gives the same edits and moves as it did before `:vary` was added (tests/seeds.tests).
 
-Swaps are tried on random pairs of replays (tests/swapping.tests). Bias is looked for in long chains whose answers are known (test/chains.stet and test/fits.stet), in random fixed orders of moves (test/orders.stet), and in moves on random procedures (tests/balance.tests). A move's refusals and failures have examples (tests/moving.tests), and moves from impossible runs are tried on random procedures (tests/impossible.tests). Which custom floats are exact is tried on random sets of them (tests/exact.tests). How often a varied choice takes each value is counted in test/shares.stet. The other rules, apart from how often each value is drawn, are tested against a plain model that skips nothing (tests/model.tests). Its random procedures make every kind of choice and observation, catch problems, and pass arguments that `==` can't tell apart. Between edits, they're rewritten and their runs are saved and loaded.
+Swaps are tried on random pairs of replays (tests/swapping.tests). Bias is looked for in long chains whose answers are known (test/bias_on_known_models.stet and test/bias_from_impossible_runs.stet), in random fixed orders of moves (test/bias_in_fixed_orders.stet), and in moves on random procedures (tests/balance.tests). A move's refusals and failures have examples (tests/moving.tests), and moves from impossible runs are tried on random procedures (tests/impossible.tests). Which custom floats are exact is tried on random sets of them (tests/exact.tests). How often a varied choice takes each value is counted in test/vary_frequencies.stet. The other rules, apart from how often each value is drawn, are tested against a plain model that skips nothing (tests/model.tests). Its random procedures make every kind of choice and observation, catch problems, and pass arguments that `==` can't tell apart. Between edits, they're rewritten and their runs are saved and loaded.
 
 ### Which procedures the proofs cover
 

@@ -50,3 +50,22 @@ pub fn verify_near(label: Str, found: F64, wanted: F64, tolerance: F64) {
   Console.print("{label}: {found.to_fixed(3)}, for {wanted.to_fixed(3)}")
   verify((found - wanted).abs() <= if wanted == 0.0 { 0.0 } else { tolerance })
 }
+
+// Checks the average of `measure` over the moves that count. The chain begins from a recording, as
+// a user's does, and is tried with several seeds.
+pub fn verify_fit<T: Owned>(
+  label: Str,
+  wanted: F64,
+  tolerance: F64,
+  procedure: fn(edit Scope) -> T fails Problem,
+  propose: fn(Int, edit Rng) -> Proposal,
+  measure: fn(Move<T>) -> F64,
+) {
+  for seed in 1..=5 {
+    var rng = random.new(seed), sum = 0.0
+    recording = reruns.record(edit rng, procedure)
+    var chain = Chain { run: recording.run, rng, warm_up: 50_000, length: 400_000 }
+    _ = chain.walk(procedure, propose, link => if link.counts { sum += measure(link.move) })
+    verify_near("{label}, seed {seed}", sum / F64(chain.length), wanted, tolerance)
+  }
+}

@@ -1,4 +1,4 @@
-// What a single move does. How often it accepts is left to the chains.
+// What a single move does. How often it accepts is left to the scripts test/bias_*.stet.
 import json
 import random
 import reruns { Move, Problem, Proposal, Run, Scope }

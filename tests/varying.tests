@@ -1,4 +1,4 @@
-// What an edit that varies a choice does. How often each value comes up is in test/shares.stet.
+// What an edit that varies a choice does. test/vary_frequencies.stet counts the values it gives.
 import random
 import reruns { Problem, Run, Scope, Step, Value }
 

@@ -3,7 +3,7 @@
 import random { Rng }
 import reruns { Proposal, Scope }
 
-import ./common { Chain, verify }
+import ./common { Chain, verify, verify_fit }
 
 // Some fair dice, and how likely an observation is for each way that they can fall.
 data Model { faces: List<Size>, likelihoods: List<F64> }
@@ -21,14 +21,14 @@ fn random_model(edit rng: Rng) -> Model {
 }
 
 fn die(edit scope: Scope, faces: Size) -> Int { scope.int("face", 0, faces - 1) }
-fn coin(edit scope: Scope) -> Int { die(edit scope, 2) }
+fn two_faced_die(edit scope: Scope) -> Int { die(edit scope, 2) }
 
 // Returns the run's place in `likelihoods`.
 fn Model.perform(self, edit scope: Scope) -> Int {
   var place = 0
   for i, count in @faces {
     face = if count == 2 {
-      scope.section("{i}", coin)
+      scope.section("{i}", two_faced_die)
     } else {
       scope.section_with("{i}", die, count)
     }
@@ -61,7 +61,47 @@ fn worst_error(edit rng: Rng, model: Model, order: [Proposal]) -> F64 {
   errors.map(error => error.abs()).max() else panic("a model has runs")
 }
 
+type Coin = chance | int | one_of | weighted | custom
+
+fn toss(edit scope: Scope, name: Str, coin: Coin) -> Bool {
+  match coin {
+    :chance => scope.chance(name, 0.5)
+    :int => scope.int(name, 0, 1) == 1
+    :one_of => scope.one_of(name, ["heads", "tails"]) == "heads"
+    :weighted => scope.weighted(name, [("heads", 2.0), ("tails", 2.0)]) == "heads"
+    :custom =>
+      scope.custom_int(name, n => n is 0 | 1, (edit rng) => rng.below(2), _ => F64(0.5).ln()) == 1
+  }
+}
+
+fn coins(edit scope: Scope, coin: Coin) -> Bool {
+  do_match = toss(edit scope, "a", coin) == toss(edit scope, "b", coin)
+  _ = scope.int("die", 1, 6)
+  do_match
+}
+
+fn vary_in_turn(coin: Coin) {
+  var counted = 0, accepted = 0
+  verify_fit(
+    "{coin} coins match",
+    0.5,
+    0.01,
+    (edit s) => coins(edit s, coin),
+    (i, edit _) => :vary(["a", "b", "die"][i % 3]),
+    move => {
+      verify(move.changed.size == Int(move.is_accepted))
+      counted += 1
+      accepted += Int(move.is_accepted)
+      F64(Int(move.result))
+    },
+  )
+
+  verify(F64(accepted) >= 0.89 * F64(counted))
+}
+
 fn main() {
+  for kind in Coin.all { vary_in_turn(kind) }
+
   var rng = random.new(1), biased = 0
   for _ in 0..80 {
     model = random_model(edit rng)

@@ -3,7 +3,7 @@ import json
 import random
 import reruns { Problem, Proposal, Run, Scope, Step }
 
-import ./common { Chain, average, run_with, verify, verify_near }
+import ./common { Chain, average, run_with, verify, verify_fit, verify_near }
 
 // Makes the proposals in turn, and returns the results that count. An accepted move has to be
 // undone by its undo, and a refused one has to change nothing.
@@ -237,12 +237,56 @@ fn vary_choices() {
   })
 }
 
+// A custom float that has just these values, each equally likely.
+fn one_of_floats(edit scope: Scope, values: [F64]) -> F64 {
+  scope.custom_float(
+    "x",
+    x => values.has(x),
+    (edit rng) => rng.choice(values),
+    _ => -F64(values.size).ln(),
+  )
+}
+
+// If it's on, "x" is a float that's within `reach` of 0.
+fn check_switch(
+  label: Str,
+  proposals: [Proposal],
+  reach: F64,
+  if_off: fn(edit Scope) -> F64 fails Problem,
+) {
+  verify_fit(
+    label,
+    0.5,
+    0.01,
+    (edit s) => {
+      is_on = s.chance("on", 0.5)
+      _ = if is_on { s.float("x", 0.0 - reach, reach) } else { if_off(edit s) }
+      is_on
+    },
+    (i, edit _) => proposals[i % proposals.size],
+    move => F64(Int(move.result)),
+  )
+}
+
+fn switch_floats() {
+  in_turn = [Proposal.redraw("on"), :redraw("")]
+  check_switch("a range or 0", in_turn, 0.5, (edit s) => one_of_floats(edit s, [0.0]))
+  check_switch("a range or two values", in_turn, 0.5, (edit s) => one_of_floats(edit s, [
+    0.0, 0.25,
+  ]))
+  check_switch("0 or 0", [:redraw("on")], 0.0, (edit s) => one_of_floats(edit s, [0.0]))
+  check_switch("two ranges", [:redraw("on")], 0.5, (edit s) => {
+    s.custom_float("x", x => x.abs() <= 0.5, (edit rng) => rng.float() - 0.5, _ => 0.0)
+  })
+}
+
 fn main() {
   fit_a_mean()
   vary_a_range()
   add_and_drop()
   nudge_a_wait()
   vary_choices()
+  switch_floats()
   check_shares("shifting names", [], [:redraw_one], [0.6, 0.3, 0.1], shifting)
   check_shares("sliding ranges", [], [:redraw_one], [third / 2.0, third, 0.5], sliding)
   check_shares(
