@@ -34,11 +34,7 @@ fn Scope.run_section<F: Owned + Copy + Equal + Shown, A: Argument + Owned, T: By
   body: fn(edit Scope) -> T fails Problem,
 ) -> T fails Problem {
   var inner = @open(name)
-  if memos.has_stored_arguments(function) { fail @note_problem(name, :stored_arguments) }
-
-  summaries = arguments.summaries_in(argument)
-  shared = inner.progress.labeler.label_all(summaries, inner.plan.earlier.memo)
-  call = Call.of(function, argument, shared)
+  call = inner.call_of(function, argument) else fail @note_problem(name, :stored_arguments)
   if inner.result_if_skipped<T>(call) is some(result) {
     @made[name] = :inner(inner.plan.carried_over())
 
@@ -58,9 +54,23 @@ fn Scope.run_section<F: Owned + Copy + Equal + Shown, A: Argument + Owned, T: By
   result
 }
 
-// Returns the section's earlier result, or none if it has to run. `self` is the section's own
-// scope, which has just been opened.
-inline fn Scope.result_if_skipped<T: Bytes<Anywhere> + Owned>(self, call: Call) -> T? {
+// The next two are called on the section's own scope, which has just been opened. If they were
+// inline, each level of a recursion would take more stack, and Wasm has little.
+
+// Returns none if the function has stored arguments.
+fn Scope.call_of<F: Owned + Equal + Shown, A: Argument + Owned>(
+  edit self,
+  take function: F,
+  take argument: A,
+) -> Call? {
+  if memos.has_stored_arguments(function) { return none }
+
+  shared = @progress.labeler.label_all(arguments.summaries_in(argument), @plan.earlier.memo)
+  Call.of(function, argument, shared)
+}
+
+// Returns the section's earlier result, or none if it has to run.
+fn Scope.result_if_skipped<T: Bytes<Anywhere> + Owned>(self, call: Call) -> T? {
   // A move has a question about a choice inside it, which only running it can answer.
   if @probe.has_rivals() { return none }
 
