@@ -1,8 +1,14 @@
 # reruns
 
-A Stet package that records a generator's random choices under stable names, so that one can be changed, locked or redrawn while the rest are kept and only the sections that depend on it run again. It also tells how likely a run is, and fits one to observed data.
+This Stet package lets you edit what a random generator made. It records the generator's choices under stable names, so that you can change, lock or redraw one of them and keep the rest. Only the parts of the generator that depend on your edit run again.
 
-Add it to your project with `stet add PATH/TO/THIS/FOLDER local/reruns`. Then write a procedure that makes its choices through a `Scope`:
+A designer can use it to replace one village in a world that's otherwise right. A statistician can use it to vary one choice in a model, to see how likely a run is, and to fit the model to observed data.
+
+## Recording and editing a run
+
+Add the package to your project with `stet add PATH/TO/THIS/FOLDER local/reruns`.
+
+Then write a *procedure*, which is a function that makes its random choices through a `Scope`. `reruns.record` calls it, and returns its result and a *run*, which holds the choices. `run.replay` calls it again with an *edit*, which is a list of steps. You pass in the random numbers each time, since the package has no randomness of its own.
 
 ```stet
 import random
@@ -27,50 +33,76 @@ fn main() {
   edited = first.run.replay([:redraw("village 1"), :lock("village 0")], edit rng, world)
   Console.print(edited.result.join("; "))
 
+  // Each replay comes with the steps that undo it.
   undone = edited.run.replay(edited.undo, edit rng, world)
-  Console.print("{undone.result == first.result}")  // true
+  Console.print("{undone.result == first.result}")
 
   // Village 2 takes up any trade but the one that it had.
   Console.print(first.run.replay([:vary("village 2/trade")], edit rng, world).result[2])
 
+  // This edit fails, because village 0 is locked with more houses than that.
   _ = edited.run.replay([:set("most houses", :int(10))], edit rng, world) catch problem {
-    // "village 0/houses" is locked at a value that is no longer allowed
     Console.print("{problem}")
   }
 }
 ```
 
-demo/main.stet is a longer example.
+That program prints:
 
-## Making choices
+```text
+32 houses, fishing; 38 houses, mining; 3 houses, mining
+32 houses, fishing; 16 houses, fishing; 3 houses, mining
+true
+3 houses, fishing
+"village 0/houses" is locked at a value that is no longer allowed
+```
+
+There's a longer example in demo/main.stet.
+
+### The steps of an edit
+
+The steps apply in order. A choice that none of them touches keeps its value, as long as the procedure reaches it and still allows that value. So a replay with no steps gives the same result, and uses no random numbers.
+
+| Step | What it does |
+|-|-|
+| `:set(name, value)` | It gives a choice a value, such as `:int(3)`, `:float(0.5)`, `:bool(true)` or `:text("oak")`. That may be a choice that this edit brings about. |
+| `:vary(name)` | It draws a choice again, leaving out the value that it has in the run. |
+| `:redraw(name)` | It draws a choice again, which may give the same value. |
+| `:lock(name)` | From now on, a replay fails unless it reaches the choice with its value. |
+| `:unlock(name)` | It takes the lock off. |
+
+A redraw, a lock or an unlock can also name a group or a section, such as `"village 1"`, or `""` for the whole run. Such a step is *wide*. A wide redraw passes over the locked choices, and `[:redraw("village 1"), :lock("village 1")]` gives a new village that's all locked.
+
+A replay returns the new `result` and `run`. It also lists the choices that were `added`, `dropped` and `changed`, the sections that `ran`, and the steps that `undo` it. The old run never changes.
+
+To read a run, call `run.get(name)` or `run.choices()`. You can save runs and steps, as with `json.encode(run)`. Load them with `json.decode_strict<reruns.Run>(text)`, since `json.decode` would ignore a misspelled `"is_locked"`.
+
+### Making choices
 
 | Call on a `Scope` | What it chooses |
 |-|-|
-| `int(name, low, high)`, `float(name, low, high)` | A number in a range, including both ends |
-| `normal(name, mean, deviation)` | Any finite number, or just the mean if the deviation is 0 |
-| `chance(name, probability)` | True or false. An outcome with no chance isn't allowed |
-| `one_of(name, ["a", "b"])`, `weighted(name, [("a", 1.0), ("b", 3.0)])` | A text. It's kept by its spelling, so the options can move. One with no weight isn't allowed |
-| `custom_int(name, allows, draw)`, `custom_float(name, allows, draw)` | A number from a distribution of your own |
+| `int(name, low, high)`, `float(name, low, high)` | They choose a number in a range, including both ends. |
+| `normal(name, mean, deviation)` | It chooses any finite number, or just the mean if the deviation is 0. |
+| `chance(name, probability)` | It chooses true or false. An outcome with no chance isn't allowed. |
+| `one_of(name, ["a", "b"])`, `weighted(name, [("a", 1.0), ("b", 3.0)])` | They choose a text, which is kept by its spelling, so the options can move. One with no weight isn't allowed. |
+| `custom_int(name, allows, draw)`, `custom_float(name, allows, draw)` | They choose a number from a distribution of your own. |
 
-`one_of` and `weighted` read all of their options each time, even to keep a value, since options with the same spelling add up in its log probability. So their time grows with the length of the list.
+For example, an exponential waiting time is `scope.custom_float("wait", x => x >= 0.0, (edit rng) => -(1.0 - rng.float()).ln())`.
 
-A custom exponential waiting time, for example, is `scope.custom_float("wait", x => x >= 0.0, (edit rng) => -(1.0 - rng.float()).ln())`. A replay that keeps a choice doesn't call its `draw`, so one that changes anything outside itself but `rng` doesn't compile.
-
-Three calls nest names. A choice's full name joins them with slashes, as in `village 1/houses`. Each part is used once in its scope, isn't empty and has no slash. A name of over 1,000 parts fails the run with `:too_deep`, even if that's caught. Once that has happened 1,000 times, later groups and sections fail without running, so a loop that retries them should catch only rejections.
+Groups and sections nest names. A choice's full name joins the parts with slashes, as in `village 1/houses`. Each part is used once in its scope, isn't empty and has no slash.
 
 - `group(name, (edit inner) => …)` takes a closure, and runs whenever it's reached.
-- `section(name, peak)` takes a function's name, and `section_with(name, village, most_houses)` also takes its argument. A replay skips it if the function and argument are the same and no choice inside it is to change.
-  - It has no hidden inputs. It can't be a closure or use a port, and a call such as `village(_, most_houses)` fails the run with `:stored_arguments`.
-  - Its result has to be something that Stet can write as bytes. Give a record of yours the line `is Bytes`. You get it as it reads back, so each `Frozen` in it becomes a separate copy.
-  - For several arguments, pass a tuple or a record. The argument is copied, and a replay reads it for each section, so wrap a large one in `Shared.of`, as below.
-  - Arguments are compared exactly, so the order of a Map or a Set counts, and so does the sign of a zero. One that can't be, such as a function or another package's record with private fields, doesn't compile. If a record of yours has private fields, give it the lines `is Equal` and `is reruns.Argument { may read }`, with no `skip`. Code that's generic in the key of a Map or a Set has to say `K: Key + Owned + Copy`.
-  - It can only fail with a `Problem`. To give up, write `fail scope.rejection("why")`.
+- `section(name, peak)` takes a function's name, and `section_with(name, village, most_houses)` also takes an argument for it. For several arguments, pass a tuple or a record. A replay skips a section if its function and argument are the same as before, and no choice inside it is to change.
 
-A procedure may start a second run. But if it, or any group or section in it, ends with a `Scope` other than the one that it was given, the run fails with `:swapped_scope`, whatever it catches. Scopes are told apart by a 64-bit hash of the earlier run, the steps, the random numbers and the scope's name. So a swap goes unnoticed between two that are alike in all of those, though it still can't lose a lock.
+### When something fails
+
+A recording or an edit that can't be carried out fails with a `Problem`. That has the `name` at fault and a `reason`, and core/problems.stet lists the reasons. A procedure can also give up by itself, with `fail scope.rejection("why")`.
+
+A failure leaves your random numbers as they were, so **retrying a rejected recording repeats the rejection.** To get another try, first take a number yourself, with `_ = rng.next()`. Or catch the rejection inside the procedure, and try again in a section with a new name.
 
 ## Sharing a large value
 
-To give many sections one large value, wrap it in `Shared.of`, and read it by `value()`. It can hold anything that can be an argument. Make it inside the procedure or outside, and pass it alone or in a tuple or a record.
+A section's argument is copied, and a replay reads it for each section. To give many sections one large value, wrap it in `Shared.of`, and read it by `value()`. You can make it inside the procedure or outside, and pass it alone or in a tuple or a record.
 
 ```stet
 import random
@@ -94,62 +126,15 @@ fn main() {
 }
 ```
 
-Equal contents skip a section, even if they're made afresh, and any difference that counts in a plain argument runs it. **Contents are compared by their SHA-256 hash,** so two values with the same hash would be taken as equal. Only the keys of Maps and Sets aren't hashed: a `Shared` keeps a second copy of those, which a replay compares exactly, once.
-
-**The rest of an argument that holds a `Shared` is compared in the same way,** by its hash and its keys. That reads all of it for each section, even inside a `Frozen`, so share each of its large parts.
-
-`Shared.of` reads the whole value, so call it once for each value, and pass copies of what it returns. A run keeps only the hash and the keys, so editing it doesn't pile up copies of a value that's made afresh. The replay above takes 15 ms, or 1 ms if the `Shared` is made outside the procedure and kept.
-
-## Editing
-
-`run.replay(steps, edit rng, procedure)` applies a list of steps in order, and runs the procedure again.
-
-| Step | What it does |
-|-|-|
-| `:set(name, value)` | Gives a choice a value: `:int(3)`, `:float(0.5)`, `:bool(true)` or `:text("oak")`. It may be a choice that this edit brings about |
-| `:vary(name)` | Draws a choice again, leaving out the value that it has in `run` |
-| `:redraw(name)` | Draws a choice again, which may give the same value |
-| `:lock(name)`, `:unlock(name)` | A locked choice has to be reached with its value in every later replay |
-
-The last three can also name a group or a section, or `""` for the whole run. Such a step is *wide*.
-
-- A wide redraw passes over the locked choices, and frees the rest from their old values.
-- A wide lock that comes after any set, vary or redraw in its edit also locks the choices that this edit adds inside it, at any depth. A later unlock takes that off what it names. No lock covers a choice that a later edit adds.
-- A freed choice that only wide locks hold is dropped if it isn't reached again. But the edit fails if the locked group or section itself isn't reached.
-
-So `[:redraw("village"), :lock("village")]` gives a new village, all locked. Every other locked choice has to be reached, so lowering the number of houses and locking the village, with no redraw, takes two edits.
-
-When you vary a choice, its other allowed values keep their proportions. If a village farms, with a weight of 8 against 1 for fishing and 3 for mining, varying its trade gives fishing a quarter of the time, and otherwise mining.
-
-- `int`, `chance`, `one_of` and `weighted` find another value however unlikely it is. A float or a custom distribution is drawn up to 1,000 times, and then counts as having no other.
-- With no other value, the edit fails with `:no_other_value`. Naming a group, a section or the whole run fails with `:not_a_choice`.
-- In all else it's a redraw of that choice by its own name. A later set or redraw of the choice, wide or not, replaces it.
-
-A replay returns the new `result` and `run`, the choices `added`, `dropped` and `changed`, the sections that `ran`, and the steps that `undo` it. Or it fails with a `Problem`, which has the `name` at fault and a `reason` (core/problems.stet lists them). The old run is never changed.
-
-`run.get(name)` and `run.choices()` read a run. Runs and steps can be saved, as with `json.encode(run)` and `json.decode_strict<reruns.Run>(text)`. That refuses a misspelled `"is_locked"`, which `json.decode` would ignore. NOTES.md has the finer rules.
-
-In a run of a million choices in 10,000 sections, recording took 0.1 s, redrawing one section 0.2 ms, and redrawing everything 0.8 s.
-
-## How likely a run is
-
-Each choice has a log probability: the natural log of its probability, or of its density for a float, under its current parameters. A float with one possible value has 0, options with the same spelling add up, and locks make no difference.
-
-A custom distribution supplies its own as a last argument, such as `x => -x` for the waiting time above. It has to match the `draw`, or moves will be biased, and one that's NaN or infinite for an allowed value fails the run. Without it the log probability is unknown, as is any total that includes it.
-
-A custom float's value is *exact* if it allows neither of the two floats next to that value, counting the two zeros as one. What you supply is then the log of its probability, and a move treats it as it does a built-in float with one possible value. Any other value is in a range, and you supply the log of its density. **Moves can be biased if a value inside a range has a chance of its own,** as with rainfall that's often exactly 0. Write that as a chance and a float: `if scope.chance("is dry", 0.5) { 0.0 } else { scope.float("rain", 0.0, 9.0) }`.
-
-A procedure can also *observe* a known value. Put `observe_` before any call that makes a choice, and the value after the name, as in `scope.observe_int("roll", 4, 1, 6)`.
-
-- Names and parameters fail as a choice's do. A value that isn't allowed doesn't fail: its log probability is minus infinity.
-- It uses none of your random numbers. A custom `draw` is only called if the value isn't allowed, to see whether any is.
-- An observation isn't a choice, so it isn't listed, saved, added or dropped, and no step can name it.
-
-`run.totals()` gives the whole run's two totals, `choices` and `observations`. Each is none if it's unknown, as a loaded run's are until it's replayed. `run.totals_of(name)` gives those of a choice, an observation, a group or a section, or none if the run has no such name.
+Equal contents skip a section, even if they're made afresh. `Shared.of` reads the whole value, so call it once for each value, and pass copies of what it returns. The replay above takes 15 ms, or 1 ms if the `Shared` is made outside the procedure and kept.
 
 ## Fitting a model
 
-`run.move(proposal, edit rng, procedure)` takes one Metropolis-Hastings step. Over many moves, in a fixed order or a random one, each run that they can reach turns up in proportion to its probability, given your observations and locked choices.
+A procedure can *observe* a known value. Put `observe_` before any call that makes a choice, and put the value after the name, as in `scope.observe_int("roll", 4, 1, 6)`.
+
+Each choice and observation has a *log probability*, which is the natural log of its probability under its current parameters, or of its density for a float. `run.totals()` adds these up into two totals, `choices` and `observations`. `run.totals_of(name)` does the same for one choice, observation, group or section.
+
+`run.move(proposal, edit rng, procedure)` takes one Metropolis-Hastings step: it proposes an edit, and accepts or refuses it. Over many moves, in a fixed order or a random one, each run that they can reach turns up in proportion to its probability, given your observations and locked choices.
 
 ```stet
 import random
@@ -179,12 +164,14 @@ fn main() {
 
 | Proposal | What it tries |
 |-|-|
-| `:redraw(name)` | Draws a choice, a group, a section or the whole run again, as that step does |
-| `:vary(name)` | Draws any other value for a choice, as that step does |
-| `:nudge(name, deviation)` | Adds a normal amount to a float choice |
-| `:redraw_one` | Draws one unlocked choice again, which it picks evenly |
+| `:redraw(name)` | It draws a choice, a group, a section or the whole run again, as that step does. |
+| `:vary(name)` | It draws any other value for a choice, as that step does. |
+| `:nudge(name, deviation)` | It adds a normal amount to a float choice. |
+| `:redraw_one` | It picks one unlocked choice evenly, and draws it again. |
 
-A vary never proposes the value that a choice already has, and allows for that in deciding whether to accept. It also refuses one in 16 of the proposals that those odds would accept, so that choices which are varied in a fixed order don't stay in step:
+A move returns `is_accepted`, and all that a replay does, measured against the run that you passed. If it refuses, you get an unedited replay, and your random numbers have moved on.
+
+A vary suits a choice that has few values, since it never proposes the one that the choice already has:
 
 ```stet
 import random
@@ -209,71 +196,130 @@ fn main() {
 }
 ```
 
-A move begins with an unedited replay, so it works after a load or with new data, and it runs the procedure up to three times. It returns what a replay does, measured against the run that you passed, and `is_accepted`. If it refuses, you get the unedited replay, and your random numbers have moved on.
+Three things can give you a wrong fit:
 
-- It refuses if there's nothing to pick or no other value to vary to, or if a lock, a rejection, parameters that allow no value or a nudge out of range makes the proposal impossible.
-- Apart from those, it counts the choices and observations whose log probability is minus infinity. It accepts a proposal that has fewer of them than the current run, and refuses one that has more. With equally many, it decides as usual, taking each as 0.
-- It fails, naming the choice, on an unknown log probability anywhere in the run, a locked or unknown name, a vary of anything but a choice, or a nudge of anything but a float or by a deviation that isn't positive and finite. Any other failure fails it too, as does a failed unedited replay. Your random numbers are then as they were.
+- **A chain may never find a possible run,** so check that both of `run.totals()` are finite before you count its moves. An observation that no run allows, such as a NaN, keeps its total at minus infinity, and the chain fits the rest.
+- **Moves on single choices can't reach every run of some models.** If two coins are observed to match, neither can change alone. So mix in redraws of a group or a section that holds such choices together, or of the whole run.
+- **Moves can be biased if a value inside a custom float's range has a chance of its own,** as with rainfall that's often exactly 0. Write that as a chance and a float: `if scope.chance("is dry", 0.5) { 0.0 } else { scope.float("rain", 0.0, 9.0) }`.
 
-**A chain may never find a possible run,** so check that both of `run.totals()` are finite before you count its moves. An observation that no run allows, such as a NaN, keeps its total at minus infinity, and the chain fits the rest.
+## What's proved, and what's only tested
 
-**Moves on single choices can't reach every run of some models.** If two coins are observed to match, neither can change alone. A move also refuses a proposal that it couldn't take back: with "k" from 1 to "n", it never lowers "n" below "k", since raising "n" again would keep the new "k". Nor does it carry an unlocked float between having an exact value and being in a range. So mix in redraws of a group or a section that holds such choices together, or of the whole run.
+Every replay ends with a check of these three rules. That check is proved to miss nothing, even if the procedure swaps `Scope`s, so they hold whenever a replay succeeds:
 
-Among a million choices in 10,000 sections, 1,000 moves that picked their own took 0.1 s.
-
-## What's proved, and what's tested
-
-Proved of the run that a successful replay makes, for the procedures under "Which procedures the proofs cover":
-
-- A choice that was locked is still there, locked and with the same value, unless the edit unlocks it or a scope around it.
+- A choice that was locked is still there, locked and with the same value, unless the edit unlocks it or a scope around it. No move changes or loses one either.
 - A choice that the edit sets has that value, if no later step names it or a scope around it.
 - A choice that the edit varies doesn't come back with the value that it had, if no later set or redraw names it or a scope around it.
 
-All three are checked at the end of every replay, by a check that's proved to miss nothing, even if the procedure swaps `Scope`s. It's also proved that a move never changes or loses a locked choice.
+It's also proved that a recording, a replay or a move that fails leaves your random numbers as they were.
 
-These proofs are about the recorded choices, and not the `result`. They also leave out the package's outer layer: passing on your run and steps, splitting names at their slashes, and returning and listing the new run are only tested.
+These rules are proved of a single call on a `Scope`, with a valid name:
 
-Proved of the parts that a replay is made of:
+- A choice gets its kept or set value if that's allowed, and then uses no random number. If a locked or set value isn't allowed, the call fails with that choice's name. A value that's handed out is allowed, and is the one that's recorded. For a custom distribution, that needs functions with no effects, and a log probability that's finite or unknown.
+- The built-in choices allow just the values that the table above says, and none if their parameters make no sense.
+- `int`, `normal`, `chance` and `one_of` succeed if their parameters make sense and the choice isn't locked, set or varied. A varied `int`, `chance` or `one_of` succeeds just if it allows another value.
+- Observing uses no random number, and makes or changes no choice. With `int`, `float`, `normal`, `chance` and `one_of`, it succeeds just if the parameters make sense.
+- No call replaces a scope's first problem.
 
-- An edit asks to keep a choice unless a step names it or a scope around it. Only an unlock can take a lock off or free its value.
-- When the procedure asks for a choice by a valid name, and its kept or set value is allowed, it gets that value, and no random number is used. If a locked or set value isn't allowed, the request fails with that choice's name. A value that's handed out is allowed, and is the one that's recorded. That goes for `custom_int` and `custom_float` too, with any functions of yours that have no effects, unless the log probability that you supply is NaN or infinite.
-- `int`, `float`, `normal`, `chance`, `one_of` and `weighted` allow just the values that the table above says, and none if their parameters make no sense.
-- `int`, `normal`, `chance` and `one_of` don't fail if the name is valid, the parameters make sense, and the choice isn't locked, set or varied. For `float` and `weighted`, that's only tested.
-- A varied `int`, `chance` or `one_of` whose name is valid succeeds just if it allows another value. For the other kinds, finding one is only tested.
-- Observing uses no random number, and makes or changes no choice. `observe_int`, `observe_float`, `observe_normal`, `observe_chance` and `observe_one_of` fail just if the name or the parameters are bad.
-- Once a scope has had a problem, no later call on it replaces that one, even a group or a section. That the problem gets out of a group or a section, and fails the run, is only tested.
-- The check for a swap records `:swapped_scope` if a group's or a section's `Scope` has the wrong hash, unless there's an earlier problem. That each group and section ends with this check is only tested.
-- The check of whether an edit changes a value in a section misses no change. A skipped section's choices are copied with all of their earlier values, and with the edit's locks.
-- The steps that undo one choice ask for its earlier value and lock, and no lock is in their way.
-- A recording, a replay or a move that fails leaves your random numbers as they were.
+`stet prove reruns.stet --list-claims` lists these proofs, and smaller ones about how an edit is planned, a section's choices are carried over and one choice is undone. **They have three limits:**
 
-The rest is only tested:
+- They're about the recorded choices, and not the `result`. Passing on your run and steps, splitting names at their slashes, and returning and listing the new run are only tested.
+- Those that involve a procedure or a group cover one that returns an `Int`, and fails with nothing but a `Problem` or an `Int`. The package never looks at such a result, but Stet proves generic code only at sample types.
+- None of this is proved of your own program until you [ask for it](#proving-the-rules-for-your-own-procedure).
 
-- For a whole run: that an unedited replay gives the same result with no random numbers, that an untouched choice keeps its value, that a failed edit names the right choice, and that a valid edit is accepted.
-- That a lock, an unlock or a redraw takes effect on each choice that it names, which added choices a wide lock covers, and that redrawing and locking is the same in one edit as in two.
-- The lists of what was added, dropped and changed, and the whole undo.
-- Which sections run, that their arguments are compared exactly, shared or not, and that skipping one never changes the result.
-- That edits don't pile up copies of a shared value (test/shared_memory.stet, and at full size slow/shared_memory_at_full_size.stet).
-- That an endless recursion fails, even if it catches its branches' failures (test/endless_recursion.stet).
-- That a swap of `Scope`s fails the run.
-- Saving and loading, and how likely each value is.
-- Log probabilities and totals, and that they're exactly the same whichever edits led to a run.
-- When a move accepts, refuses or fails, that an accepted vary changes its choice, and that moves have no bias.
-- That a seed gives the same edits and moves as it did before `:vary` was added (tests/seeds.tests).
+**Everything else is only tested,** by examples, by comparing random procedures and edits with a plain model, and by long chains of moves whose answers are known. That includes these rules:
 
-Swaps are tried on random pairs of replays (tests/swapping.tests). Bias is looked for in long chains whose answers are known (test/bias_on_known_models.stet and test/bias_from_impossible_runs.stet), in random fixed orders of moves (test/bias_in_fixed_orders.stet), and in moves on random procedures (tests/balance.tests). A move's refusals and failures have examples (tests/moving.tests), and moves from impossible runs are tried on random procedures (tests/impossible.tests). Which custom floats are exact is tried on random sets of them (tests/exact.tests). How often a varied choice takes each value is counted in test/vary_frequencies.stet. The other rules, apart from how often each value is drawn, are tested against a plain model that skips nothing (tests/model.tests). Its random procedures make every kind of choice and observation, catch problems, and pass arguments that `==` can't tell apart. Between edits, they're rewritten and their runs are saved and loaded.
+- Over a whole run, an unedited replay gives the same result with no random numbers, and an untouched choice keeps its value.
+- A valid edit is accepted, and a failed one names the right choice. Each lock, unlock and redraw takes effect on all that it covers.
+- The lists of what was added, dropped and changed are right, and the undo gives back the old run.
+- The right sections run, their arguments are compared exactly, and skipping one never changes the result. Edits don't pile up copies of a shared value.
+- A problem that's caught, a swap of `Scope`s and an endless recursion each fail the run.
+- Saved runs and edits load as they were.
+- Values come up as often as they should. Log probabilities and totals are right, and don't depend on which edits led to a run.
+- Moves accept, refuse and fail when they should, and have no bias.
 
-### Which procedures the proofs cover
+## Fine print
 
-The rules on locked, set and varied choices are proved for any procedure, so long as **it and its groups return an `Int`,** and fail with nothing but a `Problem` or an `Int`. Those are the sample types at which Stet proves generic code. The package never looks at such a result, but Stet doesn't carry a proof over to other types.
+NOTES.md has the rules that are finer still.
 
-The rules on a scope's first problem, and on your random numbers after a failure, are proved for any body or procedure at those same types.
+### Wide locks
 
-Stet vouches only for the code that it has seen, so **none of this is proved of your own program until you ask for it,** as below.
+A wide lock that comes after any set, vary or redraw in its edit also locks the choices that this edit adds inside it, at any depth. A later unlock takes that off what it names. No lock covers a choice that a later edit adds.
 
-`stet prove reruns.stet --list-claims` lists all of these proofs, each with its limits. Without the file's name, it lists the proofs for the demo's procedure instead.
+A wide redraw *frees* the unlocked choices from their old values. A freed choice that only wide locks hold is dropped if it isn't reached again, but the edit fails if a locked group or section itself isn't reached. Every other locked choice has to be reached, so lowering the number of houses and locking the village, with no redraw, takes two edits.
 
-### Proving them for your own procedure
+### Varying
+
+When you vary a choice, its other allowed values keep their proportions. If a village farms, with a weight of 8 against 1 for fishing and 3 for mining, varying its trade gives fishing a quarter of the time, and otherwise mining.
+
+`int`, `chance`, `one_of` and `weighted` find another value however unlikely it is. A float or a custom distribution is drawn up to 1,000 times, and then counts as having no other. With no other value, the edit fails with `:no_other_value`. Naming a group, a section or the whole run fails with `:not_a_choice`.
+
+In all else, a vary is a redraw of that choice by its own name. A later set or redraw of the choice replaces it, wide or not.
+
+### What a section can take and return
+
+- A section has no hidden inputs. It can't be a closure or use a port. A call such as `village(_, most_houses)` fails the run with `:stored_arguments`, whose message says to use `section_with`.
+- It can only fail with a `Problem`, such as a rejection.
+- Its result has to be something that Stet can write as bytes, so give a record of yours the line `is Bytes`. You get the result as it reads back, even when the section runs, so each `Frozen` in it becomes a separate copy.
+- Arguments are compared exactly, so the order of a Map or a Set counts, and so does the sign of a zero. One that can't be compared, such as a function or another package's record with private fields, doesn't compile.
+- If an argument is a record of yours that has private fields, give it the lines `is Equal` and `is reruns.Argument { may read }`, with no `skip`. Code that's generic in the key of a Map or a Set has to say `K: Key + Owned + Copy`.
+
+A `Shared` can hold anything that can be an argument, and any difference that counts in a plain argument counts in it too. **Its contents are compared by their SHA-256 hash,** so two values with the same hash would be taken as equal. Only the keys of Maps and Sets aren't hashed. A `Shared` keeps a second copy of those, which a replay compares exactly, once. A run keeps only the hash and the keys, so editing it doesn't pile up copies of a value that's made afresh.
+
+The rest of an argument that holds a `Shared` is compared in the same way. That reads all of it for each section, even inside a `Frozen`, so share each of its large parts.
+
+### Log probabilities and observations
+
+A float with one possible value has a log probability of 0. Options with the same spelling add up, and locks make no difference.
+
+A total is none if it's unknown, as a loaded run's are until it's replayed. `totals_of` returns none if the run has no such name.
+
+An observation's name and parameters fail as a choice's do. A value that isn't allowed doesn't fail, but has a log probability of minus infinity. An observation isn't a choice, so it isn't listed, saved, added or dropped, and no step can name it.
+
+### Custom distributions
+
+A replay that keeps a choice doesn't call its `draw`, so one that changes anything outside itself but `rng` doesn't compile. An observation only calls `draw` if its value isn't allowed, to see whether any is, and that uses none of your random numbers.
+
+You can supply the log probability as a last argument, such as `x => -x` for the waiting time above. It has to match the `draw`, or moves will be biased. If it's NaN or infinite for an allowed value, the run fails. Without it, the log probability is unknown, as is any total that includes it.
+
+A custom float's value is *exact* if it allows neither of the two floats next to that value, counting the two zeros as one. You then supply the log of its probability, and a move treats it as it does a built-in float with one possible value. Any other value is *in a range*, and you supply the log of its density.
+
+### How a move decides
+
+A move begins with an unedited replay, so it works after a load or with new data. It runs the procedure up to three times.
+
+- It refuses if there's nothing to pick or no other value to vary to. It also refuses a proposal that's ruled out by a lock, a rejection, parameters that allow no value or a nudge out of range.
+- Otherwise it counts the choices and observations whose log probability is minus infinity. It accepts a proposal that has fewer of them than the current run, and refuses one that has more.
+- With equally many, it takes each as 0, and goes by the odds. The odds of a vary allow for the value that it leaves out. A move also refuses one in 16 of the varies that the odds would accept, so that choices which are varied in a fixed order don't stay in step.
+- When it goes by the odds, it refuses a proposal that it couldn't take back. With "k" from 1 to "n", it never lowers "n" below "k", since raising "n" again would keep the new "k". Nor does it carry an unlocked float between having an exact value and being in a range. A wide redraw can do both.
+
+A move fails, and names the choice, if a log probability is unknown anywhere in the run. It also fails on a locked or unknown name, a vary of anything but a choice, a nudge of anything but a float, or a deviation that isn't positive and finite. Any other failure of the proposal fails it too, as does any failure of the unedited replay.
+
+### Second runs
+
+A procedure may start a second run. But if it, or any group or section in it, ends with a `Scope` other than the one that it was given, the run fails with `:swapped_scope`, whatever it catches. Scopes are told apart by a 64-bit hash of the earlier run, the steps, the random numbers and the scope's name. So a swap goes unnoticed between two that are alike in all of those, though it still can't lose a lock.
+
+### Limits
+
+- A name of over 1,000 parts fails the run with `:too_deep`, even if that's caught, so an edit that makes a recursion endless fails. Once that has happened 1,000 times in a run, later groups and sections fail in the same way without running. So a loop that retries them should catch only rejections, or it will never end.
+- As Wasm, a deep recursion runs out of stack and crashes before that limit. That took from about 750 to 900 nested sections.
+- The very smallest weights are drawn unevenly. Two options that each weigh 5e-324 come up in shares of 0.25 and 0.75.
+
+### Speed
+
+These times are for a million choices in 10,000 sections. Nesting makes edits quicker, since a replay has to look at each section beside one that runs.
+
+| Job | As 100 sections of 100 | As 10,000 side by side |
+|-|-|-|
+| Redrawing one section | 0.2 ms | 10 ms |
+| Making 1,000 moves that pick their own choice | 0.1 s | 8 s |
+
+Recording the nested run took 0.1 s, and redrawing all of it took 0.8 s.
+
+`one_of` and `weighted` read all of their options each time, even to keep a value, so their time grows with the length of the list.
+
+A tree of floats whose branches are shared is read as if they weren't. An unedited replay took 0.5 s when a section's argument was a quadtree of 14 levels, each of which held one `Frozen` four times.
+
+### Proving the rules for your own procedure
 
 Claim the rule that you rely on, on a function of yours that calls `replay` or `move`. `stet prove` then proves it for your types and your code. The procedure needs no claims of its own.
 
@@ -304,5 +350,3 @@ fn main() {
   _ = resized(reruns.record(edit rng, world).run, 20, edit rng)
 }
 ```
-
-The scripts in test/ install the package into a new project, run the first four examples there, and prove this one.

@@ -6,13 +6,7 @@ set -eu
 readme_example 1 > src/main.stet
 passes stet build --dev -o tmp/example
 tmp/example > tmp/printed
-diff - tmp/printed <<'END'
-32 houses, fishing; 38 houses, mining; 3 houses, mining
-32 houses, fishing; 16 houses, fishing; 3 houses, mining
-true
-3 houses, fishing
-"village 0/houses" is locked at a value that is no longer allowed
-END
+readme_example 1 text | diff - tmp/printed
 
 readme_example 2 > src/main.stet
 passes stet build --dev -o tmp/example

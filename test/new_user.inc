@@ -20,10 +20,10 @@ passes() {
   fi
 }
 
-# Prints one of README.md's blocks of Stet, counting from 1.
+# Prints one of README.md's blocks of Stet, or of the language given, counting from 1.
 readme_example() {
-  awk -v wanted="$1" '/^```/ { inside = /stet/ && ++seen == wanted; next } inside' \
-    "$package/README.md"
+  awk -v wanted="$1" -v language="${2:-stet}" \
+    '/^```/ { inside = $0 ~ language && ++seen == wanted; next } inside' "$package/README.md"
 }
 
 passes stet new . tool empty
