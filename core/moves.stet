@@ -66,13 +66,14 @@ fn attempt<T: Owned, E>(
 ) -> Performance<T>? fails Problem | E {
   step = try step_for(proposal, current, edit rng)
 
-  // The replay draws from a copy of `rng`. If this came after it, it would repeat its first number.
+  // The replay draws from a copy of `rng`, so a threshold that was drawn later would repeat the
+  // replay's first number.
   threshold = rng.float()
   proposed = try propose(current, step, rng, procedure)
   ratio = odds.of(step, current, proposed.root)
 
   // No ratio can guide a chain among runs whose probability is 0, so it heads for fewer minus
-  // infinities. It never has to go back, so nothing else counts.
+  // infinities, whether or not there's a way back.
   is_accepted = if ratio.extra_minus_infinities != 0 {
     ratio.extra_minus_infinities < 0
   } else {
