@@ -245,6 +245,7 @@ pub fn Plan.carried_over(self) -> Frozen<Node> {
   claim every parts: [Str] { @is_carried(result, parts) }
 
   if @is_untouched() {
+    // An untouched plan asks for each choice's earlier value and lock.
     prove every parts: [Str] { @is_carried(@earlier, parts) } by {
       untouched_plan_keeps(self, parts)
     }
