@@ -64,7 +64,7 @@ pub inline fn Labeler.label_all(
 fn Labeler.substitute_for(edit self, given: Frozen<Summary>, previous: Labeled?) -> Labeled {
   edit same_hash = @substitutions.get_or_insert(given.hash, [])
   start = max(same_hash.size - most_recalled, 0)
-  if edit same_hash[start..].last_where(other => other.given == given) is some(known) {
+  if edit same_hash[start..].last_where(other => other.given.keys == given.keys) is some(known) {
     _ = known.adopt_if_equal(previous)
     return known.substitute
   }

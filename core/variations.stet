@@ -108,7 +108,7 @@ fn vary_float(
 ) -> Variation fails Reason {
   claim if succeeds { unwanted.differs_from(result.value) }
 
-  other = draw_other(edit rng, x => unwanted.is_like(:float(x)), score_of, draw)
+  other = draw_other(edit rng, x => Value.float(x).is_like(unwanted), score_of, draw)
 
   // A first draw is a plain redraw. A density doesn't say how likely a repeat is, so the
   // correction for a later draw is unknown.
