@@ -220,7 +220,7 @@ These rules are proved of a single call on a `Scope`, with a valid name:
 - Observing uses no random number, and makes or changes no choice. With `int`, `float`, `normal`, `chance` and `one_of`, it succeeds just if the parameters make sense.
 - No call replaces a scope's first problem.
 
-`stet prove reruns.stet --list-claims` lists these proofs, and smaller ones about how an edit is planned, a section's choices are carried over and one choice is undone. **They have three limits:**
+Smaller proofs cover how an edit is planned, how a section's choices are carried over and how one choice is undone. `stet prove core --list-claims` lists the proofs, apart from those on your random numbers after a failure, which are in reruns.stet. **They have three limits:**
 
 - They're about the recorded choices, and not the `result`. Passing on your run and steps, splitting names at their slashes, and returning and listing the new run are only tested.
 - Those that involve a procedure or a group cover one that returns an `Int`, and fails with nothing but a `Problem` or an `Int`. The package never looks at such a result, but Stet proves generic code only at sample types.
