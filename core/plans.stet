@@ -247,6 +247,7 @@ pub fn Plan.carried_over(self) -> Frozen<Node> {
   if @is_untouched() {
     // An untouched plan asks for each choice's earlier value and lock.
     prove every parts: [Str] { @is_carried(@earlier, parts) } by {
+      // That follows one part of the name at a time.
       untouched_plan_keeps(self, parts)
     }
 
